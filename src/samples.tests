@@ -1,0 +1,32 @@
+// Values that the tests of several modules share.
+import ./color { Rgb }
+import ./show { BandLamp, Change, Cue, Effect, Heading, Look, Preset, Show, Spot }
+import ./stage { Point, Stage }
+
+pub const club = Stage { width: 800, depth: 500, height: 400 }
+
+pub const white = Preset { name: "white", rgb: Rgb { red: 255, green: 255, blue: 255 } }
+pub const red = Preset { name: "red", rgb: Rgb { red: 255, green: 0, blue: 0 } }
+pub const blue = Preset { name: "blue", rgb: Rgb { red: 0, green: 0, blue: 255 } }
+
+pub const singer = Spot { name: "singer", at: Point { x: 0, y: 100, z: 100 } }
+pub const drums = Spot { name: "drums", at: Point { x: 0, y: 400, z: 100 } }
+
+pub const swirl = Effect { name: "swirl", shape: :circle, pan: 20, tilt: 10, period_ms: 4000 }
+
+pub const dark = Look { level: 0, color: white, spot: singer, effect: none }
+
+// A place on the club's truss, which is right above the drums.
+pub fn on_truss(x: i32) -> Point { Point { x, y: 400, z: 400 } }
+
+pub fn band_lamp(name: Str, x: i32) -> BandLamp { BandLamp { name, at: on_truss(x), start: dark } }
+
+pub fn cue(number: Int, changes: [(Int, Change)], blackout: Bool = false) -> Cue {
+  Cue { heading: Heading { number: "{number}", blackout }, changes: Map.of_pairs(changes) }
+}
+
+// A show for one lamp, with a cue for each change.
+pub fn solo(changes: [Change]) -> Show {
+  cues = List.filled_by(changes.size, at => cue(at + 1, [(0, changes[at])]))
+  Show { stage: club, lamps: [band_lamp("Solo", 0)], cues }
+}
