@@ -1,0 +1,25 @@
+// What the readers of the show and of the festival's rig share.
+import json { Json }
+import scan
+
+// A mistake in a file, worded for the person who wrote it.
+pub data Invalid { message: Text }
+
+// Unknown fields are refused, so that a misspelled setting isn't quietly inherited.
+pub fn decode<T: Json + Owned>(text: Str) -> T {
+  json.decode_strict<T>(text) catch e {
+    message = e.public_message()
+    if "{e.reason}".contains("line ") { fail Invalid { message } }  // It says where already.
+    offset = e.offset else fail Invalid { message }
+    fail Invalid { message: "line {scan.position(text, offset).line}: {message}" }
+  }
+}
+
+// `kind` says what the names belong to, in the plural.
+pub fn refuse_repeats(kind: Str, names: [Text]) {
+  var seen = Set<Text>()
+  for name in names {
+    if seen.has(name) { fail Invalid { message: "two {kind} are called \"{name}\"" } }
+    seen.add(name)
+  }
+}

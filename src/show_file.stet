@@ -1,0 +1,113 @@
+// Reads the band's show, and replaces each name in it with what the name stands for.
+import json { Json }
+import ./color { Rgb }
+import ./input { Invalid }
+import ./show {
+  BandLamp, Change, Cue, Effect, EffectChange, Heading, Look, Milliseconds, Percent, Period, Preset,
+  Shape, Show, Spot, Swing,
+}
+import ./stage { Name, Point, Stage }
+
+// A cue gives this in place of an effect's name, to stop the one that's running.
+const no_effect = "off"
+
+data ShowFile is Json {
+  stage: Stage,
+  colors: Map<Text, Rgb> = Map(),
+  spots: Map<Text, Point>,
+  effects: Map<Text, EffectEntry> = Map(),
+  lamps: List<LampEntry>,
+  cues: List<CueEntry>,
+}
+
+data EffectEntry { shape: Shape, pan: Swing, tilt: Swing, period_ms: Period }
+data LampEntry { name: Name, at: Point, aim: Text, color: Text? }
+
+data CueEntry {
+  number: Name,
+  name: Text = "",
+  delay_ms: Milliseconds = 0,
+  fade_ms: Milliseconds = 0,
+  follow_ms: Milliseconds?,
+  blackout: Bool = false,
+  changes: List<ChangeEntry> = [],
+}
+
+data ChangeEntry { lamps: List<Text>, level: Percent?, color: Text?, aim: Text?, effect: Text? }
+
+fn unknown(kind: Str, name: Str) -> Invalid {
+  Invalid { message: "no {kind} is called \"{name}\"" }
+}
+
+fn ShowFile.preset(self, name: Str) -> Preset {
+  Preset { name, rgb: @colors.get(name) else fail unknown("color", name) }
+}
+
+fn ShowFile.spot(self, name: Str) -> Spot {
+  Spot { name, at: @spots.get(name) else fail unknown("spot", name) }
+}
+
+fn ShowFile.effect_change(self, name: Str) -> EffectChange {
+  if name == no_effect { return :stop }
+  EffectEntry { shape, pan, tilt, period_ms } = @effects.get(name) else fail unknown("effect", name)
+  :start(Effect { name, shape, pan, tilt, period_ms })
+}
+
+fn ShowFile.lamp(self, entry: LampEntry) -> BandLamp {
+  preset = match entry.color {
+    some(name) => @preset(name)
+    none => Preset { name: "white", rgb: color.white }
+  }
+
+  start = Look { level: 0, color: preset, spot: @spot(entry.aim), effect: none }
+  BandLamp { name: entry.name, at: entry.at, start }
+}
+
+// Writes over the settings that the entry gives, so the later of two entries wins.
+fn ShowFile.record(self, entry: ChangeEntry, edit change: Change) {
+  if entry.level is some(level) { change.level = level }
+  if entry.color is some(name) { change.color = @preset(name) }
+  if entry.aim is some(name) { change.spot = @spot(name) }
+  if entry.effect is some(name) { change.effect = @effect_change(name) }
+}
+
+fn ShowFile.cue(self, entry: CueEntry, lamp_positions: Map<Text, Int>) -> Cue {
+  var changes = Map<Int, Change>()
+  for change in entry.changes {
+    if entry.blackout and change.level is some(level) and level > 0 {
+      fail Invalid { message: "a blackout can't set a level above 0" }
+    }
+
+    if change.lamps.is_empty() { fail Invalid { message: "a change names no lamps" } }
+
+    for name in change.lamps {
+      lamp = lamp_positions.get(name) else fail unknown("lamp", name)
+      @record(change, edit changes.get_or_insert(lamp, Change {}))
+    }
+  }
+
+  CueEntry { number, name, delay_ms, fade_ms, follow_ms, blackout, .. } = entry
+  Cue { heading: Heading { number, name, delay_ms, fade_ms, follow_ms, blackout }, changes }
+}
+
+pub fn parse(text: Str) -> Show {
+  file = input.decode<ShowFile>(text)
+  input.refuse_repeats("lamps", file.lamps.map(lamp => "{lamp.name}"))
+  input.refuse_repeats("cues", file.cues.map(cue => "{cue.number}"))
+  if file.effects.has(no_effect) {
+    fail Invalid { message: "an effect can't be called \"{no_effect}\", since that stops one" }
+  }
+
+  var lamps = List<BandLamp>(), lamp_positions = Map<Text, Int>()
+  for position, entry in file.lamps {
+    lamp = file.lamp(entry) catch e { fail Invalid { message: "lamp {entry.name}: {e.message}" } }
+    lamps.push(lamp)
+    lamp_positions[entry.name] = position
+  }
+
+  cues = file.cues.map(entry => file.cue(entry, lamp_positions) catch e {
+    fail Invalid { message: "cue {entry.number}: {e.message}" }
+  })
+
+  Show { stage: file.stage, lamps, cues }
+}
