@@ -1,0 +1,140 @@
+// A moving lamp's head: where it points, how to aim it, and how far an effect can swing it.
+//
+// With tilt at the middle of its range, a hanging head points straight down and a standing one
+// straight up. With pan at its middle too, more tilt lifts the beam toward `facing`. More pan turns
+// a hanging head clockwise, seen from above, and a standing one counterclockwise.
+import json { Json }
+import vectors { vec3 }
+import ./channel { Top, Value }
+import ./show { Effect, Period, Shape, Swing }
+import ./stage { Direction, degrees_between }
+
+pub type Travel = u16 where it > 0
+
+// The values from 0 to `max` are spread evenly over `degrees`.
+pub data Axis { degrees: Travel, max: Top, reversed: Bool = false }
+
+pub type Mount = hanging | standing
+
+// `facing` is in degrees clockwise from the audience, seen from above.
+pub data Head is Json { pan: Axis, tilt: Axis, mount: Mount = :hanging, facing: i16 = 0 }
+
+pub data Pose { pan: Value, tilt: Value }
+
+// An effect in the lamp's own values. Each swing is how far it goes to either side of the pose.
+pub data Motion is Json { shape: Shape, pan_swing: Value, tilt_swing: Value, period_ms: Period }
+
+// Angles are in degrees from the middle of the axis.
+fn Axis.angle(self, value: Value) -> F64 {
+  angle = (F64(value) / F64(@max) - 0.5) * F64(@degrees)
+  if @reversed { -angle } else { angle }
+}
+
+fn Axis.value(self, angle: F64) -> Value {
+  claim result <= @max
+
+  share = (if @reversed { -angle } else { angle }) / F64(@degrees) + 0.5
+  (share * F64(@max)).round().to_int_clamped(0, @max)
+}
+
+// The head stops at the end of its travel, and the report says how far that is off the spot.
+fn Axis.reachable(self, angle: F64) -> F64 {
+  angle.clamp(F64(@degrees) / -2.0, F64(@degrees) / 2.0)
+}
+
+// 1 for a hanging head and -1 for a standing one, which is the same head upside down.
+fn Head.sign(self) -> F64 {
+  if @mount == :hanging { 1.0 } else { -1.0 }
+}
+
+fn Head.beam_at(self, pan: F64, tilt: F64) -> Direction {
+  bearing = (F64(@facing) + @sign() * pan).to_radians()
+  (outward, along) = (tilt.to_radians().sin(), tilt.to_radians().cos())
+  vec3(-bearing.sin() * outward, -bearing.cos() * outward, -@sign() * along)
+}
+
+pub fn Head.beam(self, pose: Pose) -> Direction {
+  @beam_at(@pan.angle(pose.pan), @tilt.angle(pose.tilt))
+}
+
+pub spec fn Head.accepts(self, pose: Pose) -> Bool {
+  pose.pan <= @pan.max and pose.tilt <= @tilt.max
+}
+
+pub fn Head.home(self) -> Pose {
+  claim @accepts(result)
+
+  Pose { pan: @pan.max.ceil_div(2), tilt: @tilt.max.ceil_div(2) }
+}
+
+// The tilt that comes nearest to the target once the pan is chosen.
+fn Head.best_tilt(self, pan: F64, target: Direction) -> F64 {
+  outward = target.dot(@beam_at(pan, 90.0))
+  @tilt.reachable(outward.atan2(-@sign() * target.z).to_degrees())
+}
+
+// The pans worth trying. Every half turn lines the head up with the target again, since it can tilt
+// to either side.
+fn Head.pans_toward(self, target: Direction, current: F64) -> List<F64> {
+  if target.x == 0.0 and target.y == 0.0 { return [current] }  // Any pan will do.
+
+  lined_up = @sign() * ((-target.x).atan2(-target.y).to_degrees() - F64(@facing))
+  nearest = lined_up + ((current - lined_up) / 180.0).round() * 180.0
+  [0.0, -180.0, 180.0, -360.0, 360.0].map(turn => @pan.reachable(nearest + turn))
+}
+
+// Returns the pose that points nearest to the target. Of poses that are as good to a tenth of a
+// degree, it takes the shortest move from `from`, so that a lit beam doesn't swing the long way.
+pub fn Head.aim(self, target: Direction, from: Pose) -> Pose {
+  claim @accepts(result)
+
+  (from_pan, from_tilt) = (@pan.angle(from.pan), @tilt.angle(from.tilt))
+  choices = @pans_toward(target, from_pan).map(pan => (pan, @best_tilt(pan, target)))
+  best = choices.min_by(((pan, tilt)) => {
+    miss = degrees_between(@beam_at(pan, tilt), target)
+    ((miss * 10.0).round(), (pan - from_pan).abs() + (tilt - from_tilt).abs())
+  }) else panic("there's always a pan to try")
+
+  Pose { pan: @pan.value(best.0), tilt: @tilt.value(best.1) }
+}
+
+// How many of the axis's values a swing takes. It's rounded up, so a small one doesn't vanish.
+fn Axis.steps(self, swing: Swing) -> Size { (swing * @max).ceil_div(Int(@degrees)) }
+
+fn Axis.fitted_swing(self, swing: Swing, center: Value) -> Value {
+  require center <= @max
+  claim 0 <= center - result and center + result <= @max
+
+  min(@steps(swing), min(center, @max - center))
+}
+
+pub spec fn Head.has_room(self, pose: Pose, motion: Motion) -> Bool {
+  motion.pan_swing <= pose.pan <= @pan.max - motion.pan_swing
+    and motion.tilt_swing <= pose.tilt <= @tilt.max - motion.tilt_swing
+}
+
+// Near the end of an axis the swing is narrowed, so that the effect stays centered on its spot.
+pub fn Head.motion(self, effect: Effect, pose: Pose) -> Motion {
+  require pose.pan <= @pan.max and pose.tilt <= @tilt.max
+  claim @has_room(pose, result)
+  claim result.shape == effect.shape and result.period_ms == effect.period_ms
+
+  Motion {
+    shape: effect.shape,
+    pan_swing: @pan.fitted_swing(effect.pan, pose.pan),
+    tilt_swing: @tilt.fitted_swing(effect.tilt, pose.tilt),
+    period_ms: effect.period_ms,
+  }
+}
+
+fn Axis.percent_kept(self, swing: Swing, fitted: Value) -> Int {
+  if swing == 0 { 100 } else { 100 * fitted / @steps(swing) }
+}
+
+// How much of the effect's size is left, on the axis that was narrowed more.
+pub fn Head.percent_kept(self, effect: Effect, motion: Motion) -> Int {
+  min(
+    @pan.percent_kept(effect.pan, motion.pan_swing),
+    @tilt.percent_kept(effect.tilt, motion.tilt_swing),
+  )
+}
