@@ -1,39 +1,38 @@
-import ./samples { swirl }
-
-// One value is one degree, so pan's middle is 270 and tilt's is 135.
-const plain = Head { pan: Axis { degrees: 540, max: 540 }, tilt: Axis { degrees: 270, max: 270 } }
+import ./samples { plain_head, swirl }
 
 fn aimed(head: Head, x: F64, y: F64, z: F64) -> Pose { head.aim(vec3(x, y, z), head.home()) }
 
 test "a hanging head tilts toward the audience, and pans clockwise" {
-  expect aimed(plain, 0.0, 0.0, -1.0) == Pose { pan: 270, tilt: 135 }
-  expect aimed(plain, 0.0, -1.0, -1.0) == Pose { pan: 270, tilt: 180 }
-  expect aimed(plain, 0.0, 1.0, -1.0) == Pose { pan: 270, tilt: 90 }
-  expect aimed(plain, -1.0, -1.0, 0.0) == Pose { pan: 315, tilt: 225 }
+  expect aimed(plain_head, 0.0, 0.0, -1.0) == Pose { pan: 270, tilt: 135 }
+  expect aimed(plain_head, 0.0, -1.0, -1.0) == Pose { pan: 270, tilt: 180 }
+  expect aimed(plain_head, 0.0, 1.0, -1.0) == Pose { pan: 270, tilt: 90 }
+  expect aimed(plain_head, -1.0, -1.0, 0.0) == Pose { pan: 315, tilt: 225 }
 }
 
 test "the way that a head is rigged changes its values" {
-  expect aimed(Head { ..plain, mount: :standing }, 0.0, -1.0, 1.0) == Pose { pan: 270, tilt: 180 }
-  expect aimed(Head { ..plain, mount: :standing }, -1.0, -1.0, 0.0) == Pose { pan: 225, tilt: 225 }
-  expect aimed(Head { ..plain, facing: 90 }, -1.0, 0.0, -1.0) == Pose { pan: 270, tilt: 180 }
+  expect aimed(Head { ..plain_head, mount: :standing }, 0.0, -1.0, 1.0)
+    == Pose { pan: 270, tilt: 180 }
+  expect aimed(Head { ..plain_head, mount: :standing }, -1.0, -1.0, 0.0)
+    == Pose { pan: 225, tilt: 225 }
+  expect aimed(Head { ..plain_head, facing: 90 }, -1.0, 0.0, -1.0) == Pose { pan: 270, tilt: 180 }
 
   backward = Head {
-    pan: Axis { ..plain.pan, reversed: true },
-    tilt: Axis { ..plain.tilt, reversed: true },
+    pan: Axis { ..plain_head.pan, reversed: true },
+    tilt: Axis { ..plain_head.tilt, reversed: true },
   }
 
   expect aimed(backward, -1.0, -1.0, 0.0) == Pose { pan: 225, tilt: 45 }
 }
 
 test "a head takes the short way to its next spot" {
-  expect plain.aim(vec3(-1.0, 1.0, 0.0), Pose { pan: 350, tilt: 225 })
+  expect plain_head.aim(vec3(-1.0, 1.0, 0.0), Pose { pan: 350, tilt: 225 })
     == Pose { pan: 405, tilt: 225 }
-  expect plain.aim(vec3(0.0, 0.0, -1.0), Pose { pan: 350, tilt: 225 })
+  expect plain_head.aim(vec3(0.0, 0.0, -1.0), Pose { pan: 350, tilt: 225 })
     == Pose { pan: 350, tilt: 135 }
 }
 
 test "a head that can't reach stops at the end of its travel" {
-  expect aimed(plain, 0.0, -1.0, 10.0) == Pose { pan: 270, tilt: 270 }
+  expect aimed(plain_head, 0.0, -1.0, 10.0) == Pose { pan: 270, tilt: 270 }
 }
 
 type Degrees = u16 where 1 <= it <= 720
@@ -65,11 +64,11 @@ test "no pose on a coarse grid points nearer than the chosen one" (
 }
 
 test "an effect keeps its size where there's room, and is narrowed at the end of an axis" {
-  roomy = plain.motion(swirl, Pose { pan: 270, tilt: 135 })
+  roomy = plain_head.motion(swirl, Pose { pan: 270, tilt: 135 })
   expect roomy == Motion { shape: :circle, pan_swing: 20, tilt_swing: 10, period_ms: 4000 }
-  expect plain.percent_kept(swirl, roomy) == 100
+  expect plain_head.percent_kept(swirl, roomy) == 100
 
-  tight = plain.motion(swirl, Pose { pan: 535, tilt: 8 })
+  tight = plain_head.motion(swirl, Pose { pan: 535, tilt: 8 })
   expect tight == Motion { ..roomy, pan_swing: 5, tilt_swing: 8 }
-  expect plain.percent_kept(swirl, tight) == 25
+  expect plain_head.percent_kept(swirl, tight) == 25
 }

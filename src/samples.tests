@@ -1,7 +1,9 @@
 // Values that the tests of several modules share.
 import ./color { Rgb }
+import ./head { Axis, Head }
+import ./rig { Lamp }
 import ./show { BandLamp, Change, Cue, Effect, Heading, Look, Preset, Show, Spot }
-import ./stage { Point, Stage }
+import ./stage { Name, Point, Stage }
 
 pub const club = Stage { width: 800, depth: 500, height: 400 }
 
@@ -29,4 +31,20 @@ pub fn cue(number: Int, changes: [(Int, Change)], blackout: Bool = false) -> Cue
 pub fn solo(changes: [Change]) -> Show {
   cues = List.filled_by(changes.size, at => cue(at + 1, [(0, changes[at])]))
   Show { stage: club, lamps: [band_lamp("Solo", 0)], cues }
+}
+
+// One value is one degree, so pan's middle is 270 and tilt's is 135.
+pub const plain_head = Head {
+  pan: Axis { degrees: 540, max: 540 },
+  tilt: Axis { degrees: 270, max: 270 },
+}
+
+// A festival lamp that can do anything.
+pub fn mover(name: Name, x: i32) -> Lamp {
+  Lamp { name, at: on_truss(x), dimmer: 255, color: :rgb(255), beam: :moving(plain_head) }
+}
+
+// A festival lamp with a clear gel, focused on the singer.
+pub fn par(name: Name, x: i32) -> Lamp {
+  Lamp { name, at: on_truss(x), dimmer: 255, color: :gel(white.rgb), beam: :fixed(singer.at) }
 }
