@@ -1,0 +1,94 @@
+// The values that one festival lamp takes, cue after cue, to stand in for one of the band's.
+import json { Json }
+import ./channel { Value }
+import ./color
+import ./dimming { dimmer_value }
+import ./head { Head, Motion, Pose }
+import ./palette { ColorValue }
+import ./rig { Lamp }
+import ./show { Look }
+
+pub data HeadValues { pan: Value, tilt: Value, effect: Motion? }
+
+// All that the desk sends to one lamp in one scene. Only a moving lamp has `head`.
+pub data Values { lamp: Text, dimmer: Value, color: ColorValue, head: HeadValues? }
+
+// A complete scene says that there's no effect, so that a desk can't keep the last one running.
+pub HeadValues is Json { writes_null = true }
+pub Values is Json
+
+pub fn HeadValues.pose(self) -> Pose { Pose { pan: @pan, tilt: @tilt } }
+
+// Whether these values are for this lamp, set all that it has and nothing else, and are in range.
+pub spec fn Values.fit(self, lamp: Lamp) -> Bool {
+  @lamp == lamp.name and @dimmer <= lamp.dimmer and lamp.color.accepts(@color) and match lamp.beam {
+    :fixed(_) => @head is none
+    :moving(head) => @head is some(sent) and sent.fit(head)
+  }
+}
+
+spec fn HeadValues.fit(self, head: Head) -> Bool {
+  pose = Pose { pan: @pan, tilt: @tilt }
+  head.accepts(pose) and if @effect is some(motion) { head.has_room(pose, motion) } else { true }
+}
+
+// Whether the values are lit just when the look is, and run an effect just when it does and they
+// can.
+pub spec fn Values.portray(self, look: Look) -> Bool {
+  (@dimmer == 0) == (look.level == 0 or look.color.rgb.peak() == 0)
+    and if @head is some(head) { (head.effect is none) == (look.effect is none) } else { true }
+}
+
+// A dark lamp at rest, for one that stands in for none of the band's.
+pub fn parked(lamp: Lamp) -> Values {
+  claim result.fit(lamp) and result.dimmer == 0
+
+  head: HeadValues? = match lamp.beam {
+    :fixed(_) => none
+    :moving(head) => HeadValues { pan: head.home().pan, tilt: head.home().tilt, effect: none }
+  }
+
+  Values { lamp: lamp.name, dimmer: 0, color: lamp.color.nearest(color.white).value, head }
+}
+
+// `before` is what the lamp was sent in the cue before, and its head only moves for a new spot.
+fn next_values(lamp: Lamp, look: Look, before: Values, is_new_spot: Bool) -> Values {
+  proved require before.fit(lamp)
+  claim result.fit(lamp) and result.portray(look)
+
+  head: HeadValues? = match lamp.beam {
+    :fixed(_) => none
+    :moving(head) => {
+      from = (before.head else panic("a moving lamp has a pose")).pose()
+      pose = if is_new_spot { head.aim(lamp.at.toward(look.spot.at), from) } else { from }
+      effect = look.effect.map(effect => head.motion(effect, pose))
+      HeadValues { pan: pose.pan, tilt: pose.tilt, effect }
+    }
+  }
+
+  Values {
+    lamp: lamp.name,
+    dimmer: dimmer_value(look.brightness(), lamp.dimmer),
+    color: lamp.color.nearest(look.color.rgb).value,
+    head,
+  }
+}
+
+pub fn play(lamp: Lamp, looks: [Look]) -> List<Values> {
+  claim result.size == looks.size
+  claim every at, values in result { values.fit(lamp) and values.portray(looks[at]) }
+
+  // The desk's values carry forward too, for as long as the band's look does.
+  claim every at in 1..looks.size {
+    if looks[at] == looks[at - 1] { result[at] == result[at - 1] }
+  }
+
+  var played = List<Values>(), before = parked(lamp)
+  for at, look in looks {
+    is_new_spot = at == 0 or look.spot != looks[at - 1].spot
+    before = next_values(lamp, look, before, is_new_spot)
+    played.push(before)
+  }
+
+  played
+}
