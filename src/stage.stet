@@ -23,3 +23,21 @@ pub fn Point.toward(self, target: Point) -> Direction { target.vector() - @vecto
 pub fn degrees_between(a: Direction, b: Direction) -> F64 {
   a.cross(b).length().atan2(a.dot(b)).to_degrees()
 }
+
+fn Stage.relative(self, point: Point) -> Vec3<F64> {
+  point.vector().over(vec3(F64(@width), F64(@depth), F64(@height)))
+}
+
+// How far apart two lamps are once both stages are scaled to the same size, so that the end of a
+// club's truss matches the end of a festival's. 1 is a whole stage away.
+pub fn displacement(first_stage: Stage, first: Point, second_stage: Stage, second: Point) -> F64 {
+  (first_stage.relative(first) - second_stage.relative(second)).length()
+}
+
+test "places are compared as shares of their stages" {
+  club = Stage { width: 800, depth: 500, height: 400 }
+  festival = Stage { width: 1600, depth: 1000, height: 900 }
+  corner = Point { x: -400, y: 500, z: 400 }
+  expect displacement(club, corner, festival, Point { x: -800, y: 1000, z: 900 }) == 0.0
+  expect displacement(club, corner, festival, Point { x: 0, y: 1000, z: 900 }) == 0.5
+}

@@ -1,0 +1,69 @@
+// What one of the band's lamps loses in one cue.
+import ./channel
+import ./color { Rgb }
+import ./playing { Values }
+import ./rig { Lamp }
+import ./scoring
+import ./show { Look }
+import ./stage { degrees_between }
+
+pub type Cause =
+  | missing
+  | displaced(percent_of_stage: Int)
+  | wrong_level(percent: Int)
+  | wrong_color(shown: Rgb)
+  | off_spot(degrees: Int)
+  | effect_lost
+  | effect_narrowed(percent_kept: Int)
+
+pub data Loss { cause: Cause, points: Int }
+
+// This rounds up, so that even a faint lamp's loss counts for something.
+fn at_brightness(full_points: F64, look: Look) -> Int {
+  (whole(full_points) * look.brightness()).ceil_div(show.full_brightness)
+}
+
+fn whole(number: F64) -> Int { number.round().to_int() else panic("it's a small number") }
+
+// The losses of a lamp that has no stand-in.
+pub fn without_stand_in(look: Look) -> List<Loss> {
+  if look.brightness() == 0 { return [] }
+  [Loss { cause: :missing, points: at_brightness(scoring.missing_lamp, look) }]
+}
+
+// Compares the look with what the stand-in does when it's sent `values`.
+pub fn with_stand_in(look: Look, lamp: Lamp, values: Values, displacement: F64) -> List<Loss> {
+  if look.brightness() == 0 { return [] }
+
+  var at_full = List<(Cause, F64)>()
+  beam = match lamp.beam {
+    :fixed(focus) => {
+      if look.effect is not none { at_full.push((:effect_lost, scoring.lost_effect)) }
+      lamp.at.toward(focus)
+    }
+    :moving(head) => {
+      sent = values.head else panic("a moving lamp has a pose")
+      if look.effect is some(effect) {
+        kept = head.percent_kept(effect, sent.effect else panic("a moving lamp runs the effect"))
+        at_full.push((:effect_narrowed(kept), scoring.narrowed_effect(kept)))
+      }
+
+      head.beam(sent.pose())
+    }
+  }
+
+  miss = degrees_between(beam, lamp.at.toward(look.spot.at))
+  at_full.push((:off_spot(whole(miss)), scoring.aim(miss)))
+  shown = lamp.color.nearest(look.color.rgb).shown
+  at_full.push((:wrong_color(shown), scoring.hue(look.color.rgb, shown)))
+  at_full.push((:displaced(whole(displacement * 100.0)), scoring.position(displacement)))
+
+  var losses = at_full.map(((cause, points)) => Loss { cause, points: at_brightness(points, look) })
+  losses.push(Loss {
+    cause: :wrong_level(channel.rescale(values.dimmer, lamp.dimmer, 100)),
+    points: whole(scoring.level(look.brightness(), lamp.dimmer)),
+  })
+
+  losses.retain(loss => loss.points > 0)
+  losses
+}

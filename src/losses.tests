@@ -1,0 +1,49 @@
+import ./head { Axis, Head }
+import ./samples { blue, dark, drums, mover, par, plain_head, swirl, white }
+
+const lit = Look { ..dark, level: 100 }
+
+fn losses_on(lamp: Lamp, look: Look, displacement: F64 = 0.0) -> List<Loss> {
+  with_stand_in(look, lamp, playing.play(lamp, [look])[0], displacement)
+}
+
+test "a lamp that can do it all loses nothing" (level: show.Percent, x: i16) {
+  expect losses_on(mover("M", x), Look { ..lit, level, color: blue }) == []
+}
+
+test "a missing lamp costs its level" {
+  expect without_stand_in(Look { ..lit, level: 40 }) == [Loss { cause: :missing, points: 40 }]
+  expect without_stand_in(dark) == []
+}
+
+test "a fixed lamp with a gel loses the effect, the aim and the color" {
+  look = Look { level: 100, color: blue, spot: drums, effect: swirl }
+  expect losses_on(par("P", 0), look, 0.3) == [
+    Loss { cause: :effect_lost, points: 30 },
+    Loss { cause: :off_spot(45), points: 43 },
+    Loss { cause: :wrong_color(white.rgb), points: 32 },
+    Loss { cause: :displaced(30), points: 9 },
+  ]
+
+  expect losses_on(par("P", 0), Look { ..look, level: 50 }, 0.3).map(loss => loss.points)
+    == [15, 22, 16, 5]
+
+  expect losses_on(par("P", 0), Look { ..look, level: 0 }, 0.3) == []
+}
+
+test "a head with little travel narrows an effect or falls short of a spot" {
+  tilting = [100, 60].map(degrees => Lamp {
+    ..mover("M", 0),
+    beam: :moving(Head { ..plain_head, tilt: Axis { degrees: u16(degrees), max: degrees } }),
+  })
+
+  expect losses_on(tilting[0], Look { ..lit, effect: swirl })
+    == [Loss { cause: :effect_narrowed(50), points: 15 }]
+
+  expect losses_on(tilting[1], lit) == [Loss { cause: :off_spot(15), points: 13 }]
+}
+
+test "a lamp that only switches is too bright for a low level" {
+  expect losses_on(Lamp { ..par("P", 0), dimmer: 1 }, Look { ..lit, level: 60 })
+    == [Loss { cause: :wrong_level(100), points: 20 }]
+}
