@@ -1,0 +1,118 @@
+// Chooses which festival lamp stands in for each of the band's, by position and ability.
+import graph
+import ./color { Rgb }
+import ./rig { Lamp, Rig }
+import ./scoring
+import ./show { Brightness, Look, Show }
+import ./stage { Point, degrees_between }
+
+// What the show asks of one of the band's lamps. An ability that no lit cue uses isn't needed.
+// Each weight is a number of cues, in which a cue at half brightness counts as half.
+type Needs {
+  weight: F64 = 0.0,
+  color_weights: Map<Rgb, F64> = Map(),
+  spot_weights: Map<Point, F64> = Map(),
+  cues_by_brightness: Map<Brightness, Int> = Map(),
+  runs_effects: Bool = false,
+}
+
+fn Needs.of(looks: [Look]) -> Needs {
+  var needs = Needs {}
+  for look in looks {
+    if look.brightness() == 0 { continue }
+    weight = scoring.share(look.brightness())
+    needs.weight += weight
+    needs.color_weights.get_or_insert(look.color.rgb, 0.0) += weight
+    needs.spot_weights.get_or_insert(look.spot.at, 0.0) += weight
+    needs.cues_by_brightness.increment(look.brightness())
+    if look.effect is not none { needs.runs_effects = true }
+  }
+
+  needs
+}
+
+// A festival lamp. The band's lamps share their colors and spots, so each is only scored once.
+type Candidate {
+  lamp: read Lamp,
+  color_points: Map<Rgb, F64> = Map(),
+  spot_points: Map<Point, F64> = Map(),
+}
+
+fn best_miss(lamp: Lamp, spot: Point) -> F64 {
+  target = lamp.at.toward(spot)
+  match lamp.beam {
+    :fixed(focus) => degrees_between(lamp.at.toward(focus), target)
+    :moving(head) => degrees_between(head.beam(head.aim(target, head.home())), target)
+  }
+}
+
+// The points that it saves over the whole show to use this lamp, rather than none.
+fn Candidate.worth(edit self, needs: Needs, displacement: F64) -> F64 {
+  lamp = @lamp
+  var lost = needs.weight * scoring.position(displacement)
+
+  // This is charged to every cue, so that a show's one big sweep still earns it a moving lamp.
+  if needs.runs_effects and lamp.beam is :fixed(_) { lost += needs.weight * scoring.lost_effect }
+
+  for rgb, weight in needs.color_weights {
+    lost += weight
+      * @color_points.get_or_insert_by(rgb, () => scoring.hue(rgb, lamp.color.nearest(rgb).shown))
+  }
+
+  for spot, weight in needs.spot_weights {
+    lost += weight * @spot_points.get_or_insert_by(spot, () => scoring.aim(best_miss(lamp, spot)))
+  }
+
+  for brightness, cues in needs.cues_by_brightness {
+    lost += F64(cues) * scoring.level(brightness, lamp.dimmer)
+  }
+
+  needs.weight * scoring.missing_lamp - lost
+}
+
+// Gives each row at most one column, and no column twice, for the greatest total worth. A pair
+// that's worth nothing isn't made.
+fn best_pairs(worths: [List<F64>], columns: Size) -> List<Size?> {
+  claim result.size == worths.size
+  claim every pair in result {
+    if pair is some(column) { column < columns }
+  }
+
+  gains = worths.flat_map(row => row.map(worth => max(worth, 0.0)))
+  greatest = gains.max() else 0.0
+  if greatest == 0.0 { return List.filled(worths.size, none) }
+
+  // The solver wants costs in whole numbers, so the gains are spread over all of a u32.
+  costs = gains.map(gain => {
+    cost = ((1.0 - gain / greatest) * F64(u32.max_value())).round().to_int()
+    u32(cost else panic("no gain is above the greatest"))
+  })
+
+  assigned = graph.min_cost_assignment(worths.size, columns, costs)
+  List.filled_by(worths.size, row => {
+    column = Size(try assigned[row])
+    if column >= columns { panic("the solver only assigns columns that exist") }
+    if worths[row][column] > 0.0 { column } else { none }
+  })
+}
+
+// For each festival lamp, returns the position of the band's lamp that it stands in for, if any.
+// `tracks` has the looks of each of the band's lamps.
+pub fn choose_stand_ins(show: Show, tracks: [List<Look>], rig: Rig) -> List<Size?> {
+  require tracks.size == show.lamps.size
+  claim result.size == rig.lamps.size
+  claim every source in result {
+    if source is some(band_lamp) { band_lamp < show.lamps.size }
+  }
+
+  needs = tracks.map(looks => Needs.of(looks))
+  worths = rig.lamps.map(lamp => {
+    var candidate = Candidate { lamp }
+    List.filled_by(show.lamps.size, at => {
+      displacement = stage.displacement(show.stage, show.lamps[at].at, rig.stage, lamp.at)
+      candidate.worth(needs[at], displacement)
+    })
+  })
+
+  best_pairs(worths, show.lamps.size)
+}

@@ -1,0 +1,84 @@
+import ./samples { band_lamp, blue, club, dark, drums, mover, par, swirl }
+import ./stage { Stage }
+
+const lit = Look { ..dark, level: 100 }
+
+// Matches band lamps, each given by its place on the truss and its looks, with these lamps.
+fn matched(parts: [(i32, List<Look>)], lamps: List<Lamp>, stage: Stage = club) -> List<Size?> {
+  show = Show { stage: club, lamps: parts.map(part => band_lamp("band", part.0)), cues: [] }
+  choose_stand_ins(show, parts.map(part => part.1), Rig { stage, lamps })
+}
+
+test "lamps are matched by their place on the stage, whatever its size" {
+  wide = Stage { ..club, width: 2400 }
+  lamps = [mover("right", 900), mover("near", -300), mover("left", -900)]
+  expect matched([(-300, [lit]), (300, [lit])], lamps, wide) == [1, none, 0]
+}
+
+test "a row that has to shift keeps its order" {
+  parts: List<(i32, List<Look>)> = [(0, [lit]), (100, [lit]), (200, [lit])]
+  expect matched(parts, [mover("A", 100), mover("B", 200), mover("C", 300)]) == [0, 1, 2]
+}
+
+test "the able lamp goes to the part that needs it, though another is nearer" {
+  wants =
+    each(Look { ..lit, effect: swirl }, Look { ..lit, spot: drums }, Look { ..lit, color: blue })
+  expect matched([(-100, [lit]), (100, [wants])], [mover("M", -100), par("P", 100)]) == [1, 0]
+}
+
+test "one effect in a long show still earns a moving lamp" {
+  looks = List.filled(200, lit) + [Look { ..lit, effect: swirl }]
+  expect matched([(0, looks)], [par("P", 0), mover("M", 200)]) == [none, 0]
+}
+
+test "a part with low levels gets the lamp that can dim" {
+  switched = Lamp { ..par("S", 0), dimmer: 1 }
+  expect matched([(0, [Look { ..lit, level: 60 }])], [switched, par("P", 100)]) == [none, 0]
+}
+
+test "when lamps are short, the part that's used most gets one" {
+  expect matched([(0, [lit, dark, dark]), (100, [lit, lit, lit])], [mover("M", 0)]) == [1]
+}
+
+test "a lamp that's never lit takes no stand-in" {
+  expect matched([(0, [dark])], [mover("M", 0)]) == [none]
+}
+
+test "a lamp that would do more harm than good isn't used" {
+  blinder = Lamp { ..par("B", 0), beam: :fixed(Point { x: 0, y: 2000, z: 400 }) }
+  expect matched([(0, [lit])], [blinder, mover("far", 900)]) == [none, none]
+}
+
+test "either rig may be empty" {
+  expect matched([], [mover("M", 0)]) == [none]
+  expect matched([(0, [lit])], []) == []
+}
+
+// The greatest total, found by trying every way to pair the rows with the columns that aren't
+// taken.
+fn best_total(worths: [List<F64>], taken: List<Int>) -> F64 {
+  row = worths.first() else return 0.0
+  var best = best_total(worths[1..], taken)
+  for column, worth in row {
+    if not taken.has(column) {
+      best = max(best, worth + best_total(worths[1..], taken + [column]))
+    }
+  }
+
+  best
+}
+
+type Side = Int where 0 <= it <= 5
+
+test "no other pairing is worth more" (rows: Side, columns: Side, cells: [i8; 25]) {
+  worths = List.filled_by(rows, row => List.filled_by(columns, at => F64(cells[row * 5 + at])))
+  var total = 0.0, taken = Set<Int>()
+  for row, pair in best_pairs(worths, columns) {
+    column = pair else continue
+    expect not taken.has(column) and worths[row][column] > 0.0
+    taken.add(column)
+    total += worths[row][column]
+  }
+
+  expect total == best_total(worths, [])
+}
