@@ -1,0 +1,105 @@
+// Turns the band's cues into complete scenes for the festival's lamps.
+import json { Json }
+import ./matching
+import ./playing { Values }
+import ./rig { Lamp, Rig }
+import ./show { Heading, Look, Show }
+
+// `lamps` has the values of every festival lamp, in the rig's order.
+pub data Scene is Json { cue: Heading, lamps: List<Values> }
+
+// What one festival lamp has to do.
+pub data Role {
+  band_lamp: Size?,         // The position of the lamp that it stands in for. A spare has none.
+  stilled_cues: List<Int>,  // The positions of the cues that give it an effect that it can't run.
+}
+
+pub data Transfer {
+  tracks: List<List<Look>>,  // For each of the band's lamps, its look in each cue.
+  roles: List<Role>,         // For each festival lamp.
+  scenes: List<Scene>,
+}
+
+fn stilled_cues(lamp: Lamp, looks: [Look]) -> List<Int> {
+  claim every at, look in looks {
+    result.has(at) == (lamp.beam is :fixed(_) and look.effect is not none)
+  }
+
+  if lamp.beam is :moving(_) { return [] }
+  var stilled = List<Int>()
+  for at, look in looks {
+    if look.effect is not none { stilled.push(at) }
+  }
+
+  stilled
+}
+
+fn role_of(lamp: Lamp, source: Size?, tracks: [List<Look>]) -> Role {
+  band_lamp = source else return Role { band_lamp: none, stilled_cues: [] }
+  Role { band_lamp, stilled_cues: stilled_cues(lamp, tracks[band_lamp]) }
+}
+
+fn values_by_cue(lamp: Lamp, source: Size?, show: Show) -> List<Values> {
+  require if source is some(band_lamp) { band_lamp < show.lamps.size }
+  claim result.size == show.cues.size
+  claim every values in result { values.fit(lamp) }
+  claim every at, cue in show.cues {
+    if cue.heading.blackout { result[at].dimmer == 0 }
+  }
+
+  band_lamp = source else return List.filled(show.cues.size, playing.parked(lamp))
+  playing.play(lamp, show.track(band_lamp))
+}
+
+pub fn transfer(show: Show, rig: Rig) -> Transfer {
+  // The cues keep their order and their timing.
+  claim result.scenes.size == show.cues.size
+  claim every at, cue in show.cues { result.scenes[at].cue == cue.heading }
+
+  // Every scene sets every lamp, within that lamp's range.
+  claim every scene in result.scenes {
+    scene.lamps.size == rig.lamps.size and every at, lamp in rig.lamps { scene.lamps[at].fit(lamp) }
+  }
+
+  // A blackout is completely dark.
+  claim every scene in result.scenes {
+    if scene.cue.blackout {
+      every values in scene.lamps { values.dimmer == 0 }
+    }
+  }
+
+  // Each stand-in follows the band's lamp, and a spare is dark.
+  claim result.roles.size == rig.lamps.size
+  claim every role in result.roles {
+    if role.band_lamp is some(source) { source < show.lamps.size }
+  }
+
+  claim every lamp, role in result.roles {
+    every cue, scene in result.scenes {
+      match role.band_lamp {
+        some(source) => scene.lamps[lamp] == playing.play(rig.lamps[lamp], show.track(source))[cue]
+        none => scene.lamps[lamp].dimmer == 0
+      }
+    }
+  }
+
+  // An effect that a stand-in doesn't run is listed for the report.
+  claim every lamp, role in result.roles {
+    if role.band_lamp is some(source) and rig.lamps[lamp].beam is :fixed(_) {
+      every cue, look in show.track(source) {
+        role.stilled_cues.has(cue) == (look.effect is not none)
+      }
+    }
+  }
+
+  tracks = List.filled_by(show.lamps.size, lamp => show.track(lamp))
+  sources = matching.choose_stand_ins(show, tracks, rig)
+
+  roles = List.filled_by(rig.lamps.size, at => role_of(rig.lamps[at], sources[at], tracks))
+  played = List.filled_by(rig.lamps.size, at => values_by_cue(rig.lamps[at], sources[at], show))
+  scenes = List.filled_by(show.cues.size, at => {
+    Scene { cue: show.cues[at].heading, lamps: played.map(values => values[at]) }
+  })
+
+  Transfer { tracks, roles, scenes }
+}

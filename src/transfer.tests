@@ -1,0 +1,83 @@
+import ./color { Rgb }
+import ./samples { band_lamp, blue, club, cue, drums, mover, par, red, singer, solo, swirl }
+import ./show { Change, Cue, Percent, Preset }
+
+test "an effect on a fixed lamp is listed in every cue that inherits it, even a dark one" {
+  show = solo([
+    Change { level: 100 },
+    Change { effect: :start(swirl) },
+    Change { level: 0 },
+    Change { level: 100, effect: :stop },
+  ])
+
+  expect transfer(show, Rig { stage: club, lamps: [par("P", 0)] }).roles
+    == [Role { band_lamp: 0, stilled_cues: [1, 2] }]
+
+  expect transfer(show, Rig { stage: club, lamps: [par("P", 0), mover("M", 0)] }).roles
+    == [Role { band_lamp: none, stilled_cues: [] }, Role { band_lamp: 0, stilled_cues: [] }]
+}
+
+// Few choices, so that generated cues often change the same setting of the same lamp.
+type Edit = level(Percent) | red | blue | black | at_singer | at_drums | swirl | still
+type Step { lamp: Bool, change: Edit, is_blackout: Bool }
+
+fn Edit.change(self) -> Change {
+  match self {
+    :level(level) => Change { level }
+    :red => Change { color: red }
+    :blue => Change { color: blue }
+    :black => Change { color: Preset { name: "black", rgb: Rgb { red: 0, green: 0, blue: 0 } } }
+    :at_singer => Change { spot: singer }
+    :at_drums => Change { spot: drums }
+    :swirl => Change { effect: :start(swirl) }
+    :still => Change { effect: :stop }
+  }
+}
+
+// What a lamp is doing after these steps, found by searching back for each setting's last change.
+// It's the level, the red and blue parts, the tilt and whether an effect runs.
+fn model(steps: [Step], lamp: Bool) -> (Int, Int, Int, Int, Bool) {
+  own = steps.filter(step => step.lamp == lamp).map(step => step.change)
+  color = own.last_where(change => change is :red | :blue | :black)
+  spot = own.last_where(change => change is :at_singer | :at_drums)
+  effect = own.last_where(change => change is :swirl | :still)
+  leveled =
+    steps.last_where(step => step.is_blackout or (step.lamp == lamp and step.change is :level(_)))
+  level = if leveled is some(step) and not step.is_blackout and step.change is :level(set) {
+    Int(set)
+  } else {
+    0
+  }
+
+  (
+    if color is some(:black) { 0 } else { level },
+    if color is some(:blue) { 0 } else { 255 },
+    if color is some(:red) { 0 } else { 255 },
+    if spot is some(:at_drums) { 0 } else { 45 },
+    effect is some(:swirl),
+  )
+}
+
+test "able lamps in the same places show just what a plain model says" (steps: List<Step>) {
+  // Both lamps hang over the drums. The first cue lights them, so that both get a stand-in.
+  opening = [false, true].map(lamp => Step { lamp, change: :level(100), is_blackout: false })
+  all_steps = opening + steps
+  var cues = List<Cue>()
+  for at, step in all_steps {
+    cues.push(cue(at, [(if step.lamp { 1 } else { 0 }, step.change.change())], step.is_blackout))
+  }
+
+  show = Show { stage: club, lamps: [band_lamp("A", 0), band_lamp("B", 0)], cues }
+  lamps = [Lamp { ..mover("M", 0), dimmer: 100 }, Lamp { ..mover("N", 0), dimmer: 100 }]
+  done = transfer(show, Rig { stage: club, lamps })
+  expect Set.of(done.roles.filter_map(role => role.band_lamp)).size == 2
+
+  for at, scene in done.scenes {
+    for lamp, values in scene.lamps {
+      :rgb(mix) = values.color else panic("these lamps mix")
+      head = values.head else panic("these lamps move")
+      expect (values.dimmer, mix.red, mix.blue, head.tilt - 135, head.effect is not none)
+        == model(all_steps[..at + 1], done.roles[lamp].band_lamp == 1)
+    }
+  }
+}
