@@ -20,6 +20,11 @@ pub data Transfer {
   scenes: List<Scene>,
 }
 
+// The position of the festival lamp that stands in for this one of the band's.
+pub fn Transfer.stand_in(self, band_lamp: Int) -> Int? {
+  @roles.find_where(role => role.band_lamp is some(source) and source == band_lamp)
+}
+
 fn stilled_cues(lamp: Lamp, looks: [Look]) -> List<Int> {
   claim every at, look in looks {
     result.has(at) == (lamp.beam is :fixed(_) and look.effect is not none)
