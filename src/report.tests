@@ -1,0 +1,81 @@
+import ./rig { Lamp }
+import ./samples { band_lamp, blue, club, cue, dark, drums, mover, par, solo, swirl }
+import ./show { Change, Effect }
+
+fn report_on(show: Show, lamps: List<Lamp>, top: Size = 10) -> Text {
+  rig = Rig { stage: club, lamps }
+  write(show, rig, transfer.transfer(show, rig), top)
+}
+
+test "a show that loses nothing says so" {
+  expect report_on(solo([Change { level: 100 }]), [mover("M", 0), par("P", 300)]) == """
+    Stand-ins
+      Solo     on M
+      (spare)  P stays dark
+
+    Moving effects on fixed lamps
+      None.
+
+    Cues that lost the most
+      None.
+
+    """
+}
+
+test "the worst cues are explained lamp by lamp" {
+  cues = [
+    cue(1, [(0, Change { level: 100 })]),
+    cue(2, [
+      (0, Change { color: blue, spot: drums, effect: :start(swirl) }),
+      (1, Change { level: 5 }),
+    ]),
+  ]
+
+  lamps = [band_lamp("Key", 0), band_lamp("Side", 300), band_lamp("Idle", -300)]
+  expect report_on(Show { stage: club, lamps, cues }, [par("P", 80)], top: 1) == """
+    Stand-ins
+      Key   on P
+      Side  has no stand-in
+      Idle  is never lit
+
+    Moving effects on fixed lamps
+      Key on P  can't run swirl in cue 2
+
+    Cues that lost the most
+      1. Cue 2 lost 110 points
+         105  Key   no swirl, 44° off drums, blue becomes #ffffff, 10% of the stage out of place
+           5  Side  no stand-in
+      Not shown: 1 cue that lost something.
+
+    """
+}
+
+test "every effect on a fixed lamp is reported, however short the ranking is" {
+  show = solo([
+    Change { level: 100, effect: :start(swirl) },
+    Change { level: 0 },
+    Change {},
+    Change { effect: :start(Effect { ..swirl, name: "wave" }) },
+    Change { effect: :stop },
+    Change { effect: :start(swirl) },
+  ])
+
+  expect report_on(show, [par("P", 0)], top: 0).contains("""
+    Moving effects on fixed lamps
+      Solo on P  can't run swirl in cues 1 to 3, 6
+      Solo on P  can't run wave in cue 4
+
+    """)
+}
+
+test "the other kinds of loss are worded too" {
+  expect describe(:wrong_level(100), dark) == "burns at 100%"
+  expect describe(:effect_narrowed(40), Look { ..dark, effect: swirl }) == "swirl narrowed to 40%"
+}
+
+test "a name can't control the terminal" {
+  var show = solo([Change { level: 100 }])
+  show.cues[0].heading.name = "\u{1b}[2J"
+  show.lamps[0].name = "\u{1b}[2J"
+  expect not report_on(show, []).contains("\u{1b}")
+}
