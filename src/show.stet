@@ -45,7 +45,7 @@ pub data Change {
 pub type Milliseconds = Int where it >= 0
 
 // What a cue is called and when it runs. The transfer passes this through untouched.
-pub data Heading {
+pub data Heading is Json {
   number: Name,
   name: Text = "",
   delay_ms: Milliseconds = 0,
