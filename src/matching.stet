@@ -6,6 +6,11 @@ import ./scoring
 import ./show { Brightness, Look, Show }
 import ./stage { Point, degrees_between }
 
+// A fixed lamp counts for only this share of its worth in a part that has any effect, so that a
+// show's one big sweep still earns it a moving lamp. As a factor, it never makes a usable lamp
+// worse than none.
+const fixed_lamp_discount = 0.7
+
 // What the show asks of one of the band's lamps. An ability that no lit cue uses isn't needed.
 // Each weight is a number of cues, in which a cue at half brightness counts as half.
 type Needs {
@@ -13,7 +18,7 @@ type Needs {
   color_weights: Map<Rgb, F64> = Map(),
   spot_weights: Map<Point, F64> = Map(),
   cues_by_brightness: Map<Brightness, Int> = Map(),
-  runs_effects: Bool = false,
+  effect_weight: F64 = 0.0,
 }
 
 fn Needs.of(looks: [Look]) -> Needs {
@@ -25,7 +30,7 @@ fn Needs.of(looks: [Look]) -> Needs {
     needs.color_weights.get_or_insert(look.color.rgb, 0.0) += weight
     needs.spot_weights.get_or_insert(look.spot.at, 0.0) += weight
     needs.cues_by_brightness.increment(look.brightness())
-    if look.effect is not none { needs.runs_effects = true }
+    if look.effect is not none { needs.effect_weight += weight }
   }
 
   needs
@@ -50,9 +55,8 @@ fn best_miss(lamp: Lamp, spot: Point) -> F64 {
 fn Candidate.worth(edit self, needs: Needs, displacement: F64) -> F64 {
   lamp = @lamp
   var lost = needs.weight * scoring.position(displacement)
-
-  // This is charged to every cue, so that a show's one big sweep still earns it a moving lamp.
-  if needs.runs_effects and lamp.beam is :fixed(_) { lost += needs.weight * scoring.lost_effect }
+  stills_effects = needs.effect_weight > 0.0 and lamp.beam is :fixed(_)
+  if stills_effects { lost += needs.effect_weight * scoring.lost_effect }
 
   for rgb, weight in needs.color_weights {
     lost += weight
@@ -67,7 +71,8 @@ fn Candidate.worth(edit self, needs: Needs, displacement: F64) -> F64 {
     lost += F64(cues) * scoring.level(brightness, lamp.dimmer)
   }
 
-  needs.weight * scoring.missing_lamp - lost
+  saved = needs.weight * scoring.missing_lamp - lost
+  if stills_effects { saved * fixed_lamp_discount } else { saved }
 }
 
 // Gives each row at most one column, and no column twice, for the greatest total worth. A pair

@@ -31,6 +31,12 @@ test "one effect in a long show still earns a moving lamp" {
   expect matched([(0, looks)], [par("P", 0), mover("M", 200)]) == [none, 0]
 }
 
+test "one effect doesn't leave a part dark when a poor fixed lamp is all there is" {
+  poor = Look { ..lit, color: blue, spot: drums }
+  expect matched([(0, List.filled(200, poor) + [Look { ..poor, effect: swirl }])], [par("P", 0)])
+    == [0]
+}
+
 test "a part with low levels gets the lamp that can dim" {
   switched = Lamp { ..par("S", 0), dimmer: 1 }
   expect matched([(0, [Look { ..lit, level: 60 }])], [switched, par("P", 100)]) == [none, 0]
