@@ -39,6 +39,19 @@ pub spec fn Values.portray(self, look: Look) -> Bool {
     and if @head is some(head) { (head.effect is none) == (look.effect is none) } else { true }
 }
 
+spec fn Values.has_pose_of(self, other: Values) -> Bool {
+  match @head {
+    some(head) => other.head is some(held) and head.pan == held.pan and head.tilt == held.tilt
+    none => other.head is none
+  }
+}
+
+spec fn Values.has_effect_of(self, lamp: Lamp, look: Look) -> Bool {
+  (:moving(head), some(sent)) = (lamp.beam, @head) else return true
+  effect = look.effect else return sent.effect is none
+  head.accepts(sent.pose()) and sent.effect == head.motion(effect, sent.pose())
+}
+
 // A dark lamp at rest, for one that stands in for none of the band's.
 pub fn parked(lamp: Lamp) -> Values {
   claim result.fit(lamp) and result.dimmer == 0
@@ -55,6 +68,8 @@ pub fn parked(lamp: Lamp) -> Values {
 fn next_values(lamp: Lamp, look: Look, before: Values, is_new_spot: Bool) -> Values {
   proved require before.fit(lamp)
   claim result.fit(lamp) and result.portray(look)
+  claim result.has_effect_of(lamp, look)
+  claim is_new_spot or result.has_pose_of(before)
 
   head: HeadValues? = match lamp.beam {
     :fixed(_) => none
@@ -78,6 +93,17 @@ pub fn play(lamp: Lamp, looks: [Look]) -> List<Values> {
   claim result.size == looks.size
   claim every at, values in result { values.fit(lamp) and values.portray(looks[at]) }
 
+  // The level and the color come from this cue's look alone.
+  claim every at, look in looks {
+    result[at].dimmer == dimmer_value(look.brightness(), lamp.dimmer)
+      and result[at].color == lamp.color.nearest(look.color.rgb).value
+  }
+
+  // A head stays where it is for as long as its spot does.
+  claim every at in 1..looks.size {
+    if looks[at].spot == looks[at - 1].spot { result[at].has_pose_of(result[at - 1]) }
+  }
+
   // The desk's values carry forward too, for as long as the band's look does.
   claim every at in 1..looks.size {
     if looks[at] == looks[at - 1] { result[at] == result[at - 1] }
@@ -85,6 +111,9 @@ pub fn play(lamp: Lamp, looks: [Look]) -> List<Values> {
 
   var played = List<Values>(), before = parked(lamp)
   for at, look in looks {
+    invariant played.size == at and (at == 0 or before == played[at - 1])
+    invariant at == 0 or before.has_effect_of(lamp, looks[at - 1])
+
     is_new_spot = at == 0 or look.spot != looks[at - 1].spot
     before = next_values(lamp, look, before, is_new_spot)
     played.push(before)
