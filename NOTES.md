@@ -15,3 +15,18 @@ SPEC.md is a brief, so these were decided without the owner.
 5. If one of my moving effects lands on a fixed lamp, I'm told.
 6. Each lamp gives the nearest color that it has, and a moving lamp points at my spot if it can reach it.
 7. My own files are never overwritten, and the desk never gets half a file of scenes.
+
+## Other rules
+- A band lamp needs only the abilities that its lit cues use. One that's never lit gets no stand-in.
+- Stand-ins are chosen once for the whole show, to save the most points in total, so the lamps that burn most are served first. A part with any effect counts a fixed lamp at 70% of its worth.
+- A festival lamp isn't used for a part if it would lose as much as having no lamp, even if it's then spare.
+- Lamps' places are scaled to the stage, but spots aren't, since the band stands the same way on any stage.
+- A dark preset, such as #400000, is played as its full hue at a lower level, and black is off. A festival's gels and slots count for their hue alone.
+- A lamp that's lit gets a dimmer value of at least 1, so one that only switches is fully on.
+- A head takes the shortest move to a new spot. If it can't reach, it gets as near as it can.
+- An effect stays centered on its spot and keeps its period. It's narrowed where the head would run out of travel. Which way it goes around isn't kept.
+- An effect on a fixed lamp is reported even in a cue where the lamp is dark, though it costs no points there.
+- If two changes in a cue set the same thing, the later wins. Timing belongs to its own cue, and isn't inherited.
+- A blackout may set colors, aims and effects in the dark. One that sets a level above 0 is refused.
+- Unknown fields, unknown names and repeated names are refused, and then nothing is saved.
+- Cues that tie are ranked in the show's order, and a cue that lost nothing isn't ranked.
