@@ -54,7 +54,7 @@ pub fn with_stand_in(look: Look, lamp: Lamp, values: Values, displacement: F64) 
 
   miss = degrees_between(beam, lamp.at.toward(look.spot.at))
   at_full.push((:off_spot(whole(miss)), scoring.aim(miss)))
-  shown = lamp.color.nearest(look.color.rgb).shown
+  shown = lamp.color.shown(values.color)
   at_full.push((:wrong_color(shown), scoring.hue(look.color.rgb, shown)))
   at_full.push((:displaced(whole(displacement * 100.0)), scoring.position(displacement)))
 

@@ -31,7 +31,48 @@ test "a lamp with eight bits or more mixes any hue exactly" (wanted: Rgb, extra:
   expect Palette.rgb(255 + Int(extra)).nearest(wanted).shown == wanted.at_full()
 }
 
+test "a lamp whose colors only switch takes the mix that looks nearest" {
+  // Rounding each part on its own would give yellow, which is twice as far off.
+  expect Palette.rgb(1).nearest(named("#ff8000"))
+    == Substitute { value: :rgb(Mix { red: 1, green: 0, blue: 0 }), shown: named("red") }
+}
+
+// How much further off the chosen mix looks than the best of all the mixes at full strength.
+fn shortfall(wanted: Rgb, top: Top) -> Int {
+  chosen = difference(Palette.rgb(top).nearest(wanted).shown, wanted)
+  parts = List.filled_by(top + 1, step => u8((510 * step + top) / (2 * top)))
+  full = parts[top]
+  var least = Int.max_value()
+  for a in parts {
+    for b in parts {
+      for (red, green, blue) in [(full, a, b), (a, full, b), (a, b, full)] {
+        least = min(least, difference(Rgb { red, green, blue }, wanted))
+      }
+    }
+  }
+
+  chosen - least
+}
+
+type FewSteps = Int where 1 <= it <= 6
+
+test "no other mix of a very coarse lamp looks nearer" (wanted: Rgb, top: FewSteps) {
+  expect shortfall(wanted, top) == 0
+}
+
+// From seven steps up, the search can stop at a mix that's only the best of its neighbors.
+test "a finer lamp's mix is within a thousandth of its best" {
+  wanted = named(each("#ffd9a0", "#ffa000", "#00c8b4", "#ff0010", "#3a07ff", "#0dff21"))
+  expect shortfall(wanted, each(7, 15, 31, 100)) <= 1
+}
+
 test "a gel stays as it is" {
   expect Palette.gel(named("orange")).nearest(named("blue"))
     == Substitute { value: :gel, shown: named("orange") }
+}
+
+test "the value that's sent gives the color that was promised" (wanted: Rgb, top: Top) {
+  palette = each(Palette.rgb(top), wheel_of(["white", "red", "blue"]), Palette.gel(named("orange")))
+  substitute = palette.nearest(wanted)
+  expect palette.shown(substitute.value) == substitute.shown
 }
