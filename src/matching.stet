@@ -75,6 +75,24 @@ fn Candidate.worth(edit self, needs: Needs, displacement: F64) -> F64 {
   if stills_effects { saved * fixed_lamp_discount } else { saved }
 }
 
+// Whether no position is in the list twice.
+pub spec fn has_no_repeats(positions: [Size?]) -> Bool {
+  every later in 0..positions.size {
+    every earlier in 0..later {
+      positions[later] is none or positions[earlier] != positions[later]
+    }
+  }
+}
+
+// The solver promises to use each column once, but has no claim that says so.
+fn check_no_repeats(pairs: [Size?]) {
+  claim has_no_repeats(pairs)
+
+  for row, pair in pairs {
+    if pair is not none and pairs[..row].has(pair) { panic("the solver gave a column to two rows") }
+  }
+}
+
 // Gives each row at most one column, and no column twice, for the greatest total worth. A pair
 // that's worth nothing isn't made.
 fn best_pairs(worths: [List<F64>], columns: Size) -> List<Size?> {
@@ -82,6 +100,8 @@ fn best_pairs(worths: [List<F64>], columns: Size) -> List<Size?> {
   claim every pair in result {
     if pair is some(column) { column < columns }
   }
+
+  claim has_no_repeats(result)
 
   gains = worths.flat_map(row => row.map(worth => max(worth, 0.0)))
   greatest = gains.max() else 0.0
@@ -94,11 +114,14 @@ fn best_pairs(worths: [List<F64>], columns: Size) -> List<Size?> {
   })
 
   assigned = graph.min_cost_assignment(worths.size, columns, costs)
-  List.filled_by(worths.size, row => {
+  pairs: List<Size?> = List.filled_by(worths.size, row => {
     column = Size(try assigned[row])
     if column >= columns { panic("the solver only assigns columns that exist") }
     if worths[row][column] > 0.0 { column } else { none }
   })
+
+  check_no_repeats(pairs)
+  pairs
 }
 
 // For each festival lamp, returns the position of the band's lamp that it stands in for, if any.
@@ -109,6 +132,8 @@ pub fn choose_stand_ins(show: Show, tracks: [List<Look>], rig: Rig) -> List<Size
   claim every source in result {
     if source is some(band_lamp) { band_lamp < show.lamps.size }
   }
+
+  claim has_no_repeats(result)
 
   needs = tracks.map(looks => Needs.of(looks))
   worths = rig.lamps.map(lamp => {

@@ -88,3 +88,7 @@ test "no other pairing is worth more" (rows: Side, columns: Side, cells: [i8; 25
 
   expect total == best_total(worths, [])
 }
+
+test "a lamp isn't doubled, though two would suit its part equally" {
+  expect matched([(0, [lit])], [mover("M", 0), mover("N", 0)]).count(source => source == 0) == 1
+}

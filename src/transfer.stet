@@ -22,6 +22,12 @@ pub data Transfer {
 
 // The position of the festival lamp that stands in for this one of the band's.
 pub fn Transfer.stand_in(self, band_lamp: Int) -> Int? {
+  claim match result {
+    some(lamp) =>
+      0 <= lamp < @roles.size and @roles[lamp].band_lamp is some(source) and source == band_lamp
+    none => every role in @roles { not (role.band_lamp is some(source) and source == band_lamp) }
+  }
+
   @roles.find_where(role => role.band_lamp is some(source) and source == band_lamp)
 }
 
@@ -87,6 +93,16 @@ pub fn transfer(show: Show, rig: Rig) -> Transfer {
       }
     }
   }
+
+  // A band lamp has at most one stand-in, so the one that the report and the ranking look up is the
+  // only festival lamp that plays its part.
+  claim every lamp, role in result.roles {
+    if role.band_lamp is some(source) { result.stand_in(source) == lamp }
+  }
+
+  // The report and the ranking read the same looks that the scenes were made from.
+  claim result.tracks.size == show.lamps.size
+  claim every lamp in 0..show.lamps.size { result.tracks[lamp] == show.track(lamp) }
 
   // An effect that a stand-in doesn't run is listed for the report.
   claim every lamp, role in result.roles {
