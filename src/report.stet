@@ -6,6 +6,7 @@ import ./ranking { CueLoss }
 import ./rig { Rig }
 import ./show { Look, Show }
 import ./transfer { Transfer }
+import ./warnings { Run }
 
 fn indented_table(rows: [List<Text>], alignments: [unicode.Align] = []) -> List<Text> {
   unicode.format_table(rows, alignments).lines().map(line => "  {line}")
@@ -31,42 +32,22 @@ fn stand_ins(show: Show, rig: Rig, done: Transfer) -> List<Text> {
   indented_table(rows)
 }
 
-// Describes cues, given by their rising positions, as in "cues 2 to 4, 7".
-fn cue_ranges(show: Show, positions: [Int]) -> Text {
-  var ranges = List<(Int, Int)>()
-  for position in positions {
-    if edit ranges.last() is some(range) and range.1 + 1 == position {
-      range.1 = position
-    } else {
-      ranges.push((position, position))
-    }
-  }
-
-  described = ranges.map(((first, last)) => {
-    from = show.cues[first].heading.number
-    if first == last { "{from}" } else { "{from} to {show.cues[last].heading.number}" }
-  })
-
-  "{if positions.size == 1 { "cue" } else { "cues" }} {described.join(", ")}"
+fn run_text(show: Show, run: Run) -> Text {
+  from = show.cues[run.first].heading.number
+  if run.first == run.last { "{from}" } else { "{from} to {show.cues[run.last].heading.number}" }
 }
 
-fn effect_name(look: Look) -> Text { (look.effect else panic("this look runs an effect")).name }
+// Describes cues, as in "cues 2 to 4, 7".
+fn cue_ranges(show: Show, runs: [Run]) -> Text {
+  noun = if runs is [only] and only.first == only.last { "cue" } else { "cues" }
+  "{noun} {runs.map(run => run_text(show, run)).join(", ")}"
+}
 
 fn stilled_effects(show: Show, rig: Rig, done: Transfer) -> List<Text> {
-  var rows = List<List<Text>>()
-  for at, role in done.roles {
-    band_lamp = role.band_lamp else continue
-    for effect, cues in role.stilled_cues.group_by(
-      cue => effect_name(done.tracks[band_lamp][cue])
-    ) {
-      rows.push([
-        "{show.lamps[band_lamp].name} on {rig.lamps[at].name}",
-        "can't run {effect} in {cue_ranges(show, cues)}",
-      ])
-    }
-  }
-
-  indented_table(rows)
+  indented_table(warnings.find(done).map(warning => [
+    "{show.lamps[warning.band_lamp].name} on {rig.lamps[warning.lamp].name}",
+    "can't run {warning.effect} in {cue_ranges(show, warning.runs)}",
+  ]))
 }
 
 fn describe(cause: Cause, look: Look) -> Text {
@@ -76,8 +57,8 @@ fn describe(cause: Cause, look: Look) -> Text {
     :wrong_level(percent) => "burns at {percent}%"
     :wrong_color(shown) => "{look.color.name} becomes {shown}"
     :off_spot(degrees) => "{degrees}° off {look.spot.name}"
-    :effect_lost => "no {effect_name(look)}"
-    :effect_narrowed(percent) => "{effect_name(look)} narrowed to {percent}%"
+    :effect_lost => "no {look.effect_name()}"
+    :effect_narrowed(percent) => "{look.effect_name()} narrowed to {percent}%"
   }
 }
 

@@ -32,6 +32,8 @@ pub fn Look.brightness(self) -> Brightness {
   @level * Int(@color.rgb.peak())
 }
 
+pub fn Look.effect_name(self) -> Text { (@effect else panic("this look runs an effect")).name }
+
 pub type EffectChange = start(Effect) | stop
 
 // What a cue records for one lamp. Whatever is none is inherited.

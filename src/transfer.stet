@@ -36,6 +36,8 @@ fn stilled_cues(lamp: Lamp, looks: [Look]) -> List<Int> {
     result.has(at) == (lamp.beam is :fixed(_) and look.effect is not none)
   }
 
+  claim every cue in result { 0 <= cue < looks.size }
+
   if lamp.beam is :moving(_) { return [] }
   var stilled = List<Int>()
   for at, look in looks {
@@ -46,6 +48,13 @@ fn stilled_cues(lamp: Lamp, looks: [Look]) -> List<Int> {
 }
 
 fn role_of(lamp: Lamp, source: Size?, tracks: [List<Look>]) -> Role {
+  claim every cue in result.stilled_cues {
+    lamp.beam is :fixed(_)
+      and source is some(part)
+      and part < tracks.size
+      and 0 <= cue < tracks[part].size
+  }
+
   band_lamp = source else return Role { band_lamp: none, stilled_cues: [] }
   Role { band_lamp, stilled_cues: stilled_cues(lamp, tracks[band_lamp]) }
 }
@@ -110,6 +119,13 @@ pub fn transfer(show: Show, rig: Rig) -> Transfer {
       every cue, look in show.track(source) {
         role.stilled_cues.has(cue) == (look.effect is not none)
       }
+    }
+  }
+
+  // Nothing else is listed.
+  claim every lamp, role in result.roles {
+    every cue in role.stilled_cues {
+      rig.lamps[lamp].beam is :fixed(_) and 0 <= cue < show.cues.size
     }
   }
 

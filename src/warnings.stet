@@ -1,0 +1,117 @@
+// Gathers the moving effects that landed on fixed lamps, for the report to word.
+import ./show { Look }
+import ./transfer { Transfer }
+
+// Cues that follow each other, given by the positions of the first and the last.
+pub data Run { first: Int, last: Int }
+
+// An effect that a stand-in can't run. `lamp` and `band_lamp` are positions in their rigs.
+pub data Warning { lamp: Int, band_lamp: Int, effect: Text, runs: List<Run> }
+
+pub spec fn covers(runs: [Run], cue: Int) -> Bool {
+  any run in runs { run.first <= cue <= run.last }
+}
+
+// Whether the look at this position runs the effect of this name.
+pub spec fn runs_effect(looks: [Look], cue: Int, name: Str) -> Bool {
+  0 <= cue < looks.size and looks[cue].effect is some(effect) and effect.name == name
+}
+
+fn runs_of(cues: [Int]) -> List<Run> {
+  claim every cue: Int { covers(result, cue) == cues.has(cue) }
+  claim every run in result { run.first <= run.last }
+
+  var runs = List<Run>()
+  for at, cue in cues {
+    invariant every run in runs { run.first <= run.last }
+    invariant every other: Int { covers(runs, other) == cues[..at].has(other) }
+
+    if edit runs.last() is some(run) and run.last + 1 == cue {
+      run.last = cue
+    } else {
+      runs.push(Run { first: cue, last: cue })
+    }
+  }
+
+  runs
+}
+
+// One warning for each effect that the lamp is given in these cues.
+fn for_lamp(lamp: Int, band_lamp: Int, looks: [Look], cues: [Int]) -> List<Warning> {
+  claim every cue in cues {
+    any warning in result {
+      runs_effect(looks, cue, warning.effect) and covers(warning.runs, cue)
+    }
+  }
+
+  claim every warning in result {
+    warning.lamp == lamp and warning.band_lamp == band_lamp and every cue: Int {
+      if covers(warning.runs, cue) { cues.has(cue) and runs_effect(looks, cue, warning.effect) }
+    }
+  }
+
+  groups = cues.group_by(cue => looks[cue].effect_name())
+  prove every cue in cues { runs_effect(looks, cue, looks[cue].effect_name()) }
+  prove every cue in cues {
+    groups.get(looks[cue].effect_name()) is some(group) and group.has(cue)
+  }
+
+  prove every effect, group in groups {
+    every cue in group { cues.has(cue) and runs_effect(looks, cue, effect) }
+  }
+
+  entries = groups.entry_list()
+  prove every cue in cues {
+    any entry in entries { runs_effect(looks, cue, entry.key) and entry.value.has(cue) }
+  }
+
+  warnings =
+    entries.map(group => Warning { lamp, band_lamp, effect: group.key, runs: runs_of(group.value) })
+  prove every at, entry in entries {
+    warnings[at].effect == entry.key and every cue in entry.value { covers(warnings[at].runs, cue) }
+  }
+
+  warnings
+}
+
+// Whether the warning says that this lamp can't run the effect that its part has in this cue.
+pub spec fn Warning.is_about(self, done: Transfer, lamp: Int, cue: Int) -> Bool {
+  @lamp == lamp
+    and 0 <= lamp < done.roles.size
+    and done.roles[lamp].band_lamp is some(source)
+    and @band_lamp == source
+    and source < done.tracks.size
+    and runs_effect(done.tracks[source], cue, @effect)
+    and covers(@runs, cue)
+}
+
+pub fn find(done: Transfer) -> List<Warning> {
+  // No stilled effect is left out.
+  claim every lamp, role in done.roles {
+    every cue in role.stilled_cues {
+      role.band_lamp is none or any warning in result { warning.is_about(done, lamp, cue) }
+    }
+  }
+
+  // None is made up.
+  claim every warning in result {
+    every cue: Int {
+      if covers(warning.runs, cue) {
+        warning.is_about(done, warning.lamp, cue) and done.roles[warning.lamp].stilled_cues.has(cue)
+      }
+    }
+  }
+
+  var warnings = List<Warning>()
+  for lamp, role in done.roles {
+    band_lamp = role.band_lamp else continue
+    warnings += for_lamp(lamp, band_lamp, done.tracks[band_lamp], role.stilled_cues)
+  }
+
+  warnings
+}
+
+test "cues that follow each other make one run" {
+  expect runs_of([0, 1, 2, 5, 7, 8])
+    == [Run { first: 0, last: 2 }, Run { first: 5, last: 5 }, Run { first: 7, last: 8 }]
+}
