@@ -6,7 +6,7 @@ import ./ranking { CueLoss }
 import ./rig { Rig }
 import ./show { Look, Show }
 import ./transfer { Transfer }
-import ./warnings { Run }
+import ./warnings { Run, Warning }
 
 fn indented_table(rows: [List<Text>], alignments: [unicode.Align] = []) -> List<Text> {
   unicode.format_table(rows, alignments).lines().map(line => "  {line}")
@@ -32,22 +32,71 @@ fn stand_ins(show: Show, rig: Rig, done: Transfer) -> List<Text> {
   indented_table(rows)
 }
 
+// What the file calls the cue at this position.
+spec fn cue_number(show: Show, position: Int) -> [u8] {
+  if show.cues.get(position) is some(cue) { cue.heading.number.bytes } else { [] }
+}
+
+spec fn run_words(show: Show, run: Run) -> [u8] {
+  first = cue_number(show, run.first)
+  if run.first == run.last { first } else { first + " to " + cue_number(show, run.last) }
+}
+
+// Whether the line names the warning's two lamps, its effect and its cues, and nothing else.
+pub spec fn says(line: [u8], warning: Warning, show: Show, rig: Rig) -> Bool {
+  any gap: Size { says_with_gap(line, warning, show, rig, gap) }
+}
+
+spec fn says_with_gap(line: [u8], warning: Warning, show: Show, rig: Rig, gap: Int) -> Bool {
+  band_lamp = show.lamps.get(warning.band_lamp) else return false
+  lamp = rig.lamps.get(warning.lamp) else return false
+  lamps = "  ".bytes + band_lamp.name + " on " + lamp.name + "  "
+  start = lamps + " ".repeat(gap) + "can't run " + warning.effect + " in "
+  cues = warning.runs.map(run => run_words(show, run)).join(", ")
+  line == start + "cue " + cues or line == start + "cues " + cues
+}
+
+pub spec fn has_line(text: [u8], line: [u8]) -> Bool { text.contains("\n".bytes + line + "\n") }
+
 fn run_text(show: Show, run: Run) -> Text {
+  claim result == run_words(show, run)
+
   from = show.cues[run.first].heading.number
   if run.first == run.last { "{from}" } else { "{from} to {show.cues[run.last].heading.number}" }
 }
 
 // Describes cues, as in "cues 2 to 4, 7".
 fn cue_ranges(show: Show, runs: [Run]) -> Text {
+  spec cues = runs.map(run => run_words(show, run)).join(", ")
+  claim result == "cue ".bytes + cues or result == "cues ".bytes + cues
+
   noun = if runs is [only] and only.first == only.last { "cue" } else { "cues" }
   "{noun} {runs.map(run => run_text(show, run)).join(", ")}"
 }
 
-fn stilled_effects(show: Show, rig: Rig, done: Transfer) -> List<Text> {
-  indented_table(warnings.find(done).map(warning => [
-    "{show.lamps[warning.band_lamp].name} on {rig.lamps[warning.lamp].name}",
-    "can't run {warning.effect} in {cue_ranges(show, warning.runs)}",
-  ]))
+fn lamp_pair(show: Show, rig: Rig, warning: Warning) -> Text {
+  "{show.lamps[warning.band_lamp].name} on {rig.lamps[warning.lamp].name}"
+}
+
+fn printed_width(text: Str) -> Int { unicode.display_width(printable(text)) }
+
+fn warning_line(show: Show, rig: Rig, warning: Warning, pair_width: Int) -> Text {
+  claim says(result, warning, show, rig)
+
+  pair = lamp_pair(show, rig, warning)
+  gap = Size(pair_width - printed_width(pair))
+  line = "  {pair}  {" ".repeat(gap)}can't run {warning.effect} in {cue_ranges(show, warning.runs)}"
+  prove says_with_gap(line, warning, show, rig, gap)
+  line
+}
+
+// These columns are lined up here, since `format_table` has no claim that it keeps every cell.
+pub fn warning_lines(show: Show, rig: Rig, found: [Warning]) -> List<Text> {
+  claim result.size == found.size
+  claim every at, warning in found { says(result[at], warning, show, rig) }
+
+  pair_width = found.map(warning => printed_width(lamp_pair(show, rig, warning))).max() else 0
+  found.map(warning => warning_line(show, rig, warning, pair_width))
 }
 
 fn describe(cause: Cause, look: Look) -> Text {
@@ -87,22 +136,60 @@ fn worst_cues(show: Show, rig: Rig, done: Transfer, top: Size) -> List<Text> {
   lines
 }
 
-// Names come from other people's files, so they can't be allowed to control the terminal.
-fn section(title: Str, lines: [Text]) -> Text {
-  body = if lines.is_empty() {
-    "  None."
-  } else {
-    lines.map(printf.replace_control_chars).join("\n")
-  }
+// Names come from other people's files, so they can't be allowed to control the terminal. The
+// direction marks that are common in Hebrew and Arabic are dropped, as `format_table` drops them.
+pub fn printable(line: Str) -> Text {
+  claim result == line or line.chars.remaining().any(c => c.is_unsafe_to_print())
+  claim every byte in result.bytes { byte >= ' ' and byte != 127 }
 
+  safe = printf.replace_control_chars(line)
+  if safe == line { return safe }
+  printf.replace_control_chars(
+    line.replace("\u{200e}", "").replace("\u{200f}", "").replace("\u{61c}", "")
+  )
+}
+
+fn section(title: Str, lines: [Text]) -> Text {
+  claim every line in lines { has_line(result, printable(line)) }
+
+  body = if lines.is_empty() { "  None." } else { lines.map(printable).join("\n") }
   "{title}\n{body}\n"
 }
 
-// `top` shortens only the ranking. Every effect on a fixed lamp is always listed.
 pub fn write(show: Show, rig: Rig, done: Transfer, top: Size) -> Text {
-  [
-    section("Stand-ins", stand_ins(show, rig, done)),
-    section("Moving effects on fixed lamps", stilled_effects(show, rig, done)),
-    section("Cues that lost the most", worst_cues(show, rig, done, top)),
-  ].join("\n")
+  // Every warning has its line, since `top` shortens only the ranking.
+  claim every line in warning_lines(show, rig, warnings.find(done)) {
+    has_line(result, printable(line))
+  }
+
+  pairs = section("Stand-ins", stand_ins(show, rig, done))
+  effects = section("Moving effects on fixed lamps", warning_lines(show, rig, warnings.find(done)))
+  worst = section("Cues that lost the most", worst_cues(show, rig, done, top))
+  "{pairs}\n{effects}\n{worst}"
+}
+
+// A moving effect is never given to a fixed lamp without a report. Whichever cue it's in, a line
+// of the report names both lamps, the effect, and a run of cues that includes this one.
+pub proof fn reports_every_stilled_effect(show: Show, rig: Rig, top: Size, lamp: Size, cue: Size) {
+  require lamp < rig.lamps.size and rig.lamps[lamp].beam is :fixed(_) and cue < show.cues.size
+  require transfer.transfer(show, rig) returns _
+
+  done = transfer.transfer(show, rig)
+  claim if write(show, rig, done, top) returns report
+      and done.roles[lamp].band_lamp is some(source)
+      and show.track(source)[cue].effect is some(effect) {
+    any at, warning in warnings.find(done) {
+      line = warning_lines(show, rig, warnings.find(done))[at]
+      warning.lamp == lamp
+        and warning.band_lamp == source
+        and warning.effect == effect.name
+        and warnings.covers(warning.runs, cue)
+        and says(line, warning, show, rig)
+        and has_line(report, printable(line))
+    }
+  }
+
+  if done.roles[lamp].band_lamp is some(source) {
+    prove done.tracks[source][cue].effect is none or done.roles[lamp].stilled_cues.has(cue)
+  }
 }

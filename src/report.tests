@@ -79,3 +79,20 @@ test "a name can't control the terminal" {
   show.lamps[0].name = "\u{1b}[2J"
   expect not report_on(show, []).contains("\u{1b}")
 }
+
+test "warnings line up on the screen, and a name can't break or forge one" {
+  wave = Effect { ..swirl, name: "wa\nve" }
+  changes = [
+    (0, Change { level: 100, effect: :start(swirl) }),
+    (1, Change { level: 100, effect: :start(wave) }),
+  ]
+
+  lamps = [band_lamp("照明", -100), band_lamp("\u{200f}Side\tlight", 100)]
+  show = Show { stage: club, lamps, cues: [cue(7, changes)] }
+  expect report_on(show, [par("Right", 100), par("Left", -100)]).contains("""
+    Moving effects on fixed lamps
+      Side\u{fffd}light on Right  can't run wa\u{fffd}ve in cue 7
+      照明 on Left         can't run swirl in cue 7
+
+    """)
+}
