@@ -27,12 +27,23 @@ fn whole(number: F64) -> Int { number.round().to_int() else panic("it's a small 
 
 // The losses of a lamp that has no stand-in.
 pub fn without_stand_in(look: Look) -> List<Loss> {
+  claim result.is_empty() == (look.brightness() == 0)
+  claim every loss in result { loss.cause is :missing and loss.points > 0 }
+
   if look.brightness() == 0 { return [] }
   [Loss { cause: :missing, points: at_brightness(scoring.missing_lamp, look) }]
 }
 
 // Compares the look with what the stand-in does when it's sent `values`.
 pub fn with_stand_in(look: Look, lamp: Lamp, values: Values, displacement: F64) -> List<Loss> {
+  claim if look.brightness() == 0 { result.is_empty() }
+  claim every loss in result { loss.points > 0 }
+
+  // However faint the lamp is, an effect that it can't run counts.
+  claim if look.brightness() > 0 and look.effect is not none and lamp.beam is :fixed(_) {
+    any loss in result { loss.cause is :effect_lost }
+  }
+
   if look.brightness() == 0 { return [] }
 
   var at_full = List<(Cause, F64)>()
@@ -64,6 +75,15 @@ pub fn with_stand_in(look: Look, lamp: Lamp, values: Values, displacement: F64) 
     points: whole(scoring.level(look.brightness(), lamp.dimmer)),
   })
 
+  prove if look.effect is not none and lamp.beam is :fixed(_) {
+    at_full[0].0 is :effect_lost and identical(at_full[0].1, scoring.lost_effect)
+  }
+
+  prove if look.effect is not none and lamp.beam is :fixed(_) {
+    losses[0].cause is :effect_lost and losses[0].points == at_brightness(scoring.lost_effect, look)
+  }
+
+  prove at_brightness(scoring.lost_effect, look) > 0
   losses.retain(loss => loss.points > 0)
   losses
 }
