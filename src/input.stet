@@ -15,10 +15,21 @@ pub fn decode<T: Json + Owned>(text: Str) -> T {
   }
 }
 
+pub spec fn are_distinct(names: [Text]) -> Bool {
+  every later in 0..names.size {
+    every earlier in 0..later { names[earlier] != names[later] }
+  }
+}
+
 // `kind` says what the names belong to, in the plural.
 pub fn refuse_repeats(kind: Str, names: [Text]) {
+  claim succeeds == are_distinct(names)
+
   var seen = Set<Text>()
-  for name in names {
+  for at, name in names {
+    invariant every other: Text { seen.has(other) == names[..at].has(other) }
+    invariant are_distinct(names[..at])
+
     if seen.has(name) { fail Invalid { message: "two {kind} are called \"{name}\"" } }
     seen.add(name)
   }

@@ -1,4 +1,6 @@
 // Reads the band's show, and replaces each name in it with what the name stands for.
+part show_meaning
+
 import json { Json }
 import ./color { Rgb }
 import ./input { Invalid }
@@ -54,6 +56,8 @@ fn ShowFile.effect_change(self, name: Str) -> EffectChange {
 }
 
 fn ShowFile.lamp(self, entry: LampEntry) -> BandLamp {
+  claim if succeeds { @means_lamp(entry, result) }
+
   preset = match entry.color {
     some(name) => @preset(name)
     none => Preset { name: "white", rgb: color.white }
@@ -72,15 +76,38 @@ fn ShowFile.record(self, entry: ChangeEntry, edit change: Change) {
 }
 
 fn ShowFile.cue(self, entry: CueEntry, lamp_positions: Map<Text, Int>) -> Cue {
+  proved require every name, lamp in lamp_positions {
+    every other_name, other in lamp_positions { lamp != other or name == other_name }
+  }
+
+  claim if succeeds { entry.has_heading(result.heading) }
+  claim if succeeds {
+    every name, lamp in lamp_positions {
+      @means_change(settings_for(name, entry.changes), result.changes.get(lamp) else Change {})
+    }
+  }
+
   var changes = Map<Int, Change>()
-  for change in entry.changes {
+  for done, change in entry.changes {
+    invariant every name, lamp in lamp_positions {
+      @means_change(settings_for(name, entry.changes[..done]), changes.get(lamp) else Change {})
+    }
+
     if entry.blackout and change.level is some(level) and level > 0 {
       fail Invalid { message: "a blackout can't set a level above 0" }
     }
 
     if change.lamps.is_empty() { fail Invalid { message: "a change names no lamps" } }
 
-    for name in change.lamps {
+    for named, name in change.lamps {
+      invariant every other, lamp in lamp_positions {
+        before = settings_for(other, entry.changes[..done])
+        @means_change(
+          if change.lamps[..named].has(other) { before.under(change) } else { before },
+          changes.get(lamp) else Change {},
+        )
+      }
+
       lamp = lamp_positions.get(name) else fail unknown("lamp", name)
       @record(change, edit changes.get_or_insert(lamp, Change {}))
     }
@@ -90,8 +117,9 @@ fn ShowFile.cue(self, entry: CueEntry, lamp_positions: Map<Text, Int>) -> Cue {
   Cue { heading: Heading { number, name, delay_ms, fade_ms, follow_ms, blackout }, changes }
 }
 
-pub fn parse(text: Str) -> Show {
-  file = input.decode<ShowFile>(text)
+fn resolve(file: ShowFile) -> Show {
+  claim if succeeds { file.means(result) }
+
   input.refuse_repeats("lamps", file.lamps.map(lamp => "{lamp.name}"))
   input.refuse_repeats("cues", file.cues.map(cue => "{cue.number}"))
   if file.effects.has(no_effect) {
@@ -100,6 +128,13 @@ pub fn parse(text: Str) -> Show {
 
   var lamps = List<BandLamp>(), lamp_positions = Map<Text, Int>()
   for position, entry in file.lamps {
+    invariant lamps.size == position
+    invariant every at in 0..position { file.means_lamp(file.lamps[at], lamps[at]) }
+    invariant every at in 0..position { lamp_positions.get(file.lamps[at].name) == at }
+    invariant every name, at in lamp_positions {
+      0 <= at < position and file.lamps[at].name == name
+    }
+
     lamp = file.lamp(entry) catch e { fail Invalid { message: "lamp {entry.name}: {e.message}" } }
     lamps.push(lamp)
     lamp_positions[entry.name] = position
@@ -110,4 +145,13 @@ pub fn parse(text: Str) -> Show {
   })
 
   Show { stage: file.stage, lamps, cues }
+}
+
+pub fn parse(text: Str) -> Show {
+  // The show has the file's lamps and cues, in the file's order and with all that it says of them.
+  claim if succeeds {
+    input.decode<ShowFile>(text) returns file and file.means(result)
+  }
+
+  resolve(input.decode<ShowFile>(text))
 }

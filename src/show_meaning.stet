@@ -1,0 +1,93 @@
+// What a show's file means, for the claims of its reader.
+part of show_file
+
+// What a cue says of one lamp, in the file's own words.
+spec data Settings { level: Percent?, color: Text?, aim: Text?, effect: Text? }
+
+spec fn Settings.under(self, later: ChangeEntry) -> Settings {
+  Settings {
+    level: later.level else @level,
+    color: later.color else @color,
+    aim: later.aim else @aim,
+    effect: later.effect else @effect,
+  }
+}
+
+// Each setting comes from the last change that names the lamp and gives that setting.
+spec fn settings_for(lamp: Text, changes: [ChangeEntry]) -> Settings {
+  last = changes.last() else return Settings { level: none, color: none, aim: none, effect: none }
+  earlier = settings_for(lamp, changes[..changes.size - 1])
+  if last.lamps.has(lamp) { earlier.under(last) } else { earlier }
+}
+
+spec fn ShowFile.means_preset(self, name: Text, preset: Preset) -> Bool {
+  preset.name == name and @colors.get(name) == preset.rgb
+}
+
+spec fn ShowFile.means_spot(self, name: Text, spot: Spot) -> Bool {
+  spot.name == name and @spots.get(name) == spot.at
+}
+
+spec fn ShowFile.means_effect(self, name: Text, change: EffectChange) -> Bool {
+  :start(effect) = change else return name == "off"
+  entry = @effects.get(name) else return false
+  name != "off"
+    and effect.name == name
+    and effect.shape == entry.shape
+    and effect.pan == entry.pan
+    and effect.tilt == entry.tilt
+    and effect.period_ms == entry.period_ms
+}
+
+// Whether the change sets just what the file does, and to what each name stands for.
+spec fn ShowFile.means_change(self, settings: Settings, change: Change) -> Bool {
+  change.level == settings.level
+    and match settings.color {
+      some(name) => change.color is some(preset) and @means_preset(name, preset)
+      none => change.color is none
+    }
+    and match settings.aim {
+      some(name) => change.spot is some(spot) and @means_spot(name, spot)
+      none => change.spot is none
+    }
+    and match settings.effect {
+      some(name) => change.effect is some(effect) and @means_effect(name, effect)
+      none => change.effect is none
+    }
+}
+
+// A lamp starts dark and still, on its spot, and white unless the file gives it a color.
+spec fn ShowFile.means_lamp(self, entry: LampEntry, lamp: BandLamp) -> Bool {
+  lamp.name == entry.name
+    and lamp.at == entry.at
+    and lamp.start.level == 0
+    and lamp.start.effect is none
+    and @means_spot(entry.aim, lamp.start.spot)
+    and match entry.color {
+      some(name) => @means_preset(name, lamp.start.color)
+      none => lamp.start.color.rgb == Rgb { red: 255, green: 255, blue: 255 }
+    }
+}
+
+spec fn CueEntry.has_heading(self, heading: Heading) -> Bool {
+  heading.number == @number
+    and heading.name == @name
+    and heading.delay_ms == @delay_ms
+    and heading.fade_ms == @fade_ms
+    and heading.follow_ms == @follow_ms
+    and heading.blackout == @blackout
+}
+
+spec fn ShowFile.means_cue(self, entry: CueEntry, cue: Cue) -> Bool {
+  entry.has_heading(cue.heading) and every at, lamp in @lamps {
+    @means_change(settings_for(lamp.name, entry.changes), cue.changes.get(at) else Change {})
+  }
+}
+
+spec fn ShowFile.means(self, show: Show) -> Bool {
+  show.stage == @stage
+    and show.lamps.size == @lamps.size
+    and show.cues.size == @cues.size
+    and (every at, entry in @lamps { @means_lamp(entry, show.lamps[at]) })
+    and every at, entry in @cues { @means_cue(entry, show.cues[at]) }
+}
