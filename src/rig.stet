@@ -15,6 +15,14 @@ pub data Lamp { name: Name, at: Point, dimmer: Top, color: Palette, beam: Beam }
 pub data Rig is Json { stage: Stage, lamps: List<Lamp> }
 
 pub fn parse(text: Str) -> Rig {
+  // The checks change nothing, and a name in the scenes is only ever one lamp's.
+  claim if succeeds { result == input.decode<Rig>(text) }
+  claim if succeeds {
+    every later in 0..result.lamps.size {
+      every earlier in 0..later { result.lamps[earlier].name != result.lamps[later].name }
+    }
+  }
+
   rig = input.decode<Rig>(text)
   input.refuse_repeats("lamps", rig.lamps.map(lamp => "{lamp.name}"))
   for lamp in rig.lamps {

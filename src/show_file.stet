@@ -56,6 +56,7 @@ fn ShowFile.effect_change(self, name: Str) -> EffectChange {
 }
 
 fn ShowFile.lamp(self, entry: LampEntry) -> BandLamp {
+  claim succeeds == @allows_lamp(entry)
   claim if succeeds { @means_lamp(entry, result) }
 
   preset = match entry.color {
@@ -80,6 +81,8 @@ fn ShowFile.cue(self, entry: CueEntry, lamp_positions: Map<Text, Int>) -> Cue {
     every other_name, other in lamp_positions { lamp != other or name == other_name }
   }
 
+  proved require every name: Text { lamp_positions.has(name) == @has_lamp(name) }
+  claim succeeds == @allows_cue(entry)
   claim if succeeds { entry.has_heading(result.heading) }
   claim if succeeds {
     every name, lamp in lamp_positions {
@@ -89,6 +92,7 @@ fn ShowFile.cue(self, entry: CueEntry, lamp_positions: Map<Text, Int>) -> Cue {
 
   var changes = Map<Int, Change>()
   for done, change in entry.changes {
+    invariant every earlier in entry.changes[..done] { @allows_change(earlier, entry.blackout) }
     invariant every name, lamp in lamp_positions {
       @means_change(settings_for(name, entry.changes[..done]), changes.get(lamp) else Change {})
     }
@@ -100,6 +104,8 @@ fn ShowFile.cue(self, entry: CueEntry, lamp_positions: Map<Text, Int>) -> Cue {
     if change.lamps.is_empty() { fail Invalid { message: "a change names no lamps" } }
 
     for named, name in change.lamps {
+      invariant named == 0 or @knows_settings(change)
+      invariant every earlier in change.lamps[..named] { @has_lamp(earlier) }
       invariant every other, lamp in lamp_positions {
         before = settings_for(other, entry.changes[..done])
         @means_change(
@@ -118,6 +124,7 @@ fn ShowFile.cue(self, entry: CueEntry, lamp_positions: Map<Text, Int>) -> Cue {
 }
 
 fn resolve(file: ShowFile) -> Show {
+  claim succeeds == file.is_valid()
   claim if succeeds { file.means(result) }
 
   input.refuse_repeats("lamps", file.lamps.map(lamp => "{lamp.name}"))
@@ -129,6 +136,7 @@ fn resolve(file: ShowFile) -> Show {
   var lamps = List<BandLamp>(), lamp_positions = Map<Text, Int>()
   for position, entry in file.lamps {
     invariant lamps.size == position
+    invariant every at in 0..position { file.allows_lamp(file.lamps[at]) }
     invariant every at in 0..position { file.means_lamp(file.lamps[at], lamps[at]) }
     invariant every at in 0..position { lamp_positions.get(file.lamps[at].name) == at }
     invariant every name, at in lamp_positions {
@@ -152,6 +160,9 @@ pub fn parse(text: Str) -> Show {
   claim if succeeds {
     input.decode<ShowFile>(text) returns file and file.means(result)
   }
+
+  // Once its JSON has been read, a show is accepted just when it's valid.
+  claim if input.decode<ShowFile>(text) returns file { succeeds == file.is_valid() }
 
   resolve(input.decode<ShowFile>(text))
 }

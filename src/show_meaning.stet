@@ -91,3 +91,41 @@ spec fn ShowFile.means(self, show: Show) -> Bool {
     and (every at, entry in @lamps { @means_lamp(entry, show.lamps[at]) })
     and every at, entry in @cues { @means_cue(entry, show.cues[at]) }
 }
+
+spec fn ShowFile.allows_lamp(self, entry: LampEntry) -> Bool {
+  @spots.has(entry.aim) and if entry.color is some(name) { @colors.has(name) } else { true }
+}
+
+spec fn ShowFile.knows_settings(self, entry: ChangeEntry) -> Bool {
+  (if entry.color is some(name) { @colors.has(name) } else { true })
+    and (if entry.aim is some(name) { @spots.has(name) } else { true })
+    and if entry.effect is some(name) { name == "off" or @effects.has(name) } else { true }
+}
+
+spec fn ShowFile.has_lamp(self, name: Text) -> Bool {
+  any lamp in @lamps { lamp.name == name }
+}
+
+spec fn ShowFile.allows_change(self, change: ChangeEntry, is_blackout: Bool) -> Bool {
+  @knows_settings(change)
+    and change.lamps.size > 0
+    and (not is_blackout or (change.level else 0) == 0)
+    and every name in change.lamps { @has_lamp(name) }
+}
+
+spec fn ShowFile.allows_cue(self, entry: CueEntry) -> Bool {
+  every change in entry.changes { @allows_change(change, entry.blackout) }
+}
+
+// Whether each name stands for exactly one thing, each change has a lamp, and no blackout is lit.
+spec fn ShowFile.is_valid(self) -> Bool {
+  (every later in 0..@lamps.size {
+    every earlier in 0..later { @lamps[earlier].name != @lamps[later].name }
+  })
+    and (every later in 0..@cues.size {
+      every earlier in 0..later { @cues[earlier].number != @cues[later].number }
+    })
+    and not @effects.has("off")
+    and (every entry in @lamps { @allows_lamp(entry) })
+    and every entry in @cues { @allows_cue(entry) }
+}
