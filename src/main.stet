@@ -47,9 +47,53 @@ fn load<T: Owned>(file: cli.File, out: cli.File, parse: fn(Str) -> T fails Inval
   }
 }
 
+spec fn is_apart(input: Path, out: Path) -> Bool {
+  any io.is_same_file(first, second) returned is_same {
+    first == input and second == out and not is_same
+  }
+}
+
+// The only file that's ever written is the one that `run` saves the scenes in.
+claim never uses files except [files.read, save]
+claim never uses save except [run]
+
+// A regular file is replaced whole or not at all.
+fn save(out: Path, text: Str) {
+  claim never uses files except [io.save_or_print]
+  claim before io.save_or_print(path, _) { path == out }
+
+  io.save_or_print(out, add => add(text))
+}
+
 fn run(options: Options) {
   // Nobody gets scenes without the report that goes with them.
   claim before io.save_or_print(_, _) { io.write_stdout returned _ }
+
+  // Both are of one transfer, of the show and the rig in the files that the command line names.
+  claim before save(_, scenes) {
+    any io.read_text(show_path, _) returned show_text {
+      any io.read_text(rig_path, _) returned rig_text {
+        any io.write_stdout(printed) returned _ {
+          show_path == options.show.path()
+            and rig_path == options.festival.path()
+            and show_file.parse(show_text) returns show
+            and rig.parse(rig_text) returns festival
+            and printed
+              == report.write(show, festival, transfer.transfer(show, festival), options.top)
+            and scenes == scene_file.encode(transfer.transfer(show, festival).scenes)
+        }
+      }
+    }
+  }
+
+  // The scenes go to --out, and only once it has been found to be neither of those files.
+  claim before save(out, _) {
+    out == options.out.path()
+      and is_apart(options.show.path(), out)
+      and is_apart(options.festival.path(), out)
+  }
+
+  claim if succeeds { save returned _ }
 
   show = load(options.show, options.out, show_file.parse)
   festival = load(options.festival, options.out, rig.parse)
@@ -60,7 +104,7 @@ fn run(options: Options) {
     fail Failure { exit_code: lost_output, message }
   }
 
-  io.save_or_print(options.out.path(), add => add(scene_file.encode(done.scenes))) catch e {
+  save(options.out.path(), scene_file.encode(done.scenes)) catch e {
     fail Failure { exit_code: lost_output, message: "couldn't save the scenes: {e.unquoted()}" }
   }
 }
