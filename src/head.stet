@@ -113,11 +113,19 @@ pub spec fn Head.has_room(self, pose: Pose, motion: Motion) -> Bool {
     and motion.tilt_swing <= pose.tilt <= @tilt.max - motion.tilt_swing
 }
 
+// Whether `fitted` is the swing's degrees to within a step, or less only because it reaches an end.
+spec fn Axis.keeps(self, swing: Int, fitted: Int, center: Int) -> Bool {
+  (fitted - 1) * @degrees < swing * @max
+    and (fitted * @degrees >= swing * @max or fitted == center or center + fitted == @max)
+}
+
 // Near the end of an axis the swing is narrowed, so that the effect stays centered on its spot.
 pub fn Head.motion(self, effect: Effect, pose: Pose) -> Motion {
   require pose.pan <= @pan.max and pose.tilt <= @tilt.max
   claim @has_room(pose, result)
   claim result.shape == effect.shape and result.period_ms == effect.period_ms
+  claim @pan.keeps(effect.pan, result.pan_swing, pose.pan)
+  claim @tilt.keeps(effect.tilt, result.tilt_swing, pose.tilt)
 
   Motion {
     shape: effect.shape,

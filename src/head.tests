@@ -72,3 +72,29 @@ test "an effect keeps its size where there's room, and is narrowed at the end of
   expect tight == Motion { ..roomy, pan_swing: 5, tilt_swing: 8 }
   expect plain_head.percent_kept(swirl, tight) == 25
 }
+
+test "an effect that leaves one axis still is judged by the other" {
+  sweep = Effect { ..swirl, tilt: 0 }
+  expect plain_head.percent_kept(sweep, plain_head.motion(sweep, Pose { pan: 270, tilt: 0 })) == 100
+  expect plain_head.percent_kept(sweep, plain_head.motion(sweep, Pose { pan: 10, tilt: 0 })) == 50
+}
+
+test "an 8-bit head is within half a step of any spot that it can reach" (
+  mount: Mount,
+  facing: i16,
+  pose: (u8, u8),
+  from: (u8, u8),
+) {
+  head = Head {
+    pan: Axis { degrees: 540, max: 255 },
+    tilt: Axis { degrees: 270, max: 255 },
+    mount,
+    facing,
+  }
+
+  target = head.beam(Pose { pan: pose.0, tilt: pose.1 })
+  chosen = head.aim(target, Pose { pan: from.0, tilt: from.1 })
+
+  // Half a step is 1.06° of pan and 0.53° of tilt, and `aim` may give up a tenth of a degree.
+  expect degrees_between(head.beam(chosen), target) <= 1.3
+}

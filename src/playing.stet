@@ -52,6 +52,14 @@ spec fn Values.has_effect_of(self, lamp: Lamp, look: Look) -> Bool {
   head.accepts(sent.pose()) and sent.effect == head.motion(effect, sent.pose())
 }
 
+// Whether a head is aimed from where this lamp hangs to the look's spot, starting from `before`.
+spec fn Values.is_aimed(self, lamp: Lamp, look: Look, before: Values) -> Bool {
+  :moving(head) = lamp.beam else return true
+  @head is some(sent)
+    and before.head is some(held)
+    and sent.pose() == head.aim(lamp.at.toward(look.spot.at), held.pose())
+}
+
 // A dark lamp at rest, for one that stands in for none of the band's.
 pub fn parked(lamp: Lamp) -> Values {
   claim result.fit(lamp) and result.dimmer == 0
@@ -70,6 +78,7 @@ fn next_values(lamp: Lamp, look: Look, before: Values, is_new_spot: Bool) -> Val
   claim result.fit(lamp) and result.portray(look)
   claim result.has_effect_of(lamp, look)
   claim is_new_spot or result.has_pose_of(before)
+  claim if is_new_spot { result.is_aimed(lamp, look, before) }
 
   head: HeadValues? = match lamp.beam {
     :fixed(_) => none
@@ -97,6 +106,15 @@ pub fn play(lamp: Lamp, looks: [Look]) -> List<Values> {
   claim every at, look in looks {
     result[at].dimmer == dimmer_value(look.brightness(), lamp.dimmer)
       and result[at].color == lamp.color.nearest(look.color.rgb).value
+  }
+
+  // A head runs this cue's effect around the pose that it has now.
+  claim every at, look in looks { result[at].has_effect_of(lamp, look) }
+
+  // A head is aimed in the first cue and at each new spot, even in the dark.
+  claim looks.is_empty() or result[0].is_aimed(lamp, looks[0], parked(lamp))
+  claim every at in 1..looks.size {
+    if looks[at].spot != looks[at - 1].spot { result[at].is_aimed(lamp, looks[at], result[at - 1]) }
   }
 
   // A head stays where it is for as long as its spot does.
