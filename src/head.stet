@@ -42,6 +42,16 @@ fn Axis.reachable(self, angle: F64) -> F64 {
   angle.clamp(F64(@degrees) / -2.0, F64(@degrees) / 2.0)
 }
 
+// An axis with a whole turn of travel or more can reach some angles in several ways. This gives
+// the one that's nearest to `current`, for an angle from -180 to 180.
+fn Axis.nearest_turn(self, angle: F64, current: F64) -> F64 {
+  end = F64(@degrees) / 2.0 + 0.001  // The slack keeps a rounding error from ruling out an end.
+  if angle.abs() > end { return @reachable(angle) }
+  turns = ((current - angle) / 360.0).round()
+    .clamp(((-end - angle) / 360.0).ceil(), ((end - angle) / 360.0).floor())
+  @reachable(angle + 360.0 * turns)
+}
+
 // 1 for a hanging head and -1 for a standing one, which is the same head upside down.
 fn Head.sign(self) -> F64 {
   if @mount == :hanging { 1.0 } else { -1.0 }
@@ -68,9 +78,9 @@ pub fn Head.home(self) -> Pose {
 }
 
 // The tilt that comes nearest to the target once the pan is chosen.
-fn Head.best_tilt(self, pan: F64, target: Direction) -> F64 {
+fn Head.best_tilt(self, pan: F64, target: Direction, current: F64) -> F64 {
   outward = target.dot(@beam_at(pan, 90.0))
-  @tilt.reachable(outward.atan2(-@sign() * target.z).to_degrees())
+  @tilt.nearest_turn(outward.atan2(-@sign() * target.z).to_degrees(), current)
 }
 
 // The pans worth trying. Every half turn lines the head up with the target again, since it can tilt
@@ -89,7 +99,7 @@ pub fn Head.aim(self, target: Direction, from: Pose) -> Pose {
   claim @accepts(result)
 
   (from_pan, from_tilt) = (@pan.angle(from.pan), @tilt.angle(from.tilt))
-  choices = @pans_toward(target, from_pan).map(pan => (pan, @best_tilt(pan, target)))
+  choices = @pans_toward(target, from_pan).map(pan => (pan, @best_tilt(pan, target, from_tilt)))
   best = choices.min_by(((pan, tilt)) => {
     miss = degrees_between(@beam_at(pan, tilt), target)
     ((miss * 10.0).round(), (pan - from_pan).abs() + (tilt - from_tilt).abs())

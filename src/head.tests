@@ -98,3 +98,42 @@ test "an 8-bit head is within half a step of any spot that it can reach" (
   // Half a step is 1.06° of pan and 0.53° of tilt, and `aim` may give up a tenth of a degree.
   expect degrees_between(head.beam(chosen), target) <= 1.3
 }
+
+test "a head that tilts further than a whole turn takes the short way too" {
+  head = Head { ..plain_head, tilt: Axis { degrees: 540, max: 540 } }
+  past_the_top = Pose { pan: 270, tilt: 460 }
+  expect head.aim(head.beam(past_the_top), Pose { pan: 270, tilt: 440 }) == past_the_top
+}
+
+test "a head turns back a whole turn if that's shorter than tilting over" {
+  head = Head { ..plain_head, tilt: Axis { degrees: 300, max: 300 } }
+  beyond_the_end = head.beam(Pose { pan: 190, tilt: 290 })
+  expect head.aim(beyond_the_end, Pose { pan: 540, tilt: 290 }) == Pose { pan: 190, tilt: 290 }
+}
+
+test "no pose that's on the spot is a shorter move than the chosen one" (
+  travel: (Degrees, Degrees),
+  reversed: (Bool, Bool),
+  mount: Mount,
+  facing: i16,
+  other: (u8, u8),
+  from: (u8, u8),
+) {
+  head = Head {
+    pan: Axis { degrees: travel.0, max: 65_535, reversed: reversed.0 },
+    tilt: Axis { degrees: travel.1, max: 65_535, reversed: reversed.1 },
+    mount,
+    facing,
+  }
+
+  poses = [from, other].map(((pan, tilt)) => Pose { pan: 257 * Int(pan), tilt: 257 * Int(tilt) })
+  chosen = head.aim(head.beam(poses[1]), poses[0])
+  moves = [chosen, poses[1]].map(pose => {
+    pan = (pose.pan - poses[0].pan).abs() * Int(travel.0)
+    tilt = (pose.tilt - poses[0].tilt).abs() * Int(travel.1)
+    F64(pan + tilt) / 65_535.0
+  })
+
+  // The margin is a step of each axis.
+  expect moves[0] <= moves[1] + 0.022
+}
