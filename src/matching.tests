@@ -1,5 +1,11 @@
-import ./samples { band_lamp, blue, club, dark, drums, mover, par, swirl }
+import ./head { Axis, Head }
+import ./palette { Slot }
+import ./samples {
+  band_lamp, blue, club, dark, drums, mover, par, plain_head, red, singer, swirl, white,
+}
+import ./show { Percent, Preset }
 import ./stage { Stage }
+import ./playing
 
 const lit = Look { ..dark, level: 100 }
 
@@ -91,4 +97,104 @@ test "no other pairing is worth more" (rows: Side, columns: Side, cells: [i8; 25
 
 test "a lamp isn't doubled, though two would suit its part equally" {
   expect matched([(0, [lit])], [mover("M", 0), mover("N", 0)]).count(source => source == 0) == 1
+}
+
+// Few choices, so that generated parts share their colors and spots.
+table Tint | preset: Preset {
+  clear    | white
+  warm     | red
+  cold     | blue
+  dim      | Preset { name: "dim", rgb: Rgb { red: 64, green: 0, blue: 0 } }
+  black    | Preset { name: "black", rgb: Rgb { red: 0, green: 0, blue: 0 } }
+}
+
+type Request { level: Percent, tint: Tint, is_on_drums: Bool, swirls: Bool }
+
+fn Request.look(self) -> Look {
+  Look {
+    level: @level,
+    color: @tint.preset,
+    spot: if @is_on_drums { drums } else { singer },
+    effect: if @swirls { swirl } else { none },
+  }
+}
+
+type Kind = able | stiff | wheeled | gelled | switched
+
+fn Kind.lamp(self, x: i32) -> Lamp {
+  slots = [Slot { value: 0, color: white.rgb }, Slot { value: 1, color: red.rgb }]
+  match self {
+    :able => mover("M", x)
+    :stiff => Lamp {
+      ..mover("M", x),
+      beam: :moving(Head { ..plain_head, tilt: Axis { degrees: 60, max: 60 } }),
+    }
+    :wheeled => Lamp { ..mover("M", x), color: :wheel(slots) }
+    :gelled => par("P", x)
+    :switched => Lamp { ..par("P", x), dimmer: 1 }
+  }
+}
+
+// The points that a lamp saves, added up cue by cue from the table in README.md, with no caches.
+fn plain_worth(looks: [Look], lamp: Lamp, displacement: F64) -> F64 {
+  var saved = 0.0, stills_effect = false
+  for look in looks {
+    share = F64(look.level * Int(look.color.rgb.peak())) / 25_500.0
+    if share == 0.0 { continue }
+
+    sent = playing.play(lamp, [look])[0]
+    beam = match lamp.beam {
+      :fixed(focus) => lamp.at.toward(focus)
+      :moving(head) => head.beam((sent.head else panic("it moves")).pose())
+    }
+
+    var lost = 100.0 * displacement * displacement
+    lost += max(degrees_between(beam, lamp.at.toward(look.spot.at)) - 2.0, 0.0)
+    lost += 0.05 * F64(color.difference(look.color.rgb, lamp.color.shown(sent.color)))
+    if look.effect is not none and sent.head is none {
+      lost += 30.0
+      stills_effect = true
+    }
+
+    saved += share * (100.0 - lost) - 50.0 * (F64(sent.dimmer) / F64(lamp.dimmer) - share).abs()
+  }
+
+  if stills_effect { 0.7 * saved } else { saved }
+}
+
+type Parts = List<(i8, List<Request>)> where it.size <= 4
+type Offers = List<(i8, Kind)> where it.size <= 4
+
+test "a lamp's worth is what it saves cue by cue, whichever parts it was tried for before" (
+  parts: Parts,
+  kind: Kind,
+  x: i8,
+) {
+  lamp = kind.lamp(x)
+  var candidate = Candidate { lamp }
+  for (distance, requests) in parts {
+    looks = requests.map(request => request.look())
+    displacement = F64(distance).abs() / 100.0
+    worth = candidate.worth(Needs.of(looks), displacement)
+    expect (worth - plain_worth(looks, lamp, displacement)).abs() < 1e-6
+  }
+}
+
+test "no other choice of stand-ins saves more points" (parts: Parts, offers: Offers) {
+  placed = parts.map(((x, requests)) => (3 * i32(x), requests.map(request => request.look())))
+  lamps = offers.map(((x, kind)) => kind.lamp(6 * i32(x)))
+
+  // The festival's stage is twice as wide as the club's 800 cm.
+  worths = lamps.map(lamp => placed.map(((x, looks)) => {
+    plain_worth(looks, lamp, (F64(x) / 800.0 - F64(lamp.at.x) / 1600.0).abs())
+  }))
+
+  var total = 0.0
+  for at, source in matched(placed, lamps, Stage { ..club, width: 1600 }) {
+    part = source else continue
+    expect worths[at][part] > 0.0
+    total += worths[at][part]
+  }
+
+  expect (total - best_total(worths, [])).abs() < 1e-4
 }
