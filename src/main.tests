@@ -3,6 +3,7 @@ import server/scenarios {
   CommandResult, check_all_or_nothing, check_concurrent, read_file, run_command, start_command,
   write_file,
 }
+import ./show { Milliseconds, Percent }
 
 const show_json: [u8] = embed "../example/show.json"
 const festival_json: [u8] = embed "../example/festival.json"
@@ -41,6 +42,132 @@ test "a file that's wrong or missing is named, and the old scenes are kept" with
       == refusal(1, `typo: cue 1: no color is called "tael"`)
     expect run_command("show nowhere -o scenes") == refusal(2, "nowhere: no such file or folder")
     expect read_file("scenes") == "old"
+  })
+}
+
+test "a wrong command line is refused, and nothing is saved" with scenarios {
+  with_tool(() => {
+    ended = run_command(each("show festival", "show -o scenes", "{command} --top -1"))
+    expect ended.exit_code == 2 and ended.stdout == "" and read_file("scenes") == "old"
+  })
+}
+
+// The band's one lamp hangs, points and is colored just as the festival's is.
+const solo_show = `
+  {
+    "stage": {"width": 800, "depth": 500, "height": 400},
+    "spots": {"singer": {"x": 0, "y": 100, "z": 150}},
+    "effects": {"swirl": {"shape": "circle", "pan": 25, "tilt": 15, "period_ms": 4000}},
+    "lamps": [{"name": "Key", "at": {"x": 0, "y": 0, "z": 400}, "aim": "singer"}],
+    "cues": [CUES]
+  }
+  `
+
+const one_fixed_lamp = `
+  {
+    "stage": {"width": 800, "depth": 500, "height": 400},
+    "lamps": [{"name": "Par", "at": {"x": 0, "y": 0, "z": 400}, "dimmer": 100,
+               "color": {"gel": "white"}, "beam": {"fixed": {"x": 0, "y": 100, "z": 150}}}]
+  }
+  `
+
+fn write_solo_files(cues: [Text]) {
+  write_file("show", solo_show.replace("CUES", cues.join(",")))
+  write_file("festival", one_fixed_lamp)
+}
+
+// What's none is left out of the file.
+type WrittenCue {
+  delay_ms: Milliseconds?,
+  fade_ms: Milliseconds?,
+  follow_ms: Milliseconds?,
+  blackout: Bool?,
+  level: Percent?,
+  swirls: Bool?,
+}
+
+fn field<T: Shown>(name: Str, value: T?) -> Text {
+  if value is some(given) { ",\"{name}\":{given}" } else { "" }
+}
+
+fn WrittenCue.json(self, number: Int) -> Text {
+  timing =
+    field("delay_ms", @delay_ms) + field("fade_ms", @fade_ms) + field("follow_ms", @follow_ms)
+  level = if @blackout == true { "" } else { field("level", @level) }
+  effect = match @swirls {
+    some(true) => `,"effect":"swirl"`
+    some(false) => `,"effect":"off"`
+    none => ""
+  }
+
+  "\{\"number\":\"{number}\"{timing}{field("blackout", @blackout)},"
+    + "\"changes\":[\{\"lamps\":[\"Key\"]{level}{effect}}]}"
+}
+
+// The numbers of the cues that the report warns of, in a show whose numbers count down.
+fn warned_cues(report: Str) -> List<Int> {
+  var numbers = List<Int>()
+  for line in report.lines() {
+    warning = line.strip_prefix("  Key on Par  can't run swirl in ") else continue
+    for run in warning.trim_prefix("cues ").trim_prefix("cue ").split_text(", ") {
+      ends = run.split_text(" to ").map(end => end.to_int() else panic("it's a cue's number"))
+      for number in reverse ends[ends.size - 1]..ends[0] + 1 { numbers.push(number) }
+    }
+  }
+
+  numbers
+}
+
+test "the saved scenes and the printed warnings say what the show's file does" (
+  written: List<WrittenCue>,
+) with scenarios {
+  // The first cue lights the lamp, so that it gets a stand-in.
+  opening = WrittenCue {
+    delay_ms: none,
+    fade_ms: none,
+    follow_ms: none,
+    blackout: none,
+    level: 100,
+    swirls: none,
+  }
+
+  var cues = List<Text>(), scenes = List<Text>(), swirling = List<Int>(), level = 0, swirls = false
+  for at, cue in [opening] + written {
+    number = written.size - at
+    level = if cue.blackout == true { 0 } else { cue.level else level }
+    swirls = cue.swirls else swirls
+    if swirls { swirling.push(number) }
+    cues.push(cue.json(number))
+    heading = "\"number\":\"{number}\",\"name\":\"\",\"delay_ms\":{cue.delay_ms else 0},"
+      + "\"fade_ms\":{cue.fade_ms else 0}{field("follow_ms", cue.follow_ms)},"
+      + "\"blackout\":{cue.blackout else false}"
+    values = "\"lamp\":\"Par\",\"dimmer\":{level},\"color\":\"gel\""
+    scenes.push("  \{\"cue\":\{{heading}},\"lamps\":[\n    \{{values}}\n  ]}")
+  }
+
+  with_tool(() => {
+    write_solo_files(cues)
+    ended = run_command("{command} --top 0")
+    expect ended.exit_code == 0 and warned_cues(ended.stdout) == swirling
+    expect read_file("scenes") == "[\n{scenes.join(",\n")}\n]\n"
+  })
+}
+
+test "ten cues are explained unless --top says otherwise" with scenarios {
+  cues = List.filled_by(11, number => {
+    "\{\"number\":\"{number}\"," + `"changes":[{"lamps":["Key"],"level":100,"effect":"swirl"}]}`
+  })
+
+  with_tool(() => {
+    write_solo_files(cues)
+    expect run_command(command).stdout.ends_with("""
+        10. Cue 9 lost 30 points
+           30  Key  no swirl
+        Not shown: 1 cue that lost something.
+
+      """)
+    expect run_command("{command} --top 11").stdout
+      .ends_with("11. Cue 10 lost 30 points\n     30  Key  no swirl\n")
   })
 }
 

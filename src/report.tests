@@ -1,6 +1,7 @@
+import ./color { Rgb }
 import ./rig { Lamp }
 import ./samples { band_lamp, blue, club, cue, dark, drums, mover, par, solo, swirl }
-import ./show { Change, Effect }
+import ./show { Change, Effect, Preset }
 
 fn report_on(show: Show, lamps: List<Lamp>, top: Size = 10) -> Text {
   rig = Rig { stage: club, lamps }
@@ -95,4 +96,16 @@ test "warnings line up on the screen, and a name can't break or forge one" {
       照明 on Left         can't run swirl in cue 7
 
     """)
+}
+
+test "cues that are apart are still plural" {
+  on = Change { level: 100, effect: :start(swirl) }
+  expect report_on(solo([on, Change { effect: :stop }, on]), [par("P", 0)])
+    .contains("can't run swirl in cues 1, 3\n")
+}
+
+test "a lamp that only ever shows black is never lit" {
+  black = Preset { name: "black", rgb: Rgb { red: 0, green: 0, blue: 0 } }
+  expect report_on(solo([Change { level: 100, color: black }]), [par("P", 0)])
+    .contains("Solo     is never lit\n")
 }
