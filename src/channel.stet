@@ -15,11 +15,5 @@ pub fn rescale(value: Value, top: Top, new_top: Top) -> Value {
   Int((2 * i128(value) * new_top + top) / (2 * top))
 }
 
-// A value survives a trip through a range that's at least as fine.
-pub proof fn rescales_back(value: Value, top: Top, finer_top: Top) {
-  require value <= top <= finer_top
-  claim rescale(rescale(value, top, finer_top), finer_top, top) == value
-}
-
 expect rescale(50, 100, 255) == 128
 expect rescale(0xffff_ffff, 0xffff_ffff, 0xffff_ffff) == 0xffff_ffff

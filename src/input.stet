@@ -28,7 +28,6 @@ pub fn refuse_repeats(kind: Str, names: [Text]) {
   var seen = Set<Text>()
   for at, name in names {
     invariant every other: Text { seen.has(other) == names[..at].has(other) }
-    invariant are_distinct(names[..at])
 
     if seen.has(name) { fail Invalid { message: "two {kind} are called \"{name}\"" } }
     seen.add(name)

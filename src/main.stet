@@ -57,7 +57,7 @@ spec fn is_apart(input: Path, out: Path) -> Bool {
 claim never uses files except [files.read, save]
 claim never uses save except [run]
 
-// A regular file is replaced whole or not at all.
+// A regular file is replaced whole or not at all, which is only tested.
 fn save(out: Path, text: Str) {
   claim never uses files except [io.save_or_print]
   claim before io.save_or_print(path, _) { path == out }

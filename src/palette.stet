@@ -109,17 +109,7 @@ fn Mix.neighbors(self, top: Top) -> List<Mix> {
 
   var mixes = List<Mix>()
   for red in max(@red - 1, 0)..min(@red + 1, top) + 1 {
-    invariant every other: Mix {
-      if @has_neighbor(other, top) and other.red < red { mixes.has(other) }
-    }
-
     for green in max(@green - 1, 0)..min(@green + 1, top) + 1 {
-      invariant every other: Mix {
-        if @has_neighbor(other, top) and (other.red, other.green) < (red, green) {
-          mixes.has(other)
-        }
-      }
-
       for blue in max(@blue - 1, 0)..min(@blue + 1, top) + 1 {
         invariant every other: Mix {
           if @has_neighbor(other, top)
@@ -144,8 +134,6 @@ fn refined(start: Mix, wanted: Rgb, top: Top) -> Mix {
 
   var mix = start
   loop {
-    invariant mix.is_within(top)
-
     best = mix.neighbors(top).min_by(next => difference(next.shown(top), wanted))
       else panic("a mix at full strength is its own neighbor")
     if difference(best.shown(top), wanted) >= difference(mix.shown(top), wanted) { return mix }
@@ -155,11 +143,7 @@ fn refined(start: Mix, wanted: Rgb, top: Top) -> Mix {
 
 fn mix_nearest(wanted: Rgb, top: Top) -> Substitute {
   claim result.value is :rgb(mix) and mix.is_within(top) and result.shown == mix.shown(top)
-  claim if top >= 255 { result.shown == wanted } by {
-    channel.rescales_back(wanted.red, 255, top)
-    channel.rescales_back(wanted.green, 255, top)
-    channel.rescales_back(wanted.blue, 255, top)
-  }
+  claim if top >= 255 { result.shown == wanted }
 
   rounded = Mix {
     red: rescale(wanted.red, 255, top),

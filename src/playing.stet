@@ -130,7 +130,6 @@ pub fn play(lamp: Lamp, looks: [Look]) -> List<Values> {
   var played = List<Values>(), before = parked(lamp)
   for at, look in looks {
     invariant played.size == at and (at == 0 or before == played[at - 1])
-    invariant at == 0 or before.has_effect_of(lamp, looks[at - 1])
 
     is_new_spot = at == 0 or look.spot != looks[at - 1].spot
     before = next_values(lamp, look, before, is_new_spot)

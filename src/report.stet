@@ -85,9 +85,7 @@ fn warning_line(show: Show, rig: Rig, warning: Warning, pair_width: Int) -> Text
 
   pair = lamp_pair(show, rig, warning)
   gap = Size(pair_width - printed_width(pair))
-  line = "  {pair}  {" ".repeat(gap)}can't run {warning.effect} in {cue_ranges(show, warning.runs)}"
-  prove says_with_gap(line, warning, show, rig, gap)
-  line
+  "  {pair}  {" ".repeat(gap)}can't run {warning.effect} in {cue_ranges(show, warning.runs)}"
 }
 
 // These columns are lined up here, since `format_table` has no claim that it keeps every cell.

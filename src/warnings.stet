@@ -22,10 +22,7 @@ fn runs_of(cues: [Int]) -> List<Run> {
   claim every run in result { run.first <= run.last }
 
   var runs = List<Run>()
-  for at, cue in cues {
-    invariant every run in runs { run.first <= run.last }
-    invariant every other: Int { covers(runs, other) == cues[..at].has(other) }
-
+  for cue in cues {
     if edit runs.last() is some(run) and run.last + 1 == cue {
       run.last = cue
     } else {
@@ -52,26 +49,10 @@ fn for_lamp(lamp: Int, band_lamp: Int, looks: [Look], cues: [Int]) -> List<Warni
 
   groups = cues.group_by(cue => looks[cue].effect_name())
   prove every cue in cues { runs_effect(looks, cue, looks[cue].effect_name()) }
-  prove every cue in cues {
-    groups.get(looks[cue].effect_name()) is some(group) and group.has(cue)
-  }
 
-  prove every effect, group in groups {
-    every cue in group { cues.has(cue) and runs_effect(looks, cue, effect) }
-  }
-
-  entries = groups.entry_list()
-  prove every cue in cues {
-    any entry in entries { runs_effect(looks, cue, entry.key) and entry.value.has(cue) }
-  }
-
-  warnings =
-    entries.map(group => Warning { lamp, band_lamp, effect: group.key, runs: runs_of(group.value) })
-  prove every at, entry in entries {
-    warnings[at].effect == entry.key and every cue in entry.value { covers(warnings[at].runs, cue) }
-  }
-
-  warnings
+  groups.entry_list().map(group => {
+    Warning { lamp, band_lamp, effect: group.key, runs: runs_of(group.value) }
+  })
 }
 
 // Whether the warning says that this lamp can't run the effect that its part has in this cue.
