@@ -15,6 +15,8 @@ SPEC.md is a brief, so these were decided without the owner.
 5. If one of my moving effects lands on a fixed lamp, I'm told.
 6. Each lamp gives the nearest color that it has, and a moving lamp points at my spot if it can reach it.
 7. My own files are never overwritten, and the desk never gets half a file of scenes.
+8. Each of my lamps has at most one stand-in.
+9. Every cue that lost something is in the ranking, the worst first.
 
 ## Other rules
 - A band lamp needs only the abilities that its lit cues use. One that's never lit gets no stand-in.
@@ -22,7 +24,7 @@ SPEC.md is a brief, so these were decided without the owner.
 - A festival lamp isn't used for a part if it would lose as much as having no lamp, even if it's then spare.
 - Lamps' places are scaled to the stage, but spots aren't, since the band stands the same way on any stage.
 - A dark preset, such as #400000, is played as its full hue at a lower level, and black is off. A festival's gels and slots count for their hue alone.
-- A lamp that mixes with fewer than eight bits gets a mix at full strength that no mix a step away beats. From seven steps up, a farther mix can be nearer by about a thousandth of Oklab's unit, which can't be seen.
+- A lamp that mixes with fewer than eight bits gets a mix at full strength that no mix a step away beats. From seven steps up, a mix that's more steps away can be nearer, in our trials by a thousandth of Oklab's unit.
 - A lamp that's lit gets a dimmer value of at least 1, so one that only switches is fully on.
 - A head takes the shortest move to a new spot. If it can't reach, it gets as near as it can.
 - An effect stays centered on its spot and keeps its period. It's narrowed where the head would run out of travel. Which way it goes around isn't kept.

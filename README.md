@@ -69,12 +69,35 @@ A lamp at full brightness loses these, and one at half brightness loses half.
 | A dimmer that's too coarse | half a point for each percent, whatever the brightness |
 
 ## What's proved, and what's tested
-Proved of the scenes, for any show and rig that have been read:
+The proofs begin once the JSON library has turned each file into records, and end at the text of the report and at the scenes that are handed to the JSON writer. They're about runs that finish. Indexes and arithmetic that aren't proved safe are checked at run time.
+
+**Reading the show.** Proved:
+- The transfer gets the file's cues in the file's order, each with its number, name, timing and blackout mark, and the file's lamps with their places and first looks.
+- A cue changes just what the file says, to the color, spot or effect of that name. Of two changes, the later wins.
+- A show is refused just when it repeats a lamp's name or a cue's number, uses an unknown name, calls an effect `off`, has a change with no lamps, or sets a level above 0 in a blackout.
+
+Parsing the JSON is only tested, with its defaults, its ranges, its CSS colors and its refusal of unknown or repeated fields. So are the checks of the festival's wheels and focus points.
+
+**The scenes.** Proved:
 - There's one scene for each cue, in the same order and with the same timing.
 - In a cue that's marked as a blackout, every dimmer is 0. In any cue, a stand-in is dark just when the band's lamp is, and a spare always is.
 - Every scene sets every lamp, with whole numbers in its ranges. That includes an effect's full swing.
-- Each level, color, aim and effect carries forward until a cue changes it, and a head stays put for as long as its spot does.
-- Every cue that gives an effect to a fixed lamp is in the list that the report is written from, and the scenes aren't saved until the report has been printed. Turning that list into words is only tested.
-- No slot of a wheel is nearer to the band's color than the chosen one. The measure of nearness is only tested.
+- Each level, color, aim and effect carries forward until a cue changes it. A head is aimed anew at each new spot, and stays put for as long as its spot does.
+- On a moving lamp, an effect keeps its shape and period, and is narrowed only where it reaches the end of an axis.
+- No slot of a wheel is nearer to the band's color than the chosen one. A lamp that mixes with eight bits or more shows the very hue, and on a coarser one, no mix at full strength that's a step away is nearer.
 
-Only tested: reading the files, writing the scenes as JSON, the choice of stand-ins, the aiming, the points and the ranking, and that the inputs are never overwritten and the scenes are saved whole or not at all. The pairing and the aiming are compared with brute force, and a script checks every value of a show with 200 lamps and 1,000 cues, which transfers in about a second. Indexes and arithmetic that aren't proved safe are checked at run time.
+Only tested: a color's hue and the measure of nearness, that an aimed head points as near as it can by the shortest move, and writing the scenes as JSON. The mixes and the aiming are compared with brute force.
+
+**The stand-ins.** That a band lamp has at most one is checked on every run, and the command would stop before it printed or saved anything. It's proved that the check can't be skipped, and that the stand-in that's looked up for the report and the ranking is the lamp that plays the part. That the choice saves the most points is only tested, against brute force and a plain count of the points.
+
+**The report.** Proved:
+- For every cue that gives an effect to a fixed lamp, whatever `--top` is, a line names both lamps, the effect and a run of cues that includes that one. Those lines name no other cues. How a line is cleaned up if a name has control characters is only tested, apart from that no ASCII ones are left.
+- The ranking has every cue in which a loss was found, once, with the total of its lamps' points. The worst is first, and ties keep the show's order. A lit lamp that has no stand-in, or a fixed one for its effect, always counts as a loss.
+
+Only tested: finding the other losses, the points for each, cutting the ranking at `--top`, and the wording of the ranking and of the list of stand-ins.
+
+**The files.** Proved:
+- The scenes aren't saved until the report has been printed, and both come from the same transfer of the two files that were named.
+- Nothing is saved but `--out`, and not until the system has said that it's neither of the inputs.
+
+That the file is saved whole or not at all is tested, under simulated crashes and disk faults. Generated shows are also run through the whole command, and a script checks every value of a show with 200 lamps and 1,000 cues, which transfers in a second or two.
