@@ -1,5 +1,6 @@
+import ./color { Rgb }
 import ./samples { band_lamp, blue, club, cue, par, white }
-import ./show { Change }
+import ./show { Change, Preset }
 
 test "cues are ranked by their lamps' losses, ties keep their order, and whole cues are left out" {
   cues = [
@@ -22,4 +23,16 @@ test "cues are ranked by their lamps' losses, ties keep their order, and whole c
       losses: [Loss { cause: :wrong_color(white.rgb), points: 32 }],
     },
   ]
+}
+
+test "a faint wash that's slightly off ranks below a lamp that's missing" {
+  ivory = Preset { name: "ivory", rgb: Rgb { red: 255, green: 244, blue: 232 } }
+  glow = List.filled_by(12, lamp => (lamp, Change { level: 5, color: ivory }))
+  cues = [cue(1, glow), cue(2, [], blackout: true), cue(3, [(12, Change { level: 10 })])]
+
+  // The last lamp is too far away for any of the festival's.
+  lamps = List.filled(12, band_lamp("Wash", 0)) + [band_lamp("Side", 900)]
+  show = Show { stage: club, lamps, cues }
+  rig = Rig { stage: club, lamps: List.filled(12, par("P", 0)) }
+  expect rank(show, rig, transfer.transfer(show, rig)).map(loss => loss.cue) == [2, 0]
 }
