@@ -1,9 +1,4 @@
-import ./head { Axis, Head }
-import ./palette { Slot }
-import ./samples {
-  band_lamp, blue, club, dark, drums, mover, par, plain_head, red, singer, swirl, white,
-}
-import ./show { Percent, Preset }
+import ./samples { Kind, Request, band_lamp, blue, club, dark, drums, mover, par, swirl }
 import ./stage { Stage }
 import ./playing
 
@@ -97,42 +92,6 @@ test "no other pairing is worth more" (rows: Side, columns: Side, cells: [i8; 25
 
 test "a lamp isn't doubled, though two would suit its part equally" {
   expect matched([(0, [lit])], [mover("M", 0), mover("N", 0)]).count(source => source == 0) == 1
-}
-
-// Few choices, so that generated parts share their colors and spots.
-table Tint | preset: Preset {
-  clear    | white
-  warm     | red
-  cold     | blue
-  dim      | Preset { name: "dim", rgb: Rgb { red: 64, green: 0, blue: 0 } }
-  black    | Preset { name: "black", rgb: Rgb { red: 0, green: 0, blue: 0 } }
-}
-
-type Request { level: Percent, tint: Tint, is_on_drums: Bool, swirls: Bool }
-
-fn Request.look(self) -> Look {
-  Look {
-    level: @level,
-    color: @tint.preset,
-    spot: if @is_on_drums { drums } else { singer },
-    effect: if @swirls { swirl } else { none },
-  }
-}
-
-type Kind = able | stiff | wheeled | gelled | switched
-
-fn Kind.lamp(self, x: i32) -> Lamp {
-  slots = [Slot { value: 0, color: white.rgb }, Slot { value: 1, color: red.rgb }]
-  match self {
-    :able => mover("M", x)
-    :stiff => Lamp {
-      ..mover("M", x),
-      beam: :moving(Head { ..plain_head, tilt: Axis { degrees: 60, max: 60 } }),
-    }
-    :wheeled => Lamp { ..mover("M", x), color: :wheel(slots) }
-    :gelled => par("P", x)
-    :switched => Lamp { ..par("P", x), dimmer: 1 }
-  }
 }
 
 // The points that a lamp saves, added up cue by cue from the table in README.md, with no caches.

@@ -1,6 +1,7 @@
 import ./color { Rgb }
-import ./samples { band_lamp, blue, club, cue, par, white }
-import ./show { Change, Preset }
+import ./samples { Kind, Request, band_lamp, blue, club, cue, par, white }
+import ./show { Change, Look, Preset }
+import ./tally
 
 test "cues are ranked by their lamps' losses, ties keep their order, and whole cues are left out" {
   cues = [
@@ -35,4 +36,56 @@ test "a faint wash that's slightly off ranks below a lamp that's missing" {
   show = Show { stage: club, lamps, cues }
   rig = Rig { stage: club, lamps: List.filled(12, par("P", 0)) }
   expect rank(show, rig, transfer.transfer(show, rig)).map(loss => loss.cue) == [2, 0]
+}
+
+// What a cue lost by README.md's table.
+fn plain_points(show: Show, rig: Rig, done: Transfer, cue: Int) -> F64 {
+  var points = 0.0
+  for band_lamp, looks in done.tracks {
+    at = done.stand_in(band_lamp) else {
+      points += 100.0 * tally.share(looks[cue])
+      continue
+    }
+
+    lamp = rig.lamps[at]
+    displacement = F64(show.lamps[band_lamp].at.x - lamp.at.x).abs() / 800.0
+    for entry in tally.entries(looks[cue], lamp, done.scenes[cue].lamps[at], displacement) {
+      if entry.size >= 0.5 { points += entry.points }
+    }
+  }
+
+  points
+}
+
+type Offers = List<(i8, Kind)> where it.size <= 5
+
+test "a cue is ranked just when it lost something, and never above one that lost more" (
+  offers: Offers,
+  steps: List<(u8, Request)>,
+) {
+  lamps = List.filled_by(4, at => band_lamp("B", i32(100 * at - 150)))
+  cues = steps.map(((lamp, request)) => {
+    Look { level, color, spot, effect } = request.look()
+    change = Change {
+      level,
+      color,
+      spot,
+      effect: if effect is some(started) { :start(started) } else { :stop },
+    }
+
+    cue(0, [(Int(lamp) % lamps.size, change)])
+  })
+
+  show = Show { stage: club, lamps, cues }
+  rig = Rig { stage: club, lamps: offers.map(((x, kind)) => kind.lamp(3 * i32(x))) }
+  done = transfer.transfer(show, rig)
+  points = List.filled_by(cues.size, at => plain_points(show, rig, done, at))
+  ranked = rank(show, rig, done)
+  for at in 0..cues.size {
+    expect ranked.any(lost => lost.cue == at) == (points[at] > 0.0)
+  }
+
+  for at in 1..ranked.size {
+    expect points[ranked[at - 1].cue] >= points[ranked[at].cue] - 0.001
+  }
 }

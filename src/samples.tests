@@ -1,8 +1,9 @@
 // Values that the tests of several modules share.
 import ./color { Rgb }
 import ./head { Axis, Head }
+import ./palette { Slot }
 import ./rig { Lamp }
-import ./show { BandLamp, Change, Cue, Effect, Heading, Look, Preset, Show, Spot }
+import ./show { BandLamp, Change, Cue, Effect, Heading, Look, Percent, Preset, Show, Spot }
 import ./stage { Name, Point, Stage }
 
 pub const club = Stage { width: 800, depth: 500, height: 400 }
@@ -47,4 +48,40 @@ pub fn mover(name: Name, x: i32) -> Lamp {
 // A festival lamp with a clear gel, focused on the singer.
 pub fn par(name: Name, x: i32) -> Lamp {
   Lamp { name, at: on_truss(x), dimmer: 255, color: :gel(white.rgb), beam: :fixed(singer.at) }
+}
+
+// Few choices, so that generated parts share their colors and spots.
+pub table Tint | preset: Preset {
+  clear        | white
+  warm         | red
+  cold         | blue
+  dim          | Preset { name: "dim", rgb: Rgb { red: 64, green: 0, blue: 0 } }
+  black        | Preset { name: "black", rgb: Rgb { red: 0, green: 0, blue: 0 } }
+}
+
+pub data Request { level: Percent, tint: Tint, is_on_drums: Bool, swirls: Bool }
+
+pub fn Request.look(self) -> Look {
+  Look {
+    level: @level,
+    color: @tint.preset,
+    spot: if @is_on_drums { drums } else { singer },
+    effect: if @swirls { swirl } else { none },
+  }
+}
+
+pub type Kind = able | stiff | wheeled | gelled | switched
+
+pub fn Kind.lamp(self, x: i32) -> Lamp {
+  slots = [Slot { value: 0, color: white.rgb }, Slot { value: 1, color: red.rgb }]
+  match self {
+    :able => mover("M", x)
+    :stiff => Lamp {
+      ..mover("M", x),
+      beam: :moving(Head { ..plain_head, tilt: Axis { degrees: 60, max: 60 } }),
+    }
+    :wheeled => Lamp { ..mover("M", x), color: :wheel(slots) }
+    :gelled => par("P", x)
+    :switched => Lamp { ..par("P", x), dimmer: 1 }
+  }
 }
