@@ -19,11 +19,11 @@ It saves [these scenes](example/scenes.json), and prints:
       Spot R on LED 1  can't run swirl in cues 3 to 3.5
 
     Cues that lost the most
-      1. Cue 3 (Chorus) lost 112 points
+      1. Cue 3 (Chorus) lost 111 points
          70  Floor   no stand-in
          35  Spot R  no swirl, 7° off singer
           4  Spot L  amber becomes #ff8000
-          3  Key     warm becomes #ffe4c0, 8% of the stage out of place
+          2  Key     warm becomes #ffe4c0, 8% of the stage out of place
       Not shown: 3 cues that lost something.
 
 `--top` is 10 unless you give it. The exit code is 0 when the scenes were saved, whatever was lost, 1 for a mistake in a file, 2 for a wrong command line or a file that can't be read, and 3 if the report or the scenes couldn't be written.
@@ -67,6 +67,8 @@ A lamp at full brightness loses these, and one at half brightness loses half.
 | Another color | 50 for each unit of distance in Oklab, so 27 from red to blue |
 | An effect on a fixed lamp | 30, or a share of that for one that's narrowed |
 | A dimmer that's too coarse | half a point for each percent, whatever the brightness |
+
+The ranking leaves out a loss that's too small to see: under half a point at full brightness, or under 1% of a dimmer. The rest are added and ranked with their fractions, and rounded only as they're printed.
 
 ## What's proved, and what's tested
 The proofs begin once the JSON library has turned each file into records, and end at the text of the report and at the scenes that are handed to the JSON writer. They're about runs that finish. Indexes and arithmetic that aren't proved safe are checked at run time.

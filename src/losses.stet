@@ -16,11 +16,18 @@ pub type Cause =
   | effect_lost
   | effect_narrowed(percent_kept: Int)
 
-pub data Loss { cause: Cause, points: Int }
+// Fine enough that the faint lamps of a large rig add up to what they really lost.
+pub type Points = Decimal(6)
 
-// This rounds up, so that even a faint lamp's loss counts for something.
-fn at_brightness(full_points: F64, look: Look) -> Int {
-  (whole(full_points) * look.brightness()).ceil_div(show.full_brightness)
+pub data Loss { cause: Cause, points: Points }
+
+// A loss of less than half a point is too small to see, and isn't counted.
+fn noticed(points: F64) -> Points {
+  if points < 0.5 { 0 } else { Points.units(whole(points * 1e6)) }
+}
+
+fn at_brightness(full_points: F64, look: Look) -> Points {
+  Points.units((noticed(full_points).units * look.brightness()).ceil_div(show.full_brightness))
 }
 
 fn whole(number: F64) -> Int { number.round().to_int() else panic("it's a small number") }
@@ -72,7 +79,7 @@ pub fn with_stand_in(look: Look, lamp: Lamp, values: Values, displacement: F64) 
   var losses = at_full.map(((cause, points)) => Loss { cause, points: at_brightness(points, look) })
   losses.push(Loss {
     cause: :wrong_level(channel.rescale(values.dimmer, lamp.dimmer, 100)),
-    points: whole(scoring.level(look.brightness(), lamp.dimmer)),
+    points: noticed(scoring.level(look.brightness(), lamp.dimmer)),
   })
 
   prove if look.effect is not none and lamp.beam is :fixed(_) {

@@ -21,12 +21,12 @@ test "a fixed lamp with a gel loses the effect, the aim and the color" {
   expect losses_on(par("P", 0), look, 0.3) == [
     Loss { cause: :effect_lost, points: 30 },
     Loss { cause: :off_spot(45), points: 43 },
-    Loss { cause: :wrong_color(white.rgb), points: 32 },
+    Loss { cause: :wrong_color(white.rgb), points: 31.55 },
     Loss { cause: :displaced(30), points: 9 },
   ]
 
   expect losses_on(par("P", 0), Look { ..look, level: 50 }, 0.3).map(loss => loss.points)
-    == [15, 22, 16, 5]
+    == [15, 21.5, 15.775, 4.5]
 
   expect losses_on(par("P", 0), Look { ..look, level: 0 }, 0.3) == []
 }

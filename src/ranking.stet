@@ -1,13 +1,13 @@
 // Ranks the cues by how much they lost in the transfer.
-import ./losses { Loss }
+import ./losses { Loss, Points }
 import ./rig { Rig }
 import ./show { Show }
 import ./stage
 import ./transfer { Transfer }
 
 // `band_lamp` and `cue` are positions in the show.
-pub data LampLoss { band_lamp: Int, points: Int, losses: List<Loss> }
-pub data CueLoss { cue: Int, points: Int, lamps: List<LampLoss> }
+pub data LampLoss { band_lamp: Int, points: Points, losses: List<Loss> }
+pub data CueLoss { cue: Int, points: Points, lamps: List<LampLoss> }
 
 // Whether the band's lamp is lit in this cue, and has no stand-in or one that can't run its effect.
 spec fn is_harmed(rig: Rig, done: Transfer, band_lamp: Int, stand_in: Int?, cue: Int) -> Bool {

@@ -15,13 +15,13 @@ test "cues are ranked by their lamps' losses, ties keep their order, and whole c
   show = Show { stage: club, lamps: [band_lamp("A", 0), band_lamp("B", 300)], cues }
   rig = Rig { stage: club, lamps: [par("P", 0)] }
   ranked = rank(show, rig, transfer.transfer(show, rig))
-  expect ranked.map(loss => (loss.cue, loss.points)) == [(2, 82), (1, 32), (3, 32)]
+  expect ranked.map(loss => (loss.cue, loss.points)) == [(2, 81.55), (1, 31.55), (3, 31.55)]
   expect ranked[0].lamps == [
     LampLoss { band_lamp: 1, points: 50, losses: [Loss { cause: :missing, points: 50 }] },
     LampLoss {
       band_lamp: 0,
-      points: 32,
-      losses: [Loss { cause: :wrong_color(white.rgb), points: 32 }],
+      points: 31.55,
+      losses: [Loss { cause: :wrong_color(white.rgb), points: 31.55 }],
     },
   ]
 }
@@ -83,6 +83,10 @@ test "a cue is ranked just when it lost something, and never above one that lost
   ranked = rank(show, rig, done)
   for at in 0..cues.size {
     expect ranked.any(lost => lost.cue == at) == (points[at] > 0.0)
+  }
+
+  for lost in ranked {
+    expect (F64(lost.points.units) / 1e6 - points[lost.cue]).abs() < 0.0001
   }
 
   for at in 1..ranked.size {

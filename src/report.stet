@@ -1,7 +1,7 @@
 // Words the report that the band's designer reads.
 import printf
 import unicode
-import ./losses { Cause }
+import ./losses { Cause, Points }
 import ./ranking { CueLoss }
 import ./rig { Rig }
 import ./show { Look, Show }
@@ -109,17 +109,24 @@ fn describe(cause: Cause, look: Look) -> Text {
   }
 }
 
+// Points are rounded only here, so a cue's lines needn't add up to its total exactly.
+fn points_text(points: Points) -> Text {
+  if points < 1 { "<1" } else { "{points.to_int(:half_up)}" }
+}
+
 fn cue_details(show: Show, done: Transfer, rank: Int, lost: CueLoss) -> List<Text> {
   heading = show.cues[lost.cue].heading
   name = if heading.name.is_empty() { "" } else { " ({heading.name})" }
   rows = lost.lamps.map(lamp => {
     look = done.tracks[lamp.band_lamp][lost.cue]
     causes = lamp.losses.map(loss => describe(loss.cause, look)).join(", ")
-    row: List<Text> = ["{lamp.points}", show.lamps[lamp.band_lamp].name, causes]
+    row: List<Text> = [points_text(lamp.points), show.lamps[lamp.band_lamp].name, causes]
     row
   })
 
-  title: List<Text> = ["  {rank}. Cue {heading.number}{name} lost {lost.points.with_noun("point")}"]
+  noun = if lost.points < 1.5 { "point" } else { "points" }
+  total = "{points_text(lost.points)} {noun}"
+  title: List<Text> = ["  {rank}. Cue {heading.number}{name} lost {total}"]
   title + indented_table(rows, [:right]).map(line => "   {line}")
 }
 

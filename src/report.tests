@@ -69,6 +69,15 @@ test "every effect on a fixed lamp is reported, however short the ranking is" {
     """)
 }
 
+test "points are rounded for the report, but a loss is never shown as 0" {
+  for (level, total, row) in [(1, "<1 point", "<1"), (4, "1 point", "1"), (5, "2 points", "2")] {
+    report = report_on(solo([Change { level, effect: :start(swirl) }]), [
+      Lamp { ..par("P", 0), dimmer: 100 },
+    ])
+    expect report.ends_with("Cue 1 lost {total}\n     {row}  Solo  no swirl\n")
+  }
+}
+
 test "the other kinds of loss are worded too" {
   expect describe(:wrong_level(100), dark) == "burns at 100%"
   expect describe(:effect_narrowed(40), Look { ..dark, effect: swirl }) == "swirl narrowed to 40%"
