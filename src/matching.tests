@@ -1,4 +1,7 @@
-import ./samples { Kind, Request, band_lamp, blue, club, dark, drums, mover, par, swirl }
+import ./head { Axis, Head }
+import ./samples {
+  Kind, Request, band_lamp, blue, club, dark, drums, mover, par, plain_head, swirl,
+}
 import ./stage { Stage }
 import ./playing
 
@@ -36,6 +39,13 @@ test "one effect doesn't leave a part dark when a poor fixed lamp is all there i
   poor = Look { ..lit, color: blue, spot: drums }
   expect matched([(0, List.filled(200, poor) + [Look { ..poor, effect: swirl }])], [par("P", 0)])
     == [0]
+}
+
+test "an effect gets the head that has room to run it, though one that hasn't is nearer" {
+  // The singer is at the very end of this head's tilt.
+  head = Head { ..plain_head, tilt: Axis { degrees: 90, max: 90 } }
+  lamps = [Lamp { ..mover("Stiff", 0), beam: :moving(head) }, mover("Wide", 20)]
+  expect matched([(0, [Look { ..lit, effect: swirl }])], lamps) == [none, 0]
 }
 
 test "a part with low levels gets the lamp that can dim" {
