@@ -4,6 +4,7 @@ import ./samples {
 }
 import ./stage { Stage }
 import ./playing
+import ./tally
 
 const lit = Look { ..dark, level: 100 }
 
@@ -105,27 +106,16 @@ test "a lamp isn't doubled, though two would suit its part equally" {
 }
 
 // The points that a lamp saves, added up cue by cue from the table in README.md, with no caches.
+// The ranking is tested against the same tally, so the two can't count different losses.
 fn plain_worth(looks: [Look], lamp: Lamp, displacement: F64) -> F64 {
   var saved = 0.0, stills_effect = false
   for look in looks {
-    share = F64(look.level * Int(look.color.rgb.peak())) / 25_500.0
-    if share == 0.0 { continue }
+    if tally.share(look) == 0.0 { continue }
 
     sent = playing.play(lamp, [look])[0]
-    beam = match lamp.beam {
-      :fixed(focus) => lamp.at.toward(focus)
-      :moving(head) => head.beam((sent.head else panic("it moves")).pose())
-    }
-
-    var lost = 100.0 * displacement * displacement
-    lost += max(degrees_between(beam, lamp.at.toward(look.spot.at)) - 2.0, 0.0)
-    lost += 0.05 * F64(color.difference(look.color.rgb, lamp.color.shown(sent.color)))
-    if look.effect is not none and sent.head is none {
-      lost += 30.0
-      stills_effect = true
-    }
-
-    saved += share * (100.0 - lost) - 50.0 * (F64(sent.dimmer) / F64(lamp.dimmer) - share).abs()
+    saved += 100.0 * tally.share(look)
+    for entry in tally.entries(look, lamp, sent, displacement) { saved -= entry.points }
+    if look.effect is not none and sent.head is none { stills_effect = true }
   }
 
   if stills_effect { 0.7 * saved } else { saved }

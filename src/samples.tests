@@ -59,14 +59,14 @@ pub table Tint | preset: Preset {
   black        | Preset { name: "black", rgb: Rgb { red: 0, green: 0, blue: 0 } }
 }
 
-pub data Request { level: Percent, tint: Tint, is_on_drums: Bool, swirls: Bool }
+pub data Request { level: Percent, tint: Tint, is_on_drums: Bool, swings: (u8, u8)? }
 
 pub fn Request.look(self) -> Look {
   Look {
     level: @level,
     color: @tint.preset,
     spot: if @is_on_drums { drums } else { singer },
-    effect: if @swirls { swirl } else { none },
+    effect: @swings.map(((pan, tilt)) => Effect { ..swirl, pan, tilt }),
   }
 }
 
