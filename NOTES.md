@@ -20,7 +20,7 @@ SPEC.md is a brief, so these were decided without the owner.
 
 ## Other rules
 - A band lamp needs only the abilities that its lit cues use. One that's never lit gets no stand-in.
-- Stand-ins are chosen once for the whole show, to save the most points in total, so the lamps that burn most are served first. A part with any effect counts a fixed lamp at 70% of its worth.
+- Stand-ins are chosen once for the whole show, to save the most points in total, so the lamps that burn most are served first. A part with any effect counts a fixed lamp at 70% of its worth. A head is judged as if it came to each spot from the middle of its travel.
 - A festival lamp isn't used for a part if it would lose as much as having no lamp, even if it's then spare.
 - Lamps' places are scaled to the stage, but spots aren't, since the band stands the same way on any stage.
 - A dark preset, such as #400000, is played as its full hue at a lower level, and black is off. A festival's gels and slots count for their hue alone.

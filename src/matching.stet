@@ -1,9 +1,10 @@
 // Chooses which festival lamp stands in for each of the band's, by position and ability.
 import graph
 import ./color { Rgb }
+import ./head { Head, Pose }
 import ./rig { Lamp, Rig }
 import ./scoring
-import ./show { Brightness, Look, Show }
+import ./show { Brightness, Effect, Look, Show }
 import ./stage { Point, degrees_between }
 
 // A fixed lamp counts for only this share of its worth in a part that has any effect, so that a
@@ -18,7 +19,7 @@ type Needs {
   color_weights: Map<Rgb, F64> = Map(),
   spot_weights: Map<Point, F64> = Map(),
   cues_by_brightness: Map<Brightness, Int> = Map(),
-  effect_weight: F64 = 0.0,
+  effect_weights: Map<(Point, Effect), F64> = Map(),  // By the spot that it runs around.
 }
 
 fn Needs.of(looks: [Look]) -> Needs {
@@ -30,7 +31,9 @@ fn Needs.of(looks: [Look]) -> Needs {
     needs.color_weights.get_or_insert(look.color.rgb, 0.0) += weight
     needs.spot_weights.get_or_insert(look.spot.at, 0.0) += weight
     needs.cues_by_brightness.increment(look.brightness())
-    if look.effect is not none { needs.effect_weight += weight }
+    if look.effect is some(effect) {
+      needs.effect_weights.get_or_insert((look.spot.at, effect), 0.0) += weight
+    }
   }
 
   needs
@@ -41,30 +44,46 @@ type Candidate {
   lamp: read Lamp,
   color_points: Map<Rgb, F64> = Map(),
   spot_points: Map<Point, F64> = Map(),
+  poses: Map<Point, Pose> = Map(),
 }
 
-fn best_miss(lamp: Lamp, spot: Point) -> F64 {
-  target = lamp.at.toward(spot)
-  match lamp.beam {
-    :fixed(focus) => degrees_between(lamp.at.toward(focus), target)
-    :moving(head) => degrees_between(head.beam(head.aim(target, head.home())), target)
+// A head is judged as if it came to each spot from its home.
+fn Candidate.pose(edit self, head: Head, spot: Point) -> Pose {
+  target = @lamp.at.toward(spot)
+  @poses.get_or_insert_by(spot, () => head.aim(target, head.home()))
+}
+
+fn Candidate.aim_points(edit self, spot: Point) -> F64 {
+  if @spot_points.get(spot) is some(points) { return points }
+
+  lamp = @lamp
+  beam = match lamp.beam {
+    :fixed(focus) => lamp.at.toward(focus)
+    :moving(head) => head.beam(@pose(head, spot))
   }
+
+  points = scoring.aim(degrees_between(beam, lamp.at.toward(spot)))
+  @spot_points[spot] = points
+  points
+}
+
+fn Candidate.effect_points(edit self, spot: Point, effect: Effect) -> F64 {
+  :moving(head) = @lamp.beam else return scoring.lost_effect
+  scoring.narrowed_effect(head.percent_kept(effect, head.motion(effect, @pose(head, spot))))
 }
 
 // The points that it saves over the whole show to use this lamp, rather than none.
 fn Candidate.worth(edit self, needs: Needs, displacement: F64) -> F64 {
   lamp = @lamp
   var lost = needs.weight * scoring.position(displacement)
-  stills_effects = needs.effect_weight > 0.0 and lamp.beam is :fixed(_)
-  if stills_effects { lost += needs.effect_weight * scoring.lost_effect }
-
   for rgb, weight in needs.color_weights {
     lost += weight
       * @color_points.get_or_insert_by(rgb, () => scoring.hue(rgb, lamp.color.nearest(rgb).shown))
   }
 
-  for spot, weight in needs.spot_weights {
-    lost += weight * @spot_points.get_or_insert_by(spot, () => scoring.aim(best_miss(lamp, spot)))
+  for spot, weight in needs.spot_weights { lost += weight * @aim_points(spot) }
+  for (spot, effect), weight in needs.effect_weights {
+    lost += weight * @effect_points(spot, effect)
   }
 
   for brightness, cues in needs.cues_by_brightness {
@@ -72,6 +91,7 @@ fn Candidate.worth(edit self, needs: Needs, displacement: F64) -> F64 {
   }
 
   saved = needs.weight * scoring.missing_lamp - lost
+  stills_effects = not needs.effect_weights.is_empty() and lamp.beam is :fixed(_)
   if stills_effects { saved * fixed_lamp_discount } else { saved }
 }
 
