@@ -1,5 +1,6 @@
 import ./head { Axis, Head }
-import ./samples { blue, dark, drums, mover, par, plain_head, swirl, white }
+import ./samples { blue, dark, drums, mover, on_truss, par, plain_head, swirl, white }
+import ./show { Spot }
 
 const lit = Look { ..dark, level: 100 }
 
@@ -46,4 +47,12 @@ test "a head with little travel narrows an effect or falls short of a spot" {
 test "a lamp that only switches is too bright for a low level" {
   expect losses_on(Lamp { ..par("P", 0), dimmer: 1 }, Look { ..lit, level: 60 })
     == [Loss { cause: :wrong_level(100), points: 20 }]
+}
+
+// A spot such as a mirror ball can be just where the festival has hung a lamp.
+const at_lamp = Look { ..lit, spot: Spot { name: "ball", at: on_truss(0) } }
+
+test "a lamp doesn't light the point where it hangs" {
+  lamp = each(mover("M", 0), Lamp { ..par("P", 0), beam: :fixed(drums.at) })
+  expect losses_on(lamp, at_lamp) == [Loss { cause: :off_spot(180), points: 178 }]
 }

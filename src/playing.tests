@@ -1,7 +1,7 @@
 import ./color { Rgb }
 import ./palette { Mix }
-import ./samples { dark, drums, mover, par, red, swirl }
-import ./show { Preset }
+import ./samples { dark, drums, mover, on_truss, par, red, swirl }
+import ./show { Preset, Spot }
 
 const lit = Look { ..dark, level: 100, color: red }
 
@@ -22,6 +22,12 @@ test "a moving lamp gets the level, the color, the aim and the effect" {
 
 test "a lamp that hangs somewhere else is aimed at the same spot" {
   expect play(mover("M", 300), [lit])[0].head == HeadValues { pan: 315, tilt: 190, effect: none }
+}
+
+test "a head stays put for a spot that's just where it hangs" {
+  ball = Spot { name: "ball", at: on_truss(0) }
+  played = play(mover("M", 0), [lit, Look { ..lit, spot: ball }])
+  expect played[1] == played[0]
 }
 
 test "a fixed lamp with a gel gets only a level" {
