@@ -1,6 +1,8 @@
-import ./head { Axis, Head }
+import ./head { Axis, Head, Mount }
+import ./rig { Beam }
 import ./samples { blue, dark, drums, mover, on_truss, par, plain_head, swirl, white }
 import ./show { Spot }
+import ./stage { Point }
 
 const lit = Look { ..dark, level: 100 }
 
@@ -55,4 +57,42 @@ const at_lamp = Look { ..lit, spot: Spot { name: "ball", at: on_truss(0) } }
 test "a lamp doesn't light the point where it hangs" {
   lamp = each(mover("M", 0), Lamp { ..par("P", 0), beam: :fixed(drums.at) })
   expect losses_on(lamp, at_lamp) == [Loss { cause: :off_spot(180), points: 178 }]
+}
+
+test "a spot that isn't said to be missed is out in the lamp's beam" (
+  is_fixed: Bool,
+  focus: (i8, i8),
+  mount: Mount,
+) {
+  beam: Beam = if is_fixed {
+    :fixed(Point { x: focus.0, y: 400 + i32(focus.1), z: 0 })
+  } else {
+    :moving(Head { ..plain_head, mount })
+  }
+
+  lamp = Lamp { ..mover("M", 0), beam }
+
+  // The spots are all around the lamp, and one is on it.
+  for x in -1..=1 {
+    for y in 399..=401 {
+      for z in 399..=401 {
+        look = Look {
+          ..lit,
+          spot: Spot { name: "near", at: Point { x: i32(x), y: i32(y), z: i32(z) } },
+        }
+
+        if losses_on(lamp, look).any(loss => loss.cause is :off_spot(_)) { continue }
+
+        shone = match beam {
+          :fixed(point) => lamp.at.toward(point)
+          :moving(head) =>
+            head.beam((playing.play(lamp, [look])[0].head else panic("it moves")).pose())
+        }
+
+        // The cosine of 2.56° is 0.999.
+        to_spot = lamp.at.toward(look.spot.at)
+        expect shone.dot(to_spot) > 0.999 * shone.length() * to_spot.length()
+      }
+    }
+  }
 }
