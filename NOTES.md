@@ -27,6 +27,7 @@ SPEC.md is a brief, so these were decided without the owner.
 - A lamp that mixes with fewer than eight bits gets a mix at full strength that no mix a step away beats. From seven steps up, a mix that's more steps away can be nearer, in our trials by a thousandth of Oklab's unit.
 - A lamp that's lit gets a dimmer value of at least 1, so one that only switches is fully on.
 - A head takes the shortest move to a new spot. If it can't reach, it gets as near as it can.
+- A lamp can't light a spot that's just where it hangs. That counts as 180° off, and a head stays as it is.
 - An effect stays centered on its spot and keeps its period. It's narrowed where the head would run out of travel. Which way it goes around isn't kept.
 - An effect on a fixed lamp is reported even in a cue where the lamp is dark, though it costs no points there.
 - If two changes in a cue set the same thing, the later wins. Timing belongs to its own cue, and isn't inherited.

@@ -7,7 +7,7 @@ import json { Json }
 import vectors { vec3 }
 import ./channel { Top, Value }
 import ./show { Effect, Period, Shape, Swing }
-import ./stage { Direction, degrees_between }
+import ./stage { Direction, degrees_off, is_nowhere }
 
 pub type Travel = u16 where it > 0
 
@@ -96,12 +96,15 @@ fn Head.pans_toward(self, target: Direction, current: F64) -> List<F64> {
 // Returns the pose that points nearest to the target. Of poses that are as good to a tenth of a
 // degree, it takes the shortest move from `from`, so that a lit beam doesn't swing the long way.
 pub fn Head.aim(self, target: Direction, from: Pose) -> Pose {
+  require from.pan <= @pan.max and from.tilt <= @tilt.max
   claim @accepts(result)
+
+  if is_nowhere(target) { return from }
 
   (from_pan, from_tilt) = (@pan.angle(from.pan), @tilt.angle(from.tilt))
   choices = @pans_toward(target, from_pan).map(pan => (pan, @best_tilt(pan, target, from_tilt)))
   best = choices.min_by(((pan, tilt)) => {
-    miss = degrees_between(@beam_at(pan, tilt), target)
+    miss = degrees_off(@beam_at(pan, tilt), target)
     ((miss * 10.0).round(), (pan - from_pan).abs() + (tilt - from_tilt).abs())
   }) else panic("there's always a pan to try")
 

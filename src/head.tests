@@ -1,4 +1,5 @@
 import ./samples { plain_head, swirl }
+import ./stage { degrees_between }
 
 fn aimed(head: Head, x: F64, y: F64, z: F64) -> Pose { head.aim(vec3(x, y, z), head.home()) }
 

@@ -5,7 +5,7 @@ import ./playing { Values }
 import ./rig { Lamp }
 import ./scoring
 import ./show { Look }
-import ./stage { degrees_between }
+import ./stage { degrees_off }
 
 pub type Cause =
   | missing
@@ -70,7 +70,7 @@ pub fn with_stand_in(look: Look, lamp: Lamp, values: Values, displacement: F64) 
     }
   }
 
-  miss = degrees_between(beam, lamp.at.toward(look.spot.at))
+  miss = degrees_off(beam, lamp.at.toward(look.spot.at))
   at_full.push((:off_spot(whole(miss)), scoring.aim(miss)))
   shown = lamp.color.shown(values.color)
   at_full.push((:wrong_color(shown), scoring.hue(look.color.rgb, shown)))

@@ -5,7 +5,7 @@ import ./head { Head, Pose }
 import ./rig { Lamp, Rig }
 import ./scoring
 import ./show { Brightness, Effect, Look, Show }
-import ./stage { Point, degrees_between }
+import ./stage { Point, degrees_off }
 
 // A fixed lamp counts for only this share of its worth in a part that has any effect, so that a
 // show's one big sweep still earns it a moving lamp. As a factor, it never makes a usable lamp
@@ -62,7 +62,7 @@ fn Candidate.aim_points(edit self, spot: Point) -> F64 {
     :moving(head) => head.beam(@pose(head, spot))
   }
 
-  points = scoring.aim(degrees_between(beam, lamp.at.toward(spot)))
+  points = scoring.aim(degrees_off(beam, lamp.at.toward(spot)))
   @spot_points[spot] = points
   points
 }

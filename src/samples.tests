@@ -59,13 +59,20 @@ pub table Tint | preset: Preset {
   black        | Preset { name: "black", rgb: Rgb { red: 0, green: 0, blue: 0 } }
 }
 
-pub data Request { level: Percent, tint: Tint, is_on_drums: Bool, swings: (u8, u8)? }
+// The last is just where a lamp in the middle of the truss hangs.
+pub table Place | spot: Spot {
+  front         | singer
+  back          | drums
+  truss         | Spot { name: "ball", at: on_truss(0) }
+}
+
+pub data Request { level: Percent, tint: Tint, place: Place, swings: (u8, u8)? }
 
 pub fn Request.look(self) -> Look {
   Look {
     level: @level,
     color: @tint.preset,
-    spot: if @is_on_drums { drums } else { singer },
+    spot: @place.spot,
     effect: @swings.map(((pan, tilt)) => Effect { ..swirl, pan, tilt }),
   }
 }

@@ -24,6 +24,15 @@ pub fn degrees_between(a: Direction, b: Direction) -> F64 {
   a.cross(b).length().atan2(a.dot(b)).to_degrees()
 }
 
+// Whether this is the way from a point to itself.
+pub fn is_nowhere(direction: Direction) -> Bool { direction.length() == 0.0 }
+
+// How far a beam is off its target. A lamp can't light the point where it hangs, so that counts as
+// the worst miss there is.
+pub fn degrees_off(beam: Direction, target: Direction) -> F64 {
+  if is_nowhere(target) { 180.0 } else { degrees_between(beam, target) }
+}
+
 fn Stage.relative(self, point: Point) -> Vec3<F64> {
   point.vector().over(vec3(F64(@width), F64(@depth), F64(@height)))
 }

@@ -27,9 +27,11 @@ pub fn entries(look: Look, lamp: Lamp, sent: Values, displacement: F64) -> List<
     }
   }
 
+  target = lamp.at.toward(look.spot.at)
+  miss = if look.spot.at == lamp.at { 180.0 } else { degrees_between(beam, target) }
   at_full: List<F64> = [
     100.0 * displacement * displacement,
-    max(degrees_between(beam, lamp.at.toward(look.spot.at)) - 2.0, 0.0),
+    max(miss - 2.0, 0.0),
     0.05 * F64(color.difference(look.color.rgb, lamp.color.shown(sent.color))),
     0.3 * F64(100 - percent_kept),
   ]
