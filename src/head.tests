@@ -36,6 +36,12 @@ test "a head that can't reach stops at the end of its travel" {
   expect aimed(plain_head, 0.0, -1.0, 10.0) == Pose { pan: 270, tilt: 270 }
 }
 
+test "a head that can't reach the point straight behind it stops at the nearer end" {
+  above = vec3(0.0, 0.0, 1.0)
+  expect plain_head.aim(above, Pose { pan: 270, tilt: 250 }) == Pose { pan: 270, tilt: 270 }
+  expect plain_head.aim(above, Pose { pan: 270, tilt: 20 }) == Pose { pan: 270, tilt: 0 }
+}
+
 type Degrees = u16 where 1 <= it <= 720
 
 test "no pose on a coarse grid points nearer than the chosen one" (
