@@ -144,3 +144,32 @@ test "no pose that's on the spot is a shorter move than the chosen one" (
   // The margin is a step of each axis.
   expect moves[0] <= moves[1] + 0.022
 }
+
+fn move(from: Pose, to: Pose) -> Int { (to.pan - from.pan).abs() + (to.tilt - from.tilt).abs() }
+
+// The targets are straight along the axes and between them, which is where poses tie.
+test "no pose that's as near is a shorter move, even if the spot is out of reach" {
+  (pan_travel, tilt_travel) = (each(90, 180, 540), each(90, 270, 360))
+  head = Head {
+    pan: Axis { degrees: u16(pan_travel), max: 100 * pan_travel },
+    tilt: Axis { degrees: u16(tilt_travel), max: 100 * tilt_travel },
+    mount: each(Mount.all),
+  }
+
+  var grid = List<Pose>()
+  for pan in 0..=head.pan.max by 4500 {
+    for tilt in 0..=head.tilt.max by 4500 { grid.push(Pose { pan, tilt }) }
+  }
+
+  for at in 0..27 {
+    target = vec3(F64(at % 3 - 1), F64(at / 3 % 3 - 1), F64(at / 9 - 1))
+    misses = grid.map(pose => degrees_between(head.beam(pose), target))
+    for from in grid {
+      chosen = head.aim(target, from)
+      miss = degrees_between(head.beam(chosen), target)
+      for position, other in grid {
+        if misses[position] <= miss + 1e-6 { expect move(from, chosen) <= move(from, other) }
+      }
+    }
+  }
+}
