@@ -46,7 +46,12 @@ fn Axis.reachable(self, angle: F64) -> F64 {
 // the one that's nearest to `current`, for an angle from -180 to 180.
 fn Axis.nearest_turn(self, angle: F64, current: F64) -> F64 {
   end = F64(@degrees) / 2.0 + 0.001  // The slack keeps a rounding error from ruling out an end.
-  if angle.abs() > end { return @reachable(angle) }
+  if angle.abs() > end {
+    // Both ends are as near to the angle that's straight behind, so it takes the one on this side.
+    is_far_end = angle.abs() > 179.999 and angle * current < 0.0
+    return @reachable(if is_far_end { -angle } else { angle })
+  }
+
   turns = ((current - angle) / 360.0).round()
     .clamp(((-end - angle) / 360.0).ceil(), ((end - angle) / 360.0).floor())
   @reachable(angle + 360.0 * turns)
