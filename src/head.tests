@@ -42,7 +42,7 @@ test "a head that can't reach the point straight behind it stops at the nearer e
   expect plain_head.aim(above, Pose { pan: 270, tilt: 20 }) == Pose { pan: 270, tilt: 0 }
 }
 
-type Degrees = u16 where 1 <= it <= 720
+type Degrees = u16 where 1 <= it <= 1440
 
 test "no pose on a coarse grid points nearer than the chosen one" (
   travel: (Degrees, Degrees),
@@ -60,7 +60,13 @@ test "no pose on a coarse grid points nearer than the chosen one" (
   }
 
   direction = vec3(F64(target.0), F64(target.1), F64(target.2))
-  chosen = head.aim(direction, Pose { pan: from.0, tilt: from.1 })
+  start = Pose { pan: from.0, tilt: from.1 }
+  chosen = head.aim(direction, start)
+  if target == (0, 0, 0) {
+    expect chosen == start  // No pose is nearer than another to the point where the head hangs.
+    return
+  }
+
   miss = degrees_between(head.beam(chosen), direction)
   for pan in 0..=65_535 by 1285 {
     for tilt in 0..=65_535 by 1285 {
