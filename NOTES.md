@@ -6,6 +6,11 @@ SPEC.md is a brief, so these were decided without the owner.
 - **Do the lights come back by themselves after a blackout?** We say no, as a tracking desk does. A blackout sets every level to 0, and that carries forward. Colors, aims and effects carry through it.
 - **Should spare festival lamps double the band's?** We say no. One lamp stands in for one lamp, and the spares stay dark.
 - **What does "lost the most" mean?** We count points for missing lamps, position, level, color, aim and effects. The weights are a judgment that no lighting designer has tried yet.
+- **Should one effect cost a part its only lamp?** It can, since a part with any effect counts a fixed lamp at 70%. With one fixed lamp for two parts, a part at 100% that swirls in one cue of twenty stays dark, and a part at 75% gets the lamp. The discount could apply only when it wins the part a moving lamp.
+- **May a head take the long way, to leave room for an effect?** We say no, even in the dark. After spots that circle it, a head can be at the end of its pan, and a swirl is narrowed to almost nothing, though a turn back would fit all of it. The ranking says so, but the choice of stand-ins doesn't foresee it.
+- **Should an effect that hardly moves on a moving lamp be warned of too?** Only fixed lamps get a warning. An effect that's narrowed to 0% is just in the ranking, which `--top` can cut. One that only pans, on a head that points straight down, just spins the beam, and isn't reported at all.
+- **Which color should a lamp fade out in, when a cue turns it black?** We send white with the dimmer at 0, so a slow fade from red pales as it goes. The lamp could keep its last color.
+- **Should `"effect": null` in a change stop the effect?** We read any `null` there as left out, so the effect runs on, and only `"off"` stops it. But in the scenes, `null` means no effect. It could be refused.
 
 ## Rules that must always hold
 1. A blackout is completely dark, on every one of the festival's lamps.
@@ -20,7 +25,7 @@ SPEC.md is a brief, so these were decided without the owner.
 
 ## Other rules
 - A band lamp needs only the abilities that its lit cues use. One that's never lit gets no stand-in.
-- Stand-ins are chosen once for the whole show, to save the most points in total, so the lamps that burn most are served first. A part with any effect counts a fixed lamp at 70% of its worth. A head is judged as if it came to each spot from the middle of its travel.
+- Stand-ins are chosen once for the whole show, to save the most points in total, except that a part with any effect counts a fixed lamp at 70% of its worth. A head is judged as if it came to each spot from the middle of its travel.
 - A festival lamp isn't used for a part if it would lose as much as having no lamp, even if it's then spare.
 - Lamps' places are scaled to the stage, but spots aren't, since the band stands the same way on any stage.
 - A dark preset, such as #400000, is played as its full hue at a lower level, and black is off. A festival's gels and slots count for their hue alone.
@@ -33,4 +38,4 @@ SPEC.md is a brief, so these were decided without the owner.
 - If two changes in a cue set the same thing, the later wins. Timing belongs to its own cue, and isn't inherited.
 - A blackout may set colors, aims and effects in the dark. One that sets a level above 0 is refused.
 - Unknown fields, unknown names and repeated names are refused, and then nothing is saved.
-- Cues that tie are ranked in the show's order, and a cue that lost nothing isn't ranked.
+- Cues that tie exactly are ranked in the show's order, and a cue that lost nothing isn't ranked.

@@ -88,15 +88,15 @@ Parsing the JSON is only tested, with its defaults, its ranges, its CSS colors a
 - On a moving lamp, an effect keeps its shape and period, and is narrowed only where it reaches the end of an axis.
 - No slot of a wheel is nearer to the band's color than the chosen one. A lamp that mixes with eight bits or more shows the very hue, and on a coarser one, no mix at full strength that's a step away is nearer.
 
-Only tested: a color's hue and the measure of nearness, that an aimed head points as near as it can by the shortest move, and writing the scenes as JSON. The mixes and the aiming are compared with brute force.
+Only tested: a color's hue and the measure of nearness, that an aimed head points as near as it can, to within its steps, by the shortest move, and writing the scenes as JSON. The mixes and the aiming are compared with brute force.
 
-**The stand-ins.** That a band lamp has at most one is checked on every run, and the command would stop before it printed or saved anything. It's proved that the check can't be skipped, and that the stand-in that's looked up for the report and the ranking is the lamp that plays the part. That the choice saves the most points is only tested, against brute force and a plain count of the points.
+**The stand-ins.** That a band lamp has at most one is checked on every run, and the command would stop before it printed or saved anything. It's proved that the check can't be skipped, and that the stand-in that's looked up for the report and the ranking is the lamp that plays the part. Nothing is proved about which lamps are chosen, or that any are. The choice is only tested, against brute force and the same count of points as the ranking. It saves the most points, apart from the two exceptions in [NOTES.md](NOTES.md): it favors moving lamps for effects, and it judges each head from the middle of its travel.
 
 **The report.** Proved:
 - For every cue that gives an effect to a fixed lamp, whatever `--top` is, a line names both lamps, the effect and a run of cues that includes that one. Those lines name no other cues. How a line is cleaned up if a name has control characters is only tested, apart from that no ASCII ones are left.
 - The ranking has every cue in which a loss was found, once, with the total of its lamps' points. The worst is first, and ties keep the show's order. A lit lamp that has no stand-in, or a fixed one for its effect, always counts as a loss.
 
-Only tested: finding the other losses, the points for each, cutting the ranking at `--top`, and the wording of the ranking and of the list of stand-ins.
+Only tested: finding the other losses, and the points for each, which decide the order. Generated shows are compared with a plain count of the table above. Printing the ranking, with its rounding and its cut at `--top`, and printing the list of stand-ins are only tested too.
 
 **The files.** Proved:
 - The scenes aren't saved until the report has been printed, and both come from the same transfer of the two files that were named.
