@@ -2,15 +2,9 @@
 
 ## Open questions
 SPEC.md is a brief, so these were decided without the owner.
-- **Which desks' files should be read and written?** None is named, so the show, the festival's rig and the scenes are JSON of our own.
-- **Do the lights come back by themselves after a blackout?** We say no, as a tracking desk does. A blackout sets every level to 0, and that carries forward. Colors, aims and effects carry through it.
-- **Should spare festival lamps double the band's?** We say no. One lamp stands in for one lamp, and the spares stay dark.
-- **What does "lost the most" mean?** We count points for missing lamps, position, level, color, aim and effects. The weights are a judgment that no lighting designer has tried yet.
 - **Should one effect cost a part its only lamp?** It can, since a part with any effect counts a fixed lamp at 70%. With one fixed lamp for two parts, a part at 100% that swirls in one cue of twenty stays dark, and a part at 75% gets the lamp. The discount could apply only when it wins the part a moving lamp.
 - **May a head take the long way, to leave room for an effect?** We say no, even in the dark. After spots that circle it, a head can be at the end of its pan, and a swirl is narrowed to almost nothing, though a turn back would fit all of it. The ranking says so, but the choice of stand-ins doesn't foresee it.
-- **Should an effect that hardly moves on a moving lamp be warned of too?** Only fixed lamps get a warning. An effect that's narrowed to 0% is just in the ranking, which `--top` can cut. One that only pans, on a head that points straight down, just spins the beam, and isn't reported at all.
 - **Which color should a lamp fade out in, when a cue turns it black?** We send white with the dimmer at 0, so a slow fade from red pales as it goes. The lamp could keep its last color.
-- **Should `"effect": null` in a change stop the effect?** We read any `null` there as left out, so the effect runs on, and only `"off"` stops it. But in the scenes, `null` means no effect. It could be refused.
 
 ## Rules that must always hold
 1. A blackout is completely dark, on every one of the festival's lamps.
@@ -22,8 +16,11 @@ SPEC.md is a brief, so these were decided without the owner.
 7. My own files are never overwritten, and the desk never gets half a file of scenes.
 8. Each of my lamps has at most one stand-in.
 9. Every cue that lost something is in the ranking, the worst first.
+10. If a lit effect is narrowed below 75%, I'm told.
 
 ## Other rules
+- A blackout sets every level to 0, and that carries forward. Colors, aims and effects carry through it.
+- One lamp stands in for one lamp, and the spares stay dark.
 - A band lamp needs only the abilities that its lit cues use. One that's never lit gets no stand-in.
 - Stand-ins are chosen once for the whole show, to save the most points in total, except that a part with any effect counts a fixed lamp at 70% of its worth. A head is judged as if it came to each spot from the middle of its travel.
 - A festival lamp isn't used for a part if it would lose as much as having no lamp, even if it's then spare.
@@ -35,7 +32,9 @@ SPEC.md is a brief, so these were decided without the owner.
 - A lamp can't light a spot that's just where it hangs. That counts as 180° off, and a head stays as it is.
 - An effect stays centered on its spot and keeps its period. It's narrowed where the head would run out of travel. Which way it goes around isn't kept.
 - An effect on a fixed lamp is reported even in a cue where the lamp is dark, though it costs no points there.
+- An effect that a moving lamp narrows below 75% is reported whatever `--top` is, but only in the cues where the lamp is lit.
 - If two changes in a cue set the same thing, the later wins. Timing belongs to its own cue, and isn't inherited.
 - A blackout may set colors, aims and effects in the dark. One that sets a level above 0 is refused.
 - Unknown fields, unknown names and repeated names are refused, and then nothing is saved.
+- `"effect": null` in a change is refused too, since only `"off"` stops an effect. Any other `null` in a change is read as left out.
 - Cues that tie exactly are ranked in the show's order, and a cue that lost nothing isn't ranked.
