@@ -3,7 +3,7 @@
 ## Open questions
 SPEC.md is a brief, so these were decided without the owner.
 - **Should one effect cost a part its only lamp?** It can, since a part with any effect counts a fixed lamp at 70%. With one fixed lamp for two parts, a part at 100% that swirls in one cue of twenty stays dark, and a part at 75% gets the lamp. The discount could apply only when it wins the part a moving lamp.
-- **May a head take the long way, to leave room for an effect?** We say no, even in the dark. After spots that circle it, a head can be at the end of its pan, and a swirl is narrowed to almost nothing, though a turn back would fit all of it. The ranking says so, but the choice of stand-ins doesn't foresee it.
+- **How much farther off its spot is "farther", when a head makes room for an effect?** A head's steps can round two poses for one spot differently, and then rules 10 and 11 can clash. We go by the points, for which the first 2° are free, with a tenth of a degree to spare. So an 8-bit head makes room though it may end a degree off, while a much coarser one stays on its spot, and its narrowed effect is reported.
 - **Which color should a lamp fade out in, when a cue turns it black?** We send white with the dimmer at 0, so a slow fade from red pales as it goes. The lamp could keep its last color.
 
 ## Rules that must always hold
@@ -16,7 +16,8 @@ SPEC.md is a brief, so these were decided without the owner.
 7. My own files are never overwritten, and the desk never gets half a file of scenes.
 8. Each of my lamps has at most one stand-in.
 9. Every cue that lost something is in the ranking, the worst first.
-10. If a lit effect is narrowed below 75%, I'm told.
+10. If a lit effect is narrowed below 75%, I'm told. On a spot that's in reach, it's never just because of where the head had been.
+11. Leaving room for an effect never takes a head farther off my spot, and never moves it while its spot stays the same.
 
 ## Other rules
 - A blackout sets every level to 0, and that carries forward. Colors, aims and effects carry through it.
@@ -28,7 +29,8 @@ SPEC.md is a brief, so these were decided without the owner.
 - A dark preset, such as #400000, is played as its full hue at a lower level, and black is off. A festival's gels and slots count for their hue alone.
 - A lamp that mixes with fewer than eight bits gets a mix at full strength that no mix a step away beats. From seven steps up, a mix that's more steps away can be nearer, in our trials by a thousandth of Oklab's unit.
 - A lamp that's lit gets a dimmer value of at least 1, so one that only switches is fully on.
-- A head takes the shortest move to a new spot. If it can't reach, it gets as near as it can.
+- A head moves in the cue that gives it a new spot, lit or dark. If it can't reach, it gets as near as it can. Two names for one point are the same spot.
+- A head takes the shortest move, unless that leaves under 75% of an effect that it runs while lit before its next change of spot, and the pose that it would take from the middle of its travel keeps more of that effect. Then it takes that pose. Percents are as the ranking prints them.
 - A lamp can't light a spot that's just where it hangs. That counts as 180° off, and a head stays as it is.
 - An effect stays centered on its spot and keeps its period. It's narrowed where the head would run out of travel. Which way it goes around isn't kept.
 - An effect on a fixed lamp is reported even in a cue where the lamp is dark, though it costs no points there.

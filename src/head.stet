@@ -6,6 +6,7 @@
 import json { Json }
 import vectors { vec3 }
 import ./channel { Top, Value }
+import ./scoring
 import ./show { Effect, Period, Shape, Swing }
 import ./stage { Direction, degrees_off, is_nowhere }
 
@@ -163,4 +164,37 @@ pub fn Head.percent_kept(self, effect: Effect, motion: Motion) -> Int {
     @pan.percent_kept(effect.pan, motion.pan_swing),
     @tilt.percent_kept(effect.tilt, motion.tilt_swing),
   )
+}
+
+// An effect that keeps less than this percent of its size is cramped.
+pub const enough_percent = 75
+
+pub fn Head.percent_kept_at(self, effect: Effect, pose: Pose) -> Int {
+  require pose.pan <= @pan.max and pose.tilt <= @tilt.max
+
+  @percent_kept(effect, @motion(effect, pose))
+}
+
+// Two poses for one target can round to steps that are off it by different amounts. That counts
+// once it's more than the beam's width hides, and more than the tenth of a degree that `aim` gives
+// up.
+pub fn Head.is_farther_off(self, target: Direction, pose: Pose, other: Pose) -> Bool {
+  scoring.aim(degrees_off(@beam(pose), target))
+    > scoring.aim(degrees_off(@beam(other), target)) + 0.1
+}
+
+// Takes the shortest move, unless that cramps one of the effects and the pose that the head would
+// take from its home keeps more of it.
+pub fn Head.aim_with_room(self, target: Direction, from: Pose, effects: [Effect]) -> Pose {
+  require from.pan <= @pan.max and from.tilt <= @tilt.max
+  claim @accepts(result)
+
+  shortest = @aim(target, from)
+  cramped = effects.filter(effect => @percent_kept_at(effect, shortest) < enough_percent)
+  if cramped.is_empty() or is_nowhere(target) { return shortest }
+
+  unwound = @aim(target, @home())
+  gains_room =
+    cramped.any(effect => @percent_kept_at(effect, unwound) > @percent_kept_at(effect, shortest))
+  if gains_room and not @is_farther_off(target, unwound, shortest) { unwound } else { shortest }
 }

@@ -69,7 +69,7 @@ fn Candidate.aim_points(edit self, spot: Point) -> F64 {
 
 fn Candidate.effect_points(edit self, spot: Point, effect: Effect) -> F64 {
   :moving(head) = @lamp.beam else return scoring.lost_effect
-  scoring.narrowed_effect(head.percent_kept(effect, head.motion(effect, @pose(head, spot))))
+  scoring.narrowed_effect(head.percent_kept_at(effect, @pose(head, spot)))
 }
 
 // The points that it saves over the whole show to use this lamp, rather than none.

@@ -6,7 +6,7 @@ import ./dimming { dimmer_value }
 import ./head { Head, Motion, Pose }
 import ./palette { ColorValue }
 import ./rig { Lamp }
-import ./show { Look }
+import ./show { Effect, Look }
 
 pub data HeadValues { pan: Value, tilt: Value, effect: Motion? }
 
@@ -52,12 +52,13 @@ spec fn Values.has_effect_of(self, lamp: Lamp, look: Look) -> Bool {
   head.accepts(sent.pose()) and sent.effect == head.motion(effect, sent.pose())
 }
 
-// Whether a head is aimed from where this lamp hangs to the look's spot, starting from `before`.
-spec fn Values.is_aimed(self, lamp: Lamp, look: Look, before: Values) -> Bool {
+// Whether a head is aimed from where this lamp hangs to the look's spot, starting from `before`,
+// with room for these effects.
+spec fn Values.is_aimed(self, lamp: Lamp, look: Look, before: Values, effects: [Effect]) -> Bool {
   :moving(head) = lamp.beam else return true
   @head is some(sent)
     and before.head is some(held)
-    and sent.pose() == head.aim(lamp.at.toward(look.spot.at), held.pose())
+    and sent.pose() == head.aim_with_room(lamp.at.toward(look.spot.at), held.pose(), effects)
 }
 
 // A dark lamp at rest, for one that stands in for none of the band's.
@@ -72,19 +73,51 @@ pub fn parked(lamp: Lamp) -> Values {
   Values { lamp: lamp.name, dimmer: 0, color: lamp.color.nearest(color.white).value, head }
 }
 
-// `before` is what the lamp was sent in the cue before, and its head only moves for a new spot.
-fn next_values(lamp: Lamp, look: Look, before: Values, is_new_spot: Bool) -> Values {
+// Whether the spot stays the same from the cue at `first` to the one at `last`.
+spec fn keeps_spot(looks: [Look], first: Int, last: Int) -> Bool {
+  0 <= first <= last < looks.size
+    and every at in first..last + 1 { looks[at].spot.at == looks[first].spot.at }
+}
+
+// The effects that run while lit, from the cue at `first` up to the next change of spot.
+fn effects_ahead(looks: [Look], first: Size) -> List<Effect> {
+  require first < looks.size
+  claim every effect: Effect {
+    result.has(effect) == any at, look in looks {
+      keeps_spot(looks, first, at) and look.brightness() > 0 and look.effect == effect
+    }
+  }
+
+  var effects = List<Effect>()
+  for at in first..looks.size {
+    look = looks[at]
+    if look.spot.at != looks[first].spot.at { break }
+    if look.brightness() > 0 and look.effect is some(effect) { effects.push(effect) }
+  }
+
+  effects
+}
+
+// `before` is what the lamp was sent in the cue before. Its head only moves for a new spot, and
+// `effects_there` is none for any other.
+fn next_values(lamp: Lamp, look: Look, before: Values, effects_there: List<Effect>?) -> Values {
   proved require before.fit(lamp)
   claim result.fit(lamp) and result.portray(look)
   claim result.has_effect_of(lamp, look)
-  claim is_new_spot or result.has_pose_of(before)
-  claim if is_new_spot { result.is_aimed(lamp, look, before) }
+  claim match effects_there {
+    some(effects) => result.is_aimed(lamp, look, before, effects)
+    none => result.has_pose_of(before)
+  }
 
   head: HeadValues? = match lamp.beam {
     :fixed(_) => none
     :moving(head) => {
       from = (before.head else panic("a moving lamp has a pose")).pose()
-      pose = if is_new_spot { head.aim(lamp.at.toward(look.spot.at), from) } else { from }
+      pose = match effects_there {
+        some(effects) => head.aim_with_room(lamp.at.toward(look.spot.at), from, effects)
+        none => from
+      }
+
       effect = look.effect.map(effect => head.motion(effect, pose))
       HeadValues { pan: pose.pan, tilt: pose.tilt, effect }
     }
@@ -112,14 +145,17 @@ pub fn play(lamp: Lamp, looks: [Look]) -> List<Values> {
   claim every at, look in looks { result[at].has_effect_of(lamp, look) }
 
   // A head is aimed in the first cue and at each new spot, even in the dark.
-  claim looks.is_empty() or result[0].is_aimed(lamp, looks[0], parked(lamp))
+  claim looks.is_empty()
+    or result[0].is_aimed(lamp, looks[0], parked(lamp), effects_ahead(looks, 0))
   claim every at in 1..looks.size {
-    if looks[at].spot != looks[at - 1].spot { result[at].is_aimed(lamp, looks[at], result[at - 1]) }
+    if looks[at].spot.at != looks[at - 1].spot.at {
+      result[at].is_aimed(lamp, looks[at], result[at - 1], effects_ahead(looks, at))
+    }
   }
 
-  // A head stays where it is for as long as its spot does.
+  // A head stays where it is for as long as its spot does, under whatever name.
   claim every at in 1..looks.size {
-    if looks[at].spot == looks[at - 1].spot { result[at].has_pose_of(result[at - 1]) }
+    if looks[at].spot.at == looks[at - 1].spot.at { result[at].has_pose_of(result[at - 1]) }
   }
 
   // The desk's values carry forward too, for as long as the band's look does.
@@ -130,9 +166,12 @@ pub fn play(lamp: Lamp, looks: [Look]) -> List<Values> {
   var played = List<Values>(), before = parked(lamp)
   for at, look in looks {
     invariant played.size == at and (at == 0 or before == played[at - 1])
+    invariant at > 0 or before == parked(lamp)
+    invariant at == 0 or played[0].is_aimed(lamp, looks[0], parked(lamp), effects_ahead(looks, 0))
 
-    is_new_spot = at == 0 or look.spot != looks[at - 1].spot
-    before = next_values(lamp, look, before, is_new_spot)
+    is_new_spot = at == 0 or look.spot.at != looks[at - 1].spot.at
+    effects_there: List<Effect>? = if is_new_spot { effects_ahead(looks, at) } else { none }
+    before = next_values(lamp, look, before, effects_there)
     played.push(before)
   }
 

@@ -1,7 +1,7 @@
 import ./color { Rgb }
 import ./head { Axis, Mount }
 import ./palette { Mix }
-import ./samples { dark, drums, mover, on_truss, par, red, swirl }
+import ./samples { Place, Tint, dark, drums, mover, on_truss, par, plain_head, red, swirl }
 import ./show { Effect, Preset, Spot }
 import ./stage { Point, degrees_off }
 
@@ -134,4 +134,86 @@ test "no effect is under 75% just because of where the head had been" (
       expect kept(head, pose, look) >= min(kept(head, alone, look), 75)
     }
   }
+}
+
+test "a head only leaves the shortest move for a cramped effect, and is then as near to its spot" (
+  build: Build,
+  mount: Mount,
+  facing: i16,
+  steps: List<Step>,
+) {
+  head = build.head(mount, facing)
+  looks = tour(steps)
+  var before = head.home()
+  for at, pose in poses(head, looks) {
+    look = looks[at]
+    is_same_spot = at > 0 and look.spot.at == looks[at - 1].spot.at
+    if is_same_spot or look.spot.at == on_truss(0) {
+      expect pose == before
+    } else {
+      shortest = head.aim(on_truss(0).toward(look.spot.at), before)
+      alone = poses(head, [look])[0]
+      there = looks[at..].chunks_by(later => later.spot.at).first() else panic("it has this look")
+      is_cramped =
+        there.any(later => kept(head, shortest, later) < min(kept(head, alone, later), 75))
+      expect pose == if is_cramped { alone } else { shortest }
+      expect miss(head, pose, look) <= max(miss(head, shortest, look), 2.0) + 0.1
+    }
+
+    before = pose
+  }
+}
+
+fn on_floor(x: i32, y: i32) -> Look {
+  Look { ..lit, spot: Spot { name: "floor", at: Point { x, y: 400 + y, z: 0 } } }
+}
+
+// Shortest moves to these spots and then to `right` take a plain head to pan 530, or 350 unwound.
+const winding: List<Look> = [on_floor(0, -400), on_floor(-400, 0), on_floor(0, 400)]
+const right = on_floor(394, 69)
+
+fn pans_after_winding(looks: List<Look>) -> List<Int> {
+  poses(plain_head, winding + looks)[winding.size..].map(pose => Int(pose.pan))
+}
+
+test "an effect that keeps 75% isn't worth the long way, and one that keeps less is" {
+  // The head's values are so fine that each percent of this swirl is one of them.
+  head = Head { ..plain_head, pan: Axis { degrees: 540, max: 2700 } }
+  for (y, pan) in [(107, 2625), (106, 1726)] {
+    looks = winding + [Look { ..on_floor(400, i32(y)), effect: swirl }]
+    expect poses(head, looks)[3].pan == pan
+  }
+}
+
+test "a head makes room as it comes to the spot, even in the dark, for any lit effect there" {
+  small = Look { ..right, effect: Effect { ..swirl, pan: 5 } }
+  looks: List<Look> = [Look { ..right, level: 0 }, small, Look { ..right, effect: swirl }]
+  expect pans_after_winding(looks) == [350, 350, 350]
+}
+
+test "a head makes no room for an effect that's dark, or that comes after another spot" {
+  swirling = Look { ..right, effect: swirl }
+  unlit = each(Look { ..swirling, level: 0 }, Look { ..swirling, color: Tint.black.preset })
+  expect pans_after_winding([right, unlit]) == [530, 530]
+  expect pans_after_winding([right, winding[2], swirling]) == [530, 450, 350]
+}
+
+test "two names for one point are the same spot" {
+  renamed = Look { ..right, spot: Spot { ..right.spot, name: "solo" }, effect: swirl }
+  expect pans_after_winding([right, renamed]) == [350, 350]
+}
+
+test "a head makes room on a spot that's straight below it, but not on one where it hangs" {
+  below = Look { ..lit, spot: drums, effect: swirl }
+  at_lamp = Look { ..below, spot: Place.truss.spot }
+  expect pans_after_winding([right, below]) == [530, 270]
+  expect pans_after_winding([right, at_lamp]) == [530, 530]
+}
+
+test "a coarse head stays on its spot, though that cramps its effect" {
+  // With 67.5° to a step, the end of the pan is on this spot, and half a turn back is 22.5° out.
+  head = Head { ..plain_head, pan: Axis { degrees: 540, max: 8 } }
+  look = Look { ..on_floor(400, 0), effect: swirl }
+  expect poses(head, winding + [look])[3] == Pose { pan: 8, tilt: 180 }
+  expect kept(head, poses(head, [look])[0], look) == 100
 }
