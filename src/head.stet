@@ -183,11 +183,33 @@ pub fn Head.is_farther_off(self, target: Direction, pose: Pose, other: Pose) -> 
     > scoring.aim(degrees_off(@beam(other), target)) + 0.1
 }
 
+// Whether the effect is wide enough in this pose, or else isn't narrow just because of where the
+// head had been: coming from its home, it would keep no more, or would be farther off the target.
+pub spec fn Head.leaves_room(self, target: Direction, pose: Pose, effect: Effect) -> Bool {
+  unwound = @aim(target, @home())
+  @accepts(pose)
+    and (@percent_kept_at(effect, pose) >= min(75, @percent_kept_at(effect, unwound))
+      or @is_farther_off(target, unwound, pose))
+}
+
 // Takes the shortest move, unless that cramps one of the effects and the pose that the head would
 // take from its home keeps more of it.
 pub fn Head.aim_with_room(self, target: Direction, from: Pose, effects: [Effect]) -> Pose {
   require from.pan <= @pan.max and from.tilt <= @tilt.max
   claim @accepts(result)
+  claim if is_nowhere(target) {
+    result == from
+  } else {
+    every effect in effects { @leaves_room(target, result, effect) }
+  }
+
+  // It only takes the long way for an effect that gains by it, and is then no farther off.
+  claim result == @aim(target, from)
+    or (result == @aim(target, @home())
+      and not @is_farther_off(target, result, @aim(target, from))
+      and any effect in effects {
+        @percent_kept_at(effect, @aim(target, from)) < min(75, @percent_kept_at(effect, result))
+      })
 
   shortest = @aim(target, from)
   cramped = effects.filter(effect => @percent_kept_at(effect, shortest) < enough_percent)

@@ -7,6 +7,7 @@ import ./head { Head, Motion, Pose }
 import ./palette { ColorValue }
 import ./rig { Lamp }
 import ./show { Effect, Look }
+import ./stage { is_nowhere }
 
 pub data HeadValues { pan: Value, tilt: Value, effect: Motion? }
 
@@ -59,6 +60,15 @@ spec fn Values.is_aimed(self, lamp: Lamp, look: Look, before: Values, effects: [
   @head is some(sent)
     and before.head is some(held)
     and sent.pose() == head.aim_with_room(lamp.at.toward(look.spot.at), held.pose(), effects)
+}
+
+// Whether a head leaves room for the look's effect, if that's lit and the head can be aimed at all.
+spec fn Values.leaves_room(self, lamp: Lamp, look: Look) -> Bool {
+  (:moving(head), some(effect)) = (lamp.beam, look.effect) else return true
+  target = lamp.at.toward(look.spot.at)
+  look.brightness() == 0
+    or is_nowhere(target)
+    or (@head is some(sent) and head.leaves_room(target, sent.pose(), effect))
 }
 
 // A dark lamp at rest, for one that stands in for none of the band's.
@@ -158,6 +168,9 @@ pub fn play(lamp: Lamp, looks: [Look]) -> List<Values> {
     if looks[at].spot.at == looks[at - 1].spot.at { result[at].has_pose_of(result[at - 1]) }
   }
 
+  // No lit effect is under 75% just because of where the head had been.
+  claim every at, look in looks { result[at].leaves_room(lamp, look) }
+
   // The desk's values carry forward too, for as long as the band's look does.
   claim every at in 1..looks.size {
     if looks[at] == looks[at - 1] { result[at] == result[at - 1] }
@@ -168,6 +181,9 @@ pub fn play(lamp: Lamp, looks: [Look]) -> List<Values> {
     invariant played.size == at and (at == 0 or before == played[at - 1])
     invariant at > 0 or before == parked(lamp)
     invariant at == 0 or played[0].is_aimed(lamp, looks[0], parked(lamp), effects_ahead(looks, 0))
+    invariant every later, ahead in looks {
+      if keeps_spot(looks, at - 1, later) { before.leaves_room(lamp, ahead) }
+    }
 
     is_new_spot = at == 0 or look.spot.at != looks[at - 1].spot.at
     effects_there: List<Effect>? = if is_new_spot { effects_ahead(looks, at) } else { none }
