@@ -261,6 +261,92 @@ test "a head keeps to the shortest move if that leaves most of a swirl" with sce
   })
 }
 
+// Key is the brighter of two lamps in one place, and swirls in one cue.
+const duo_show = `
+  {
+    "stage": {"width": 800, "depth": 500, "height": 400},
+    "colors": {"amber": "#ffa000"},
+    "spots": {"singer": {"x": 0, "y": 100, "z": 150}},
+    "effects": {"swirl": {"shape": "circle", "pan": 25, "tilt": 15, "period_ms": 4000}},
+    "lamps": [{"name": "Key", "at": {"x": 0, "y": -100, "z": 400}, "aim": "singer"},
+              {"name": "Fill", "at": {"x": 0, "y": -100, "z": 400}, "aim": "singer"}],
+    "cues": [
+      {"number": "1",
+       "changes": [{"lamps": ["Key"], "level": 100}, {"lamps": ["Fill"], "level": 75}]},
+      {"number": "2", "changes": [{"lamps": ["Key"], "effect": "swirl"}]},
+      {"number": "3", "changes": [{"lamps": ["Key"], "effect": "off"}]}
+    ]
+  }
+  `
+
+const one_mixing_lamp = `
+  {
+    "stage": {"width": 800, "depth": 500, "height": 400},
+    "lamps": [{"name": "Par", "at": {"x": 0, "y": -100, "z": 400}, "dimmer": 100,
+               "color": {"rgb": 255}, "beam": {"fixed": {"x": 0, "y": 100, "z": 150}}}]
+  }
+  `
+
+test "one swirl doesn't cost the key light the only lamp" with scenarios {
+  with_tool(() => {
+    write_file("show", duo_show)
+    write_file("festival", one_mixing_lamp)
+    expect run_command("{command} --top 1") == CommandResult {
+      stdout: """
+        Stand-ins
+          Key   on Par
+          Fill  has no stand-in
+
+        Moving effects on fixed lamps
+          Key on Par  can't run swirl in cue 2
+
+        Cues that lost the most
+          1. Cue 2 lost 105 points
+             75  Fill  no stand-in
+             30  Key   no swirl
+          Not shown: 2 cues that lost something.
+
+        """,
+    }
+  })
+}
+
+test "one swirl still wins the moving lamp from a part that wants its colors" with scenarios {
+  festival = `
+    {
+      "stage": {"width": 800, "depth": 500, "height": 400},
+      "lamps": [
+        {"name": "Par", "at": {"x": 0, "y": -100, "z": 400}, "dimmer": 100,
+         "color": {"gel": "#ffffff"}, "beam": {"fixed": {"x": 0, "y": 100, "z": 150}}},
+        {"name": "Mover", "at": {"x": 0, "y": -100, "z": 400}, "dimmer": 100, "color": {"rgb": 255},
+         "beam": {"moving": {"pan": {"degrees": 540, "max": 540},
+                             "tilt": {"degrees": 270, "max": 270}}}}
+      ]
+    }
+    `
+
+  with_tool(() => {
+    write_file("show", duo_show.replace(`"level": 75`, `"level": 100, "color": "amber"`))
+    write_file("festival", festival)
+    expect run_command("{command} --top 1") == CommandResult {
+      stdout: """
+        Stand-ins
+          Key   on Mover
+          Fill  on Par
+
+        Moving effects on fixed lamps
+          None.
+
+        Cues that lost the most
+          1. Cue 1 lost 14 points
+             14  Fill  amber becomes #ffffff
+          Not shown: 2 cues that lost something.
+
+        """,
+    }
+  })
+}
+
 test "neither input can be overwritten" with scenarios {
   with_tool(() => {
     expect run_command("show festival -o ./show") == refusal(2, "--out would overwrite show")
