@@ -1,6 +1,6 @@
 import ./head { Axis, Head }
 import ./samples {
-  Kind, Request, band_lamp, blue, club, dark, drums, mover, par, plain_head, swirl,
+  Kind, Request, Tint, band_lamp, blue, club, dark, drums, mover, par, plain_head, swirl,
 }
 import ./stage { Stage }
 import ./playing
@@ -107,18 +107,26 @@ test "a lamp isn't doubled, though two would suit its part equally" {
 
 // The points that a lamp saves, added up cue by cue from the table in README.md, with no caches.
 // The ranking is tested against the same tally, so the two can't count different losses.
-fn plain_worth(looks: [Look], lamp: Lamp, displacement: F64) -> F64 {
-  var saved = 0.0, stills_effect = false
+fn full_worth(looks: [Look], lamp: Lamp, displacement: F64) -> F64 {
+  var saved = 0.0
   for look in looks {
     if tally.share(look) == 0.0 { continue }
 
     sent = playing.play(lamp, [look])[0]
     saved += 100.0 * tally.share(look)
     for entry in tally.entries(look, lamp, sent, displacement) { saved -= entry.points }
-    if look.effect is not none and sent.head is none { stills_effect = true }
   }
 
-  if stills_effect { 0.7 * saved } else { saved }
+  saved
+}
+
+fn has_lit_effect(looks: [Look]) -> Bool {
+  looks.any(look => tally.share(look) > 0.0 and look.effect is not none)
+}
+
+fn plain_worth(looks: [Look], lamp: Lamp, displacement: F64) -> F64 {
+  saved = full_worth(looks, lamp, displacement)
+  if has_lit_effect(looks) and lamp.beam is :fixed(_) { 0.7 * saved } else { saved }
 }
 
 type Parts = List<(i8, List<Request>)> where it.size <= 4
@@ -156,4 +164,36 @@ test "no other choice of stand-ins saves more points" (parts: Parts, offers: Off
   }
 
   expect (total - best_total(worths, [])).abs() < 1e-4
+}
+
+// A part that's nearly as bright as any other, so that little decides which of them gets a lamp.
+type Rival { x: i8, dimming: Dimming, tint: Tint, swirls: Bool }
+type Dimming = Int where 0 <= it <= 40
+
+fn Rival.looks(self) -> List<Look> {
+  look = Look { ..lit, level: 100 - @dimming, color: @tint.preset }
+  [look, look, if @swirls { Look { ..look, effect: swirl } } else { look }]
+}
+
+test "apart from the effects that won moving lamps, no other choice saves more points" (
+  rivals: [Rival; 4],
+  offers: Offers,
+) {
+  placed = rivals.map(rival => (i32(rival.x), rival.looks()))
+  lamps = offers.map(((x, kind)) => kind.lamp(i32(x)))
+
+  var other_worths = List<List<F64>>(), winners = List<Int>(), total = 0.0
+  for at, source in matched(placed, lamps) {
+    lamp = lamps[at]
+    if source is some(part) and lamp.beam is :moving(_) and has_lit_effect(placed[part].1) {
+      winners.push(part)
+      continue
+    }
+
+    worths = placed.map(((x, looks)) => full_worth(looks, lamp, F64(x - lamp.at.x).abs() / 800.0))
+    if source is some(part) { total += worths[part] }
+    other_worths.push(worths)
+  }
+
+  expect (total - best_total(other_worths, winners)).abs() < 1e-4
 }
