@@ -2,7 +2,6 @@
 
 ## Open questions
 SPEC.md is a brief, so these were decided without the owner.
-- **Should one effect cost a part its only lamp?** It can, since a part with any effect counts a fixed lamp at 70%. With one fixed lamp for two parts, a part at 100% that swirls in one cue of twenty stays dark, and a part at 75% gets the lamp. The discount could apply only when it wins the part a moving lamp.
 - **How much farther off its spot is "farther", when a head makes room for an effect?** A head's steps can round two poses for one spot differently, and then rules 10 and 11 can clash. We go by the points, for which the first 2° are free, with a tenth of a degree to spare. So an 8-bit head makes room though it may end a degree off, while a much coarser one stays on its spot, and its narrowed effect is reported.
 - **Which color should a lamp fade out in, when a cue turns it black?** We send white with the dimmer at 0, so a slow fade from red pales as it goes. The lamp could keep its last color.
 
@@ -23,7 +22,7 @@ SPEC.md is a brief, so these were decided without the owner.
 - A blackout sets every level to 0, and that carries forward. Colors, aims and effects carry through it.
 - One lamp stands in for one lamp, and the spares stay dark.
 - A band lamp needs only the abilities that its lit cues use. One that's never lit gets no stand-in.
-- Stand-ins are chosen once for the whole show, to save the most points in total, except that a part with any effect counts a fixed lamp at 70% of its worth. A head is judged as if it came to each spot from the middle of its travel.
+- Stand-ins are chosen once for the whole show, in two rounds that each save the most points in total. In the first, a part that has an effect while lit counts a fixed lamp at 70% of its worth, and only the pairs that give such a part a moving lamp are kept. The second matches all the other parts and lamps at their full worth. A head is judged as if it came to each spot from the middle of its travel.
 - A festival lamp isn't used for a part if it would lose as much as having no lamp, even if it's then spare.
 - Lamps' places are scaled to the stage, but spots aren't, since the band stands the same way on any stage.
 - A dark preset, such as #400000, is played as its full hue at a lower level, and black is off. A festival's gels and slots count for their hue alone.

@@ -7,9 +7,8 @@ import ./scoring
 import ./show { Brightness, Effect, Look, Show }
 import ./stage { Point, degrees_off }
 
-// A fixed lamp counts for only this share of its worth in a part that has any effect, so that a
-// show's one big sweep still earns it a moving lamp. As a factor, it never makes a usable lamp
-// worse than none.
+// While the moving lamps are being won, a fixed lamp counts for only this share of its worth in a
+// part that has an effect, so that a show's one big sweep still earns it a moving lamp.
 const fixed_lamp_discount = 0.7
 
 // What the show asks of one of the band's lamps. An ability that no lit cue uses isn't needed.
@@ -38,6 +37,8 @@ fn Needs.of(looks: [Look]) -> Needs {
 
   needs
 }
+
+fn Needs.has_effect(self) -> Bool { not @effect_weights.is_empty() }
 
 // A festival lamp. The band's lamps share their colors and spots, so each is only scored once.
 type Candidate {
@@ -90,9 +91,7 @@ fn Candidate.worth(edit self, needs: Needs, displacement: F64) -> F64 {
     lost += F64(cues) * scoring.level(brightness, lamp.dimmer)
   }
 
-  saved = needs.weight * scoring.missing_lamp - lost
-  stills_effects = not needs.effect_weights.is_empty() and lamp.beam is :fixed(_)
-  if stills_effects { saved * fixed_lamp_discount } else { saved }
+  needs.weight * scoring.missing_lamp - lost
 }
 
 // Whether no position is in the list twice.
@@ -117,8 +116,10 @@ fn check_no_repeats(pairs: [Size?]) {
 // that's worth nothing isn't made.
 fn best_pairs(worths: [List<F64>], columns: Size) -> List<Size?> {
   claim result.size == worths.size
-  claim every pair in result {
-    if pair is some(column) { column < columns }
+  claim every row, pair in result {
+    if pair is some(column) {
+      column < columns and column < worths[row].size and worths[row][column] > 0.0
+    }
   }
 
   claim has_no_repeats(result)
@@ -144,6 +145,25 @@ fn best_pairs(worths: [List<F64>], columns: Size) -> List<Size?> {
   pairs
 }
 
+// For each festival lamp, returns the part that wins it for an effect, if any.
+fn won_for_effects(worths: [List<F64>], needs: [Needs], lamps: [Lamp]) -> List<Size?> {
+  claim result.size == lamps.size and has_no_repeats(result)
+  claim every winner in result {
+    if winner is some(part) { part < needs.size }
+  }
+
+  discounted = List.filled_by(lamps.size, at => List.filled_by(needs.size, part => {
+    stills_effect = needs[part].has_effect() and lamps[at].beam is :fixed(_)
+    if stills_effect { worths[at][part] * fixed_lamp_discount } else { worths[at][part] }
+  }))
+
+  pairs = best_pairs(discounted, needs.size)
+  List.filled_by(lamps.size, at => {
+    part = try pairs[at]
+    if needs[part].has_effect() and lamps[at].beam is :moving(_) { part } else { none }
+  })
+}
+
 // For each festival lamp, returns the position of the band's lamp that it stands in for, if any.
 // `tracks` has the looks of each of the band's lamps.
 pub fn choose_stand_ins(show: Show, tracks: [List<Look>], rig: Rig) -> List<Size?> {
@@ -164,5 +184,13 @@ pub fn choose_stand_ins(show: Show, tracks: [List<Look>], rig: Rig) -> List<Size
     })
   })
 
-  best_pairs(worths, show.lamps.size)
+  // The other lamps and parts are matched at their full worth.
+  winners = won_for_effects(worths, needs, rig.lamps)
+  has_won = List.filled_by(needs.size, part => winners.has(part))
+  open_worths = List.filled_by(rig.lamps.size, at => List.filled_by(needs.size, part => {
+    if winners[at] is none and not has_won[part] { worths[at][part] } else { 0.0 }
+  }))
+
+  others = best_pairs(open_worths, needs.size)
+  List.filled_by(rig.lamps.size, at => winners[at] else others[at])
 }

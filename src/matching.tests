@@ -107,7 +107,7 @@ test "a lamp isn't doubled, though two would suit its part equally" {
 
 // The points that a lamp saves, added up cue by cue from the table in README.md, with no caches.
 // The ranking is tested against the same tally, so the two can't count different losses.
-fn full_worth(looks: [Look], lamp: Lamp, displacement: F64) -> F64 {
+fn plain_worth(looks: [Look], lamp: Lamp, displacement: F64) -> F64 {
   var saved = 0.0
   for look in looks {
     if tally.share(look) == 0.0 { continue }
@@ -122,11 +122,6 @@ fn full_worth(looks: [Look], lamp: Lamp, displacement: F64) -> F64 {
 
 fn has_lit_effect(looks: [Look]) -> Bool {
   looks.any(look => tally.share(look) > 0.0 and look.effect is not none)
-}
-
-fn plain_worth(looks: [Look], lamp: Lamp, displacement: F64) -> F64 {
-  saved = full_worth(looks, lamp, displacement)
-  if has_lit_effect(looks) and lamp.beam is :fixed(_) { 0.7 * saved } else { saved }
 }
 
 type Parts = List<(i8, List<Request>)> where it.size <= 4
@@ -147,23 +142,66 @@ test "a lamp's worth is what it saves cue by cue, whichever parts it was tried f
   }
 }
 
-test "no other choice of stand-ins saves more points" (parts: Parts, offers: Offers) {
-  placed = parts.map(((x, requests)) => (3 * i32(x), requests.map(request => request.look())))
-  lamps = offers.map(((x, kind)) => kind.lamp(6 * i32(x)))
+// Every way to give each of these many lamps one of the parts or none, with no part given twice.
+fn every_choice(lamps: Int, parts: Size) -> List<List<Size?>> {
+  if lamps == 0 { return [[]] }
+  var choices = List<List<Size?>>()
+  for earlier in every_choice(lamps - 1, parts) {
+    choices.push(earlier + [none])
+    for part in 0..parts {
+      if not earlier.has(part) { choices.push(earlier + [part]) }
+    }
+  }
 
+  choices
+}
+
+fn total_worth(worths: [List<F64>], choice: [Size?]) -> F64 {
+  var total = 0.0
+  for at, source in choice {
+    if source is some(part) { total += worths[at][part] }
+  }
+
+  total
+}
+
+// Checks the stand-ins against both rounds, tried by brute force. Any of the choices that tie in
+// the first round may be the one whose moving lamps were kept.
+fn expect_best_choice(placed: [(i32, List<Look>)], lamps: List<Lamp>) {
   // The festival's stage is twice as wide as the club's 800 cm.
   worths = lamps.map(lamp => placed.map(((x, looks)) => {
     plain_worth(looks, lamp, (F64(x) / 800.0 - F64(lamp.at.x) / 1600.0).abs())
   }))
 
-  var total = 0.0
-  for at, source in matched(placed, lamps, Stage { ..club, width: 1600 }) {
-    part = source else continue
-    expect worths[at][part] > 0.0
-    total += worths[at][part]
+  chosen = matched(placed, lamps, Stage { ..club, width: 1600 })
+  for at, source in chosen {
+    if source is some(part) { expect worths[at][part] > 0.0 }
   }
 
-  expect (total - best_total(worths, [])).abs() < 1e-4
+  has_effect = placed.map(part => has_lit_effect(part.1))
+  discounted = List.filled_by(lamps.size, at => List.filled_by(placed.size, part => {
+    worths[at][part] * (if has_effect[part] and lamps[at].beam is :fixed(_) { 0.7 } else { 1.0 })
+  }))
+
+  choices = every_choice(lamps.size, placed.size)
+  best_discounted = best_total(discounted, [])
+  expect choices.any(first => {
+    if total_worth(discounted, first) < best_discounted - 1e-4 { return false }
+    kept = List
+      .filled_by(lamps.size, at => at)
+      .filter(at => lamps[at].beam is :moving(_) and first[at] is some(part) and has_effect[part])
+    allowed = choices.filter(choice => kept.all(at => choice[at] == first[at]))
+    allowed.has(chosen)
+      and allowed.all(choice => total_worth(worths, choice) < total_worth(worths, chosen) + 1e-4)
+  })
+}
+
+test "effects win their moving lamps at a discount, and then no other choice saves more points" (
+  parts: Parts,
+  offers: Offers,
+) {
+  placed = parts.map(((x, requests)) => (3 * i32(x), requests.map(request => request.look())))
+  expect_best_choice(placed, offers.map(((x, kind)) => kind.lamp(6 * i32(x))))
 }
 
 // A part that's nearly as bright as any other, so that little decides which of them gets a lamp.
@@ -190,10 +228,15 @@ test "apart from the effects that won moving lamps, no other choice saves more p
       continue
     }
 
-    worths = placed.map(((x, looks)) => full_worth(looks, lamp, F64(x - lamp.at.x).abs() / 800.0))
+    worths = placed.map(((x, looks)) => plain_worth(looks, lamp, F64(x - lamp.at.x).abs() / 800.0))
     if source is some(part) { total += worths[part] }
     other_worths.push(worths)
   }
 
   expect (total - best_total(other_worths, winners)).abs() < 1e-4
+}
+
+test "both rounds are right for parts that are close rivals" (rivals: [Rival; 4], offers: Offers) {
+  placed = rivals.map(rival => (i32(rival.x), rival.looks()))
+  expect_best_choice(placed, offers.map(((x, kind)) => kind.lamp(2 * i32(x))))
 }
