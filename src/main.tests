@@ -5,6 +5,7 @@ import server/scenarios {
   write_file,
 }
 import ./head { Motion }
+import ./palette { Mix }
 import ./playing { HeadValues, Values }
 import ./show { Milliseconds, Percent }
 import ./transfer { Scene }
@@ -344,6 +345,51 @@ test "one swirl still wins the moving lamp from a part that wants its colors" wi
 
         """,
     }
+  })
+}
+
+test "a fade from red to a black preset stays red" with scenarios {
+  show = `
+    {
+      "stage": {"width": 800, "depth": 500, "height": 400},
+      "colors": {"red": "#ff0000", "out": "#000000", "blue": "#0000ff"},
+      "spots": {"singer": {"x": 0, "y": 100, "z": 150}},
+      "lamps": [
+        {"name": "Key", "at": {"x": 0, "y": -100, "z": 400}, "aim": "singer", "color": "out"}
+      ],
+      "cues": [
+        {"number": "1", "changes": [{"lamps": ["Key"], "level": 100}]},
+        {"number": "2", "changes": [{"lamps": ["Key"], "color": "red"}]},
+        {"number": "3", "fade_ms": 8000, "changes": [{"lamps": ["Key"], "color": "out"}]},
+        {"number": "4", "changes": [{"lamps": ["Key"], "level": 50}]},
+        {"number": "5", "changes": [{"lamps": ["Key"], "color": "blue"}]}
+      ]
+    }
+    `
+
+  with_tool(() => {
+    write_file("show", show)
+    write_file("festival", one_mixing_lamp)
+    expect run_command(command) == CommandResult {
+      stdout: """
+        Stand-ins
+          Key  on Par
+
+        Moving effects on fixed lamps
+          None.
+
+        Cues that lost the most
+          None.
+
+        """,
+    }
+
+    white = Mix { red: 255, green: 255, blue: 255 }
+    red = Mix { red: 255, green: 0, blue: 0 }
+    blue = Mix { red: 0, green: 0, blue: 255 }
+    expect saved_values().map(values => values.dimmer) == [0, 100, 0, 0, 50]
+    expect saved_values().map(values => values.color)
+      == [:rgb(white), :rgb(red), :rgb(red), :rgb(red), :rgb(blue)]
   })
 }
 
