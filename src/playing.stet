@@ -151,6 +151,11 @@ pub fn play(lamp: Lamp, looks: [Look]) -> List<Values> {
       and result[at].color == lamp.color.nearest(look.color.rgb).value
   }
 
+  // Turning a lamp black never changes its color, so a fade to black keeps its hue on the way.
+  claim every at in 1..looks.size {
+    if looks[at].color.rgb.peak() == 0 { result[at].color == result[at - 1].color }
+  }
+
   // A head runs this cue's effect around the pose that it has now.
   claim every at, look in looks { result[at].has_effect_of(lamp, look) }
 
