@@ -3,7 +3,6 @@
 ## Open questions
 SPEC.md is a brief, so these were decided without the owner.
 - **How much farther off its spot is "farther", when a head makes room for an effect?** A head's steps can round two poses for one spot differently, and then rules 10 and 11 can clash. We go by the points, for which the first 2° are free, with a tenth of a degree to spare. So an 8-bit head makes room though it may end a degree off, while a much coarser one stays on its spot, and its narrowed effect is reported.
-- **Which color should a lamp fade out in, when a cue turns it black?** We send white with the dimmer at 0, so a slow fade from red pales as it goes. The lamp could keep its last color.
 
 ## Rules that must always hold
 1. A blackout is completely dark, on every one of the festival's lamps.
@@ -17,6 +16,7 @@ SPEC.md is a brief, so these were decided without the owner.
 9. Every cue that lost something is in the ranking, the worst first.
 10. If a lit effect is narrowed below 75%, I'm told. On a spot that's in reach, it's never just because of where the head had been.
 11. Leaving room for an effect never takes a head farther off my spot, and never moves it while its spot stays the same.
+12. Turning a lamp black never changes its color.
 
 ## Other rules
 - A blackout sets every level to 0, and that carries forward. Colors, aims and effects carry through it.
@@ -26,6 +26,7 @@ SPEC.md is a brief, so these were decided without the owner.
 - A festival lamp isn't used for a part if it would lose as much as having no lamp, even if it's then spare.
 - Lamps' places are scaled to the stage, but spots aren't, since the band stands the same way on any stage.
 - A dark preset, such as #400000, is played as its full hue at a lower level, and black is off. A festival's gels and slots count for their hue alone.
+- While a part's color is black, its stand-in keeps the color values that it had in the cue before, whether it mixes or has a wheel. In the first cue, it has those for white.
 - A lamp that mixes with fewer than eight bits gets a mix at full strength that no mix a step away beats. From seven steps up, a mix that's more steps away can be nearer, in our trials by a thousandth of Oklab's unit.
 - A lamp that's lit gets a dimmer value of at least 1, so one that only switches is fully on.
 - A head moves in the cue that gives it a new spot, lit or dark. If it can't reach, it gets as near as it can. Two names for one point are the same spot.

@@ -74,6 +74,7 @@ spec fn Values.leaves_room(self, lamp: Lamp, look: Look) -> Bool {
 // A dark lamp at rest, for one that stands in for none of the band's.
 pub fn parked(lamp: Lamp) -> Values {
   claim result.fit(lamp) and result.dimmer == 0
+  claim result.color == lamp.color.nearest(color.white).value
 
   head: HeadValues? = match lamp.beam {
     :fixed(_) => none
@@ -133,10 +134,11 @@ fn next_values(lamp: Lamp, look: Look, before: Values, effects_there: List<Effec
     }
   }
 
+  is_black = look.color.rgb.peak() == 0
   Values {
     lamp: lamp.name,
     dimmer: dimmer_value(look.brightness(), lamp.dimmer),
-    color: lamp.color.nearest(look.color.rgb).value,
+    color: if is_black { before.color } else { lamp.color.nearest(look.color.rgb).value },
     head,
   }
 }
@@ -145,16 +147,20 @@ pub fn play(lamp: Lamp, looks: [Look]) -> List<Values> {
   claim result.size == looks.size
   claim every at, values in result { values.fit(lamp) and values.portray(looks[at]) }
 
-  // The level and the color come from this cue's look alone.
+  // The level comes from this cue's look alone, and so does any color but black.
   claim every at, look in looks {
     result[at].dimmer == dimmer_value(look.brightness(), lamp.dimmer)
-      and result[at].color == lamp.color.nearest(look.color.rgb).value
+      and (look.color.rgb.peak() == 0
+        or result[at].color == lamp.color.nearest(look.color.rgb).value)
   }
 
   // Turning a lamp black never changes its color, so a fade to black keeps its hue on the way.
   claim every at in 1..looks.size {
     if looks[at].color.rgb.peak() == 0 { result[at].color == result[at - 1].color }
   }
+
+  // If it's black from the start, it's white as a spare is.
+  claim looks.is_empty() or looks[0].color.rgb.peak() > 0 or result[0].color == parked(lamp).color
 
   // A head runs this cue's effect around the pose that it has now.
   claim every at, look in looks { result[at].has_effect_of(lamp, look) }
@@ -186,6 +192,8 @@ pub fn play(lamp: Lamp, looks: [Look]) -> List<Values> {
     invariant played.size == at and (at == 0 or before == played[at - 1])
     invariant at > 0 or before == parked(lamp)
     invariant at == 0 or played[0].is_aimed(lamp, looks[0], parked(lamp), effects_ahead(looks, 0))
+    invariant at == 0 or looks[0].color.rgb.peak() > 0 or played[0].color == parked(lamp).color
+    invariant every done in 0..at { played[done].leaves_room(lamp, looks[done]) }
     invariant every later, ahead in looks {
       if keeps_spot(looks, at - 1, later) { before.leaves_room(lamp, ahead) }
     }
@@ -193,6 +201,13 @@ pub fn play(lamp: Lamp, looks: [Look]) -> List<Values> {
     is_new_spot = at == 0 or look.spot.at != looks[at - 1].spot.at
     effects_there: List<Effect>? = if is_new_spot { effects_ahead(looks, at) } else { none }
     before = next_values(lamp, look, before, effects_there)
+    prove every later, ahead in looks {
+      if keeps_spot(looks, at, later) { before.leaves_room(lamp, ahead) }
+    } by {
+      cases is_new_spot
+    }
+
+    prove keeps_spot(looks, at, at) and before.leaves_room(lamp, look)
     played.push(before)
   }
 

@@ -1,7 +1,7 @@
 import ./color { Rgb }
 import ./head { Axis, Mount }
 import ./palette { Mix }
-import ./samples { Place, Tint, dark, drums, mover, on_truss, par, plain_head, red, swirl }
+import ./samples { Kind, Place, Tint, dark, drums, mover, on_truss, par, plain_head, red, swirl }
 import ./show { Effect, Preset, Spot }
 import ./stage { Point, degrees_off }
 
@@ -41,6 +41,13 @@ test "a dark color dims the lamp, and black puts it out" {
   dim = [51, 0].map(part => Preset { name: "dim", rgb: Rgb { red: u8(part), green: 0, blue: 0 } })
   played = play(par("P", 0), dim.map(preset => Look { ..lit, color: preset }))
   expect played.map(values => values.dimmer) == [51, 0]
+}
+
+test "a wheel stays on its slot while the color is black, and starts on the one for white" {
+  black = Look { ..lit, color: Tint.black.preset }
+  played = play(Kind.wheeled.lamp(0), [black, Look { ..lit, level: 0 }, black, black, dark])
+  expect played.map(values => values.color)
+    == [:wheel(0), :wheel(1), :wheel(1), :wheel(1), :wheel(0)]
 }
 
 test "a spare lamp is dark, white and at rest" {

@@ -39,6 +39,7 @@ fn Edit.change(self) -> Change {
 fn model(steps: [Step], lamp: Bool) -> (Int, Int, Int, Int, Bool) {
   own = steps.filter(step => step.lamp == lamp).map(step => step.change)
   color = own.last_where(change => change is :red | :blue | :black)
+  hue = own.last_where(change => change is :red | :blue)
   spot = own.last_where(change => change is :at_singer | :at_drums)
   effect = own.last_where(change => change is :swirl | :still)
   leveled =
@@ -51,8 +52,8 @@ fn model(steps: [Step], lamp: Bool) -> (Int, Int, Int, Int, Bool) {
 
   (
     if color is some(:black) { 0 } else { level },
-    if color is some(:blue) { 0 } else { 255 },
-    if color is some(:red) { 0 } else { 255 },
+    if hue is some(:blue) { 0 } else { 255 },
+    if hue is some(:red) { 0 } else { 255 },
     if spot is some(:at_drums) { 0 } else { 45 },
     effect is some(:swirl),
   )
