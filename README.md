@@ -41,7 +41,7 @@ All three are JSON. A point is `x`, `y` and `z` in whole centimeters from the mi
 | `lamps` | Each lamp's `name`, the point that it's `at`, the spot that it starts with as its `aim`, and perhaps its first `color`. It starts dark, and white unless you say. |
 | `cues` | In running order. Each has a `number`, which is text, and may have a `name`, `delay_ms`, `fade_ms`, `follow_ms`, `"blackout": true` and `changes`. |
 
-A change lists its `lamps`, and sets any of `level` (0 to 100), `color`, `aim` and `effect`. The effect `off` stops one.
+A change lists its `lamps`, and sets any of `level` (0 to 100), `color`, `aim` and `effect`. The effect `off` stops one, and an effect that's `null` is refused.
 
 **The festival's rig** ([example](example/festival.json)) has `lamps`, each with these:
 
@@ -76,7 +76,7 @@ The proofs begin once the JSON library has turned each file into records, and en
 **Reading the show.** Proved:
 - The transfer gets the file's cues in the file's order, each with its number, name, timing and blackout mark, and the file's lamps with their places and first looks.
 - A cue changes just what the file says, to the color, spot or effect of that name. Of two changes, the later wins.
-- A show is refused just when it repeats a lamp's name or a cue's number, uses an unknown name, calls an effect `off`, has a change with no lamps, or sets a level above 0 in a blackout.
+- A show is refused just when it repeats a lamp's name or a cue's number, uses an unknown name, calls an effect `off`, has a change with no lamps or a `null` effect, or sets a level above 0 in a blackout.
 
 Parsing the JSON is only tested, with its defaults, its ranges, its CSS colors and its refusal of unknown or repeated fields. So are the checks of the festival's wheels and focus points.
 

@@ -393,6 +393,19 @@ test "a fade from red to a black preset stays red" with scenarios {
   })
 }
 
+test "a null effect is refused, and the old scenes are kept" with scenarios {
+  with_tool(() => {
+    write_solo_files([
+      `{"number": "1", "changes": [{"lamps": ["Key"], "level": 100, "effect": "swirl"}]}`,
+      `{"number": "2", "changes": [{"lamps": ["Key"], "effect": null}]}`,
+    ])
+
+    expect run_command(command)
+      == refusal(1, `show: cue 2: an effect can't be null, but "off" stops one`)
+    expect read_file("scenes") == "old"
+  })
+}
+
 test "neither input can be overwritten" with scenarios {
   with_tool(() => {
     expect run_command("show festival -o ./show") == refusal(2, "--out would overwrite show")

@@ -35,7 +35,8 @@ data CueEntry {
   changes: List<ChangeEntry> = [],
 }
 
-data ChangeEntry { lamps: List<Text>, level: Percent?, color: Text?, aim: Text?, effect: Text? }
+// `effect` tells a null, which is refused, from one that's left out.
+data ChangeEntry { lamps: List<Text>, level: Percent?, color: Text?, aim: Text?, effect: Text?? }
 
 fn unknown(kind: Str, name: Str) -> Invalid {
   Invalid { message: "no {kind} is called \"{name}\"" }
@@ -73,7 +74,11 @@ fn ShowFile.record(self, entry: ChangeEntry, edit change: Change) {
   if entry.level is some(level) { change.level = level }
   if entry.color is some(name) { change.color = @preset(name) }
   if entry.aim is some(name) { change.spot = @spot(name) }
-  if entry.effect is some(name) { change.effect = @effect_change(name) }
+  if entry.effect is some(given) {
+    name = given
+      else fail Invalid { message: "an effect can't be null, but \"{no_effect}\" stops one" }
+    change.effect = @effect_change(name)
+  }
 }
 
 fn ShowFile.cue(self, entry: CueEntry, lamp_positions: Map<Text, Int>) -> Cue {

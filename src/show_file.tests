@@ -59,6 +59,20 @@ test "a cue that contradicts itself or changes no lamp is refused" {
   expect complaint(`["A", "B"]`, `[]`) == "cue 9: a change names no lamps"
 }
 
+test "a null effect is refused, since it reads as a stop and isn't one" {
+  message = `an effect can't be null, but "off" stops one`
+  expect complaint(`"effect": "off"`, `"effect": null`) == "cue 2: {message}"
+  expect complaint(`"level": 50`, `"level": 50, "effect": null`) == "cue 9: {message}"
+}
+
+test "any other null is read as left out" {
+  nulls = sample
+    .replace(`"effect": "off"`, `"effect": "off", "level": null, "color": null, "aim": null`)
+    .replace(`"aim": "singer"`, `"aim": "singer", "color": null`)
+    .replace(`"blackout": true`, `"blackout": true, "follow_ms": null`)
+  expect parse(nulls) == parse(sample)
+}
+
 test "a bad value or a misspelled field is refused with its line" {
   expect complaint(`"level": 50`, `"level": 101`)
     == `line 12: "cues[0].changes[0].level": must be 0 to 100`

@@ -9,7 +9,7 @@ spec fn Settings.under(self, later: ChangeEntry) -> Settings {
     level: later.level else @level,
     color: later.color else @color,
     aim: later.aim else @aim,
-    effect: later.effect else @effect,
+    effect: if later.effect is some(some(name)) { name } else { @effect },
   }
 }
 
@@ -99,7 +99,11 @@ spec fn ShowFile.allows_lamp(self, entry: LampEntry) -> Bool {
 spec fn ShowFile.knows_settings(self, entry: ChangeEntry) -> Bool {
   (if entry.color is some(name) { @colors.has(name) } else { true })
     and (if entry.aim is some(name) { @spots.has(name) } else { true })
-    and if entry.effect is some(name) { name == "off" or @effects.has(name) } else { true }
+    and match entry.effect {
+      some(some(name)) => name == "off" or @effects.has(name)
+      some(none) => false
+      none => true
+    }
 }
 
 spec fn ShowFile.has_lamp(self, name: Text) -> Bool {
