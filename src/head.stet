@@ -154,12 +154,24 @@ pub fn Head.motion(self, effect: Effect, pose: Pose) -> Motion {
   }
 }
 
+// Whether `fitted` is under three quarters of the swing's degrees.
+spec fn Axis.is_short(self, swing: Int, fitted: Int) -> Bool {
+  4 * fitted * @degrees < 3 * swing * @max
+}
+
 fn Axis.percent_kept(self, swing: Swing, fitted: Value) -> Int {
+  claim if @is_short(swing, fitted) { result < 75 }
+
+  prove swing * @max <= @steps(swing) * @degrees
+  prove if @is_short(swing, fitted) { 4 * fitted < 3 * @steps(swing) }
   if swing == 0 { 100 } else { 100 * fitted / @steps(swing) }
 }
 
 // How much of the effect's size is left, on the axis that was narrowed more.
 pub fn Head.percent_kept(self, effect: Effect, motion: Motion) -> Int {
+  claim if @pan.is_short(effect.pan, motion.pan_swing) { result < 75 }
+  claim if @tilt.is_short(effect.tilt, motion.tilt_swing) { result < 75 }
+
   min(
     @pan.percent_kept(effect.pan, motion.pan_swing),
     @tilt.percent_kept(effect.tilt, motion.tilt_swing),

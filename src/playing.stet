@@ -3,7 +3,7 @@ import json { Json }
 import ./channel { Value }
 import ./color
 import ./dimming { dimmer_value }
-import ./head { Head, Motion, Pose }
+import ./head { Head, Motion, Pose, enough_percent }
 import ./palette { ColorValue }
 import ./rig { Lamp }
 import ./show { Effect, Look }
@@ -69,6 +69,16 @@ spec fn Values.leaves_room(self, lamp: Lamp, look: Look) -> Bool {
   look.brightness() == 0
     or is_nowhere(target)
     or (@head is some(sent) and head.leaves_room(target, sent.pose(), effect))
+}
+
+// Whether the look is lit, and a head that's sent these values keeps too little of its effect.
+pub fn Values.cramps(self, lamp: Lamp, look: Look) -> Bool {
+  look.brightness() > 0
+    and look.effect is some(effect)
+    and lamp.beam is :moving(head)
+    and @head is some(sent)
+    and sent.effect is some(motion)
+    and head.percent_kept(effect, motion) < enough_percent
 }
 
 // A dark lamp at rest, for one that stands in for none of the band's.

@@ -10,8 +10,9 @@ pub data Scene is Json { cue: Heading, lamps: List<Values> }
 
 // What one festival lamp has to do.
 pub data Role {
-  band_lamp: Size?,         // The position of the lamp that it stands in for. A spare has none.
-  stilled_cues: List<Int>,  // The positions of the cues that give it an effect that it can't run.
+  band_lamp: Size?,          // The position of the lamp that it stands in for. A spare has none.
+  stilled_cues: List<Int>,   // The positions of the cues that give it an effect that it can't run.
+  narrowed_cues: List<Int>,  // Those in which it's lit, and runs under 75% of its effect.
 }
 
 pub data Transfer {
@@ -47,7 +48,20 @@ fn stilled_cues(lamp: Lamp, looks: [Look]) -> List<Int> {
   stilled
 }
 
-fn role_of(lamp: Lamp, source: Size?, tracks: [List<Look>]) -> Role {
+fn narrowed_cues(lamp: Lamp, looks: [Look], played: [Values]) -> List<Int> {
+  require played.size == looks.size
+  claim every at, look in looks { result.has(at) == played[at].cramps(lamp, look) }
+  claim every cue in result { 0 <= cue < looks.size }
+
+  var narrowed = List<Int>()
+  for at, look in looks {
+    if played[at].cramps(lamp, look) { narrowed.push(at) }
+  }
+
+  narrowed
+}
+
+fn role_of(lamp: Lamp, source: Size?, tracks: [List<Look>], played: [Values]) -> Role {
   claim every cue in result.stilled_cues {
     lamp.beam is :fixed(_)
       and source is some(part)
@@ -55,8 +69,12 @@ fn role_of(lamp: Lamp, source: Size?, tracks: [List<Look>]) -> Role {
       and 0 <= cue < tracks[part].size
   }
 
-  band_lamp = source else return Role { band_lamp: none, stilled_cues: [] }
-  Role { band_lamp, stilled_cues: stilled_cues(lamp, tracks[band_lamp]) }
+  band_lamp = source else return Role { band_lamp: none, stilled_cues: [], narrowed_cues: [] }
+  Role {
+    band_lamp,
+    stilled_cues: stilled_cues(lamp, tracks[band_lamp]),
+    narrowed_cues: narrowed_cues(lamp, tracks[band_lamp], played),
+  }
 }
 
 fn values_by_cue(lamp: Lamp, source: Size?, show: Show) -> List<Values> {
@@ -129,11 +147,25 @@ pub fn transfer(show: Show, rig: Rig) -> Transfer {
     }
   }
 
+  // The cues whose scenes cramp a lit effect are listed for it too, and no others.
+  claim every lamp, role in result.roles {
+    if role.band_lamp is some(source) {
+      every cue, look in show.track(source) {
+        role.narrowed_cues.has(cue) == result.scenes[cue].lamps[lamp].cramps(rig.lamps[lamp], look)
+      }
+    }
+  }
+
+  claim every role in result.roles {
+    every cue in role.narrowed_cues { 0 <= cue < show.cues.size }
+  }
+
   tracks = List.filled_by(show.lamps.size, lamp => show.track(lamp))
   sources = matching.choose_stand_ins(show, tracks, rig)
 
-  roles = List.filled_by(rig.lamps.size, at => role_of(rig.lamps[at], sources[at], tracks))
   played = List.filled_by(rig.lamps.size, at => values_by_cue(rig.lamps[at], sources[at], show))
+  roles =
+    List.filled_by(rig.lamps.size, at => role_of(rig.lamps[at], sources[at], tracks, played[at]))
   scenes = List.filled_by(show.cues.size, at => {
     Scene { cue: show.cues[at].heading, lamps: played.map(values => values[at]) }
   })

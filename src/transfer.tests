@@ -1,6 +1,6 @@
 import ./color { Rgb }
-import ./samples { band_lamp, blue, club, cue, drums, mover, par, red, singer, solo, swirl }
-import ./show { Change, Cue, Percent, Preset }
+import ./samples { Tint, band_lamp, blue, club, cue, drums, mover, par, red, singer, solo, swirl }
+import ./show { Change, Cue, Effect, Percent, Preset }
 
 test "an effect on a fixed lamp is listed in every cue that inherits it, even a dark one" {
   show = solo([
@@ -11,10 +11,27 @@ test "an effect on a fixed lamp is listed in every cue that inherits it, even a 
   ])
 
   expect transfer(show, Rig { stage: club, lamps: [par("P", 0)] }).roles
-    == [Role { band_lamp: 0, stilled_cues: [1, 2] }]
+    == [Role { band_lamp: 0, stilled_cues: [1, 2], narrowed_cues: [] }]
 
-  expect transfer(show, Rig { stage: club, lamps: [par("P", 0), mover("M", 0)] }).roles
-    == [Role { band_lamp: none, stilled_cues: [] }, Role { band_lamp: 0, stilled_cues: [] }]
+  expect transfer(show, Rig { stage: club, lamps: [par("P", 0), mover("M", 0)] }).roles == [
+    Role { band_lamp: none, stilled_cues: [], narrowed_cues: [] },
+    Role { band_lamp: 0, stilled_cues: [], narrowed_cues: [] },
+  ]
+}
+
+test "an effect on a moving lamp is listed in the cues where it's lit and keeps under 75%" {
+  // The singer leaves 90° of tilt, which is 75% of 120° and 74% of 121°.
+  show = solo([
+    Change { level: 100, effect: :start(Effect { ..swirl, tilt: 120 }) },
+    Change { effect: :start(Effect { ..swirl, tilt: 121 }) },
+    Change { level: 0 },
+    Change { level: 1 },
+    Change { color: Tint.black.preset },
+    Change { color: red, spot: drums },
+  ])
+
+  expect transfer(show, Rig { stage: club, lamps: [mover("M", 0)] }).roles
+    == [Role { band_lamp: 0, stilled_cues: [], narrowed_cues: [1, 3] }]
 }
 
 // Few choices, so that generated cues often change the same setting of the same lamp.
