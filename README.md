@@ -26,6 +26,13 @@ It saves [these scenes](example/scenes.json), and prints:
           2  Key     warm becomes #ffe4c0, 8% of the stage out of place
       Not shown: 3 cues that lost something.
 
+If a moving lamp keeps under 75% of an effect while it's lit, there's one more section before the ranking, whatever `--top` is:
+
+    Effects narrowed below 75%
+      Spot on Mover  swirl narrowed in cues 1 to 2, 4
+
+It goes by how far the head swings, and not by how far the beam moves. So an effect that only pans, on a head that points straight down, just spins the beam and isn't reported.
+
 `--top` is 10 unless you give it. The exit code is 0 when the scenes were saved, whatever was lost, 1 for a mistake in a file, 2 for a wrong command line or a file that can't be read, and 3 if the report or the scenes couldn't be written.
 
 ## The files

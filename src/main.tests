@@ -393,6 +393,44 @@ test "a fade from red to a black preset stays red" with scenarios {
   })
 }
 
+test "a narrowed effect is reported for its lit cues, even with --top 0" with scenarios {
+  show = `
+    {
+      "stage": {"width": 800, "depth": 500, "height": 400},
+      "spots": {"front": {"x": 0, "y": -150, "z": 0}},
+      "effects": {"swirl": {"shape": "circle", "pan": 25, "tilt": 15, "period_ms": 4000}},
+      "lamps": [{"name": "Spot", "at": {"x": 0, "y": 200, "z": 400}, "aim": "front"}],
+      "cues": [
+        {"number": "1", "changes": [{"lamps": ["Spot"], "level": 100, "effect": "swirl"}]},
+        {"number": "2", "changes": [{"lamps": ["Spot"], "level": 50}]},
+        {"number": "3", "blackout": true},
+        {"number": "4", "changes": [{"lamps": ["Spot"], "level": 100}]}
+      ]
+    }
+    `
+
+  with_tool(() => {
+    write_file("show", show)
+    write_file("festival", one_moving_lamp.replace("270", "90"))
+    expect run_command("{command} --top 0") == CommandResult {
+      stdout: """
+        Stand-ins
+          Spot  on Mover
+
+        Moving effects on fixed lamps
+          None.
+
+        Effects narrowed below 75%
+          Spot on Mover  swirl narrowed in cues 1 to 2, 4
+
+        Cues that lost the most
+          Not shown: 3 cues that lost something.
+
+        """,
+    }
+  })
+}
+
 test "a null effect is refused, and the old scenes are kept" with scenarios {
   with_tool(() => {
     write_solo_files([

@@ -1,11 +1,12 @@
 // Words the report that the band's designer reads.
 import printf
 import unicode
+import ./head { enough_percent }
 import ./losses { Cause, Points }
 import ./ranking { CueLoss }
 import ./rig { Rig }
 import ./show { Look, Show }
-import ./transfer { Transfer }
+import ./transfer { Transfer, Trouble }
 import ./warnings { Run, Warning }
 
 fn indented_table(rows: [List<Text>], alignments: [unicode.Align] = []) -> List<Text> {
@@ -42,16 +43,28 @@ spec fn run_words(show: Show, run: Run) -> [u8] {
   if run.first == run.last { first } else { first + " to " + cue_number(show, run.last) }
 }
 
-// Whether the line names the warning's two lamps, its effect and its cues, and nothing else.
-pub spec fn says(line: [u8], warning: Warning, show: Show, rig: Rig) -> Bool {
-  any gap: Size { says_with_gap(line, warning, show, rig, gap) }
+// Whether the line names the warning's two lamps, its effect, the trouble and its cues, and nothing
+// else.
+pub spec fn says(line: [u8], trouble: Trouble, warning: Warning, show: Show, rig: Rig) -> Bool {
+  any gap: Size { says_with_gap(line, trouble, warning, show, rig, gap) }
 }
 
-spec fn says_with_gap(line: [u8], warning: Warning, show: Show, rig: Rig, gap: Int) -> Bool {
+spec fn says_with_gap(
+  line: [u8],
+  trouble: Trouble,
+  warning: Warning,
+  show: Show,
+  rig: Rig,
+  gap: Int,
+) -> Bool {
   band_lamp = show.lamps.get(warning.band_lamp) else return false
   lamp = rig.lamps.get(warning.lamp) else return false
   lamps = "  ".bytes + band_lamp.name + " on " + lamp.name + "  "
-  start = lamps + " ".repeat(gap) + "can't run " + warning.effect + " in "
+  start = match trouble {
+    :stilled => lamps + " ".repeat(gap) + "can't run " + warning.effect + " in "
+    :narrowed => lamps + " ".repeat(gap) + warning.effect + " narrowed in "
+  }
+
   cues = warning.runs.map(run => run_words(show, run)).join(", ")
   line == start + "cue " + cues or line == start + "cues " + cues
 }
@@ -80,21 +93,26 @@ fn lamp_pair(show: Show, rig: Rig, warning: Warning) -> Text {
 
 fn printed_width(text: Str) -> Int { unicode.display_width(printable(text)) }
 
-fn warning_line(show: Show, rig: Rig, warning: Warning, pair_width: Int) -> Text {
-  claim says(result, warning, show, rig)
+fn warning_line(show: Show, rig: Rig, trouble: Trouble, warning: Warning, pair_width: Int) -> Text {
+  claim says(result, trouble, warning, show, rig)
 
   pair = lamp_pair(show, rig, warning)
   gap = Size(pair_width - printed_width(pair))
-  "  {pair}  {" ".repeat(gap)}can't run {warning.effect} in {cue_ranges(show, warning.runs)}"
+  complaint: Text = match trouble {
+    :stilled => "can't run {warning.effect}"
+    :narrowed => "{warning.effect} narrowed"
+  }
+
+  "  {pair}  {" ".repeat(gap)}{complaint} in {cue_ranges(show, warning.runs)}"
 }
 
 // These columns are lined up here, since `format_table` has no claim that it keeps every cell.
-pub fn warning_lines(show: Show, rig: Rig, found: [Warning]) -> List<Text> {
+pub fn warning_lines(show: Show, rig: Rig, trouble: Trouble, found: [Warning]) -> List<Text> {
   claim result.size == found.size
-  claim every at, warning in found { says(result[at], warning, show, rig) }
+  claim every at, warning in found { says(result[at], trouble, warning, show, rig) }
 
   pair_width = found.map(warning => printed_width(lamp_pair(show, rig, warning))).max() else 0
-  found.map(warning => warning_line(show, rig, warning, pair_width))
+  found.map(warning => warning_line(show, rig, trouble, warning, pair_width))
 }
 
 fn describe(cause: Cause, look: Look) -> Text {
@@ -163,14 +181,23 @@ fn section(title: Str, lines: [Text]) -> Text {
 
 pub fn write(show: Show, rig: Rig, done: Transfer, top: Size) -> Text {
   // Every warning has its line, since `top` shortens only the ranking.
-  claim every line in warning_lines(show, rig, warnings.find(done)) {
+  claim every line in warning_lines(show, rig, :stilled, warnings.find(done, :stilled)) {
+    has_line(result, printable(line))
+  }
+
+  claim every line in warning_lines(show, rig, :narrowed, warnings.find(done, :narrowed)) {
     has_line(result, printable(line))
   }
 
   pairs = section("Stand-ins", stand_ins(show, rig, done))
-  effects = section("Moving effects on fixed lamps", warning_lines(show, rig, warnings.find(done)))
+  stilled_lines = warning_lines(show, rig, :stilled, warnings.find(done, :stilled))
+  stilled = section("Moving effects on fixed lamps", stilled_lines)
   worst = section("Cues that lost the most", worst_cues(show, rig, done, top))
-  "{pairs}\n{effects}\n{worst}"
+  narrowed_lines = warning_lines(show, rig, :narrowed, warnings.find(done, :narrowed))
+  if narrowed_lines.is_empty() { return "{pairs}\n{stilled}\n{worst}" }
+
+  narrowed = section("Effects narrowed below {enough_percent}%", narrowed_lines)
+  "{pairs}\n{stilled}\n{narrowed}\n{worst}"
 }
 
 // A moving effect is never given to a fixed lamp without a report. Whichever cue it's in, a line
@@ -183,18 +210,52 @@ pub proof fn reports_every_stilled_effect(show: Show, rig: Rig, top: Size, lamp:
   claim if write(show, rig, done, top) returns report
       and done.roles[lamp].band_lamp is some(source)
       and show.track(source)[cue].effect is some(effect) {
-    any at, warning in warnings.find(done) {
-      line = warning_lines(show, rig, warnings.find(done))[at]
+    any at, warning in warnings.find(done, :stilled) {
+      line = warning_lines(show, rig, :stilled, warnings.find(done, :stilled))[at]
       warning.lamp == lamp
         and warning.band_lamp == source
         and warning.effect == effect.name
         and warnings.covers(warning.runs, cue)
-        and says(line, warning, show, rig)
+        and says(line, :stilled, warning, show, rig)
         and has_line(report, printable(line))
     }
   }
 
   if done.roles[lamp].band_lamp is some(source) {
     prove done.tracks[source][cue].effect is none or done.roles[lamp].stilled_cues.has(cue)
+  }
+}
+
+// If a scene leaves a lit effect under 75% of its size, a line of the report names both lamps, the
+// effect, and a run of cues that includes this one.
+pub proof fn reports_every_narrowed_effect(show: Show, rig: Rig, top: Size, lamp: Size, cue: Size) {
+  require lamp < rig.lamps.size and cue < show.cues.size
+  require transfer.transfer(show, rig) returns _
+
+  done = transfer.transfer(show, rig)
+  claim if write(show, rig, done, top) returns report
+      and rig.lamps[lamp].beam is :moving(mover)
+      and done.roles[lamp].band_lamp is some(source)
+      and show.track(source)[cue].effect is some(effect)
+      and done.scenes[cue].lamps[lamp].dimmer > 0
+      and done.scenes[cue].lamps[lamp].head is some(sent)
+      and sent.effect is some(motion)
+      and mover.percent_kept(effect, motion) < 75 {
+    any at, warning in warnings.find(done, :narrowed) {
+      line = warning_lines(show, rig, :narrowed, warnings.find(done, :narrowed))[at]
+      warning.lamp == lamp
+        and warning.band_lamp == source
+        and warning.effect == effect.name
+        and warnings.covers(warning.runs, cue)
+        and says(line, :narrowed, warning, show, rig)
+        and has_line(report, printable(line))
+    }
+  }
+
+  if done.roles[lamp].band_lamp is some(source) {
+    values = done.scenes[cue].lamps[lamp]
+    prove values.portray(show.track(source)[cue])
+    prove done.roles[lamp].narrowed_cues.has(cue)
+      == values.cramps(rig.lamps[lamp], show.track(source)[cue])
   }
 }

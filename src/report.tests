@@ -69,6 +69,32 @@ test "every effect on a fixed lamp is reported, however short the ranking is" {
     """)
 }
 
+test "narrowed effects are in the festival's order, and line up by themselves" {
+  wave = Effect { ..swirl, name: "wave", tilt: 200 }
+  sweep = Effect { ..swirl, name: "sweep", pan: 360 }
+  waving = Change { level: 100, effect: :start(wave) }
+  cues = [
+    cue(1, [(0, waving), (1, waving), (2, waving)]),
+    cue(2, [(0, Change { effect: :start(sweep) }), (1, Change { effect: :start(swirl) })]),
+    cue(3, [(0, waving)]),
+  ]
+
+  lamps = [band_lamp("A", -100), band_lamp("Side", 0), band_lamp("Far away", 900)]
+  festival = [mover("Middle", 0), mover("Left", -100), par("Right", 900)]
+  expect report_on(Show { stage: club, lamps, cues }, festival, top: 0).contains("""
+    Moving effects on fixed lamps
+      Far away on Right  can't run wave in cues 1 to 3
+
+    Effects narrowed below 75%
+      Side on Middle  wave narrowed in cue 1
+      A on Left       wave narrowed in cues 1, 3
+      A on Left       sweep narrowed in cue 2
+
+    Cues that lost the most
+
+    """)
+}
+
 test "points are rounded for the report, but a loss is never shown as 0" {
   for (level, total, row) in [(1, "<1 point", "<1"), (4, "1 point", "1"), (5, "2 points", "2")] {
     report = report_on(solo([Change { level, effect: :start(swirl) }]), [

@@ -15,6 +15,16 @@ pub data Role {
   narrowed_cues: List<Int>,  // Those in which it's lit, and runs under 75% of its effect.
 }
 
+// What can go so wrong with an effect that the report always says so.
+pub type Trouble = stilled | narrowed
+
+pub fn Role.cues_with(self, trouble: Trouble) -> [Int] {
+  match trouble {
+    :stilled => @stilled_cues
+    :narrowed => @narrowed_cues
+  }
+}
+
 pub data Transfer {
   tracks: List<List<Look>>,  // For each of the band's lamps, its look in each cue.
   roles: List<Role>,         // For each festival lamp.

@@ -1,11 +1,11 @@
-// Gathers the moving effects that landed on fixed lamps, for the report to word.
+// Gathers the moving effects that landed on fixed lamps or were narrowed, for the report to word.
 import ./show { Look }
-import ./transfer { Transfer }
+import ./transfer { Transfer, Trouble }
 
 // Cues that follow each other, given by the positions of the first and the last.
 pub data Run { first: Int, last: Int }
 
-// An effect that a stand-in can't run. `lamp` and `band_lamp` are positions in their rigs.
+// An effect that gives a stand-in trouble. `lamp` and `band_lamp` are positions in their rigs.
 pub data Warning { lamp: Int, band_lamp: Int, effect: Text, runs: List<Run> }
 
 pub spec fn covers(runs: [Run], cue: Int) -> Bool {
@@ -55,7 +55,7 @@ fn for_lamp(lamp: Int, band_lamp: Int, looks: [Look], cues: [Int]) -> List<Warni
   })
 }
 
-// Whether the warning says that this lamp can't run the effect that its part has in this cue.
+// Whether the warning is of this lamp, and of the effect that its part has in this cue.
 pub spec fn Warning.is_about(self, done: Transfer, lamp: Int, cue: Int) -> Bool {
   @lamp == lamp
     and 0 <= lamp < done.roles.size
@@ -66,10 +66,10 @@ pub spec fn Warning.is_about(self, done: Transfer, lamp: Int, cue: Int) -> Bool 
     and covers(@runs, cue)
 }
 
-pub fn find(done: Transfer) -> List<Warning> {
-  // No stilled effect is left out.
+pub fn find(done: Transfer, trouble: Trouble) -> List<Warning> {
+  // No cue with this trouble is left out.
   claim every lamp, role in done.roles {
-    every cue in role.stilled_cues {
+    every cue in role.cues_with(trouble) {
       role.band_lamp is none or any warning in result { warning.is_about(done, lamp, cue) }
     }
   }
@@ -78,7 +78,8 @@ pub fn find(done: Transfer) -> List<Warning> {
   claim every warning in result {
     every cue: Int {
       if covers(warning.runs, cue) {
-        warning.is_about(done, warning.lamp, cue) and done.roles[warning.lamp].stilled_cues.has(cue)
+        warning.is_about(done, warning.lamp, cue)
+          and done.roles[warning.lamp].cues_with(trouble).has(cue)
       }
     }
   }
@@ -86,7 +87,7 @@ pub fn find(done: Transfer) -> List<Warning> {
   var warnings = List<Warning>()
   for lamp, role in done.roles {
     band_lamp = role.band_lamp else continue
-    warnings += for_lamp(lamp, band_lamp, done.tracks[band_lamp], role.stilled_cues)
+    warnings += for_lamp(lamp, band_lamp, done.tracks[band_lamp], role.cues_with(trouble))
   }
 
   warnings
