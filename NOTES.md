@@ -30,7 +30,7 @@ SPEC.md is a brief, so these were decided without the owner.
 - A lamp that mixes with fewer than eight bits gets a mix at full strength that no mix a step away beats. From seven steps up, a mix that's more steps away can be nearer, in our trials by a thousandth of Oklab's unit.
 - A lamp that's lit gets a dimmer value of at least 1, so one that only switches is fully on.
 - A head moves in the cue that gives it a new spot, lit or dark. If it can't reach, it gets as near as it can. Two names for one point are the same spot.
-- A head takes the shortest move, unless that leaves under 75% of an effect that it runs while lit before its next change of spot, and the pose that it would take from the middle of its travel keeps more of that effect. Then it takes that pose. Percents are as the ranking prints them.
+- A head takes the shortest move, unless that leaves under 75% of an effect that it runs while lit before its next change of spot, and the pose that it would take from the middle of its travel keeps more of that effect. Then it takes that pose. Percents are as the ranking prints them, for the axis that's narrowed more.
 - A lamp can't light a spot that's just where it hangs. That counts as 180° off, and a head stays as it is.
 - An effect stays centered on its spot and keeps its period. It's narrowed where the head would run out of travel. Which way it goes around isn't kept.
 - An effect on a fixed lamp is reported even in a cue where the lamp is dark, though it costs no points there.

@@ -84,7 +84,21 @@ def check_ranges(lamp, values):
             within(values["head"][name], swing, 65535 - swing)
 
 
-colors = {f"c{number}": color() for number in range(50)}
+def warned_cues(complaint):
+    warned = set()
+    for lamp, ranges in re.findall(rf" on (F\d+) +{complaint} in cues? (.*)", report):
+        for ends in (text.split(" to ") for text in ranges.split(", ")):
+            warned |= {(lamp, str(number)) for number in range(int(ends[-1]), int(ends[0]) + 1)}
+    return warned
+
+
+def percent_kept(lamp, sent, name):
+    axis = lamp["beam"]["moving"][name]
+    full_swing = math.ceil(show["effects"]["swirl"][name] * axis["max"] / axis["degrees"])
+    return 100 * sent["effect"][name + "_swing"] // full_swing
+
+
+colors = {f"c{number}": color() for number in range(50)} | {"out": "#000000"}
 spots = {f"s{number}": point(400, 500, 200) for number in range(50)}
 names = [f"B{number}" for number in range(BAND_LAMPS)]
 show = {
@@ -109,13 +123,8 @@ with open("scenes.json") as file:
 sources = {lamp: band for band, lamp in re.findall(r"^  (B\d+) +on (F\d+)$", report, re.M)}
 assert len(set(sources.values())) == len(sources) > BAND_LAMPS // 2
 
-reported = set()
-for lamp, ranges in re.findall(r" on (F\d+) +can't run swirl in cues? (.*)", report):
-    for ends in (text.split(" to ") for text in ranges.split(", ")):
-        reported |= {(lamp, str(number)) for number in range(int(ends[-1]), int(ends[0]) + 1)}
-
 looks = {name: {"level": 0, "color": "c0", "aim": "s0", "effect": "off"} for name in names}
-stilled = set()
+stilled, narrowed, earlier = set(), set(), {}
 assert len(scenes) == CUES
 for written, scene in zip(show["cues"], scenes):
     assert scene["cue"] == {key: value for key, value in written.items() if key != "changes"}
@@ -136,11 +145,25 @@ for written, scene in zip(show["cues"], scenes):
         look = looks[sources[lamp["name"]]]
         peak = max(bytes.fromhex(colors[look["color"]][1:]))
         assert abs(values["dimmer"] - look["level"] / 100 * peak / 255 * lamp["dimmer"]) < 1
-        assert (values["dimmer"] == 0) == (look["level"] == 0)
+        assert (values["dimmer"] == 0) == (look["level"] == 0 or peak == 0)
+        earlier_aim, earlier_values = earlier.get(lamp["name"], (None, None))
+        earlier[lamp["name"]] = look["aim"], values
+        if peak == 0 and earlier_values:
+            assert values["color"] == earlier_values["color"]
+
         if "head" in values:
             assert miss_in_degrees(lamp, values["head"], spots[look["aim"]]) < 0.06
             assert (values["head"]["effect"] is None) == (look["effect"] == "off")
+            if look["aim"] == earlier_aim:
+                assert all(values["head"][name] == earlier_values["head"][name] for name in ("pan", "tilt"))
+            if look["effect"] != "off" and values["dimmer"] > 0:
+                # Unwound, these heads have room to pan at any spot, so only tilt can cramp them.
+                pan, tilt = (percent_kept(lamp, values["head"], name) for name in ("pan", "tilt"))
+                assert pan >= min(tilt, 75)
+                if tilt < 75:
+                    narrowed.add((lamp["name"], written["number"]))
         elif look["effect"] != "off":
             stilled.add((lamp["name"], written["number"]))
 
-assert stilled and stilled == reported
+assert stilled and stilled == warned_cues("can't run swirl")
+assert narrowed and narrowed == warned_cues("swirl narrowed")
