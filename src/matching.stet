@@ -152,6 +152,8 @@ fn won_for_effects(worths: [List<F64>], needs: [Needs], lamps: [Lamp]) -> List<S
     if winner is some(part) { part < needs.size }
   }
 
+  if not needs.any(part => part.has_effect()) { return List.filled(lamps.size, none) }
+
   discounted = List.filled_by(lamps.size, at => List.filled_by(needs.size, part => {
     stills_effect = needs[part].has_effect() and lamps[at].beam is :fixed(_)
     if stills_effect { worths[at][part] * fixed_lamp_discount } else { worths[at][part] }
