@@ -1,7 +1,7 @@
 # Notes
 
 ## Open questions
-SPEC.md is a brief, so these were decided without the owner.
+This was decided without the owner.
 - **How much farther off its spot is "farther", when a head makes room for an effect?** A head's steps can round two poses for one spot differently, and then rules 10 and 11 can clash. We go by the points, for which the first 2° are free, with a tenth of a degree to spare. So an 8-bit head makes room though it may end a degree off, while a much coarser one stays on its spot, and its narrowed effect is reported.
 
 ## Rules that must always hold

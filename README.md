@@ -92,18 +92,24 @@ Parsing the JSON is only tested, with its defaults, its ranges, its CSS colors a
 - In a cue that's marked as a blackout, every dimmer is 0. In any cue, a stand-in is dark just when the band's lamp is, and a spare always is.
 - Every scene sets every lamp, with whole numbers in its ranges. That includes an effect's full swing.
 - Each level, color, aim and effect carries forward until a cue changes it. A head is aimed anew at each new spot, and stays put for as long as its spot does.
+- While a part is black, its stand-in keeps the color values of the cue before, or those for white in the first cue.
+- A lit effect keeps 75%, or as much as it would if the head had come from the middle of its travel. The exceptions are a spot just where the head hangs, and one that the head would then be farther off.
+- A head leaves the shortest move only for that pose, only if a lit effect on that spot is under 75% and gains by it, and never if it would be farther off. "Farther" doesn't count the first 2°, or a tenth of a degree beyond ([NOTES.md](NOTES.md)).
 - On a moving lamp, an effect keeps its shape and period, and is narrowed only where it reaches the end of an axis.
 - No slot of a wheel is nearer to the band's color than the chosen one. A lamp that mixes with eight bits or more shows the very hue, and on a coarser one, no mix at full strength that's a step away is nearer.
 
-Only tested: a color's hue and the measure of nearness, that an aimed head points as near as it can, to within its steps, by the shortest move, and writing the scenes as JSON. The mixes and the aiming are compared with brute force.
+Only tested: a color's hue and the measure of nearness, the measure of how far a head is off, that an aimed head points as near as it can, to within its steps, that the shortest move is the shortest, and writing the scenes as JSON. The mixes and the aiming are compared with brute force.
 
-**The stand-ins.** That a band lamp has at most one is checked on every run, and the command would stop before it printed or saved anything. It's proved that the check can't be skipped, and that the stand-in that's looked up for the report and the ranking is the lamp that plays the part. Nothing is proved about which lamps are chosen, or that any are. The choice is only tested, against brute force and the same count of points as the ranking. It saves the most points, apart from the two exceptions in [NOTES.md](NOTES.md): it favors moving lamps for effects, and it judges each head from the middle of its travel.
+**The stand-ins.** That a band lamp has at most one is checked on every run, and the command would stop before it printed or saved anything. It's proved that the check can't be skipped, and that the stand-in that's looked up for the report and the ranking is the lamp that plays the part. Nothing is proved about which lamps are chosen, or that any are. The choice is only tested, against brute force and the same count of points as the ranking. Parts with effects win their moving lamps first, as [NOTES.md](NOTES.md) says, and the rest are matched to save the most points. Each head is judged from the middle of its travel.
 
 **The report.** Proved:
-- For every cue that gives an effect to a fixed lamp, whatever `--top` is, a line names both lamps, the effect and a run of cues that includes that one. Those lines name no other cues. How a line is cleaned up if a name has control characters is only tested, apart from that no ASCII ones are left.
+- For every cue that gives an effect to a fixed lamp, whatever `--top` is, a line names both lamps, the effect and a run of cues that includes that one. Those lines name no other cues.
+- The same holds for every cue in which a lit head keeps under 75% of an effect, and a swing that's under three quarters of its degrees always counts.
 - The ranking has every cue in which a loss was found, once, with the total of its lamps' points. The worst is first, and ties keep the show's order. A lit lamp that has no stand-in, or a fixed one for its effect, always counts as a loss.
 
-Only tested: finding the other losses, and the points for each, which decide the order. Generated shows are compared with a plain count of the table above. Printing the ranking, with its rounding and its cut at `--top`, and printing the list of stand-ins are only tested too.
+How a line is cleaned up if a name has control characters is only tested, apart from that no ASCII ones are left.
+
+Only tested: finding the other losses, and the points for each, which decide the order. Generated shows are compared with a plain count of the table above. Printing the ranking, with its rounding and its cut at `--top`, printing the list of stand-ins, and the order of the sections and of their lines are only tested too.
 
 **The files.** Proved:
 - The scenes aren't saved until the report has been printed, and both come from the same transfer of the two files that were named.
