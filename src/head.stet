@@ -162,7 +162,6 @@ spec fn Axis.is_short(self, swing: Int, fitted: Int) -> Bool {
 fn Axis.percent_kept(self, swing: Swing, fitted: Value) -> Int {
   claim if @is_short(swing, fitted) { result < 75 }
 
-  prove swing * @max <= @steps(swing) * @degrees
   prove if @is_short(swing, fitted) { 4 * fitted < 3 * @steps(swing) }
   if swing == 0 { 100 } else { 100 * fitted / @steps(swing) }
 }

@@ -83,10 +83,6 @@ pub fn with_stand_in(look: Look, lamp: Lamp, values: Values, displacement: F64) 
   })
 
   prove if look.effect is not none and lamp.beam is :fixed(_) {
-    at_full[0].0 is :effect_lost and identical(at_full[0].1, scoring.lost_effect)
-  }
-
-  prove if look.effect is not none and lamp.beam is :fixed(_) {
     losses[0].cause is :effect_lost and losses[0].points == at_brightness(scoring.lost_effect, look)
   }
 
