@@ -1,8 +1,7 @@
 # Notes
 
 ## Open questions
-This was decided without the owner.
-- **How much farther off its spot is "farther", when a head makes room for an effect?** A head's steps can round two poses for one spot differently, and then rules 10 and 11 can clash. We go by the points, for which the first 2° are free, with a tenth of a degree to spare. So an 8-bit head makes room though it may end a degree off, while a much coarser one stays on its spot, and its narrowed effect is reported.
+None.
 
 ## Rules that must always hold
 1. A blackout is completely dark, on every one of the festival's lamps.
@@ -17,13 +16,19 @@ This was decided without the owner.
 10. If a lit effect is narrowed below 75%, I'm told. On a spot that's in reach, it's never just because of where the head had been.
 11. Leaving room for an effect never takes a head farther off my spot, and never moves it while its spot stays the same.
 12. Turning a lamp black never changes its color.
+13. My plan is obeyed: a barred lamp is never lit, a pinned part plays on just its lamps, and no lamp plays two parts.
+14. `--fill` only adds: it never changes a stand-in, or any value of a lamp that would play without it.
+15. All that I'm promised of a stand-in holds for a double: blackouts are dark, settings carry forward, and I'm told of each effect that's lost or narrowed below 75%.
 
 ## Other rules
 - A blackout sets every level to 0, and that carries forward. Colors, aims and effects carry through it.
-- One lamp stands in for one lamp, and the spares stay dark.
-- A band lamp needs only the abilities that its lit cues use. One that's never lit gets no stand-in.
+- A festival lamp plays at most one part, as its stand-in or as a double. A double plays all show by every rule of a stand-in, in its own values and from its own place. Spares and barred lamps stay dark, white and at rest.
+- A band lamp needs only the abilities that its lit cues use. One that's never lit gets no stand-in, unless it's pinned.
+- A pin puts a part on exactly its lamps, whatever it loses. The first is its stand-in, and the rest are its doubles. A part that's pinned on no lamps is listed as any other without a stand-in, so as "is never lit" if it never is.
+- The parts and lamps that the plan doesn't name are matched as if the plan's weren't in the files.
 - Stand-ins are chosen once for the whole show, in two rounds that each save the most points in total. In the first, a part that has an effect while lit counts a fixed lamp at 70% of its worth, and only the pairs that give such a part a moving lamp are kept. The second matches all the other parts and lamps at their full worth. A head is judged as if it came to each spot from the middle of its travel.
-- A festival lamp isn't used for a part if it would lose as much as having no lamp, even if it's then spare.
+- Unless it's pinned, a festival lamp isn't used for a part if it would lose as much as having no lamp, even if it's then spare.
+- With `--fill N`, each spare doubles the part for which it costs least, if that's at most N, among the parts that have a stand-in and aren't pinned. A tie goes to the first in the show. The cost is the points that it would lose over the show, as the matching counts them at full worth, divided by the part's summed brightness. It's rounded to the nearest hundredth, and half a hundredth goes up.
 - Lamps' places are scaled to the stage, but spots aren't, since the band stands the same way on any stage.
 - A dark preset, such as #400000, is played as its full hue at a lower level, and black is off. A festival's gels and slots count for their hue alone.
 - While a part's color is black, its stand-in keeps the color values that it had in the cue before, whether it mixes or has a wheel. In the first cue, it has those for white.
@@ -31,6 +36,7 @@ This was decided without the owner.
 - A lamp that's lit gets a dimmer value of at least 1, so one that only switches is fully on.
 - A head moves in the cue that gives it a new spot, lit or dark. If it can't reach, it gets as near as it can. Two names for one point are the same spot.
 - A head takes the shortest move, unless that leaves under 75% of an effect that it runs while lit before its next change of spot, and the pose that it would take from the middle of its travel keeps more of that effect. Then it takes that pose. Percents are as the ranking prints them, for the axis that's narrowed more.
+- A head is "farther off its spot" only past the first 2°, as for the points, and with a tenth of a degree to spare. So an 8-bit head makes room though it may end a degree off, while a much coarser one stays on its spot, and its narrowed effect is reported.
 - A lamp can't light a spot that's just where it hangs. That counts as 180° off, and a head stays as it is.
 - An effect stays centered on its spot and keeps its period. It's narrowed where the head would run out of travel. Which way it goes around isn't kept.
 - An effect on a fixed lamp is reported even in a cue where the lamp is dark, though it costs no points there.
@@ -38,5 +44,8 @@ This was decided without the owner.
 - If two changes in a cue set the same thing, the later wins. Timing belongs to its own cue, and isn't inherited.
 - A blackout may set colors, aims and effects in the dark. One that sets a level above 0 is refused.
 - Unknown fields, unknown names and repeated names are refused, and then nothing is saved.
+- A plan is refused too if it pins a part twice, names a festival lamp twice anywhere, or has a pin without `part` or `on`.
 - `"effect": null` in a change is refused too, since only `"off"` stops an effect. Any other `null` in a change is read as left out.
+- In each cue, a part loses the points of just the lamp that plays it worst there. A tie goes to the first in the rig, whether that's the stand-in or a double.
+- Doubles, spares, barred lamps and the lines about effects are listed in the rig's order.
 - Cues that tie exactly are ranked in the show's order, and a cue that lost nothing isn't ranked.
