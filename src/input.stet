@@ -1,4 +1,4 @@
-// What the readers of the show and of the festival's rig share.
+// What the readers of the show, the festival's rig and the plan share.
 import json { Json }
 import scan
 
@@ -21,15 +21,26 @@ pub spec fn are_distinct(names: [Text]) -> Bool {
   }
 }
 
-// `kind` says what the names belong to, in the plural.
-pub fn refuse_repeats(kind: Str, names: [Text]) {
-  claim succeeds == are_distinct(names)
+// The first name that has come before.
+pub fn first_repeat(names: [Text]) -> Text? {
+  claim (result is none) == are_distinct(names)
 
   var seen = Set<Text>()
   for at, name in names {
     invariant every other: Text { seen.has(other) == names[..at].has(other) }
 
-    if seen.has(name) { fail Invalid { message: "two {kind} are called \"{name}\"" } }
+    if seen.has(name) { return name }
     seen.add(name)
+  }
+
+  none
+}
+
+// `kind` says what the names belong to, in the plural.
+pub fn refuse_repeats(kind: Str, names: [Text]) {
+  claim succeeds == are_distinct(names)
+
+  if first_repeat(names) is some(name) {
+    fail Invalid { message: "two {kind} are called \"{name}\"" }
   }
 }

@@ -1,13 +1,15 @@
-// recue SHOW FESTIVAL --out SCENES
+// recue SHOW FESTIVAL --out SCENES [--plan PLAN]
 //
 // The only module that touches files or the terminal.
 import cli
 import io
 import system
 import ./input { Invalid }
+import ./plan { Plan }
 import ./report
-import ./rig
+import ./rig { Rig }
 import ./scene_file
+import ./show { Show }
 import ./show_file
 import ./transfer
 
@@ -16,11 +18,16 @@ data Options {
   show: cli.File,      // the band's lamps, presets and cues
   festival: cli.File,  // the festival's lamps
   out: cli.File,       // where to save the scenes
+  plan: cli.File?,     // the lamps to bar
   top: Size = 10,      // how many of the worst cues to explain
 }
 
 Options is cli.Cli {
-  show as "SHOW", festival as "FESTIVAL", out as "-o --out SCENES", top as "--top N"
+  show as "SHOW",
+  festival as "FESTIVAL",
+  out as "-o --out SCENES",
+  plan as "--plan PLAN",
+  top as "--top N"
 }
 
 type Failure { exit_code: u8, message: Text }
@@ -65,11 +72,25 @@ fn save(out: Path, text: Str) {
   io.save_or_print(out, add => add(text))
 }
 
+// Whether the report and the scenes are both of the transfer of this show, rig and plan.
+spec fn Options.gives(
+  self,
+  show: Show,
+  festival: Rig,
+  wishes: Plan,
+  printed: [u8],
+  scenes: Str,
+) -> Bool {
+  done = transfer.transfer(show, festival, wishes)
+  printed == report.write(show, festival, done, @top) and scenes == scene_file.encode(done.scenes)
+}
+
 fn run(options: Options) {
   // Nobody gets scenes without the report that goes with them.
   claim before io.save_or_print(_, _) { io.write_stdout returned _ }
 
-  // Both are of one transfer, of the show and the rig in the files that the command line names.
+  // Both are of one transfer, of the show, the rig and the plan in the files that the command line
+  // names.
   claim before save(_, scenes) {
     any io.read_text(show_path, _) returned show_text {
       any io.read_text(rig_path, _) returned rig_text {
@@ -78,26 +99,37 @@ fn run(options: Options) {
             and rig_path == options.festival.path()
             and show_file.parse(show_text) returns show
             and rig.parse(rig_text) returns festival
-            and printed
-              == report.write(show, festival, transfer.transfer(show, festival), options.top)
-            and scenes == scene_file.encode(transfer.transfer(show, festival).scenes)
+            and match options.plan {
+              none => options.gives(show, festival, Plan {}, printed, scenes)
+              some(file) => any io.read_text(plan_path, _) returned plan_text {
+                plan_path == file.path()
+                  and plan.parse(plan_text, festival) returns wishes
+                  and options.gives(show, festival, wishes, printed, scenes)
+              }
+            }
         }
       }
     }
   }
 
-  // The scenes go to --out, and only once it has been found to be neither of those files.
+  // The scenes go to --out, and only once it has been found to be none of those files.
   claim before save(out, _) {
     out == options.out.path()
       and is_apart(options.show.path(), out)
       and is_apart(options.festival.path(), out)
+      and if options.plan is some(file) { is_apart(file.path(), out) } else { true }
   }
 
   claim if succeeds { save returned _ }
 
   show = load(options.show, options.out, show_file.parse)
   festival = load(options.festival, options.out, rig.parse)
-  done = transfer.transfer(show, festival)
+  wishes = match options.plan {
+    some(file) => load(file, options.out, text => plan.parse(text, festival))
+    none => Plan {}
+  }
+
+  done = transfer.transfer(show, festival, wishes)
 
   io.write_stdout(report.write(show, festival, done, options.top)) catch e {
     message = "no scenes were saved, because the report couldn't be printed: {e.unquoted()}"

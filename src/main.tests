@@ -176,11 +176,12 @@ test "ten cues are explained unless --top says otherwise" with scenarios {
   })
 }
 
-// What the festival's first lamp is sent in each of the saved scenes.
-fn saved_values() -> List<Values> {
-  scenes = json.decode<List<Scene>>(read_file("scenes") else panic("the file is always there"))
-  scenes.map(scene => scene.lamps[0])
+fn saved_scenes() -> List<Scene> {
+  json.decode<List<Scene>>(read_file("scenes") else panic("the file is always there"))
 }
+
+// What the festival's first lamp is sent in each of the saved scenes.
+fn saved_values() -> List<Values> { saved_scenes().map(scene => scene.lamps[0]) }
 
 fn saved_heads() -> List<HeadValues> { saved_values().filter_map(values => values.head) }
 
@@ -441,6 +442,116 @@ test "a null effect is refused, and the old scenes are kept" with scenarios {
     expect run_command(command)
       == refusal(1, `show: cue 2: an effect can't be null, but "off" stops one`)
     expect read_file("scenes") == "old"
+  })
+}
+
+// The shows and rigs for plans have their lamps along one truss, and one spot.
+const wide_stage = `"stage": {"width": 1000, "depth": 500, "height": 400}`
+const at_singer = `{"x": 0, "y": 100, "z": 0}`
+
+fn placed(name: Str, x: Int) -> Text {
+  "\"name\": \"{name}\", \"at\": \{\"x\": {x}, \"y\": 500, \"z\": 400}"
+}
+
+fn write_show(parts: [(Str, Int)], cues: Str) {
+  lamps = parts.map(((name, x)) => "\{{placed(name, x)}, \"aim\": \"singer\"}").join(",")
+  presets = `"colors": {"red": "#ff0000"}, `
+    + `"effects": {"swirl": {"shape": "circle", "pan": 25, "tilt": 15, "period_ms": 4000}}`
+  spots = "\"spots\": \{\"singer\": {at_singer}}"
+  write_file("show", "\{{wide_stage}, {presets}, {spots}, \"lamps\": [{lamps}], \"cues\": {cues}}")
+}
+
+fn par(name: Str, x: Int) -> Text {
+  abilities = `"dimmer": 100, "color": {"rgb": 255}`
+  "\{{placed(name, x)}, {abilities}, \"beam\": \{\"fixed\": {at_singer}}}"
+}
+
+// These are called Par 1, Par 2 and so on.
+fn pars(places: [Int]) -> List<Text> {
+  List.filled_by(places.size, at => par("Par {at + 1}", places[at]))
+}
+
+fn write_rig(lamps: [Text]) {
+  write_file("festival", "\{{wide_stage}, \"lamps\": [{lamps.join(",")}]}")
+}
+
+const planned = "{command} --plan plan"
+
+fn write_key_and_wash(plan_text: Str) {
+  write_show([("Key", 0), ("Wash", 200)], `
+    [{"number": "1",
+      "changes": [{"lamps": ["Key"], "level": 100}, {"lamps": ["Wash"], "level": 50}]}]
+    `)
+  write_rig(pars([-400, 0, 200, 400, 500]))
+  write_file("plan", plan_text)
+}
+
+fn saved_dimmers(cue: Int) -> List<Int> {
+  saved_scenes()[cue].lamps.map(values => Int(values.dimmer))
+}
+
+test "a barred lamp stays dark, and is listed among the spares" with scenarios {
+  with_tool(() => {
+    write_key_and_wash(`{"barred": ["Par 2"]}`)
+    expect run_command(planned).stdout.starts_with("""
+      Stand-ins
+        Key       on Par 3
+        Wash      on Par 4
+        (spare)   Par 1 stays dark
+        (barred)  Par 2 stays dark
+        (spare)   Par 5 stays dark
+
+      """)
+    expect saved_dimmers(0) == [0, 0, 100, 50, 0]
+  })
+}
+
+test "an empty plan changes nothing" with scenarios {
+  with_tool(() => {
+    write_file("plan", each("\{}", `{"barred": []}`))
+    expect run_command(planned) == CommandResult { stdout: text_of(expected_report) }
+    expect read_file("scenes") == text_of(expected_scenes)
+  })
+}
+
+test "a mistake in a plan is named, and the old scenes are kept" with scenarios {
+  (plan_text, message) = each(
+    (`{"barred": ["Strobe"]}`, `no festival lamp is called "Strobe"`),
+    (`{"barred": ["Key"]}`, `no festival lamp is called "Key"`),
+    (`{"barred": ["Par 1", "Par 2", "Par 1"]}`, `the festival lamp "Par 1" is named twice`),
+  )
+
+  with_tool(() => {
+    write_key_and_wash(plan_text)
+    expect run_command(planned) == refusal(1, "plan: {message}")
+    expect read_file("scenes") == "old"
+  })
+}
+
+test "a plan's JSON is read strictly" with scenarios {
+  (plan_text, culprit) = each(
+    (`{"bared": []}`, "bared"),
+    (`{"barred": null}`, "barred"),
+    (`{"barred": "Par 1"}`, "barred"),
+    (`{"barred": [], "barred": []}`, "barred"),
+    ("", "plan: "),
+  )
+
+  with_tool(() => {
+    write_key_and_wash(plan_text)
+    ended = run_command(planned)
+    expect ended.exit_code == 1 and ended.stdout == "" and ended.stderr.contains(culprit)
+    expect read_file("scenes") == "old"
+  })
+}
+
+test "a plan has to be there, and can't be overwritten" with scenarios {
+  with_tool(() => {
+    expect run_command(planned) == refusal(2, "plan: no such file or folder")
+    write_file("plan", "\{}")
+    expect run_command("show festival --out {each("plan", "./plan")} --plan plan")
+      == refusal(2, "--out would overwrite plan")
+    expect read_file("plan") == "\{}" and read_file("scenes") == "old"
   })
 }
 

@@ -1,7 +1,9 @@
 // Chooses which festival lamp stands in for each of the band's, by position and ability.
 import graph
 import ./color { Rgb }
+import ./duty { Duty }
 import ./head { Head, Pose }
+import ./plan { Plan }
 import ./rig { Lamp, Rig }
 import ./scoring
 import ./show { Brightness, Effect, Look, Show }
@@ -166,19 +168,39 @@ fn won_for_effects(worths: [List<F64>], needs: [Needs], lamps: [Lamp]) -> List<S
   })
 }
 
-// For each festival lamp, returns the position of the band's lamp that it stands in for, if any.
-// `tracks` has the looks of each of the band's lamps.
-pub fn choose_stand_ins(show: Show, tracks: [List<Look>], rig: Rig) -> List<Size?> {
-  require tracks.size == show.lamps.size
-  claim result.size == rig.lamps.size
+// For each of `lamps`, returns the place in `needs` of the part that it stands in for, if any.
+fn pair_up(worths: [List<F64>], needs: [Needs], lamps: [Lamp]) -> List<Size?> {
+  claim result.size == lamps.size and has_no_repeats(result)
   claim every source in result {
-    if source is some(band_lamp) { band_lamp < show.lamps.size }
+    if source is some(part) { part < needs.size }
   }
 
-  claim has_no_repeats(result)
+  // The other lamps and parts are matched at their full worth.
+  winners = won_for_effects(worths, needs, lamps)
+  has_won = List.filled_by(needs.size, part => winners.has(part))
+  open_worths = List.filled_by(lamps.size, at => List.filled_by(needs.size, part => {
+    if winners[at] is none and not has_won[part] { worths[at][part] } else { 0.0 }
+  }))
+
+  others = best_pairs(open_worths, needs.size)
+  List.filled_by(lamps.size, at => winners[at] else others[at])
+}
+
+// Returns each festival lamp's duty. `tracks` has the looks of each of the band's lamps.
+pub fn choose_stand_ins(show: Show, tracks: [List<Look>], rig: Rig, plan: Plan) -> List<Duty> {
+  require tracks.size == show.lamps.size
+  claim result.size == rig.lamps.size
+  claim every duty in result {
+    if duty.band_lamp() is some(band_lamp) { band_lamp < show.lamps.size }
+  }
+
+  // What the plan names is left out altogether, so that it can't even tip a tie.
+  var duties = List.filled_by(rig.lamps.size, at => plan.duty(at))
+  open_lamps = List.filled_by(rig.lamps.size, at => Size(at)).filter(at => duties[at] is :spare)
+  lamps = open_lamps.map(at => rig.lamps[at])
 
   needs = tracks.map(looks => Needs.of(looks))
-  worths = rig.lamps.map(lamp => {
+  worths = lamps.map(lamp => {
     var candidate = Candidate { lamp }
     List.filled_by(show.lamps.size, at => {
       displacement = stage.displacement(show.stage, show.lamps[at].at, rig.stage, lamp.at)
@@ -186,13 +208,9 @@ pub fn choose_stand_ins(show: Show, tracks: [List<Look>], rig: Rig) -> List<Size
     })
   })
 
-  // The other lamps and parts are matched at their full worth.
-  winners = won_for_effects(worths, needs, rig.lamps)
-  has_won = List.filled_by(needs.size, part => winners.has(part))
-  open_worths = List.filled_by(rig.lamps.size, at => List.filled_by(needs.size, part => {
-    if winners[at] is none and not has_won[part] { worths[at][part] } else { 0.0 }
-  }))
+  for row, pair in pair_up(worths, needs, lamps) {
+    if pair is some(column) { duties[open_lamps[row]] = :stand_in(column) }
+  }
 
-  others = best_pairs(open_worths, needs.size)
-  List.filled_by(rig.lamps.size, at => winners[at] else others[at])
+  duties
 }

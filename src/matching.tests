@@ -11,7 +11,8 @@ const lit = Look { ..dark, level: 100 }
 // Matches band lamps, each given by its place on the truss and its looks, with these lamps.
 fn matched(parts: [(i32, List<Look>)], lamps: List<Lamp>, stage: Stage = club) -> List<Size?> {
   show = Show { stage: club, lamps: parts.map(part => band_lamp("band", part.0)), cues: [] }
-  choose_stand_ins(show, parts.map(part => part.1), Rig { stage, lamps })
+  choose_stand_ins(show, parts.map(part => part.1), Rig { stage, lamps }, Plan {})
+    .map(duty => duty.band_lamp())
 }
 
 test "lamps are matched by their place on the stage, whatever its size" {

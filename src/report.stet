@@ -3,6 +3,7 @@ import printf
 import unicode
 import ./head { enough_percent }
 import ./losses { Cause, Points }
+import ./plan { Plan }
 import ./ranking { CueLoss }
 import ./rig { Rig }
 import ./show { Look, Show }
@@ -27,7 +28,8 @@ fn stand_ins(show: Show, rig: Rig, done: Transfer) -> List<Text> {
   }
 
   for at, role in done.roles {
-    if role.band_lamp is none { rows.push(["(spare)", "{rig.lamps[at].name} stays dark"]) }
+    if role.duty is :spare { rows.push(["(spare)", "{rig.lamps[at].name} stays dark"]) }
+    if role.duty is :barred { rows.push(["(barred)", "{rig.lamps[at].name} stays dark"]) }
   }
 
   indented_table(rows)
@@ -202,13 +204,20 @@ pub fn write(show: Show, rig: Rig, done: Transfer, top: Size) -> Text {
 
 // A moving effect is never given to a fixed lamp without a report. Whichever cue it's in, a line
 // of the report names both lamps, the effect, and a run of cues that includes this one.
-pub proof fn reports_every_stilled_effect(show: Show, rig: Rig, top: Size, lamp: Size, cue: Size) {
+pub proof fn reports_every_stilled_effect(
+  show: Show,
+  rig: Rig,
+  plan: Plan,
+  top: Size,
+  lamp: Size,
+  cue: Size,
+) {
   require lamp < rig.lamps.size and rig.lamps[lamp].beam is :fixed(_) and cue < show.cues.size
-  require transfer.transfer(show, rig) returns _
+  require transfer.transfer(show, rig, plan) returns _
 
-  done = transfer.transfer(show, rig)
+  done = transfer.transfer(show, rig, plan)
   claim if write(show, rig, done, top) returns report
-      and done.roles[lamp].band_lamp is some(source)
+      and done.roles[lamp].band_lamp() is some(source)
       and show.track(source)[cue].effect is some(effect) {
     any at, warning in warnings.find(done, :stilled) {
       line = warning_lines(show, rig, :stilled, warnings.find(done, :stilled))[at]
@@ -221,21 +230,28 @@ pub proof fn reports_every_stilled_effect(show: Show, rig: Rig, top: Size, lamp:
     }
   }
 
-  if done.roles[lamp].band_lamp is some(source) {
+  if done.roles[lamp].band_lamp() is some(source) {
     prove done.tracks[source][cue].effect is none or done.roles[lamp].stilled_cues.has(cue)
   }
 }
 
 // If a scene leaves a lit effect under 75% of its size, a line of the report names both lamps, the
 // effect, and a run of cues that includes this one.
-pub proof fn reports_every_narrowed_effect(show: Show, rig: Rig, top: Size, lamp: Size, cue: Size) {
+pub proof fn reports_every_narrowed_effect(
+  show: Show,
+  rig: Rig,
+  plan: Plan,
+  top: Size,
+  lamp: Size,
+  cue: Size,
+) {
   require lamp < rig.lamps.size and cue < show.cues.size
-  require transfer.transfer(show, rig) returns _
+  require transfer.transfer(show, rig, plan) returns _
 
-  done = transfer.transfer(show, rig)
+  done = transfer.transfer(show, rig, plan)
   claim if write(show, rig, done, top) returns report
       and rig.lamps[lamp].beam is :moving(mover)
-      and done.roles[lamp].band_lamp is some(source)
+      and done.roles[lamp].band_lamp() is some(source)
       and show.track(source)[cue].effect is some(effect)
       and done.scenes[cue].lamps[lamp].dimmer > 0
       and done.scenes[cue].lamps[lamp].head is some(sent)
@@ -252,7 +268,7 @@ pub proof fn reports_every_narrowed_effect(show: Show, rig: Rig, top: Size, lamp
     }
   }
 
-  if done.roles[lamp].band_lamp is some(source) {
+  if done.roles[lamp].band_lamp() is some(source) {
     values = done.scenes[cue].lamps[lamp]
     prove values.portray(show.track(source)[cue])
     prove done.roles[lamp].narrowed_cues.has(cue)

@@ -1,6 +1,8 @@
 // Turns the band's cues into complete scenes for the festival's lamps.
 import json { Json }
+import ./duty { Duty }
 import ./matching
+import ./plan { Plan }
 import ./playing { Values }
 import ./rig { Lamp, Rig }
 import ./show { Heading, Look, Show }
@@ -10,10 +12,13 @@ pub data Scene is Json { cue: Heading, lamps: List<Values> }
 
 // What one festival lamp has to do.
 pub data Role {
-  band_lamp: Size?,          // The position of the lamp that it stands in for. A spare has none.
+  duty: Duty,
   stilled_cues: List<Int>,   // The positions of the cues that give it an effect that it can't run.
   narrowed_cues: List<Int>,  // Those in which it's lit, and runs under 75% of its effect.
 }
+
+// The position of the band's lamp whose part it plays, if any.
+pub fn Role.band_lamp(self) -> Size? { @duty.band_lamp() }
 
 // What can go so wrong with an effect that the report always says so.
 pub type Trouble = stilled | narrowed
@@ -35,11 +40,11 @@ pub data Transfer {
 pub fn Transfer.stand_in(self, band_lamp: Int) -> Int? {
   claim match result {
     some(lamp) =>
-      0 <= lamp < @roles.size and @roles[lamp].band_lamp is some(source) and source == band_lamp
-    none => every role in @roles { not (role.band_lamp is some(source) and source == band_lamp) }
+      0 <= lamp < @roles.size and @roles[lamp].duty is :stand_in(source) and source == band_lamp
+    none => every role in @roles { not (role.duty is :stand_in(source) and source == band_lamp) }
   }
 
-  @roles.find_where(role => role.band_lamp is some(source) and source == band_lamp)
+  @roles.find_where(role => role.duty is :stand_in(source) and source == band_lamp)
 }
 
 fn stilled_cues(lamp: Lamp, looks: [Look]) -> List<Int> {
@@ -71,17 +76,17 @@ fn narrowed_cues(lamp: Lamp, looks: [Look], played: [Values]) -> List<Int> {
   narrowed
 }
 
-fn role_of(lamp: Lamp, source: Size?, tracks: [List<Look>], played: [Values]) -> Role {
+fn role_of(lamp: Lamp, duty: Duty, tracks: [List<Look>], played: [Values]) -> Role {
   claim every cue in result.stilled_cues {
     lamp.beam is :fixed(_)
-      and source is some(part)
+      and duty.band_lamp() is some(part)
       and part < tracks.size
       and 0 <= cue < tracks[part].size
   }
 
-  band_lamp = source else return Role { band_lamp: none, stilled_cues: [], narrowed_cues: [] }
+  band_lamp = duty.band_lamp() else return Role { duty, stilled_cues: [], narrowed_cues: [] }
   Role {
-    band_lamp,
+    duty,
     stilled_cues: stilled_cues(lamp, tracks[band_lamp]),
     narrowed_cues: narrowed_cues(lamp, tracks[band_lamp], played),
   }
@@ -99,7 +104,7 @@ fn values_by_cue(lamp: Lamp, source: Size?, show: Show) -> List<Values> {
   playing.play(lamp, show.track(band_lamp))
 }
 
-pub fn transfer(show: Show, rig: Rig) -> Transfer {
+pub fn transfer(show: Show, rig: Rig, plan: Plan = Plan {}) -> Transfer {
   // The cues keep their order and their timing.
   claim result.scenes.size == show.cues.size
   claim every at, cue in show.cues { result.scenes[at].cue == cue.heading }
@@ -116,17 +121,18 @@ pub fn transfer(show: Show, rig: Rig) -> Transfer {
     }
   }
 
-  // Each stand-in follows the band's lamp, and a spare is dark.
+  // Each stand-in follows the band's lamp, and any other lamp is dark and at rest.
   claim result.roles.size == rig.lamps.size
   claim every role in result.roles {
-    if role.band_lamp is some(source) { source < show.lamps.size }
+    if role.band_lamp() is some(source) { source < show.lamps.size }
   }
 
   claim every lamp, role in result.roles {
     every cue, scene in result.scenes {
-      match role.band_lamp {
+      match role.band_lamp() {
         some(source) => scene.lamps[lamp] == playing.play(rig.lamps[lamp], show.track(source))[cue]
-        none => scene.lamps[lamp].dimmer == 0
+        none =>
+          scene.lamps[lamp].dimmer == 0 and scene.lamps[lamp] == playing.parked(rig.lamps[lamp])
       }
     }
   }
@@ -134,7 +140,7 @@ pub fn transfer(show: Show, rig: Rig) -> Transfer {
   // A band lamp has at most one stand-in, so the one that the report and the ranking look up is the
   // only festival lamp that plays its part.
   claim every lamp, role in result.roles {
-    if role.band_lamp is some(source) { result.stand_in(source) == lamp }
+    if role.band_lamp() is some(source) { result.stand_in(source) == lamp }
   }
 
   // The report and the ranking read the same looks that the scenes were made from.
@@ -143,7 +149,7 @@ pub fn transfer(show: Show, rig: Rig) -> Transfer {
 
   // An effect that a stand-in doesn't run is listed for the report.
   claim every lamp, role in result.roles {
-    if role.band_lamp is some(source) and rig.lamps[lamp].beam is :fixed(_) {
+    if role.band_lamp() is some(source) and rig.lamps[lamp].beam is :fixed(_) {
       every cue, look in show.track(source) {
         role.stilled_cues.has(cue) == (look.effect is not none)
       }
@@ -159,7 +165,7 @@ pub fn transfer(show: Show, rig: Rig) -> Transfer {
 
   // The cues whose scenes cramp a lit effect are listed for it too, and no others.
   claim every lamp, role in result.roles {
-    if role.band_lamp is some(source) {
+    if role.band_lamp() is some(source) {
       every cue, look in show.track(source) {
         role.narrowed_cues.has(cue) == result.scenes[cue].lamps[lamp].cramps(rig.lamps[lamp], look)
       }
@@ -171,11 +177,12 @@ pub fn transfer(show: Show, rig: Rig) -> Transfer {
   }
 
   tracks = List.filled_by(show.lamps.size, lamp => show.track(lamp))
-  sources = matching.choose_stand_ins(show, tracks, rig)
+  duties = matching.choose_stand_ins(show, tracks, rig, plan)
 
-  played = List.filled_by(rig.lamps.size, at => values_by_cue(rig.lamps[at], sources[at], show))
+  played =
+    List.filled_by(rig.lamps.size, at => values_by_cue(rig.lamps[at], duties[at].band_lamp(), show))
   roles =
-    List.filled_by(rig.lamps.size, at => role_of(rig.lamps[at], sources[at], tracks, played[at]))
+    List.filled_by(rig.lamps.size, at => role_of(rig.lamps[at], duties[at], tracks, played[at]))
   scenes = List.filled_by(show.cues.size, at => {
     Scene { cue: show.cues[at].heading, lamps: played.map(values => values[at]) }
   })

@@ -11,11 +11,11 @@ test "an effect on a fixed lamp is listed in every cue that inherits it, even a 
   ])
 
   expect transfer(show, Rig { stage: club, lamps: [par("P", 0)] }).roles
-    == [Role { band_lamp: 0, stilled_cues: [1, 2], narrowed_cues: [] }]
+    == [Role { duty: :stand_in(0), stilled_cues: [1, 2], narrowed_cues: [] }]
 
   expect transfer(show, Rig { stage: club, lamps: [par("P", 0), mover("M", 0)] }).roles == [
-    Role { band_lamp: none, stilled_cues: [], narrowed_cues: [] },
-    Role { band_lamp: 0, stilled_cues: [], narrowed_cues: [] },
+    Role { duty: :spare, stilled_cues: [], narrowed_cues: [] },
+    Role { duty: :stand_in(0), stilled_cues: [], narrowed_cues: [] },
   ]
 }
 
@@ -31,7 +31,7 @@ test "an effect on a moving lamp is listed in the cues where it's lit and keeps 
   ])
 
   expect transfer(show, Rig { stage: club, lamps: [mover("M", 0)] }).roles
-    == [Role { band_lamp: 0, stilled_cues: [], narrowed_cues: [1, 3] }]
+    == [Role { duty: :stand_in(0), stilled_cues: [], narrowed_cues: [1, 3] }]
 }
 
 // Few choices, so that generated cues often change the same setting of the same lamp.
@@ -88,14 +88,14 @@ test "able lamps in the same places show just what a plain model says" (steps: L
   show = Show { stage: club, lamps: [band_lamp("A", 0), band_lamp("B", 0)], cues }
   lamps = [Lamp { ..mover("M", 0), dimmer: 100 }, Lamp { ..mover("N", 0), dimmer: 100 }]
   done = transfer(show, Rig { stage: club, lamps })
-  expect Set.of(done.roles.filter_map(role => role.band_lamp)).size == 2
+  expect Set.of(done.roles.filter_map(role => role.band_lamp())).size == 2
 
   for at, scene in done.scenes {
     for lamp, values in scene.lamps {
       :rgb(mix) = values.color else panic("these lamps mix")
       head = values.head else panic("these lamps move")
       expect (values.dimmer, mix.red, mix.blue, head.tilt - 135, head.effect is not none)
-        == model(all_steps[..at + 1], done.roles[lamp].band_lamp == 1)
+        == model(all_steps[..at + 1], done.roles[lamp].band_lamp() == 1)
     }
   }
 }

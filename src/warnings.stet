@@ -59,7 +59,7 @@ fn for_lamp(lamp: Int, band_lamp: Int, looks: [Look], cues: [Int]) -> List<Warni
 pub spec fn Warning.is_about(self, done: Transfer, lamp: Int, cue: Int) -> Bool {
   @lamp == lamp
     and 0 <= lamp < done.roles.size
-    and done.roles[lamp].band_lamp is some(source)
+    and done.roles[lamp].band_lamp() is some(source)
     and @band_lamp == source
     and source < done.tracks.size
     and runs_effect(done.tracks[source], cue, @effect)
@@ -70,7 +70,7 @@ pub fn find(done: Transfer, trouble: Trouble) -> List<Warning> {
   // No cue with this trouble is left out.
   claim every lamp, role in done.roles {
     every cue in role.cues_with(trouble) {
-      role.band_lamp is none or any warning in result { warning.is_about(done, lamp, cue) }
+      role.band_lamp() is none or any warning in result { warning.is_about(done, lamp, cue) }
     }
   }
 
@@ -86,7 +86,7 @@ pub fn find(done: Transfer, trouble: Trouble) -> List<Warning> {
 
   var warnings = List<Warning>()
   for lamp, role in done.roles {
-    band_lamp = role.band_lamp else continue
+    band_lamp = role.band_lamp() else continue
     warnings += for_lamp(lamp, band_lamp, done.tracks[band_lamp], role.cues_with(trouble))
   }
 

@@ -1,0 +1,11 @@
+// What a festival lamp is there for.
+
+// Each number is the position of one of the band's lamps, whose part the festival's lamp plays.
+pub type Duty = stand_in(Size) | spare | barred
+
+pub fn Duty.band_lamp(self) -> Size? {
+  match self {
+    :stand_in(part) => part
+    :spare | :barred => none
+  }
+}
