@@ -18,7 +18,7 @@ data Options {
   show: cli.File,      // the band's lamps, presets and cues
   festival: cli.File,  // the festival's lamps
   out: cli.File,       // where to save the scenes
-  plan: cli.File?,     // the lamps to bar
+  plan: cli.File?,     // parts to pin on festival lamps, and lamps to bar
   top: Size = 10,      // how many of the worst cues to explain
 }
 
@@ -103,7 +103,7 @@ fn run(options: Options) {
               none => options.gives(show, festival, Plan {}, printed, scenes)
               some(file) => any io.read_text(plan_path, _) returned plan_text {
                 plan_path == file.path()
-                  and plan.parse(plan_text, festival) returns wishes
+                  and plan.parse(plan_text, show, festival) returns wishes
                   and options.gives(show, festival, wishes, printed, scenes)
               }
             }
@@ -125,7 +125,7 @@ fn run(options: Options) {
   show = load(options.show, options.out, show_file.parse)
   festival = load(options.festival, options.out, rig.parse)
   wishes = match options.plan {
-    some(file) => load(file, options.out, text => plan.parse(text, festival))
+    some(file) => load(file, options.out, text => plan.parse(text, show, festival))
     none => Plan {}
   }
 

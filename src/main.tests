@@ -5,7 +5,7 @@ import server/scenarios {
   write_file,
 }
 import ./head { Motion }
-import ./palette { Mix }
+import ./palette { ColorValue, Mix }
 import ./playing { HeadValues, Values }
 import ./show { Milliseconds, Percent }
 import ./transfer { Scene }
@@ -506,9 +506,95 @@ test "a barred lamp stays dark, and is listed among the spares" with scenarios {
   })
 }
 
+test "the other parts are matched around a pin and a barred lamp" with scenarios {
+  with_tool(() => {
+    write_key_and_wash(`{"pins": [{"part": "Key", "on": ["Par 3"]}], "barred": ["Par 2"]}`)
+    expect run_command(planned) == CommandResult {
+      stdout: """
+        Stand-ins
+          Key       on Par 3
+          Wash      on Par 4
+          (spare)   Par 1 stays dark
+          (barred)  Par 2 stays dark
+          (spare)   Par 5 stays dark
+
+        Moving effects on fixed lamps
+          None.
+
+        Cues that lost the most
+          1. Cue 1 lost 6 points
+             4  Key   20% of the stage out of place
+             2  Wash  20% of the stage out of place
+
+        """,
+    }
+  })
+}
+
+// With one value to a degree.
+fn mover(
+  name: Str,
+  x: Int,
+  abilities: Str = `"dimmer": 100, "color": {"rgb": 255}`,
+  tilt: Int = 270,
+) -> Text {
+  head =
+    `"pan": {"degrees": 540, "max": 540}, ` + "\"tilt\": \{\"degrees\": {tilt}, \"max\": {tilt}}"
+  "\{{placed(name, x)}, {abilities}, \"beam\": \{\"moving\": \{{head}}}}"
+}
+
+fn write_doubled_spot() {
+  write_show([("Spot", 0)], `
+    [{"number": "1", "changes": [{"lamps": ["Spot"], "level": 100, "color": "red"}]},
+     {"number": "2", "changes": [{"lamps": ["Spot"], "effect": "swirl"}]},
+     {"number": "3", "blackout": true}]
+    `)
+  wheeled = `"dimmer": 255, "color": {"wheel": `
+    + `[{"value": 0, "color": "white"}, {"value": 16, "color": "red"}]}`
+  write_rig([par("Par", -100), mover("Mover 1", 0), mover("Mover 2", 400, wheeled, tilt: 128)])
+  write_file("plan", `{"pins": [{"part": "Spot", "on": ["Mover 1", "Mover 2", "Par"]}]}`)
+}
+
+test "a double plays in its own values, from its own place, and has its own warnings"
+    with scenarios {
+  with_tool(() => {
+    write_doubled_spot()
+    expect run_command(planned).stdout.starts_with("""
+      Stand-ins
+        Spot  on Mover 1, doubled on Par, Mover 2
+
+      Moving effects on fixed lamps
+        Spot on Par  can't run swirl in cues 2 to 3
+
+      Effects narrowed below 75%
+        Spot on Mover 2  swirl narrowed in cue 2
+
+      """)
+
+    red: ColorValue = :rgb(Mix { red: 255, green: 0, blue: 0 })
+    wide = HeadValues { pan: 270, tilt: 180, effect: full_swirl }
+    narrow = HeadValues { pan: 315, tilt: 119, effect: Motion { ..full_swirl, tilt_swing: 9 } }
+    expect saved_scenes()[1].lamps == [
+      Values { lamp: "Par", dimmer: 100, color: red, head: none },
+      Values { lamp: "Mover 1", dimmer: 100, color: red, head: wide },
+      Values { lamp: "Mover 2", dimmer: 255, color: :wheel(16), head: narrow },
+    ]
+
+    expect saved_dimmers(2) == [0, 0, 0]
+  })
+}
+
+test "a part that's pinned on no lamps gets none, and frees the one that it had" with scenarios {
+  with_tool(() => {
+    write_key_and_wash(`{"pins": [{"part": "Key", "on": []}], "barred": ["Par 3", "Par 4"]}`)
+    expect run_command(planned).stdout.contains("Key       has no stand-in\n  Wash      on Par 2\n")
+    expect saved_dimmers(0) == [0, 50, 0, 0, 0]
+  })
+}
+
 test "an empty plan changes nothing" with scenarios {
   with_tool(() => {
-    write_file("plan", each("\{}", `{"barred": []}`))
+    write_file("plan", each("\{}", `{"barred": []}`, `{"pins": []}`))
     expect run_command(planned) == CommandResult { stdout: text_of(expected_report) }
     expect read_file("scenes") == text_of(expected_scenes)
   })
@@ -519,6 +605,27 @@ test "a mistake in a plan is named, and the old scenes are kept" with scenarios 
     (`{"barred": ["Strobe"]}`, `no festival lamp is called "Strobe"`),
     (`{"barred": ["Key"]}`, `no festival lamp is called "Key"`),
     (`{"barred": ["Par 1", "Par 2", "Par 1"]}`, `the festival lamp "Par 1" is named twice`),
+    (`{"pins": [{"part": "Par 1", "on": []}]}`, `no part is called "Par 1"`),
+    (`{"pins": [{"part": "Key", "on": ["Par 1", "Par"]}]}`, `no festival lamp is called "Par"`),
+    (`{"pins": [{"part": "Key", "on": []}, {"on": ["Par 1"]}]}`, `pin 2 has no "part"`),
+    (`{"pins": [{"part": "Key"}]}`, `the pin of "Key" has no "on"`),
+    (`{"pins": [{"part": "Key", "on": null}]}`, `the pin of "Key" has no "on"`),
+    (
+      `{"pins": [{"part": "Key", "on": []}, {"part": "Key", "on": []}]}`,
+      `the part "Key" is pinned twice`,
+    ),
+    (
+      `{"pins": [{"part": "Key", "on": ["Par 2", "Par 2"]}]}`,
+      `the festival lamp "Par 2" is named twice`,
+    ),
+    (
+      `{"pins": [{"part": "Key", "on": ["Par 1", "Par 2"]}, {"part": "Wash", "on": ["Par 2"]}]}`,
+      `the festival lamp "Par 2" is named twice`,
+    ),
+    (
+      `{"pins": [{"part": "Key", "on": ["Par 2", "Par 3"]}], "barred": ["Par 3"]}`,
+      `the festival lamp "Par 3" is named twice`,
+    ),
   )
 
   with_tool(() => {
@@ -534,6 +641,7 @@ test "a plan's JSON is read strictly" with scenarios {
     (`{"barred": null}`, "barred"),
     (`{"barred": "Par 1"}`, "barred"),
     (`{"barred": [], "barred": []}`, "barred"),
+    (`{"pins": [{"part": "Key", "on": [], "level": 50}]}`, "level"),
     ("", "plan: "),
   )
 

@@ -186,6 +186,8 @@ fn pair_up(worths: [List<F64>], needs: [Needs], lamps: [Lamp]) -> List<Size?> {
   List.filled_by(lamps.size, at => winners[at] else others[at])
 }
 
+fn positions(size: Size) -> List<Size> { List.filled_by(size, at => Size(at)) }
+
 // Returns each festival lamp's duty. `tracks` has the looks of each of the band's lamps.
 pub fn choose_stand_ins(show: Show, tracks: [List<Look>], rig: Rig, plan: Plan) -> List<Duty> {
   require tracks.size == show.lamps.size
@@ -196,20 +198,21 @@ pub fn choose_stand_ins(show: Show, tracks: [List<Look>], rig: Rig, plan: Plan) 
 
   // What the plan names is left out altogether, so that it can't even tip a tie.
   var duties = List.filled_by(rig.lamps.size, at => plan.duty(at))
-  open_lamps = List.filled_by(rig.lamps.size, at => Size(at)).filter(at => duties[at] is :spare)
-  lamps = open_lamps.map(at => rig.lamps[at])
+  open_lamps = positions(rig.lamps.size).filter(at => duties[at] is :spare)
+  open_parts = positions(show.lamps.size).filter(part => not plan.has_pin(part))
 
-  needs = tracks.map(looks => Needs.of(looks))
+  lamps = open_lamps.map(at => rig.lamps[at])
+  needs = open_parts.map(part => Needs.of(tracks[part]))
   worths = lamps.map(lamp => {
     var candidate = Candidate { lamp }
-    List.filled_by(show.lamps.size, at => {
-      displacement = stage.displacement(show.stage, show.lamps[at].at, rig.stage, lamp.at)
-      candidate.worth(needs[at], displacement)
+    List.filled_by(open_parts.size, column => {
+      place = show.lamps[open_parts[column]].at
+      candidate.worth(needs[column], stage.displacement(show.stage, place, rig.stage, lamp.at))
     })
   })
 
   for row, pair in pair_up(worths, needs, lamps) {
-    if pair is some(column) { duties[open_lamps[row]] = :stand_in(column) }
+    if pair is some(column) { duties[open_lamps[row]] = :stand_in(open_parts[column]) }
   }
 
   duties

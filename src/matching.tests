@@ -1,6 +1,7 @@
 import ./head { Axis, Head }
 import ./samples {
-  Kind, Request, Tint, band_lamp, blue, club, dark, drums, mover, par, plain_head, swirl,
+  Kind, Offer, Request, Tint, band_lamp, blue, club, dark, drums, mover, par, plain_head, plan_of,
+  swirl,
 }
 import ./stage { Stage }
 import ./playing
@@ -240,4 +241,46 @@ test "apart from the effects that won moving lamps, no other choice saves more p
 test "both rounds are right for parts that are close rivals" (rivals: [Rival; 4], offers: Offers) {
   placed = rivals.map(rival => (i32(rival.x), rival.looks()))
   expect_best_choice(placed, offers.map(((x, kind)) => kind.lamp(2 * i32(x))))
+}
+
+// Parts and lamps have few places, so that they often tie.
+fn Rival.place(self) -> i32 { 100 * (i32(@x) % 4) }
+
+fn planned(rivals: [Rival], offers: [Offer], plan: Plan) -> List<Duty> {
+  show = Show {
+    stage: club,
+    lamps: rivals.map(rival => band_lamp("band", rival.place())),
+    cues: [],
+  }
+
+  rig = Rig { stage: club, lamps: offers.map(offer => offer.lamp()) }
+  choose_stand_ins(show, rivals.map(rival => rival.looks()), rig, plan)
+}
+
+test "a plan is obeyed, and the rest are matched as if its parts and lamps weren't there" (
+  rivals: [Rival; 5],
+  is_pinned: [Bool; 5],
+  offers: [Offer; 8],
+) {
+  plan = plan_of(is_pinned, offers)
+  var expected = List<Duty?>.filled(offers.size, none)
+  for lamp in plan.barred { expected[lamp] = :barred }
+  for pin in plan.pins {
+    for at, lamp in pin.on {
+      expected[lamp] = if at == 0 { :stand_in(pin.band_lamp) } else { :double(pin.band_lamp) }
+    }
+  }
+
+  parts = positions(rivals.size).filter(part => not is_pinned[part])
+  lamps = positions(offers.size).filter(lamp => expected[lamp] is none)
+  rest = matched(
+    parts.map(part => (rivals[part].place(), rivals[part].looks())),
+    lamps.map(lamp => offers[lamp].lamp()),
+  )
+
+  for at, source in rest {
+    expected[lamps[at]] = if source is some(part) { :stand_in(parts[part]) } else { :spare }
+  }
+
+  expect planned(rivals, offers, plan) == expected.filter_map(duty => duty)
 }

@@ -18,10 +18,12 @@ fn stand_ins(show: Show, rig: Rig, done: Transfer) -> List<Text> {
   var rows = List<List<Text>>()
   for at, lamp in show.lamps {
     is_used = done.tracks[at].any(look => look.brightness() > 0)
+    doubles = done.doubles(at).map(double => "{rig.lamps[double].name}")
+    doubling = if doubles.is_empty() { "" } else { ", doubled on {doubles.join(", ")}" }
     rows.push([
       lamp.name,
       match done.stand_in(at) {
-        some(stand_in) => "on {rig.lamps[stand_in].name}"
+        some(stand_in) => "on {rig.lamps[stand_in].name}{doubling}"
         none => if is_used { "has no stand-in" } else { "is never lit" }
       },
     ])

@@ -2,6 +2,7 @@
 import ./color { Rgb }
 import ./head { Axis, Head }
 import ./palette { Slot }
+import ./plan { Pin, Plan }
 import ./rig { Lamp }
 import ./show { BandLamp, Change, Cue, Effect, Heading, Look, Percent, Preset, Show, Spot }
 import ./stage { Name, Point, Stage }
@@ -91,4 +92,30 @@ pub fn Kind.lamp(self, x: i32) -> Lamp {
     :gelled => par("P", x)
     :switched => Lamp { ..par("P", x), dimmer: 1 }
   }
+}
+
+// A festival lamp, and what the plan says of it.
+pub data Offer { x: i8, kind: Kind, order: Order }
+pub type Order = open | open_too | barred | pinned(u8) | pinned_first(u8)
+
+pub fn Offer.lamp(self) -> Lamp { @kind.lamp(100 * (i32(@x) % 4)) }
+
+// A plan for a show that has an entry in `is_pinned` for each part.
+pub fn plan_of(is_pinned: [Bool], offers: [Offer]) -> Plan {
+  var plan = Plan {}
+  for band_lamp, pinned in is_pinned {
+    if pinned { plan.pins.insert(0, Pin { band_lamp, on: [] }) }
+  }
+
+  count = plan.pins.size
+  for at, offer in offers {
+    match offer.order {
+      :barred => plan.barred.push(at)
+      :pinned(pin) if count > 0 => plan.pins[Int(pin) % count].on.push(at)
+      :pinned_first(pin) if count > 0 => plan.pins[Int(pin) % count].on.insert(0, at)
+      else => {}
+    }
+  }
+
+  plan
 }

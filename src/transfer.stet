@@ -47,6 +47,13 @@ pub fn Transfer.stand_in(self, band_lamp: Int) -> Int? {
   @roles.find_where(role => role.duty is :stand_in(source) and source == band_lamp)
 }
 
+// The positions of the festival lamps that double this one of the band's, in the rig's order.
+pub fn Transfer.doubles(self, band_lamp: Int) -> List<Int> {
+  List
+    .filled_by(@roles.size, at => at)
+    .filter(at => @roles[at].duty is :double(source) and source == band_lamp)
+}
+
 fn stilled_cues(lamp: Lamp, looks: [Look]) -> List<Int> {
   claim every at, look in looks {
     result.has(at) == (lamp.beam is :fixed(_) and look.effect is not none)
@@ -121,7 +128,7 @@ pub fn transfer(show: Show, rig: Rig, plan: Plan = Plan {}) -> Transfer {
     }
   }
 
-  // Each stand-in follows the band's lamp, and any other lamp is dark and at rest.
+  // Each stand-in or double follows the band's lamp, and any other lamp is dark and at rest.
   claim result.roles.size == rig.lamps.size
   claim every role in result.roles {
     if role.band_lamp() is some(source) { source < show.lamps.size }
@@ -137,17 +144,16 @@ pub fn transfer(show: Show, rig: Rig, plan: Plan = Plan {}) -> Transfer {
     }
   }
 
-  // A band lamp has at most one stand-in, so the one that the report and the ranking look up is the
-  // only festival lamp that plays its part.
+  // A band lamp has at most one stand-in, which is the one that the report looks up.
   claim every lamp, role in result.roles {
-    if role.band_lamp() is some(source) { result.stand_in(source) == lamp }
+    if role.duty is :stand_in(source) { result.stand_in(source) == lamp }
   }
 
   // The report and the ranking read the same looks that the scenes were made from.
   claim result.tracks.size == show.lamps.size
   claim every lamp in 0..show.lamps.size { result.tracks[lamp] == show.track(lamp) }
 
-  // An effect that a stand-in doesn't run is listed for the report.
+  // An effect that a stand-in or a double doesn't run is listed for the report.
   claim every lamp, role in result.roles {
     if role.band_lamp() is some(source) and rig.lamps[lamp].beam is :fixed(_) {
       every cue, look in show.track(source) {

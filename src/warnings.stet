@@ -5,7 +5,7 @@ import ./transfer { Transfer, Trouble }
 // Cues that follow each other, given by the positions of the first and the last.
 pub data Run { first: Int, last: Int }
 
-// An effect that gives a stand-in trouble. `lamp` and `band_lamp` are positions in their rigs.
+// An effect that gives a stand-in or a double trouble. The lamps are positions in their rigs.
 pub data Warning { lamp: Int, band_lamp: Int, effect: Text, runs: List<Run> }
 
 pub spec fn covers(runs: [Run], cue: Int) -> Bool {
