@@ -41,7 +41,7 @@ pub fn without_stand_in(look: Look) -> List<Loss> {
   [Loss { cause: :missing, points: at_brightness(scoring.missing_lamp, look) }]
 }
 
-// Compares the look with what the stand-in does when it's sent `values`.
+// Compares the look with what a stand-in or a double does when it's sent `values`.
 pub fn with_stand_in(look: Look, lamp: Lamp, values: Values, displacement: F64) -> List<Loss> {
   claim if look.brightness() == 0 { result.is_empty() }
   claim every loss in result { loss.points > 0 }

@@ -559,7 +559,7 @@ test "a double plays in its own values, from its own place, and has its own warn
     with scenarios {
   with_tool(() => {
     write_doubled_spot()
-    expect run_command(planned).stdout.starts_with("""
+    expect run_command(planned).stdout == """
       Stand-ins
         Spot  on Mover 1, doubled on Par, Mover 2
 
@@ -569,7 +569,13 @@ test "a double plays in its own values, from its own place, and has its own warn
       Effects narrowed below 75%
         Spot on Mover 2  swirl narrowed in cue 2
 
-      """)
+      Cues that lost the most
+        1. Cue 2 lost 31 points
+           31  Spot on Par  no swirl, 10% of the stage out of place
+        2. Cue 1 lost 16 points
+           16  Spot on Mover 2  40% of the stage out of place
+
+      """
 
     red: ColorValue = :rgb(Mix { red: 255, green: 0, blue: 0 })
     wide = HeadValues { pan: 270, tilt: 180, effect: full_swirl }
@@ -589,6 +595,47 @@ test "a part that's pinned on no lamps gets none, and frees the one that it had"
     write_key_and_wash(`{"pins": [{"part": "Key", "on": []}], "barred": ["Par 3", "Par 4"]}`)
     expect run_command(planned).stdout.contains("Key       has no stand-in\n  Wash      on Par 2\n")
     expect saved_dimmers(0) == [0, 50, 0, 0, 0]
+  })
+}
+
+test "a pin holds whatever it loses, and even for a part that's never lit" with scenarios {
+  with_tool(() => {
+    write_show([("Key", -500), ("Wash", 0), ("Floor", 100), ("Idle", 300)], `
+      [{"number": "1", "changes": [{"lamps": ["Key"], "level": 100, "color": "red"},
+                                   {"lamps": ["Wash"], "level": 100},
+                                   {"lamps": ["Floor"], "level": 40}]}]
+      `)
+    blue = par("Blue", 500).replace(`"rgb": 255`, `"gel": "blue"`)
+    write_rig(pars([-500, -200, 100, 200]) + [blue])
+    write_file(
+      "plan",
+      `
+        {"pins": [{"part": "Idle", "on": ["Par 1"]}, {"part": "Wash", "on": ["Par 4", "Par 2"]},
+                  {"part": "Key", "on": ["Blue"]}, {"part": "Floor", "on": []}]}
+        `,
+    )
+    expect run_command(planned) == CommandResult {
+      stdout: """
+        Stand-ins
+          Key      on Blue
+          Wash     on Par 4, doubled on Par 2
+          Floor    has no stand-in
+          Idle     on Par 1
+          (spare)  Par 3 stays dark
+
+        Moving effects on fixed lamps
+          None.
+
+        Cues that lost the most
+          1. Cue 1 lost 171 points
+             127  Key            red becomes #0000ff, 100% of the stage out of place
+              40  Floor          no stand-in
+               4  Wash on Par 2  20% of the stage out of place
+
+        """,
+    }
+
+    expect saved_dimmers(0) == [0, 100, 0, 100, 100]
   })
 }
 

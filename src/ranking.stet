@@ -5,71 +5,132 @@ import ./show { Show }
 import ./stage
 import ./transfer { Transfer }
 
-// `band_lamp` and `cue` are positions in the show.
-pub data LampLoss { band_lamp: Int, points: Points, losses: List<Loss> }
+// `band_lamp` and `cue` are positions in the show. `player` is that of the festival lamp that plays
+// the part worst in the cue, if any plays it.
+pub data LampLoss { band_lamp: Int, player: Int?, points: Points, losses: List<Loss> }
 pub data CueLoss { cue: Int, points: Points, lamps: List<LampLoss> }
 
-// Whether the band's lamp is lit in this cue, and has no stand-in or one that can't run its effect.
-spec fn is_harmed(rig: Rig, done: Transfer, band_lamp: Int, stand_in: Int?, cue: Int) -> Bool {
+// Whether the band's lamp is lit in this cue, and `player` is none or can't run its effect.
+spec fn is_harmed(rig: Rig, done: Transfer, band_lamp: Int, player: Int?, cue: Int) -> Bool {
   looks = done.tracks.get(band_lamp) else return false
   look = looks.get(cue) else return false
   if look.brightness() == 0 { return false }
-  at = stand_in else return true
+  at = player else return true
   look.effect is not none and rig.lamps.get(at) is some(lamp) and lamp.beam is :fixed(_)
 }
 
-// What one of the band's lamps loses in a cue, if `stand_in` plays its part.
+// What one of the band's lamps loses in a cue, if `player` plays its part.
 fn losses_of(
   show: Show,
   rig: Rig,
   done: Transfer,
   band_lamp: Int,
-  stand_in: Int?,
+  player: Int?,
   cue: Int,
 ) -> List<Loss> {
-  claim if is_harmed(rig, done, band_lamp, stand_in, cue) { result.size > 0 }
+  claim if is_harmed(rig, done, band_lamp, player, cue) { result.size > 0 }
+  claim every loss in result { loss.points > 0 }
 
   look = done.tracks[band_lamp][cue]
-  at = stand_in else return losses.without_stand_in(look)
+  at = player else return losses.without_stand_in(look)
   lamp = rig.lamps[at]
   displacement = stage.displacement(show.stage, show.lamps[band_lamp].at, rig.stage, lamp.at)
   losses.with_stand_in(look, lamp, done.scenes[cue].lamps[at], displacement)
 }
 
-// The lamps that lost something in this cue, the worst first.
+// Whether this is the part's stand-in or one of its doubles, or is none and the part has neither.
+spec fn is_player(done: Transfer, band_lamp: Int, player: Int?) -> Bool {
+  match player {
+    some(lamp) => done.plays(lamp, band_lamp)
+    none => every lamp: Int { not done.plays(lamp, band_lamp) }
+  }
+}
+
+// Whether these are the losses on a lamp that plays the part, none loses more points in this cue,
+// and none that's earlier in the rig loses as many.
+spec fn LampLoss.is_worst(self, show: Show, rig: Rig, done: Transfer, cue: Int) -> Bool {
+  is_player(done, @band_lamp, @player)
+    and @losses == losses_of(show, rig, done, @band_lamp, @player, cue)
+    and every other: Int {
+      if done.plays(other, @band_lamp) {
+        points = losses_of(show, rig, done, @band_lamp, other, cue).sum(loss => loss.points)
+        points < @points or (points == @points and @player is some(worst) and worst <= other)
+      }
+    }
+}
+
+fn loss_on(
+  show: Show,
+  rig: Rig,
+  done: Transfer,
+  band_lamp: Int,
+  player: Int?,
+  cue: Int,
+) -> LampLoss {
+  found = losses_of(show, rig, done, band_lamp, player, cue)
+  LampLoss { band_lamp, player, points: found.sum(loss => loss.points), losses: found }
+}
+
+// What the part loses in this cue on the lamp that plays it worst.
+fn worst_loss(
+  show: Show,
+  rig: Rig,
+  done: Transfer,
+  band_lamp: Int,
+  players: [Int],
+  cue: Int,
+) -> LampLoss {
+  proved require players == done.players(band_lamp)
+  claim result.band_lamp == band_lamp and result.is_worst(show, rig, done, cue)
+  claim result.points == result.losses.sum(loss => loss.points)
+  claim every player: Int? {
+    if is_player(done, band_lamp, player) and result.losses.is_empty() {
+      losses_of(show, rig, done, band_lamp, player, cue).is_empty()
+    }
+  }
+
+  var worst = loss_on(show, rig, done, band_lamp, players.first(), cue)
+  for at in 1..players.size {
+    other = loss_on(show, rig, done, band_lamp, players[at], cue)
+    if other.points > worst.points { worst = other }
+  }
+
+  worst
+}
+
+// The lamps that lost something in this cue, the worst first. `casts` has each one's players.
 fn lamp_losses(
   show: Show,
   rig: Rig,
   done: Transfer,
-  stand_ins: [Int?],
+  casts: [List<Int>],
   cue: Int,
 ) -> List<LampLoss> {
+  proved require every band_lamp, players in casts { players == done.players(band_lamp) }
   claim every lamp in result {
-    0 <= lamp.band_lamp < stand_ins.size
-      and lamp.losses == losses_of(show, rig, done, lamp.band_lamp, stand_ins[lamp.band_lamp], cue)
+    0 <= lamp.band_lamp < casts.size and lamp.is_worst(show, rig, done, cue)
   }
 
-  claim every band_lamp, stand_in in stand_ins {
-    losses_of(show, rig, done, band_lamp, stand_in, cue).is_empty()
-      or any lamp in result { lamp.band_lamp == band_lamp }
-  }
-
-  claim every band_lamp, stand_in in stand_ins {
-    if is_harmed(rig, done, band_lamp, stand_in, cue) { result.size > 0 }
+  claim every band_lamp in 0..casts.size {
+    every player: Int? {
+      if is_player(done, band_lamp, player) {
+        losses_of(show, rig, done, band_lamp, player, cue).is_empty()
+          or any lamp in result { lamp.band_lamp == band_lamp }
+      }
+    }
   }
 
   claim adds_up(result)
 
   var lamps = List<LampLoss>()
-  for band_lamp, stand_in in stand_ins {
+  for band_lamp, players in casts {
     invariant every lamp in lamps { lamp.band_lamp < band_lamp }
     invariant every later in 0..lamps.size {
       every earlier in 0..later { lamps[earlier].band_lamp < lamps[later].band_lamp }
     }
 
-    found = losses_of(show, rig, done, band_lamp, stand_in, cue)
-    if found.is_empty() { continue }
-    lamps.push(LampLoss { band_lamp, points: found.sum(loss => loss.points), losses: found })
+    worst = worst_loss(show, rig, done, band_lamp, players, cue)
+    if not worst.losses.is_empty() { lamps.push(worst) }
   }
 
   lamps.sort_by(lamp => -lamp.points)
@@ -102,21 +163,26 @@ pub fn rank(show: Show, rig: Rig, done: Transfer) -> List<CueLoss> {
     }
   }
 
-  // No loss is left out.
+  // No part is left out that loses something, on its stand-in or on any double.
   claim every cue in 0..show.cues.size {
     every band_lamp in 0..show.lamps.size {
-      losses_of(show, rig, done, band_lamp, done.stand_in(band_lamp), cue).is_empty()
-        or any lost in result {
-          lost.cue == cue and any lamp in lost.lamps { lamp.band_lamp == band_lamp }
+      every player: Int? {
+        if is_player(done, band_lamp, player) {
+          losses_of(show, rig, done, band_lamp, player, cue).is_empty() or any lost in result {
+            lost.cue == cue and any lamp in lost.lamps { lamp.band_lamp == band_lamp }
+          }
         }
+      }
     }
   }
 
   // In particular, a cue is ranked if a lit lamp goes missing in it or loses its effect.
   claim every cue in 0..show.cues.size {
     every band_lamp in 0..show.lamps.size {
-      if is_harmed(rig, done, band_lamp, done.stand_in(band_lamp), cue) {
-        any lost in result { lost.cue == cue }
+      every player: Int? {
+        if is_player(done, band_lamp, player) and is_harmed(rig, done, band_lamp, player, cue) {
+          any lost in result { lost.cue == cue }
+        }
       }
     }
   }
@@ -129,15 +195,14 @@ pub fn rank(show: Show, rig: Rig, done: Transfer) -> List<CueLoss> {
       and lost.points == lost.lamps.sum(lamp => lamp.points)
   }
 
+  // A part loses the points of just the lamp that plays it worst.
   claim every lost in result {
     every lamp in lost.lamps {
-      0 <= lamp.band_lamp < show.lamps.size
-        and lamp.losses
-          == losses_of(show, rig, done, lamp.band_lamp, done.stand_in(lamp.band_lamp), lost.cue)
+      0 <= lamp.band_lamp < show.lamps.size and lamp.is_worst(show, rig, done, lost.cue)
     }
   }
 
-  stand_ins = List.filled_by(show.lamps.size, band_lamp => done.stand_in(band_lamp))
+  casts = List.filled_by(show.lamps.size, band_lamp => done.players(band_lamp))
   var ranked = List<CueLoss>()
   for cue in 0..show.cues.size {
     invariant every lost in ranked { lost.cue < cue }
@@ -145,7 +210,7 @@ pub fn rank(show: Show, rig: Rig, done: Transfer) -> List<CueLoss> {
       every earlier in 0..later { ranked[earlier].cue < ranked[later].cue }
     }
 
-    lamps = lamp_losses(show, rig, done, stand_ins, cue)
+    lamps = lamp_losses(show, rig, done, casts, cue)
     if lamps.is_empty() { continue }
     ranked.push(CueLoss { cue, points: lamps.sum(lamp => lamp.points), lamps })
   }

@@ -1,5 +1,6 @@
 import ./color { Rgb }
-import ./samples { Kind, Request, band_lamp, blue, club, cue, par, white }
+import ./plan { Pin, Plan }
+import ./samples { Kind, Offer, Request, band_lamp, blue, club, cue, par, plan_of, solo, white }
 import ./show { Change, Look, Preset }
 import ./tally
 
@@ -17,9 +18,15 @@ test "cues are ranked by their lamps' losses, ties keep their order, and whole c
   ranked = rank(show, rig, transfer.transfer(show, rig))
   expect ranked.map(loss => (loss.cue, loss.points)) == [(2, 81.55), (1, 31.55), (3, 31.55)]
   expect ranked[0].lamps == [
-    LampLoss { band_lamp: 1, points: 50, losses: [Loss { cause: :missing, points: 50 }] },
+    LampLoss {
+      band_lamp: 1,
+      player: none,
+      points: 50,
+      losses: [Loss { cause: :missing, points: 50 }],
+    },
     LampLoss {
       band_lamp: 0,
+      player: 0,
       points: 31.55,
       losses: [Loss { cause: :wrong_color(white.rgb), points: 31.55 }],
     },
@@ -42,27 +49,21 @@ test "a faint wash that's slightly off ranks below a lamp that's missing" {
 fn plain_points(show: Show, rig: Rig, done: Transfer, cue: Int) -> F64 {
   var points = 0.0
   for band_lamp, looks in done.tracks {
-    at = done.stand_in(band_lamp) else {
-      points += 100.0 * tally.share(looks[cue])
-      continue
+    var on_each = List<F64>()
+    for at, lamp in rig.lamps {
+      if done.roles[at].band_lamp() != band_lamp { continue }
+      displacement = F64(show.lamps[band_lamp].at.x - lamp.at.x).abs() / 800.0
+      entries = tally.entries(looks[cue], lamp, done.scenes[cue].lamps[at], displacement)
+      on_each.push(entries.filter(entry => entry.size >= 0.5).sum(entry => entry.points))
     }
 
-    lamp = rig.lamps[at]
-    displacement = F64(show.lamps[band_lamp].at.x - lamp.at.x).abs() / 800.0
-    for entry in tally.entries(looks[cue], lamp, done.scenes[cue].lamps[at], displacement) {
-      if entry.size >= 0.5 { points += entry.points }
-    }
+    points += on_each.max() else (100.0 * tally.share(looks[cue]))
   }
 
   points
 }
 
-type Offers = List<(i8, Kind)> where it.size <= 5
-
-test "a cue is ranked just when it lost something, and never above one that lost more" (
-  offers: Offers,
-  steps: List<(u8, Request)>,
-) {
+fn expect_plain_ranking(steps: [(u8, Request)], rig: Rig, plan: Plan) {
   lamps = List.filled_by(4, at => band_lamp("B", i32(100 * at - 150)))
   cues = steps.map(((lamp, request)) => {
     Look { level, color, spot, effect } = request.look()
@@ -77,8 +78,7 @@ test "a cue is ranked just when it lost something, and never above one that lost
   })
 
   show = Show { stage: club, lamps, cues }
-  rig = Rig { stage: club, lamps: offers.map(((x, kind)) => kind.lamp(3 * i32(x))) }
-  done = transfer.transfer(show, rig)
+  done = transfer.transfer(show, rig, plan)
   points = List.filled_by(cues.size, at => plain_points(show, rig, done, at))
   ranked = rank(show, rig, done)
   for at in 0..cues.size {
@@ -92,4 +92,31 @@ test "a cue is ranked just when it lost something, and never above one that lost
   for at in 1..ranked.size {
     expect points[ranked[at - 1].cue] >= points[ranked[at].cue] - 0.001
   }
+}
+
+type Offers = List<(i8, Kind)> where it.size <= 5
+
+test "a cue is ranked just when it lost something, and never above one that lost more" (
+  offers: Offers,
+  steps: List<(u8, Request)>,
+) {
+  rig = Rig { stage: club, lamps: offers.map(((x, kind)) => kind.lamp(3 * i32(x))) }
+  expect_plain_ranking(steps, rig, Plan {})
+}
+
+test "a part with doubles loses what its worst lamp does" (
+  offers: [Offer; 7],
+  is_pinned: [Bool; 4],
+  steps: List<(u8, Request)>,
+) {
+  rig = Rig { stage: club, lamps: offers.map(offer => offer.lamp()) }
+  expect_plain_ranking(steps, rig, plan_of(is_pinned, offers))
+}
+
+test "of the lamps that tie for the worst, the first in the rig is named" {
+  show = solo([Change { level: 100 }])
+  rig = Rig { stage: club, lamps: [par("P", 80), par("Q", 160), par("R", -160)] }
+  on: List<Size> = each([0, 1, 2], [1, 2, 0], [2, 1, 0])
+  done = transfer.transfer(show, rig, Plan { pins: [Pin { band_lamp: 0, on }] })
+  expect rank(show, rig, done)[0].lamps.map(lamp => lamp.player) == [1]
 }

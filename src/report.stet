@@ -4,7 +4,7 @@ import unicode
 import ./head { enough_percent }
 import ./losses { Cause, Points }
 import ./plan { Plan }
-import ./ranking { CueLoss }
+import ./ranking { CueLoss, LampLoss }
 import ./rig { Rig }
 import ./show { Look, Show }
 import ./transfer { Transfer, Trouble }
@@ -136,13 +136,27 @@ fn points_text(points: Points) -> Text {
   if points < 1 { "<1" } else { "{points.to_int(:half_up)}" }
 }
 
-fn cue_details(show: Show, done: Transfer, rank: Int, lost: CueLoss) -> List<Text> {
+// A part that has doubles is named with the lamp whose losses these are.
+fn part_label(show: Show, rig: Rig, has_doubles: [Bool], lost: LampLoss) -> Text {
+  name = show.lamps[lost.band_lamp].name
+  if not has_doubles[lost.band_lamp] { return name }
+  "{name} on {rig.lamps[lost.player else panic("a double plays the part")].name}"
+}
+
+fn cue_details(
+  show: Show,
+  rig: Rig,
+  done: Transfer,
+  has_doubles: [Bool],
+  rank: Int,
+  lost: CueLoss,
+) -> List<Text> {
   heading = show.cues[lost.cue].heading
   name = if heading.name.is_empty() { "" } else { " ({heading.name})" }
   rows = lost.lamps.map(lamp => {
     look = done.tracks[lamp.band_lamp][lost.cue]
     causes = lamp.losses.map(loss => describe(loss.cause, look)).join(", ")
-    row: List<Text> = [points_text(lamp.points), show.lamps[lamp.band_lamp].name, causes]
+    row: List<Text> = [points_text(lamp.points), part_label(show, rig, has_doubles, lamp), causes]
     row
   })
 
@@ -154,8 +168,12 @@ fn cue_details(show: Show, done: Transfer, rank: Int, lost: CueLoss) -> List<Tex
 
 fn worst_cues(show: Show, rig: Rig, done: Transfer, top: Size) -> List<Text> {
   ranked = ranking.rank(show, rig, done)
+  has_doubles = List.filled_by(show.lamps.size, at => not done.doubles(at).is_empty())
   var lines = List<Text>()
-  for at, lost in ranked.first_items(top) { lines += cue_details(show, done, at + 1, lost) }
+  for at, lost in ranked.first_items(top) {
+    lines += cue_details(show, rig, done, has_doubles, at + 1, lost)
+  }
+
   if ranked.size > top {
     lines.push("  Not shown: {(ranked.size - top).with_noun("cue")} that lost something.")
   }

@@ -47,11 +47,27 @@ pub fn Transfer.stand_in(self, band_lamp: Int) -> Int? {
   @roles.find_where(role => role.duty is :stand_in(source) and source == band_lamp)
 }
 
-// The positions of the festival lamps that double this one of the band's, in the rig's order.
+pub fn Transfer.plays(self, lamp: Int, band_lamp: Int) -> Bool {
+  @roles.get(lamp) is some(role) and role.band_lamp() is some(source) and source == band_lamp
+}
+
+// The positions of this band lamp's stand-in and doubles, in the rig's order.
+pub fn Transfer.players(self, band_lamp: Int) -> List<Int> {
+  claim every lamp: Int { result.has(lamp) == @plays(lamp, band_lamp) }
+  claim every later in 0..result.size {
+    every earlier in 0..later { result[earlier] < result[later] }
+  }
+
+  var players = List<Int>()
+  for lamp in 0..@roles.size {
+    if @plays(lamp, band_lamp) { players.push(lamp) }
+  }
+
+  players
+}
+
 pub fn Transfer.doubles(self, band_lamp: Int) -> List<Int> {
-  List
-    .filled_by(@roles.size, at => at)
-    .filter(at => @roles[at].duty is :double(source) and source == band_lamp)
+  @players(band_lamp).filter(lamp => @roles[lamp].duty is :double(_))
 }
 
 fn stilled_cues(lamp: Lamp, looks: [Look]) -> List<Int> {
