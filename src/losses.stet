@@ -16,21 +16,31 @@ pub type Cause =
   | effect_lost
   | effect_narrowed(percent_kept: Int)
 
-// Fine enough that the faint lamps of a large rig add up to what they really lost.
-pub type Points = Decimal(6)
+// In millionths, so that the faint lamps of a large rig add up to what they really lost. A pinned
+// lamp can be any number of stages out of place, so its points needn't fit in an Int.
+pub type Points = i128
+
+pub const one_point: Points = 1_000_000
 
 pub data Loss { cause: Cause, points: Points }
 
 // A loss of less than half a point is too small to see, and isn't counted.
 fn noticed(points: F64) -> Points {
-  if points < 0.5 { 0 } else { Points.units(whole(points * 1e6)) }
+  if points < 0.5 { 0 } else { wide_whole(points * 1e6) }
 }
 
 fn at_brightness(full_points: F64, look: Look) -> Points {
-  Points.units((noticed(full_points).units * look.brightness()).ceil_div(show.full_brightness))
+  (noticed(full_points) * look.brightness() + show.full_brightness - 1) / show.full_brightness
 }
 
 fn whole(number: F64) -> Int { number.round().to_int() else panic("it's a small number") }
+
+// A float only converts to an Int, so this takes it in two halves.
+fn wide_whole(number: F64) -> i128 {
+  split = 1 << 48
+  high = (number / F64(split)).floor()
+  i128(whole(high)) * split + whole(number - high * F64(split))
+}
 
 // The losses of a lamp that has no stand-in.
 pub fn without_stand_in(look: Look) -> List<Loss> {

@@ -639,6 +639,19 @@ test "a pin holds whatever it loses, and even for a part that's never lit" with 
   })
 }
 
+test "a pin holds however far out of place it is" with scenarios {
+  (x, points, percent) =
+    each((2_000_000, "400000000", "200000"), (2_000_000_000, "400000000000000", "200000000"))
+
+  with_tool(() => {
+    write_key_and_wash(`{"pins": [{"part": "Key", "on": ["Par 2"]}]}`)
+    write_rig(pars([200, x]))
+    expect run_command(planned).stdout.ends_with(
+      "Cue 1 lost {points} points\n     {points}  Key  {percent}% of the stage out of place\n"
+    )
+  })
+}
+
 test "an empty plan changes nothing" with scenarios {
   with_tool(() => {
     write_file("plan", each("\{}", `{"barred": []}`, `{"pins": []}`))

@@ -16,19 +16,20 @@ test "cues are ranked by their lamps' losses, ties keep their order, and whole c
   show = Show { stage: club, lamps: [band_lamp("A", 0), band_lamp("B", 300)], cues }
   rig = Rig { stage: club, lamps: [par("P", 0)] }
   ranked = rank(show, rig, transfer.transfer(show, rig))
-  expect ranked.map(loss => (loss.cue, loss.points)) == [(2, 81.55), (1, 31.55), (3, 31.55)]
+  expect ranked.map(loss => (loss.cue, loss.points))
+    == [(2, 81_550_000), (1, 31_550_000), (3, 31_550_000)]
   expect ranked[0].lamps == [
     LampLoss {
       band_lamp: 1,
       player: none,
-      points: 50,
-      losses: [Loss { cause: :missing, points: 50 }],
+      points: 50_000_000,
+      losses: [Loss { cause: :missing, points: 50_000_000 }],
     },
     LampLoss {
       band_lamp: 0,
       player: 0,
-      points: 31.55,
-      losses: [Loss { cause: :wrong_color(white.rgb), points: 31.55 }],
+      points: 31_550_000,
+      losses: [Loss { cause: :wrong_color(white.rgb), points: 31_550_000 }],
     },
   ]
 }
@@ -86,7 +87,7 @@ fn expect_plain_ranking(steps: [(u8, Request)], rig: Rig, plan: Plan) {
   }
 
   for lost in ranked {
-    expect (F64(lost.points.units) / 1e6 - points[lost.cue]).abs() < 0.0001
+    expect (F64(Int(lost.points)) / 1e6 - points[lost.cue]).abs() < 0.0001
   }
 
   for at in 1..ranked.size {

@@ -2,7 +2,7 @@
 import printf
 import unicode
 import ./head { enough_percent }
-import ./losses { Cause, Points }
+import ./losses { Cause, Points, one_point }
 import ./plan { Plan }
 import ./ranking { CueLoss, LampLoss }
 import ./rig { Rig }
@@ -133,7 +133,7 @@ fn describe(cause: Cause, look: Look) -> Text {
 
 // Points are rounded only here, so a cue's lines needn't add up to its total exactly.
 fn points_text(points: Points) -> Text {
-  if points < 1 { "<1" } else { "{points.to_int(:half_up)}" }
+  if points < one_point { "<1" } else { "{(points + one_point / 2) / one_point}" }
 }
 
 // A part that has doubles is named with the lamp whose losses these are.
@@ -160,7 +160,7 @@ fn cue_details(
     row
   })
 
-  noun = if lost.points < 1.5 { "point" } else { "points" }
+  noun = if lost.points < one_point * 3 / 2 { "point" } else { "points" }
   total = "{points_text(lost.points)} {noun}"
   title: List<Text> = ["  {rank}. Cue {heading.number}{name} lost {total}"]
   title + indented_table(rows, [:right]).map(line => "   {line}")
