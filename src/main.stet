@@ -1,10 +1,11 @@
-// recue SHOW FESTIVAL --out SCENES [--plan PLAN]
+// recue SHOW FESTIVAL --out SCENES [--plan PLAN] [--fill N]
 //
 // The only module that touches files or the terminal.
 import cli
 import io
 import system
 import ./input { Invalid }
+import ./matching { Fill }
 import ./plan { Plan }
 import ./report
 import ./rig { Rig }
@@ -19,6 +20,7 @@ data Options {
   festival: cli.File,  // the festival's lamps
   out: cli.File,       // where to save the scenes
   plan: cli.File?,     // parts to pin on festival lamps, and lamps to bar
+  fill: Fill?,         // double parts on the spares that lose at most N points, from 0 to 99
   top: Size = 10,      // how many of the worst cues to explain
 }
 
@@ -27,6 +29,7 @@ Options is cli.Cli {
   festival as "FESTIVAL",
   out as "-o --out SCENES",
   plan as "--plan PLAN",
+  fill as "--fill N",
   top as "--top N"
 }
 
@@ -81,7 +84,7 @@ spec fn Options.gives(
   printed: [u8],
   scenes: Str,
 ) -> Bool {
-  done = transfer.transfer(show, festival, wishes)
+  done = transfer.transfer(show, festival, wishes, @fill)
   printed == report.write(show, festival, done, @top) and scenes == scene_file.encode(done.scenes)
 }
 
@@ -129,7 +132,7 @@ fn run(options: Options) {
     none => Plan {}
   }
 
-  done = transfer.transfer(show, festival, wishes)
+  done = transfer.transfer(show, festival, wishes, options.fill)
 
   io.write_stdout(report.write(show, festival, done, options.top)) catch e {
     message = "no scenes were saved, because the report couldn't be printed: {e.unquoted()}"

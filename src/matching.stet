@@ -1,4 +1,5 @@
-// Chooses which festival lamp stands in for each of the band's, by position and ability.
+// Chooses which festival lamp stands in for each of the band's, by position and ability, and
+// which parts the spares double.
 import graph
 import ./color { Rgb }
 import ./duty { Duty }
@@ -12,6 +13,12 @@ import ./stage { Point, degrees_off }
 // While the moving lamps are being won, a fixed lamp counts for only this share of its worth in a
 // part that has an effect, so that a show's one big sweep still earns it a moving lamp.
 const fixed_lamp_discount = 0.7
+
+// Added to a cost in hundredths, so that an exact half goes up however the floats have rounded it.
+const float_error = 1e-7
+
+// The most that a spare may cost, if it's to double a part.
+pub type Fill = Int where 0 <= it <= 99
 
 // What the show asks of one of the band's lamps. An ability that no lit cue uses isn't needed.
 // Each weight is a number of cues, in which a cue at half brightness counts as half.
@@ -75,8 +82,8 @@ fn Candidate.effect_points(edit self, spot: Point, effect: Effect) -> F64 {
   scoring.narrowed_effect(head.percent_kept_at(effect, @pose(head, spot)))
 }
 
-// The points that it saves over the whole show to use this lamp, rather than none.
-fn Candidate.worth(edit self, needs: Needs, displacement: F64) -> F64 {
+// The points that the part loses on this lamp over the whole show.
+fn Candidate.points_lost(edit self, needs: Needs, displacement: F64) -> F64 {
   lamp = @lamp
   var lost = needs.weight * scoring.position(displacement)
   for rgb, weight in needs.color_weights {
@@ -93,7 +100,17 @@ fn Candidate.worth(edit self, needs: Needs, displacement: F64) -> F64 {
     lost += F64(cues) * scoring.level(brightness, lamp.dimmer)
   }
 
-  needs.weight * scoring.missing_lamp - lost
+  lost
+}
+
+// The points that it saves over the whole show to use this lamp, rather than none.
+fn Candidate.worth(edit self, needs: Needs, displacement: F64) -> F64 {
+  needs.weight * scoring.missing_lamp - @points_lost(needs, displacement)
+}
+
+// The points that a lit part loses for each cue at full brightness, in whole hundredths.
+fn Candidate.cost(edit self, needs: Needs, displacement: F64) -> F64 {
+  (100.0 * @points_lost(needs, displacement) / needs.weight + float_error).round()
 }
 
 // Whether no position is in the list twice.
@@ -216,4 +233,44 @@ pub fn choose_stand_ins(show: Show, tracks: [List<Look>], rig: Rig, plan: Plan) 
   }
 
   duties
+}
+
+// Puts the spares to work, each as a double of the part for which it costs least.
+pub fn add_doubles(
+  edit duties: List<Duty>,
+  show: Show,
+  tracks: [List<Look>],
+  rig: Rig,
+  plan: Plan,
+  fill: Fill,
+) {
+  require tracks.size == show.lamps.size and duties.size == rig.lamps.size
+  claim duties.size == (old duties).size
+
+  // It only adds, and only to a part that has a stand-in and isn't pinned.
+  claim every at, before in old duties {
+    duties[at] == before
+      or (before is :spare
+        and duties[at] is :double(part)
+        and part < show.lamps.size
+        and (old duties).has(:stand_in(part))
+        and not plan.has_pin(part))
+  }
+
+  // The matching only gives a stand-in to a part that's lit.
+  parts = positions(show.lamps.size)
+    .filter(part => duties.has(:stand_in(part)) and not plan.has_pin(part))
+  needs = parts.map(part => Needs.of(tracks[part]))
+  for at, lamp in rig.lamps {
+    if duties[at] is not :spare { continue }
+
+    var candidate = Candidate { lamp }
+    costs = List.filled_by(parts.size, column => {
+      place = show.lamps[parts[column]].at
+      candidate.cost(needs[column], stage.displacement(show.stage, place, rig.stage, lamp.at))
+    })
+
+    cheapest = costs.find_min_by(cost => cost) else continue
+    if costs[cheapest] <= F64(100 * fill) { duties[at] = :double(parts[cheapest]) }
+  }
 }

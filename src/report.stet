@@ -3,6 +3,7 @@ import printf
 import unicode
 import ./head { enough_percent }
 import ./losses { Cause, Points, one_point }
+import ./matching { Fill }
 import ./plan { Plan }
 import ./ranking { CueLoss, LampLoss }
 import ./rig { Rig }
@@ -228,14 +229,15 @@ pub proof fn reports_every_stilled_effect(
   show: Show,
   rig: Rig,
   plan: Plan,
+  fill: Fill?,
   top: Size,
   lamp: Size,
   cue: Size,
 ) {
   require lamp < rig.lamps.size and rig.lamps[lamp].beam is :fixed(_) and cue < show.cues.size
-  require transfer.transfer(show, rig, plan) returns _
+  require transfer.transfer(show, rig, plan, fill) returns _
 
-  done = transfer.transfer(show, rig, plan)
+  done = transfer.transfer(show, rig, plan, fill)
   claim if write(show, rig, done, top) returns report
       and done.roles[lamp].band_lamp() is some(source)
       and show.track(source)[cue].effect is some(effect) {
@@ -261,14 +263,15 @@ pub proof fn reports_every_narrowed_effect(
   show: Show,
   rig: Rig,
   plan: Plan,
+  fill: Fill?,
   top: Size,
   lamp: Size,
   cue: Size,
 ) {
   require lamp < rig.lamps.size and cue < show.cues.size
-  require transfer.transfer(show, rig, plan) returns _
+  require transfer.transfer(show, rig, plan, fill) returns _
 
-  done = transfer.transfer(show, rig, plan)
+  done = transfer.transfer(show, rig, plan, fill)
   claim if write(show, rig, done, top) returns report
       and rig.lamps[lamp].beam is :moving(mover)
       and done.roles[lamp].band_lamp() is some(source)

@@ -1,7 +1,7 @@
 // Turns the band's cues into complete scenes for the festival's lamps.
 import json { Json }
 import ./duty { Duty }
-import ./matching
+import ./matching { Fill }
 import ./plan { Plan }
 import ./playing { Values }
 import ./rig { Lamp, Rig }
@@ -127,7 +127,7 @@ fn values_by_cue(lamp: Lamp, source: Size?, show: Show) -> List<Values> {
   playing.play(lamp, show.track(band_lamp))
 }
 
-pub fn transfer(show: Show, rig: Rig, plan: Plan = Plan {}) -> Transfer {
+pub fn transfer(show: Show, rig: Rig, plan: Plan = Plan {}, fill: Fill? = none) -> Transfer {
   // The cues keep their order and their timing.
   claim result.scenes.size == show.cues.size
   claim every at, cue in show.cues { result.scenes[at].cue == cue.heading }
@@ -199,7 +199,10 @@ pub fn transfer(show: Show, rig: Rig, plan: Plan = Plan {}) -> Transfer {
   }
 
   tracks = List.filled_by(show.lamps.size, lamp => show.track(lamp))
-  duties = matching.choose_stand_ins(show, tracks, rig, plan)
+  var duties = matching.choose_stand_ins(show, tracks, rig, plan)
+  if fill is some(limit) {
+    matching.add_doubles(edit duties, show, tracks, rig, plan, limit)
+  }
 
   played =
     List.filled_by(rig.lamps.size, at => values_by_cue(rig.lamps[at], duties[at].band_lamp(), show))
