@@ -20,7 +20,7 @@ data Options {
   festival: cli.File,  // the festival's lamps
   out: cli.File,       // where to save the scenes
   plan: cli.File?,     // parts to pin on festival lamps, and lamps to bar
-  fill: Fill?,         // double parts on the spares that lose at most N points, from 0 to 99
+  fill: Fill?,         // let each spare double a part, if it loses at most N points
   top: Size = 10,      // how many of the worst cues to explain
 }
 

@@ -1,6 +1,7 @@
 #!/usr/bin/env python3
 """Transfers a stadium-sized show with the built program, and checks every value in the scenes
-against the input files and the stand-ins that the report names."""
+against the input files and the lamps that the report names. It does so with no options, with a
+plan, and with that plan and --fill."""
 import json
 import math
 import os
@@ -84,7 +85,7 @@ def check_ranges(lamp, values):
             within(values["head"][name], swing, 65535 - swing)
 
 
-def warned_cues(complaint):
+def warned_cues(report, complaint):
     warned = set()
     for lamp, ranges in re.findall(rf" on (F\d+) +{complaint} in cues? (.*)", report):
         for ends in (text.split(" to ") for text in ranges.split(", ")):
@@ -113,57 +114,90 @@ with open("show.json", "w") as file:
 with open("festival.json", "w") as file:
     json.dump({"stage": {"width": 2000, "depth": 1200, "height": 900}, "lamps": lamps}, file)
 
-started = time.monotonic()
-report = subprocess.check_output(
-    [os.environ["PROGRAM"], "show.json", "festival.json", "--out", "scenes.json"], text=True)
-print(f"transferred in {time.monotonic() - started:.1f} s")
-with open("scenes.json") as file:
-    scenes = json.load(file)
 
-sources = {lamp: band for band, lamp in re.findall(r"^  (B\d+) +on (F\d+)$", report, re.M)}
-assert len(set(sources.values())) == len(sources) > BAND_LAMPS // 2
+def transfer(*options):
+    """Returns each part's lamps, the stand-in first, and the scenes, once it has checked them."""
+    started = time.monotonic()
+    report = subprocess.check_output(
+        [os.environ["PROGRAM"], "show.json", "festival.json", "--out", "scenes.json", *options], text=True)
+    print(f"transferred in {time.monotonic() - started:.1f} s", *options)
+    with open("scenes.json") as file:
+        scenes = json.load(file)
 
-looks = {name: {"level": 0, "color": "c0", "aim": "s0", "effect": "off"} for name in names}
-stilled, narrowed, earlier = set(), set(), {}
-assert len(scenes) == CUES
-for written, scene in zip(show["cues"], scenes):
-    assert scene["cue"] == {key: value for key, value in written.items() if key != "changes"}
-    for change in written["changes"]:
-        for name in change["lamps"]:
-            looks[name].update(change)
-    if written["blackout"]:
-        for look in looks.values():
-            look["level"] = 0
+    rows = re.findall(r"^  (B\d+) +on (F\d+(?:, .*)?)$", report, re.M)
+    players = {band: re.findall(r"F\d+", row) for band, row in rows}
+    sources = {lamp: band for band in players for lamp in players[band]}
+    assert len(sources) == sum(map(len, players.values()))
+    assert len(rows) == len(players) > BAND_LAMPS // 2
+    check_scenes(report, scenes, sources)
+    return players, scenes
 
-    assert len(scene["lamps"]) == FESTIVAL_LAMPS
-    for lamp, values in zip(lamps, scene["lamps"]):
-        check_ranges(lamp, values)
-        if lamp["name"] not in sources:
-            assert values["dimmer"] == 0
-            continue
 
-        look = looks[sources[lamp["name"]]]
-        peak = max(bytes.fromhex(colors[look["color"]][1:]))
-        assert abs(values["dimmer"] - look["level"] / 100 * peak / 255 * lamp["dimmer"]) < 1
-        assert (values["dimmer"] == 0) == (look["level"] == 0 or peak == 0)
-        earlier_aim, earlier_values = earlier.get(lamp["name"], (None, None))
-        earlier[lamp["name"]] = look["aim"], values
-        if peak == 0 and earlier_values:
-            assert values["color"] == earlier_values["color"]
+def check_scenes(report, scenes, sources):
+    looks = {name: {"level": 0, "color": "c0", "aim": "s0", "effect": "off"} for name in names}
+    stilled, narrowed, earlier = set(), set(), {}
+    assert len(scenes) == CUES
+    for written, scene in zip(show["cues"], scenes):
+        assert scene["cue"] == {key: value for key, value in written.items() if key != "changes"}
+        for change in written["changes"]:
+            for name in change["lamps"]:
+                looks[name].update(change)
+        if written["blackout"]:
+            for look in looks.values():
+                look["level"] = 0
 
-        if "head" in values:
-            assert miss_in_degrees(lamp, values["head"], spots[look["aim"]]) < 0.06
-            assert (values["head"]["effect"] is None) == (look["effect"] == "off")
-            if look["aim"] == earlier_aim:
-                assert all(values["head"][name] == earlier_values["head"][name] for name in ("pan", "tilt"))
-            if look["effect"] != "off" and values["dimmer"] > 0:
-                # Unwound, these heads have room to pan at any spot, so only tilt can cramp them.
-                pan, tilt = (percent_kept(lamp, values["head"], name) for name in ("pan", "tilt"))
-                assert pan >= min(tilt, 75)
-                if tilt < 75:
-                    narrowed.add((lamp["name"], written["number"]))
-        elif look["effect"] != "off":
-            stilled.add((lamp["name"], written["number"]))
+        assert len(scene["lamps"]) == FESTIVAL_LAMPS
+        for lamp, values in zip(lamps, scene["lamps"]):
+            check_ranges(lamp, values)
+            if lamp["name"] not in sources:
+                assert values["dimmer"] == 0
+                continue
 
-assert stilled and stilled == warned_cues("can't run swirl")
-assert narrowed and narrowed == warned_cues("swirl narrowed")
+            look = looks[sources[lamp["name"]]]
+            peak = max(bytes.fromhex(colors[look["color"]][1:]))
+            assert abs(values["dimmer"] - look["level"] / 100 * peak / 255 * lamp["dimmer"]) < 1
+            assert (values["dimmer"] == 0) == (look["level"] == 0 or peak == 0)
+            earlier_aim, earlier_values = earlier.get(lamp["name"], (None, None))
+            earlier[lamp["name"]] = look["aim"], values
+            if peak == 0 and earlier_values:
+                assert values["color"] == earlier_values["color"]
+
+            if "head" in values:
+                assert miss_in_degrees(lamp, values["head"], spots[look["aim"]]) < 0.06
+                assert (values["head"]["effect"] is None) == (look["effect"] == "off")
+                if look["aim"] == earlier_aim:
+                    assert all(values["head"][name] == earlier_values["head"][name] for name in ("pan", "tilt"))
+                if look["effect"] != "off" and values["dimmer"] > 0:
+                    # Unwound, these heads have room to pan at any spot, so only tilt can cramp them.
+                    pan, tilt = (percent_kept(lamp, values["head"], name) for name in ("pan", "tilt"))
+                    assert pan >= min(tilt, 75)
+                    if tilt < 75:
+                        narrowed.add((lamp["name"], written["number"]))
+            elif look["effect"] != "off":
+                stilled.add((lamp["name"], written["number"]))
+
+    assert stilled and stilled == warned_cues(report, "can't run swirl")
+    assert narrowed and narrowed == warned_cues(report, "swirl narrowed")
+
+
+players, _ = transfer()
+assert all(len(on) == 1 for on in players.values())
+
+free = [lamp["name"] for lamp in rng.sample(lamps, 30)]
+pins = {name: [free.pop() for _ in range(number % 4)] for number, name in enumerate(rng.sample(names, 16))}
+with open("plan.json", "w") as file:
+    json.dump({"pins": [{"part": part, "on": on} for part, on in pins.items()], "barred": free}, file)
+
+planned, planned_scenes = transfer("--plan", "plan.json")
+filled, filled_scenes = transfer("--plan", "plan.json", "--fill", "99")
+for players in planned, filled:
+    assert not any(lamp in free for on in players.values() for lamp in on)
+    for part, on in pins.items():
+        assert players.get(part, [])[:1] == on[:1] and set(players.get(part, [])) == set(on)
+
+playing = {lamp for on in planned.values() for lamp in on}
+assert sum(map(len, filled.values())) > len(playing)
+assert {part: on[0] for part, on in filled.items()} == {part: on[0] for part, on in planned.items()}
+for without, scene in zip(planned_scenes, filled_scenes):
+    for before, after in zip(without["lamps"], scene["lamps"]):
+        assert before == after or before["lamp"] not in playing

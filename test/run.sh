@@ -35,6 +35,16 @@ expect_exit 2 "$PROGRAM" show.json "$example/festival.json" --out link.json
 expect_text err 'would overwrite show.json'
 diff "$example/show.json" show.json
 
+# A plan is read wherever it is, and isn't overwritten under another name either.
+mkdir plans
+echo '{"barred": ["Blinder"]}' > plans/plan.json
+ln -s plans/plan.json plan-link.json
+expect_exit 0 "$PROGRAM" show.json "$example/festival.json" --plan plans/plan.json --out scenes.json
+expect_text out '(barred)  Blinder stays dark'
+expect_exit 2 "$PROGRAM" show.json "$example/festival.json" --plan plans/plan.json --out plan-link.json
+expect_text err 'would overwrite plans/plan.json'
+expect_text plans/plan.json barred
+
 expect_exit 3 "$PROGRAM" show.json "$example/festival.json" --out nowhere/scenes.json
 expect_text err "couldn't save the scenes"
 
