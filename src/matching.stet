@@ -208,15 +208,32 @@ fn positions(size: Size) -> List<Size> { List.filled_by(size, at => Size(at)) }
 // Returns each festival lamp's duty. `tracks` has the looks of each of the band's lamps.
 pub fn choose_stand_ins(show: Show, tracks: [List<Look>], rig: Rig, plan: Plan) -> List<Duty> {
   require tracks.size == show.lamps.size
+  proved require plan.fits(show, rig)
   claim result.size == rig.lamps.size
   claim every duty in result {
     if duty.band_lamp() is some(band_lamp) { band_lamp < show.lamps.size }
+  }
+
+  // It only gives a lamp that the plan leaves open to a part that it leaves open.
+  claim every at in 0..rig.lamps.size {
+    result[at] == plan.duty(at)
+      or (plan.duty(at) is :spare and result[at] is :stand_in(part) and not plan.has_pin(part))
+  }
+
+  claim every later in 0..result.size {
+    every earlier in 0..later {
+      result[later] is not :stand_in(_) or result[earlier] != result[later]
+    }
   }
 
   // What the plan names is left out altogether, so that it can't even tip a tie.
   var duties = List.filled_by(rig.lamps.size, at => plan.duty(at))
   open_lamps = positions(rig.lamps.size).filter(at => duties[at] is :spare)
   open_parts = positions(show.lamps.size).filter(part => not plan.has_pin(part))
+
+  prove every later in 0..open_parts.size {
+    every earlier in 0..later { open_parts[earlier] < open_parts[later] }
+  }
 
   lamps = open_lamps.map(at => rig.lamps[at])
   needs = open_parts.map(part => Needs.of(tracks[part]))
@@ -228,7 +245,17 @@ pub fn choose_stand_ins(show: Show, tracks: [List<Look>], rig: Rig, plan: Plan) 
     })
   })
 
-  for row, pair in pair_up(worths, needs, lamps) {
+  pairs = pair_up(worths, needs, lamps)
+  for row, pair in pairs {
+    invariant duties.size == rig.lamps.size
+    invariant every at in 0..rig.lamps.size {
+      duties[at] == plan.duty(at) or any done in 0..row {
+        open_lamps[done] == at
+          and pairs[done] is some(column)
+          and duties[at] == :stand_in(open_parts[column])
+      }
+    }
+
     if pair is some(column) { duties[open_lamps[row]] = :stand_in(open_parts[column]) }
   }
 

@@ -10,6 +10,21 @@ import ./show { Show }
 pub data Pin { band_lamp: Size, on: List<Size> }
 pub data Plan { pins: List<Pin> = [], barred: List<Size> = [] }
 
+// Whether its parts and lamps exist, and no two of its pins, nor a pin and the barred, share any.
+pub spec fn Plan.fits(self, show: Show, rig: Rig) -> Bool {
+  (every lamp in @barred { lamp < rig.lamps.size })
+    and (every pin in @pins {
+      pin.band_lamp < show.lamps.size
+        and every lamp in pin.on { lamp < rig.lamps.size and not @barred.has(lamp) }
+    })
+    and every at, pin in @pins {
+      every other_at, other in @pins {
+        at == other_at
+          or (pin.band_lamp != other.band_lamp and every lamp in pin.on { not other.on.has(lamp) })
+      }
+    }
+}
+
 pub fn Plan.has_pin(self, band_lamp: Size) -> Bool { @pins.any(pin => pin.band_lamp == band_lamp) }
 
 // A lamp that the plan doesn't name is spare, and so is open to the matching.
@@ -24,12 +39,54 @@ data PlanFile is Json { pins: List<PinEntry> = [], barred: List<Text> = [] }
 // Both are needed. They're optional here so that the message can say whose pin has no lamps.
 data PinEntry { part: Text?, on: List<Text>? }
 
+fn PinEntry.lamp_names(self) -> List<Text> { @on else [] }
+
+spec fn are_called(lamps: [Size], names: [Text], rig: Rig) -> Bool {
+  lamps.size == names.size
+    and every at, lamp in lamps { lamp < rig.lamps.size and rig.lamps[lamp].name == names[at] }
+}
+
+spec fn PinEntry.means(self, pin: Pin, show: Show, rig: Rig) -> Bool {
+  pin.band_lamp < show.lamps.size
+    and @part == show.lamps[pin.band_lamp].name
+    and @on is some(names)
+    and are_called(pin.on, names, rig)
+}
+
+spec fn PlanFile.means(self, plan: Plan, show: Show, rig: Rig) -> Bool {
+  are_called(plan.barred, @barred, rig)
+    and plan.pins.size == @pins.size
+    and every at, entry in @pins { entry.means(plan.pins[at], show, rig) }
+}
+
+spec fn are_known(names: [Text], rig: Rig) -> Bool {
+  every name in names {
+    any lamp in rig.lamps { lamp.name == name }
+  }
+}
+
+spec fn PinEntry.is_valid(self, show: Show, rig: Rig) -> Bool {
+  (some(part), some(names)) = (@part, @on) else return false
+  (any lamp in show.lamps { lamp.name == part }) and are_known(names, rig)
+}
+
+// Whether each pin is whole, each name is known, and no part or festival lamp is there twice.
+spec fn PlanFile.is_valid(self, show: Show, rig: Rig) -> Bool {
+  (every pin in @pins { pin.is_valid(show, rig) })
+    and are_known(@barred, rig)
+    and input.are_distinct(@pins.filter_map(pin => pin.part))
+    and input.are_distinct(@pins.flat_map(pin => pin.lamp_names()) + @barred)
+}
+
 fn find_part(show: Show, name: Str) -> Size {
   at = show.lamps.find_where(lamp => lamp.name == name)
   at else fail Invalid { message: "no part is called \"{name}\"" }
 }
 
 fn find_lamps(rig: Rig, names: [Text]) -> List<Size> {
+  claim succeeds == are_known(names, rig)
+  claim if succeeds { are_called(result, names, rig) }
+
   names.map(name => {
     at = rig.lamps.find_where(lamp => lamp.name == name)
     Size(at else fail Invalid { message: "no festival lamp is called \"{name}\"" })
@@ -37,12 +94,42 @@ fn find_lamps(rig: Rig, names: [Text]) -> List<Size> {
 }
 
 fn PinEntry.resolve(self, number: Int, show: Show, rig: Rig) -> Pin {
+  claim succeeds == @is_valid(show, rig)
+  claim if succeeds { @means(result, show, rig) }
+
   part = @part else fail Invalid { message: "pin {number} has no \"part\"" }
   on = @on else fail Invalid { message: "the pin of \"{part}\" has no \"on\"" }
   Pin { band_lamp: find_part(show, part), on: find_lamps(rig, on) }
 }
 
+// If no name comes twice among all the pins' lamps, then no two pins share one.
+proof fn pins_are_apart(pins: [PinEntry]) {
+  require input.are_distinct(pins.flat_map(pin => pin.lamp_names()))
+  claim every later in 0..pins.size {
+    every earlier in 0..later {
+      every name in pins[later].lamp_names() { not pins[earlier].lamp_names().has(name) }
+    }
+  }
+
+  last = pins.last() else return
+  rest = pins[..pins.size - 1]
+  before = rest.flat_map(pin => pin.lamp_names())
+  prove pins.flat_map(pin => pin.lamp_names()) == before + last.lamp_names()
+  prove every name in last.lamp_names() { not before.has(name) }
+  pins_are_apart(rest)
+}
+
 pub fn parse(text: Str, show: Show, rig: Rig) -> Plan {
+  // The plan has just the file's pins and barred lamps, each by its name and in the file's order.
+  claim if succeeds {
+    input.decode<PlanFile>(text) returns file and file.means(result, show, rig)
+  }
+
+  claim if succeeds { result.fits(show, rig) }
+
+  // Once its JSON has been read, a plan is accepted just when it's valid.
+  claim if input.decode<PlanFile>(text) returns file { succeeds == file.is_valid(show, rig) }
+
   file = input.decode<PlanFile>(text)
   pins = List.filled_by(file.pins.size, at => file.pins[at].resolve(at + 1, show, rig))
   barred = find_lamps(rig, file.barred)
@@ -51,8 +138,16 @@ pub fn parse(text: Str, show: Show, rig: Rig) -> Plan {
     fail Invalid { message: "the part \"{name}\" is pinned twice" }
   }
 
-  if input.first_repeat(file.pins.flat_map(pin => pin.on else []) + file.barred) is some(name) {
+  var named = file.pins.flat_map(pin => pin.lamp_names())
+  named.extend(file.barred)
+  if input.first_repeat(named) is some(name) {
     fail Invalid { message: "the festival lamp \"{name}\" is named twice" }
+  }
+
+  proof pins_are_apart(file.pins)
+  prove every name in file.barred { not file.pins.flat_map(pin => pin.lamp_names()).has(name) }
+  prove every pin in file.pins {
+    every name in pin.lamp_names() { not file.barred.has(name) }
   }
 
   Plan { pins, barred }

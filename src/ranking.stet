@@ -46,16 +46,18 @@ spec fn is_player(done: Transfer, band_lamp: Int, player: Int?) -> Bool {
   }
 }
 
-// Whether these are the losses on a lamp that plays the part, none loses more points in this cue,
-// and none that's earlier in the rig loses as many.
+// Whether the other lamp loses fewer points in this cue, or as many and isn't earlier in the rig.
+spec fn LampLoss.outdoes(self, show: Show, rig: Rig, done: Transfer, other: Int, cue: Int) -> Bool {
+  points = losses_of(show, rig, done, @band_lamp, other, cue).sum(loss => loss.points)
+  points < @points or (points == @points and @player is some(worst) and worst <= other)
+}
+
+// Whether these are the losses on the lamp that plays the part worst in this cue.
 spec fn LampLoss.is_worst(self, show: Show, rig: Rig, done: Transfer, cue: Int) -> Bool {
   is_player(done, @band_lamp, @player)
     and @losses == losses_of(show, rig, done, @band_lamp, @player, cue)
     and every other: Int {
-      if done.plays(other, @band_lamp) {
-        points = losses_of(show, rig, done, @band_lamp, other, cue).sum(loss => loss.points)
-        points < @points or (points == @points and @player is some(worst) and worst <= other)
-      }
+      if done.plays(other, @band_lamp) { @outdoes(show, rig, done, other, cue) }
     }
 }
 
@@ -89,8 +91,27 @@ fn worst_loss(
     }
   }
 
-  var worst = loss_on(show, rig, done, band_lamp, players.first(), cue)
+  claim every player: Int? {
+    if is_player(done, band_lamp, player) and is_harmed(rig, done, band_lamp, player, cue) {
+      result.losses.size > 0
+    }
+  }
+
+  first = players.first() else return loss_on(show, rig, done, band_lamp, none, cue)
+  var worst = loss_on(show, rig, done, band_lamp, first, cue)
   for at in 1..players.size {
+    invariant worst.band_lamp == band_lamp
+      and worst.player is some(lamp)
+      and players[..at].has(lamp)
+    invariant worst.losses == losses_of(show, rig, done, band_lamp, worst.player, cue)
+    invariant worst.points == worst.losses.sum(loss => loss.points)
+    invariant every tried in players[..at] { worst.outdoes(show, rig, done, tried, cue) }
+    invariant every tried in players[..at] {
+      worst.losses.size > 0
+        or (losses_of(show, rig, done, band_lamp, tried, cue).is_empty()
+          and not is_harmed(rig, done, band_lamp, tried, cue))
+    }
+
     other = loss_on(show, rig, done, band_lamp, players[at], cue)
     if other.points > worst.points { worst = other }
   }
@@ -116,6 +137,14 @@ fn lamp_losses(
       if is_player(done, band_lamp, player) {
         losses_of(show, rig, done, band_lamp, player, cue).is_empty()
           or any lamp in result { lamp.band_lamp == band_lamp }
+      }
+    }
+  }
+
+  claim every band_lamp in 0..casts.size {
+    every player: Int? {
+      if is_player(done, band_lamp, player) and is_harmed(rig, done, band_lamp, player, cue) {
+        result.size > 0
       }
     }
   }

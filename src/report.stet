@@ -235,6 +235,7 @@ pub proof fn reports_every_stilled_effect(
   cue: Size,
 ) {
   require lamp < rig.lamps.size and rig.lamps[lamp].beam is :fixed(_) and cue < show.cues.size
+  require plan.fits(show, rig)
   require transfer.transfer(show, rig, plan, fill) returns _
 
   done = transfer.transfer(show, rig, plan, fill)
@@ -269,6 +270,7 @@ pub proof fn reports_every_narrowed_effect(
   cue: Size,
 ) {
   require lamp < rig.lamps.size and cue < show.cues.size
+  require plan.fits(show, rig)
   require transfer.transfer(show, rig, plan, fill) returns _
 
   done = transfer.transfer(show, rig, plan, fill)

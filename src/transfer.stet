@@ -128,6 +128,8 @@ fn values_by_cue(lamp: Lamp, source: Size?, show: Show) -> List<Values> {
 }
 
 pub fn transfer(show: Show, rig: Rig, plan: Plan = Plan {}, fill: Fill? = none) -> Transfer {
+  proved require plan.fits(show, rig)
+
   // The cues keep their order and their timing.
   claim result.scenes.size == show.cues.size
   claim every at, cue in show.cues { result.scenes[at].cue == cue.heading }
@@ -163,6 +165,32 @@ pub fn transfer(show: Show, rig: Rig, plan: Plan = Plan {}, fill: Fill? = none) 
   // A band lamp has at most one stand-in, which is the one that the report looks up.
   claim every lamp, role in result.roles {
     if role.duty is :stand_in(source) { result.stand_in(source) == lamp }
+  }
+
+  // A barred lamp plays nothing, and is never lit.
+  claim every lamp in plan.barred {
+    result.roles[lamp].duty is :barred
+      and every scene in result.scenes { scene.lamps[lamp].dimmer == 0 }
+  }
+
+  // A pinned part plays on just its lamps, and the first is its stand-in.
+  claim every pin in plan.pins {
+    every lamp in 0..rig.lamps.size { result.plays(lamp, pin.band_lamp) == pin.on.has(lamp) }
+  }
+
+  claim every pin in plan.pins {
+    pin.on.is_empty() or result.roles[pin.on[0]].duty == :stand_in(pin.band_lamp)
+  }
+
+  // --fill only turns spares into doubles, of parts that have a stand-in and aren't pinned.
+  claim every lamp, role in result.roles {
+    chosen = matching.choose_stand_ins(show, result.tracks, rig, plan)
+    role.duty == chosen[lamp]
+      or (fill is not none
+        and chosen[lamp] is :spare
+        and role.duty is :double(part)
+        and chosen.has(:stand_in(part))
+        and not plan.has_pin(part))
   }
 
   // The report and the ranking read the same looks that the scenes were made from.
@@ -213,4 +241,17 @@ pub fn transfer(show: Show, rig: Rig, plan: Plan = Plan {}, fill: Fill? = none) 
   })
 
   Transfer { tracks, roles, scenes }
+}
+
+// --fill never changes a stand-in, or any value of a lamp that would play without it.
+pub proof fn fill_only_adds(show: Show, rig: Rig, plan: Plan, fill: Fill, lamp: Size, cue: Size) {
+  require plan.fits(show, rig) and lamp < rig.lamps.size and cue < show.cues.size
+  require transfer(show, rig, plan, none) returns _ and transfer(show, rig, plan, fill) returns _
+
+  without = transfer(show, rig, plan, none)
+  filled = transfer(show, rig, plan, fill)
+  claim filled.roles[lamp].duty == without.roles[lamp].duty
+    or (without.roles[lamp].duty is :spare and filled.roles[lamp].duty is :double(_))
+  claim without.roles[lamp].duty is :spare
+    or filled.scenes[cue].lamps[lamp] == without.scenes[cue].lamps[lamp]
 }
