@@ -145,7 +145,6 @@ pub fn parse(text: Str, show: Show, rig: Rig) -> Plan {
   }
 
   proof pins_are_apart(file.pins)
-  prove every name in file.barred { not file.pins.flat_map(pin => pin.lamp_names()).has(name) }
   prove every pin in file.pins {
     every name in pin.lamp_names() { not file.barred.has(name) }
   }

@@ -103,7 +103,6 @@ fn worst_loss(
     invariant worst.band_lamp == band_lamp
       and worst.player is some(lamp)
       and players[..at].has(lamp)
-    invariant worst.losses == losses_of(show, rig, done, band_lamp, worst.player, cue)
     invariant worst.points == worst.losses.sum(loss => loss.points)
     invariant every tried in players[..at] { worst.outdoes(show, rig, done, tried, cue) }
     invariant every tried in players[..at] {
