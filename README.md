@@ -35,8 +35,28 @@ It goes by how far the head swings, and not by how far the beam moves. So an eff
 
 `--top` is 10 unless you give it. The exit code is 0 when the scenes were saved, whatever was lost, 1 for a mistake in a file, 2 for a wrong command line or a file that can't be read, and 3 if the report or the scenes couldn't be written.
 
+## Saying who plays what, and filling the stage
+These two options work alone or together.
+
+**`--plan PLAN`** reads JSON like this. Either list may be left out.
+
+    {"pins": [{"part": "Wash", "on": ["Par 4", "Par 2"]}], "barred": ["Mover"]}
+
+A pin puts one of the band's lamps, a part, on exactly those festival lamps, whatever it loses. The first is its stand-in, and the rest are its doubles. With `"on": []` it gets none. A barred lamp stays dark. The other parts and lamps are matched as if the plan's weren't there. An unknown name, a part that's pinned twice or a festival lamp that's named twice is a mistake in the file.
+
+**`--fill N`**, from 0 to 99, then has each spare double the part for which it costs least, if that's at most N. The cost is the [points](#points) that it would lose over the show, divided by the part's brightness summed over all cues, to the nearest hundredth. So `--fill 9` takes a lamp that's right in every way but 30% of the stage out of place. Only parts that have a stand-in and aren't pinned are doubled, and a tie goes to the first in the show.
+
+A double plays its part all show, in its own values and aimed from its own place. It has its own lines in the sections about effects. In each cue, a part loses the points of the lamp that plays it worst, and the ranking names that lamp:
+
+    Stand-ins
+      Spot      on Mover 1, doubled on Par, Mover 2
+      (barred)  Blinder stays dark
+    ...
+      1. Cue 2 lost 31 points
+         31  Spot on Par  no swirl, 10% of the stage out of place
+
 ## The files
-All three are JSON. A point is `x`, `y` and `z` in whole centimeters from the middle of the stage's front edge: to the audience's right, upstage and up. Both inputs have a `stage`, with its `width`, its `depth` and the `height` of its overhead lamps. A color is written as in CSS.
+They're all JSON. A point is `x`, `y` and `z` in whole centimeters from the middle of the stage's front edge: to the audience's right, upstage and up. Both inputs have a `stage`, with its `width`, its `depth` and the `height` of its overhead lamps. A color is written as in CSS.
 
 **The show** ([example](example/show.json)):
 
@@ -69,7 +89,7 @@ A lamp at full brightness loses these, and one at half brightness loses half.
 | Loss | Points |
 |-|-|
 | No stand-in | 100 |
-| Out of place, with both stages scaled to one size | 1 for a tenth of the stage, 25 for half, 100 for all of it |
+| Out of place, with both stages scaled to one size | 1 for a tenth of the stage, 25 for half, 100 for all of it, and on by the square for a pinned lamp |
 | Off its spot | 1 for each degree after the first 2 |
 | Another color | 50 for each unit of distance in Oklab, so 27 from red to blue |
 | An effect on a fixed lamp | 30, or a share of that for one that's narrowed |
@@ -87,9 +107,13 @@ The proofs begin once the JSON library has turned each file into records, and en
 
 Parsing the JSON is only tested, with its defaults, its ranges, its CSS colors and its refusal of unknown or repeated fields. So are the checks of the festival's wheels and focus points.
 
-**The scenes.** Proved:
+**Reading the plan.** Proved:
+- The transfer gets just the file's pins and barred lamps, by their names and in their order.
+- A plan is refused just when it has an unknown part or lamp, pins a part twice, names a festival lamp twice, or has a pin without `part` or `on`. That the message names the culprit is only tested.
+
+**The scenes.** What's said here of a stand-in holds for a double too. Proved:
 - There's one scene for each cue, in the same order and with the same timing.
-- In a cue that's marked as a blackout, every dimmer is 0. In any cue, a stand-in is dark just when the band's lamp is, and a spare always is.
+- In a cue that's marked as a blackout, every dimmer is 0. In any cue, a stand-in is dark just when the band's lamp is, and a spare or a barred lamp always is, with the same values in every scene.
 - Every scene sets every lamp, with whole numbers in its ranges. That includes an effect's full swing.
 - Each level, color, aim and effect carries forward until a cue changes it. A head is aimed anew at each new spot, and stays put for as long as its spot does.
 - While a part is black, its stand-in keeps the color values of the cue before, or those for white in the first cue.
@@ -100,19 +124,24 @@ Parsing the JSON is only tested, with its defaults, its ranges, its CSS colors a
 
 Only tested: a color's hue and the measure of nearness, the measure of how far a head is off, that an aimed head points as near as it can, to within its steps, that the shortest move is the shortest, and writing the scenes as JSON. The mixes and the aiming are compared with brute force.
 
-**The stand-ins.** That a band lamp has at most one is checked on every run, and the command would stop before it printed or saved anything. It's proved that the check can't be skipped, and that the stand-in that's looked up for the report and the ranking is the lamp that plays the part. Nothing is proved about which lamps are chosen, or that any are. The choice is only tested, against brute force and the same count of points as the ranking. Parts with effects win their moving lamps first, as [NOTES.md](NOTES.md) says, and the rest are matched to save the most points. Each head is judged from the middle of its travel.
+**Who plays what.** Proved:
+- A barred lamp is never lit, a pinned part plays on just its lamps with the first as its stand-in, and no lamp plays two parts.
+- `--fill` only turns spares into doubles, of parts that have a stand-in and aren't pinned. It never changes a stand-in, or any value of a lamp that would play without it.
 
-**The report.** Proved:
+That the matching gives a band lamp at most one stand-in is checked on every run, and the command would stop before it printed or saved anything. It's proved that the check can't be skipped, and that the lamps that are looked up for the ranking are just those that play the part. Nothing is proved about which of the open lamps are chosen, as stand-ins or as doubles, or that any are. The choice is only tested, against brute force, a matching with the plan's parts and lamps taken out, and the same count of points as the ranking. Parts with effects win their moving lamps first, as [NOTES.md](NOTES.md) says, and the rest are matched to save the most points. Each head is judged from the middle of its travel.
+
+**The report.** Proved, for stand-ins and doubles alike:
 - For every cue that gives an effect to a fixed lamp, whatever `--top` is, a line names both lamps, the effect and a run of cues that includes that one. Those lines name no other cues.
 - The same holds for every cue in which a lit head keeps under 75% of an effect, and a swing that's under three quarters of its degrees always counts.
-- The ranking has every cue in which a loss was found, once, with the total of its lamps' points. The worst is first, and ties keep the show's order. A lit lamp that has no stand-in, or a fixed one for its effect, always counts as a loss.
+- The ranking has every cue in which a loss was found, once, with the total of its lamps' points. The worst is first, and ties keep the show's order. A lit lamp that has no stand-in, or whose effect is given to a fixed lamp, always counts as a loss.
+- In each cue, a part has the losses of just the lamp on which they add up to the most, and a tie goes to the first in the rig.
 
 How a line is cleaned up if a name has control characters is only tested, apart from that no ASCII ones are left.
 
-Only tested: finding the other losses, and the points for each, which decide the order. Generated shows are compared with a plain count of the table above. Printing the ranking, with its rounding and its cut at `--top`, printing the list of stand-ins, and the order of the sections and of their lines are only tested too.
+Only tested: finding the other losses, and the points for each, which decide the order. Generated shows are compared with a plain count of the table above. Printing the ranking, with its rounding, its names of lamps and its cut at `--top`, printing the list of stand-ins and doubles, and the order of the sections and of their lines are only tested too.
 
 **The files.** Proved:
-- The scenes aren't saved until the report has been printed, and both come from the same transfer of the two files that were named.
-- Nothing is saved but `--out`, and not until the system has said that it's neither of the inputs.
+- The scenes aren't saved until the report has been printed, and both come from the same transfer of the files that were named, with the given `--fill`.
+- Nothing is saved but `--out`, and not until the system has said that it isn't the show, the rig or the plan.
 
-That the file is saved whole or not at all is tested, under simulated crashes and disk faults. Generated shows are also run through the whole command, and a script checks every value of a show with 200 lamps and 1,000 cues, which transfers in a second or two.
+That the file is saved whole or not at all is tested, under simulated crashes and disk faults. Generated shows are also run through the whole command, and a script checks every value of a show with 200 lamps and 1,000 cues, with and without the two options, which transfers in a second or two.
