@@ -46,6 +46,6 @@ None.
 - Unknown fields, unknown names and repeated names are refused, and then nothing is saved.
 - A plan is refused too if it pins a part twice, names a festival lamp twice anywhere, or has a pin without `part` or `on`.
 - `"effect": null` in a change is refused too, since only `"off"` stops an effect. Any other `null` in a change is read as left out.
-- In each cue, a part loses the points of just the lamp that plays it worst there. A tie goes to the first in the rig, whether that's the stand-in or a double.
+- In each cue, a part loses the points of just the lamp that plays it worst there. Each loss is counted to a millionth of a point, and a tie goes to the first in the rig, whether that's the stand-in or a double.
 - Doubles, spares, barred lamps and the lines about effects are listed in the rig's order.
 - Cues that tie exactly are ranked in the show's order, and a cue that lost nothing isn't ranked.
