@@ -1,10 +1,10 @@
 # Notes
 
 ## Open questions
-None.
+- Should a least level light a blackout? The cameras want the key light up "through the set", but rule 1 says that a blackout is completely dark, and the request for least levels doesn't mention blackouts. So rule 1 wins: a cue that's marked as a blackout stays dark. To keep the singer lit there, set the levels to 0 in place of marking the cue.
 
 ## Rules that must always hold
-1. A blackout is completely dark, on every one of the festival's lamps.
+1. A blackout is completely dark, on every one of the festival's lamps, whatever the least levels are.
 2. My cues come out in the same order and with the same timing. None is added or dropped.
 3. Every scene sets every lamp, and every value is a whole number within that lamp's range.
 4. A setting carries forward until a cue changes it.
@@ -19,13 +19,18 @@ None.
 13. My plan is obeyed: a barred lamp is never lit, a pinned part plays on just its lamps, and no lamp plays two parts.
 14. `--fill` only adds: it never changes a stand-in, or any value of a lamp that would play without it.
 15. All that I'm promised of a stand-in holds for a double: blackouts are dark, settings carry forward, and I'm told of each effect that's lost or narrowed below 75%.
+16. A least level never lowers a level, and raises no part but its own.
+17. Without `least`, or where every least level is 0, the report and the scenes are as if there were no such list.
 
 ## Other rules
 - A blackout sets every level to 0, and that carries forward. Colors, aims and effects carry through it.
+- In every cue but a blackout, a part whose level is under its least level plays at its least level, even from 0 or before it's first lit. So it comes back up in the cue after a blackout, whether or not that cue changes it.
+- A least level raises only the level, so a dark preset still dims the lamp and black is still off. The matching, `--fill`, the room for effects and the report go by the raised levels, and being raised costs no points in itself.
+- A least level doesn't promise its part a lamp. The part competes for one as any other does, unless it's pinned.
 - A festival lamp plays at most one part, as its stand-in or as a double. A double plays all show by every rule of a stand-in, in its own values and from its own place. Spares and barred lamps stay dark, white and at rest.
 - A band lamp needs only the abilities that its lit cues use. One that's never lit gets no stand-in, unless it's pinned.
 - A pin puts a part on exactly its lamps, whatever it loses. The first is its stand-in, and the rest are its doubles. A part that's pinned on no lamps is listed as any other without a stand-in, so as "is never lit" if it never is.
-- The parts and lamps that the plan doesn't name are matched as if the plan's weren't in the files.
+- The parts and lamps that the plan doesn't pin or bar are matched as if those that it does weren't in the files.
 - Stand-ins are chosen once for the whole show, in two rounds that each save the most points in total. In the first, a part that has an effect while lit counts a fixed lamp at 70% of its worth, and only the pairs that give such a part a moving lamp are kept. The second matches all the other parts and lamps at their full worth. A head is judged as if it came to each spot from the middle of its travel.
 - Unless it's pinned, a festival lamp isn't used for a part if it would lose as much as having no lamp, even if it's then spare.
 - With `--fill N`, each spare doubles the part for which it costs least, if that's at most N, among the parts that have a stand-in and aren't pinned. A tie goes to the first in the show. The cost is the points that it would lose over the show, as the matching counts them at full worth, divided by the part's summed brightness. It's rounded to the nearest hundredth, and half a hundredth goes up.
@@ -44,7 +49,7 @@ None.
 - If two changes in a cue set the same thing, the later wins. Timing belongs to its own cue, and isn't inherited.
 - A blackout may set colors, aims and effects in the dark. One that sets a level above 0 is refused.
 - Unknown fields, unknown names and repeated names are refused, and then nothing is saved.
-- A plan is refused too if it pins a part twice, names a festival lamp twice anywhere, or has a pin without `part` or `on`.
+- A plan is refused too if it pins a part twice, names a festival lamp twice anywhere, or has a pin without `part` or `on`. So is one that gives a part two least levels, even equal ones, or has a least level without `part` or `level`, or one that isn't a whole number from 0 to 100.
 - `"effect": null` in a change is refused too, since only `"off"` stops an effect. Any other `null` in a change is read as left out.
 - In each cue, a part loses the points of just the lamp that plays it worst there. Each loss is counted to a millionth of a point, and a tie goes to the first in the rig, whether that's the stand-in or a double.
 - Doubles, spares, barred lamps and the lines about effects are listed in the rig's order.
