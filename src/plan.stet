@@ -1,14 +1,15 @@
-// What the band has decided about who plays what, and the file that says so.
+// What the band has decided about who plays what and how dim it may get, and the file that says so.
 import json { Json }
 import ./duty { Duty }
 import ./input { Invalid }
 import ./rig { Rig }
-import ./show { Show }
+import ./show { Look, Percent, Show }
 
 // Lamps are given by their positions in the show and in the rig. The first that a part is pinned on
 // is its stand-in, and the rest are its doubles.
 pub data Pin { band_lamp: Size, on: List<Size> }
-pub data Plan { pins: List<Pin> = [], barred: List<Size> = [] }
+pub data Least { band_lamp: Size, level: Percent }
+pub data Plan { pins: List<Pin> = [], barred: List<Size> = [], least: List<Least> = [] }
 
 // Whether its parts and lamps exist, and no two of its pins, nor a pin and the barred, share any.
 pub spec fn Plan.fits(self, show: Show, rig: Rig) -> Bool {
@@ -26,6 +27,24 @@ pub spec fn Plan.fits(self, show: Show, rig: Rig) -> Bool {
 }
 
 pub fn Plan.has_pin(self, band_lamp: Size) -> Bool { @pins.any(pin => pin.band_lamp == band_lamp) }
+
+pub fn Plan.least_level(self, band_lamp: Size) -> Percent {
+  @least.first_where(least => least.band_lamp == band_lamp)?.level else 0
+}
+
+// The look that a part plays in each cue: the show's, raised to its least level. A blackout stays
+// dark even so.
+pub fn Plan.track(self, show: Show, band_lamp: Size) -> List<Look> {
+  require band_lamp < show.lamps.size
+
+  least = @least_level(band_lamp)
+  var looks = show.track(band_lamp)
+  for at, cue in show.cues {
+    if not cue.heading.blackout { looks[at].level = max(looks[at].level, least) }
+  }
+
+  looks
+}
 
 // A lamp that the plan doesn't name is spare, and so is open to the matching.
 pub fn Plan.duty(self, lamp: Size) -> Duty {

@@ -31,7 +31,7 @@ pub fn Role.cues_with(self, trouble: Trouble) -> [Int] {
 }
 
 pub data Transfer {
-  tracks: List<List<Look>>,  // For each of the band's lamps, its look in each cue.
+  tracks: List<List<Look>>,  // For each of the band's lamps, the look that it plays in each cue.
   roles: List<Role>,         // For each festival lamp.
   scenes: List<Scene>,
 }
@@ -115,7 +115,7 @@ fn role_of(lamp: Lamp, duty: Duty, tracks: [List<Look>], played: [Values]) -> Ro
   }
 }
 
-fn values_by_cue(lamp: Lamp, source: Size?, show: Show) -> List<Values> {
+fn values_by_cue(lamp: Lamp, source: Size?, show: Show, plan: Plan) -> List<Values> {
   require if source is some(band_lamp) { band_lamp < show.lamps.size }
   claim result.size == show.cues.size
   claim every values in result { values.fit(lamp) }
@@ -124,7 +124,7 @@ fn values_by_cue(lamp: Lamp, source: Size?, show: Show) -> List<Values> {
   }
 
   band_lamp = source else return List.filled(show.cues.size, playing.parked(lamp))
-  playing.play(lamp, show.track(band_lamp))
+  playing.play(lamp, plan.track(show, band_lamp))
 }
 
 pub fn transfer(show: Show, rig: Rig, plan: Plan = Plan {}, fill: Fill? = none) -> Transfer {
@@ -155,7 +155,8 @@ pub fn transfer(show: Show, rig: Rig, plan: Plan = Plan {}, fill: Fill? = none) 
   claim every lamp, role in result.roles {
     every cue, scene in result.scenes {
       match role.band_lamp() {
-        some(source) => scene.lamps[lamp] == playing.play(rig.lamps[lamp], show.track(source))[cue]
+        some(source) =>
+          scene.lamps[lamp] == playing.play(rig.lamps[lamp], plan.track(show, source))[cue]
         none =>
           scene.lamps[lamp].dimmer == 0 and scene.lamps[lamp] == playing.parked(rig.lamps[lamp])
       }
@@ -195,12 +196,12 @@ pub fn transfer(show: Show, rig: Rig, plan: Plan = Plan {}, fill: Fill? = none) 
 
   // The report and the ranking read the same looks that the scenes were made from.
   claim result.tracks.size == show.lamps.size
-  claim every lamp in 0..show.lamps.size { result.tracks[lamp] == show.track(lamp) }
+  claim every lamp in 0..show.lamps.size { result.tracks[lamp] == plan.track(show, lamp) }
 
   // An effect that a stand-in or a double doesn't run is listed for the report.
   claim every lamp, role in result.roles {
     if role.band_lamp() is some(source) and rig.lamps[lamp].beam is :fixed(_) {
-      every cue, look in show.track(source) {
+      every cue, look in plan.track(show, source) {
         role.stilled_cues.has(cue) == (look.effect is not none)
       }
     }
@@ -216,7 +217,7 @@ pub fn transfer(show: Show, rig: Rig, plan: Plan = Plan {}, fill: Fill? = none) 
   // The cues whose scenes cramp a lit effect are listed for it too, and no others.
   claim every lamp, role in result.roles {
     if role.band_lamp() is some(source) {
-      every cue, look in show.track(source) {
+      every cue, look in plan.track(show, source) {
         role.narrowed_cues.has(cue) == result.scenes[cue].lamps[lamp].cramps(rig.lamps[lamp], look)
       }
     }
@@ -226,14 +227,16 @@ pub fn transfer(show: Show, rig: Rig, plan: Plan = Plan {}, fill: Fill? = none) 
     every cue in role.narrowed_cues { 0 <= cue < show.cues.size }
   }
 
-  tracks = List.filled_by(show.lamps.size, lamp => show.track(lamp))
+  tracks = List.filled_by(show.lamps.size, lamp => plan.track(show, lamp))
   var duties = matching.choose_stand_ins(show, tracks, rig, plan)
   if fill is some(limit) {
     matching.add_doubles(edit duties, show, tracks, rig, plan, limit)
   }
 
-  played =
-    List.filled_by(rig.lamps.size, at => values_by_cue(rig.lamps[at], duties[at].band_lamp(), show))
+  played = List.filled_by(
+    rig.lamps.size,
+    at => values_by_cue(rig.lamps[at], duties[at].band_lamp(), show, plan),
+  )
   roles =
     List.filled_by(rig.lamps.size, at => role_of(rig.lamps[at], duties[at], tracks, played[at]))
   scenes = List.filled_by(show.cues.size, at => {

@@ -1,4 +1,5 @@
 import ./color { Rgb }
+import ./plan { Least }
 import ./samples { Tint, band_lamp, blue, club, cue, drums, mover, par, red, singer, solo, swirl }
 import ./show { Change, Cue, Effect, Percent, Preset }
 
@@ -53,7 +54,7 @@ fn Edit.change(self) -> Change {
 
 // What a lamp is doing after these steps, found by searching back for each setting's last change.
 // It's the level, the red and blue parts, the tilt and whether an effect runs.
-fn model(steps: [Step], lamp: Bool) -> (Int, Int, Int, Int, Bool) {
+fn model(steps: [Step], lamp: Bool, least: Int) -> (Int, Int, Int, Int, Bool) {
   own = steps.filter(step => step.lamp == lamp).map(step => step.change)
   color = own.last_where(change => change is :red | :blue | :black)
   hue = own.last_where(change => change is :red | :blue)
@@ -67,8 +68,9 @@ fn model(steps: [Step], lamp: Bool) -> (Int, Int, Int, Int, Bool) {
     0
   }
 
+  is_raised = level < least and not steps[steps.size - 1].is_blackout
   (
-    if color is some(:black) { 0 } else { level },
+    if color is some(:black) { 0 } else if is_raised { least } else { level },
     if hue is some(:blue) { 0 } else { 255 },
     if hue is some(:red) { 0 } else { 255 },
     if spot is some(:at_drums) { 0 } else { 45 },
@@ -76,7 +78,7 @@ fn model(steps: [Step], lamp: Bool) -> (Int, Int, Int, Int, Bool) {
   )
 }
 
-test "able lamps in the same places show just what a plain model says" (steps: List<Step>) {
+fn expect_model(steps: [Step], plan: Plan) {
   // Both lamps hang over the drums. The first cue lights them, so that both get a stand-in.
   opening = [false, true].map(lamp => Step { lamp, change: :level(100), is_blackout: false })
   all_steps = opening + steps
@@ -87,15 +89,45 @@ test "able lamps in the same places show just what a plain model says" (steps: L
 
   show = Show { stage: club, lamps: [band_lamp("A", 0), band_lamp("B", 0)], cues }
   lamps = [Lamp { ..mover("M", 0), dimmer: 100 }, Lamp { ..mover("N", 0), dimmer: 100 }]
-  done = transfer(show, Rig { stage: club, lamps })
+  done = transfer(show, Rig { stage: club, lamps }, plan)
   expect Set.of(done.roles.filter_map(role => role.band_lamp())).size == 2
 
   for at, scene in done.scenes {
     for lamp, values in scene.lamps {
       :rgb(mix) = values.color else panic("these lamps mix")
       head = values.head else panic("these lamps move")
+      part = done.roles[lamp].band_lamp()
+      least = plan.least.filter(entry => part == entry.band_lamp).sum(entry => Int(entry.level))
       expect (values.dimmer, mix.red, mix.blue, head.tilt - 135, head.effect is not none)
-        == model(all_steps[..at + 1], done.roles[lamp].band_lamp() == 1)
+        == model(all_steps[..at + 1], part == 1, least)
     }
   }
+}
+
+test "able lamps in the same places show just what a plain model says" (steps: List<Step>) {
+  expect_model(steps, Plan {})
+}
+
+test "with least levels, they still show what the plain model says" (
+  steps: List<Step>,
+  level: Percent,
+  other_level: Percent?,
+) {
+  var least: List<Least> = [Least { band_lamp: 1, level }]
+  if other_level is some(other) { least.push(Least { band_lamp: 0, level: other }) }
+  expect_model(steps, Plan { least })
+}
+
+test "a blackout is dark whatever the least level, and the next cue is raised again" {
+  cues = [
+    cue(1, [], blackout: true),
+    cue(2, [(0, Change { level: 80 })]),
+    cue(3, [], blackout: true),
+    cue(4, []),
+  ]
+
+  show = Show { stage: club, lamps: [band_lamp("Key", 0)], cues }
+  rig = Rig { stage: club, lamps: [Lamp { ..par("P", 0), dimmer: 100 }] }
+  done = transfer(show, rig, Plan { least: [Least { band_lamp: 0, level: 30 }] })
+  expect done.scenes.map(scene => scene.lamps[0].dimmer) == [0, 80, 0, 30]
 }
