@@ -19,7 +19,7 @@ data Options {
   show: cli.File,      // the band's lamps, presets and cues
   festival: cli.File,  // the festival's lamps
   out: cli.File,       // where to save the scenes
-  plan: cli.File?,     // parts to pin on festival lamps, and lamps to bar
+  plan: cli.File?,     // parts to pin on festival lamps, lamps to bar, and least levels
   fill: Fill?,         // let each spare double a part, if it loses at most N points
   top: Size = 10,      // how many of the worst cues to explain
 }

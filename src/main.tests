@@ -455,7 +455,7 @@ fn placed(name: Str, x: Int) -> Text {
 
 fn write_show(parts: [(Str, Int)], cues: Str) {
   lamps = parts.map(((name, x)) => "\{{placed(name, x)}, \"aim\": \"singer\"}").join(",")
-  presets = `"colors": {"red": "#ff0000"}, `
+  presets = `"colors": {"red": "#ff0000", "blood": "#660000", "black": "#000000"}, `
     + `"effects": {"swirl": {"shape": "circle", "pan": 25, "tilt": 15, "period_ms": 4000}}`
   spots = "\"spots\": \{\"singer\": {at_singer}}"
   write_file("show", "\{{wide_stage}, {presets}, {spots}, \"lamps\": [{lamps}], \"cues\": {cues}}")
@@ -654,7 +654,7 @@ test "a pin holds however far out of place it is" with scenarios {
 
 test "an empty plan changes nothing" with scenarios {
   with_tool(() => {
-    write_file("plan", each("\{}", `{"barred": []}`, `{"pins": []}`))
+    write_file("plan", each("\{}", `{"barred": []}`, `{"pins": []}`, `{"least": []}`))
     expect run_command(planned) == CommandResult { stdout: text_of(expected_report) }
     expect read_file("scenes") == text_of(expected_scenes)
   })
@@ -686,6 +686,19 @@ test "a mistake in a plan is named, and the old scenes are kept" with scenarios 
       `{"pins": [{"part": "Key", "on": ["Par 2", "Par 3"]}], "barred": ["Par 3"]}`,
       `the festival lamp "Par 3" is named twice`,
     ),
+    (`{"least": [{"part": "Singer", "level": 30}]}`, `no part is called "Singer"`),
+    (`{"least": [{"part": "Par 1", "level": 0}]}`, `no part is called "Par 1"`),
+    (
+      `{"least": [{"part": "Key", "level": 30}, {"part": "Key", "level": 30}]}`,
+      `the part "Key" is given a least level twice`,
+    ),
+    (
+      `
+        {"least": [{"part": "Wash", "level": 0}, {"part": "Key", "level": 30},
+                   {"part": "Wash", "level": 50}]}
+        `,
+      `the part "Wash" is given a least level twice`,
+    ),
   )
 
   with_tool(() => {
@@ -702,6 +715,18 @@ test "a plan's JSON is read strictly" with scenarios {
     (`{"barred": "Par 1"}`, "barred"),
     (`{"barred": [], "barred": []}`, "barred"),
     (`{"pins": [{"part": "Key", "on": [], "level": 50}]}`, "level"),
+    (`{"least": null}`, "least"),
+    (`{"least": [{"level": 30}]}`, "part"),
+    (`{"least": [{"part": "Key"}]}`, "level"),
+    (`{"least": [{"part": "Key", "level": null}]}`, "level"),
+    (
+      `{"least": [{"part": "Key", "level": 101}]}`,
+      `plan: line 1: "least[0].level": must be 0 to 100`,
+    ),
+    (`{"least": [{"part": "Key", "level": -1}]}`, "level"),
+    (`{"least": [{"part": "Key", "level": 30.5}]}`, "level"),
+    (`{"least": [{"part": "Key", "level": "30"}]}`, "level"),
+    (`{"least": [{"part": "Key", "level": 30, "lamps": []}]}`, "lamps"),
     ("", "plan: "),
   )
 
@@ -799,6 +824,174 @@ test "--fill takes a whole number from 0 to 99" with scenarios {
     ended = run_command("{command} --fill {each("-1", "100", "1.5", "all", "")}")
     expect ended.exit_code == 2 and ended.stdout == "" and read_file("scenes") == "old"
     expect run_command("{command} --fill {each(0, 99)}").exit_code == 0
+  })
+}
+
+test "a part plays at its least level wherever it's lower, even before it's first lit"
+    with scenarios {
+  with_tool(() => {
+    write_show([("Key", 0)], `
+      [{"number": "1"},
+       {"number": "2", "changes": [{"lamps": ["Key"], "level": 100}]},
+       {"number": "3", "changes": [{"lamps": ["Key"], "level": 10}]},
+       {"number": "4"},
+       {"number": "5", "changes": [{"lamps": ["Key"], "level": 60}]},
+       {"number": "6", "changes": [{"lamps": ["Key"], "level": 0}]}]
+      `)
+    write_rig([par("Par", 500)])
+    write_file("plan", `{"least": [{"part": "Key", "level": 40}]}`)
+    expect run_command(planned) == CommandResult {
+      stdout: """
+        Stand-ins
+          Key  on Par
+
+        Moving effects on fixed lamps
+          None.
+
+        Cues that lost the most
+          1. Cue 2 lost 25 points
+             25  Key  50% of the stage out of place
+          2. Cue 5 lost 15 points
+             15  Key  50% of the stage out of place
+          3. Cue 1 lost 10 points
+             10  Key  50% of the stage out of place
+          4. Cue 3 lost 10 points
+             10  Key  50% of the stage out of place
+          5. Cue 4 lost 10 points
+             10  Key  50% of the stage out of place
+          6. Cue 6 lost 10 points
+             10  Key  50% of the stage out of place
+
+        """,
+    }
+
+    expect saved_values().map(values => values.dimmer) == [40, 100, 40, 40, 60, 40]
+  })
+}
+
+test "a part that only its least level lights can win a stand-in" with scenarios {
+  with_tool(() => {
+    write_show([("Key", 0), ("Wash", 0)], `
+      [{"number": "1", "changes": [{"lamps": ["Wash"], "level": 20}]}]
+      `)
+    write_rig([par("Par", 0)])
+    write_file("plan", `{"least": [{"part": "Key", "level": 50}]}`)
+    expect run_command(planned) == CommandResult {
+      stdout: """
+        Stand-ins
+          Key   on Par
+          Wash  has no stand-in
+
+        Moving effects on fixed lamps
+          None.
+
+        Cues that lost the most
+          1. Cue 1 lost 20 points
+             20  Wash  no stand-in
+
+        """,
+    }
+
+    expect saved_dimmers(0) == [50]
+  })
+}
+
+test "a least level lights a pinned part's effect, on its stand-in and its double" with scenarios {
+  with_tool(() => {
+    write_show([("Spot", 0)], `
+      [{"number": "1", "changes": [{"lamps": ["Spot"], "effect": "swirl"}]},
+       {"number": "2", "changes": [{"lamps": ["Spot"], "level": 100, "effect": "off"}]}]
+      `)
+    write_rig([mover("Mover", 0, tilt: 100).replace("540", "360"), par("Par", 200)])
+    write_file(
+      "plan",
+      `
+        {"pins": [{"part": "Spot", "on": ["Mover", "Par"]}],
+         "least": [{"part": "Spot", "level": 50}]}
+        `,
+    )
+    expect run_command(planned) == CommandResult {
+      stdout: """
+        Stand-ins
+          Spot  on Mover, doubled on Par
+
+        Moving effects on fixed lamps
+          Spot on Par  can't run swirl in cue 1
+
+        Effects narrowed below 75%
+          Spot on Mover  swirl narrowed in cue 1
+
+        Cues that lost the most
+          1. Cue 1 lost 17 points
+             17  Spot on Par  no swirl, 20% of the stage out of place
+          2. Cue 2 lost 4 points
+             4  Spot on Par  20% of the stage out of place
+
+        """,
+    }
+
+    expect saved_dimmers(0) == [50, 50] and saved_dimmers(1) == [100, 100]
+  })
+}
+
+test "a dark preset still dims a raised part, and black is still off" with scenarios {
+  with_tool(() => {
+    write_show([("Key", 0)], `
+      [{"number": "1", "changes": [{"lamps": ["Key"], "level": 10, "color": "red"}]},
+       {"number": "2", "changes": [{"lamps": ["Key"], "color": "blood"}]},
+       {"number": "3", "changes": [{"lamps": ["Key"], "color": "black"}]},
+       {"number": "4", "changes": [{"lamps": ["Key"], "level": 100, "color": "blood"}]}]
+      `)
+    write_rig([par("Par", 400)])
+    write_file("plan", `{"least": [{"part": "Key", "level": 50}]}`)
+    expect run_command(planned) == CommandResult {
+      stdout: """
+        Stand-ins
+          Key  on Par
+
+        Moving effects on fixed lamps
+          None.
+
+        Cues that lost the most
+          1. Cue 1 lost 8 points
+             8  Key  40% of the stage out of place
+          2. Cue 4 lost 6 points
+             6  Key  40% of the stage out of place
+          3. Cue 2 lost 3 points
+             3  Key  40% of the stage out of place
+
+        """,
+    }
+
+    expect saved_values().map(values => values.dimmer) == [50, 20, 0, 40]
+  })
+}
+
+test "--fill goes by the raised levels, and a least level of 0 lights nothing" with scenarios {
+  with_tool(() => {
+    write_show([("Key", -300), ("Wash", 300), ("Floor", 0)], `
+      [{"number": "1", "changes": [{"lamps": ["Wash"], "level": 100}]}]
+      `)
+    write_rig(pars([-300, -100, 300]))
+    write_file("plan", `{"least": [{"part": "Floor", "level": 0}, {"part": "Key", "level": 75}]}`)
+    expect run_command("{planned} --fill 4") == CommandResult {
+      stdout: """
+        Stand-ins
+          Key    on Par 1, doubled on Par 2
+          Wash   on Par 3
+          Floor  is never lit
+
+        Moving effects on fixed lamps
+          None.
+
+        Cues that lost the most
+          1. Cue 1 lost 3 points
+             3  Key on Par 2  20% of the stage out of place
+
+        """,
+    }
+
+    expect saved_dimmers(0) == [75, 75, 100]
   })
 }
 

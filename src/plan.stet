@@ -53,7 +53,13 @@ pub fn Plan.duty(self, lamp: Size) -> Duty {
   if pin.on[0] == lamp { :stand_in(pin.band_lamp) } else { :double(pin.band_lamp) }
 }
 
-data PlanFile is Json { pins: List<PinEntry> = [], barred: List<Text> = [] }
+data PlanFile is Json {
+  pins: List<PinEntry> = [],
+  barred: List<Text> = [],
+  least: List<LeastEntry> = [],
+}
+
+data LeastEntry { part: Text, level: Percent }
 
 // Both are needed. They're optional here so that the message can say whose pin has no lamps.
 data PinEntry { part: Text?, on: List<Text>? }
@@ -152,9 +158,15 @@ pub fn parse(text: Str, show: Show, rig: Rig) -> Plan {
   file = input.decode<PlanFile>(text)
   pins = List.filled_by(file.pins.size, at => file.pins[at].resolve(at + 1, show, rig))
   barred = find_lamps(rig, file.barred)
+  least =
+    file.least.map(entry => Least { band_lamp: find_part(show, entry.part), level: entry.level })
 
   if input.first_repeat(file.pins.filter_map(pin => pin.part)) is some(name) {
     fail Invalid { message: "the part \"{name}\" is pinned twice" }
+  }
+
+  if input.first_repeat(file.least.map(entry => entry.part)) is some(name) {
+    fail Invalid { message: "the part \"{name}\" is given a least level twice" }
   }
 
   var named = file.pins.flat_map(pin => pin.lamp_names())
@@ -168,5 +180,5 @@ pub fn parse(text: Str, show: Show, rig: Rig) -> Plan {
     every name in pin.lamp_names() { not file.barred.has(name) }
   }
 
-  Plan { pins, barred }
+  Plan { pins, barred, least }
 }
