@@ -1,6 +1,10 @@
 import ./color { Rgb }
 import ./plan { Least }
-import ./samples { Tint, band_lamp, blue, club, cue, drums, mover, par, red, singer, solo, swirl }
+import ./report
+import ./samples {
+  Offer, Request, Tint, band_lamp, blue, club, cue, drums, mover, par, red, singer, solo, swirl,
+  plan_of,
+}
 import ./show { Change, Cue, Effect, Percent, Preset }
 
 test "an effect on a fixed lamp is listed in every cue that inherits it, even a dark one" {
@@ -130,4 +134,67 @@ test "a blackout is dark whatever the least level, and the next cue is raised ag
   rig = Rig { stage: club, lamps: [Lamp { ..par("P", 0), dimmer: 100 }] }
   done = transfer(show, rig, Plan { least: [Least { band_lamp: 0, level: 30 }] })
   expect done.scenes.map(scene => scene.lamps[0].dimmer) == [0, 80, 0, 30]
+}
+
+// What the band did before there were least levels: a copy of the show, with each cue edited.
+fn edited_by_hand(show: Show, levels: [Percent?]) -> Show {
+  var edited = show
+  for lamp, given in levels {
+    least = given else continue
+    var level: Percent = 0
+    for edit cue in edited.cues {
+      edit change = cue.changes.get_or_insert(lamp, Change {})
+      level = if cue.heading.blackout { 0 } else { change.level else level }
+      if not cue.heading.blackout {
+        change.level = if level < least { least } else { level }
+      }
+    }
+  }
+
+  edited
+}
+
+// A cue that gives one of three lamps a new look, and may leave its level as it was. One `pause`
+// in four makes it a blackout.
+type Call { lamp: u8, request: Request, sets_level: Bool, pause: u8 }
+
+fn trio(calls: [Call]) -> Show {
+  cues = List.filled_by(calls.size, at => {
+    call = calls[at]
+    Look { level, color, spot, effect } = call.request.look()
+    is_blackout = call.pause % 4 == 3
+    change = Change {
+      level: if call.sets_level and not is_blackout { level } else { none },
+      color,
+      spot,
+      effect: if effect is some(started) { :start(started) } else { :stop },
+    }
+
+    cue(at, [(Int(call.lamp) % 3, change)], is_blackout)
+  })
+
+  Show { stage: club, lamps: [band_lamp("A", -100), band_lamp("B", 0), band_lamp("C", 100)], cues }
+}
+
+test "least levels give the same report and scenes as editing every cue by hand" (
+  calls: List<Call>,
+  levels: [Percent?; 3],
+  is_pinned: [Bool; 3],
+  offers: [Offer; 6],
+  fill: Fill?,
+) {
+  show = trio(calls)
+  rig = Rig { stage: club, lamps: offers.map(offer => offer.lamp()) }
+  without = plan_of(is_pinned, offers)
+  var plan = copy without
+  for band_lamp, given in reverse levels {
+    if given is some(level) { plan.least.push(Least { band_lamp, level }) }
+  }
+
+  edited = edited_by_hand(show, levels)
+  raised = transfer(show, rig, plan, fill)
+  expected = transfer(edited, rig, without, fill)
+  expect raised.scenes == expected.scenes
+  expect report.write(show, rig, raised, calls.size)
+    == report.write(edited, rig, expected, calls.size)
 }

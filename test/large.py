@@ -1,7 +1,7 @@
 #!/usr/bin/env python3
 """Transfers a stadium-sized show with the built program, and checks every value in the scenes
 against the input files and the lamps that the report names. It does so with no options, with a
-plan, and with that plan and --fill."""
+plan, with that plan and --fill, and with least levels too."""
 import json
 import math
 import os
@@ -115,7 +115,7 @@ with open("festival.json", "w") as file:
     json.dump({"stage": {"width": 2000, "depth": 1200, "height": 900}, "lamps": lamps}, file)
 
 
-def transfer(*options):
+def transfer(*options, least={}):
     """Returns each part's lamps, the stand-in first, and the scenes, once it has checked them."""
     started = time.monotonic()
     report = subprocess.check_output(
@@ -129,11 +129,11 @@ def transfer(*options):
     sources = {lamp: band for band in players for lamp in players[band]}
     assert len(sources) == sum(map(len, players.values()))
     assert len(rows) == len(players) > BAND_LAMPS // 2
-    check_scenes(report, scenes, sources)
+    check_scenes(report, scenes, sources, least)
     return players, scenes
 
 
-def check_scenes(report, scenes, sources):
+def check_scenes(report, scenes, sources, least):
     looks = {name: {"level": 0, "color": "c0", "aim": "s0", "effect": "off"} for name in names}
     stilled, narrowed, earlier = set(), set(), {}
     assert len(scenes) == CUES
@@ -154,9 +154,10 @@ def check_scenes(report, scenes, sources):
                 continue
 
             look = looks[sources[lamp["name"]]]
+            level = 0 if written["blackout"] else max(look["level"], least.get(sources[lamp["name"]], 0))
             peak = max(bytes.fromhex(colors[look["color"]][1:]))
-            assert abs(values["dimmer"] - look["level"] / 100 * peak / 255 * lamp["dimmer"]) < 1
-            assert (values["dimmer"] == 0) == (look["level"] == 0 or peak == 0)
+            assert abs(values["dimmer"] - level / 100 * peak / 255 * lamp["dimmer"]) < 1
+            assert (values["dimmer"] == 0) == (level == 0 or peak == 0)
             earlier_aim, earlier_values = earlier.get(lamp["name"], (None, None))
             earlier[lamp["name"]] = look["aim"], values
             if peak == 0 and earlier_values:
@@ -185,8 +186,9 @@ assert all(len(on) == 1 for on in players.values())
 
 free = [lamp["name"] for lamp in rng.sample(lamps, 30)]
 pins = {name: [free.pop() for _ in range(number % 4)] for number, name in enumerate(rng.sample(names, 16))}
+plan = {"pins": [{"part": part, "on": on} for part, on in pins.items()], "barred": free}
 with open("plan.json", "w") as file:
-    json.dump({"pins": [{"part": part, "on": on} for part, on in pins.items()], "barred": free}, file)
+    json.dump(plan, file)
 
 planned, planned_scenes = transfer("--plan", "plan.json")
 filled, filled_scenes = transfer("--plan", "plan.json", "--fill", "99")
@@ -201,3 +203,13 @@ assert {part: on[0] for part, on in filled.items()} == {part: on[0] for part, on
 for without, scene in zip(planned_scenes, filled_scenes):
     for before, after in zip(without["lamps"], scene["lamps"]):
         assert before == after or before["lamp"] not in playing
+
+
+def transfer_with_least(least):
+    with open("least.json", "w") as file:
+        json.dump(plan | {"least": [{"part": part, "level": level} for part, level in least.items()]}, file)
+    return transfer("--plan", "least.json", "--fill", "99", least=least)
+
+
+assert transfer_with_least(dict.fromkeys(names, 0)) == (filled, filled_scenes)
+transfer_with_least({name: rng.randint(0, 100) for name in rng.sample(names, 150)})
