@@ -12,6 +12,7 @@ pub data Least { band_lamp: Size, level: Percent }
 pub data Plan { pins: List<Pin> = [], barred: List<Size> = [], least: List<Least> = [] }
 
 // Whether its parts and lamps exist, and no two of its pins, nor a pin and the barred, share any.
+// No part has two least levels.
 pub spec fn Plan.fits(self, show: Show, rig: Rig) -> Bool {
   (every lamp in @barred { lamp < rig.lamps.size })
     and (every pin in @pins {
@@ -23,6 +24,10 @@ pub spec fn Plan.fits(self, show: Show, rig: Rig) -> Bool {
         at == other_at
           or (pin.band_lamp != other.band_lamp and every lamp in pin.on { not other.on.has(lamp) })
       }
+    }
+    and every at, least in @least {
+      least.band_lamp < show.lamps.size
+        and every earlier in 0..at { @least[earlier].band_lamp != least.band_lamp }
     }
 }
 
@@ -36,6 +41,13 @@ pub fn Plan.least_level(self, band_lamp: Size) -> Percent {
 // dark even so.
 pub fn Plan.track(self, show: Show, band_lamp: Size) -> List<Look> {
   require band_lamp < show.lamps.size
+  claim result.size == show.cues.size
+
+  // Only the level changes, and not in a blackout.
+  claim every at, look in show.track(band_lamp) {
+    raised = max(look.level, @least_level(band_lamp))
+    result[at] == Look { ..look, level: if show.cues[at].heading.blackout { 0 } else { raised } }
+  }
 
   least = @least_level(band_lamp)
   var looks = show.track(band_lamp)
@@ -78,10 +90,18 @@ spec fn PinEntry.means(self, pin: Pin, show: Show, rig: Rig) -> Bool {
     and are_called(pin.on, names, rig)
 }
 
+spec fn LeastEntry.means(self, least: Least, show: Show) -> Bool {
+  least.band_lamp < show.lamps.size
+    and @part == show.lamps[least.band_lamp].name
+    and @level == least.level
+}
+
 spec fn PlanFile.means(self, plan: Plan, show: Show, rig: Rig) -> Bool {
   are_called(plan.barred, @barred, rig)
     and plan.pins.size == @pins.size
     and every at, entry in @pins { entry.means(plan.pins[at], show, rig) }
+    and plan.least.size == @least.size
+    and every at, entry in @least { entry.means(plan.least[at], show) }
 }
 
 spec fn are_known(names: [Text], rig: Rig) -> Bool {
@@ -95,12 +115,17 @@ spec fn PinEntry.is_valid(self, show: Show, rig: Rig) -> Bool {
   (any lamp in show.lamps { lamp.name == part }) and are_known(names, rig)
 }
 
-// Whether each pin is whole, each name is known, and no part or festival lamp is there twice.
+// Whether each pin is whole, each name is known, and no festival lamp is there twice, nor a
+// part twice in one list.
 spec fn PlanFile.is_valid(self, show: Show, rig: Rig) -> Bool {
   (every pin in @pins { pin.is_valid(show, rig) })
     and are_known(@barred, rig)
     and input.are_distinct(@pins.filter_map(pin => pin.part))
     and input.are_distinct(@pins.flat_map(pin => pin.lamp_names()) + @barred)
+    and (every entry in @least {
+      any lamp in show.lamps { lamp.name == entry.part }
+    })
+    and input.are_distinct(@least.map(entry => entry.part))
 }
 
 fn find_part(show: Show, name: Str) -> Size {
@@ -127,6 +152,13 @@ fn PinEntry.resolve(self, number: Int, show: Show, rig: Rig) -> Pin {
   Pin { band_lamp: find_part(show, part), on: find_lamps(rig, on) }
 }
 
+fn LeastEntry.resolve(self, show: Show) -> Least {
+  claim succeeds == any lamp in show.lamps { lamp.name == @part }
+  claim if succeeds { @means(result, show) }
+
+  Least { band_lamp: find_part(show, @part), level: @level }
+}
+
 // If no name comes twice among all the pins' lamps, then no two pins share one.
 proof fn pins_are_apart(pins: [PinEntry]) {
   require input.are_distinct(pins.flat_map(pin => pin.lamp_names()))
@@ -145,7 +177,8 @@ proof fn pins_are_apart(pins: [PinEntry]) {
 }
 
 pub fn parse(text: Str, show: Show, rig: Rig) -> Plan {
-  // The plan has just the file's pins and barred lamps, each by its name and in the file's order.
+  // The plan has just the file's pins, barred lamps and least levels, each by its name and in the
+  // file's order.
   claim if succeeds {
     input.decode<PlanFile>(text) returns file and file.means(result, show, rig)
   }
@@ -158,8 +191,7 @@ pub fn parse(text: Str, show: Show, rig: Rig) -> Plan {
   file = input.decode<PlanFile>(text)
   pins = List.filled_by(file.pins.size, at => file.pins[at].resolve(at + 1, show, rig))
   barred = find_lamps(rig, file.barred)
-  least =
-    file.least.map(entry => Least { band_lamp: find_part(show, entry.part), level: entry.level })
+  least = file.least.map(entry => entry.resolve(show))
 
   if input.first_repeat(file.pins.filter_map(pin => pin.part)) is some(name) {
     fail Invalid { message: "the part \"{name}\" is pinned twice" }
@@ -181,4 +213,23 @@ pub fn parse(text: Str, show: Show, rig: Rig) -> Plan {
   }
 
   Plan { pins, barred, least }
+}
+
+// A least level never lowers a level, and raises no part but its own, and that only as far as it
+// says.
+pub proof fn least_only_raises_its_part(plan: Plan, show: Show, part: Size, cue: Size) {
+  require part < show.lamps.size and cue < show.cues.size
+
+  written = show.track(part)[cue]
+  played = plan.track(show, part)[cue]
+  claim played.level >= written.level
+  claim played == written
+    or any least in plan.least { least.band_lamp == part and least.level == played.level }
+}
+
+// With no least levels, or only ones of 0, every part plays just the show's looks.
+pub proof fn least_of_zero_changes_no_look(plan: Plan, show: Show, part: Size) {
+  require part < show.lamps.size and every least in plan.least { least.level == 0 }
+
+  claim plan.track(show, part) == show.track(part)
 }

@@ -295,8 +295,8 @@ pub proof fn reports_every_narrowed_effect(
 
   if done.roles[lamp].band_lamp() is some(source) {
     values = done.scenes[cue].lamps[lamp]
-    prove values.portray(show.track(source)[cue])
+    prove values.portray(plan.track(show, source)[cue])
     prove done.roles[lamp].narrowed_cues.has(cue)
-      == values.cramps(rig.lamps[lamp], show.track(source)[cue])
+      == values.cramps(rig.lamps[lamp], plan.track(show, source)[cue])
   }
 }

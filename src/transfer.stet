@@ -5,7 +5,7 @@ import ./matching { Fill }
 import ./plan { Plan }
 import ./playing { Values }
 import ./rig { Lamp, Rig }
-import ./show { Heading, Look, Show }
+import ./show { Heading, Look, Show, full_brightness }
 
 // `lamps` has the values of every festival lamp, in the rig's order.
 pub data Scene is Json { cue: Heading, lamps: List<Values> }
@@ -159,6 +159,19 @@ pub fn transfer(show: Show, rig: Rig, plan: Plan = Plan {}, fill: Fill? = none) 
           scene.lamps[lamp] == playing.play(rig.lamps[lamp], plan.track(show, source))[cue]
         none =>
           scene.lamps[lamp].dimmer == 0 and scene.lamps[lamp] == playing.parked(rig.lamps[lamp])
+      }
+    }
+  }
+
+  // Outside a blackout, a lamp whose part has a least level is sent at least that level, as
+  // its preset dims it and to within a step of its dimmer.
+  claim every least in plan.least {
+    every lamp in 0..rig.lamps.size {
+      every cue, look in show.track(least.band_lamp) {
+        if result.plays(lamp, least.band_lamp) and not show.cues[cue].heading.blackout {
+          (result.scenes[cue].lamps[lamp].dimmer + 1) * full_brightness
+            > least.level * Int(look.color.rgb.peak()) * rig.lamps[lamp].dimmer
+        }
       }
     }
   }

@@ -198,3 +198,16 @@ test "least levels give the same report and scenes as editing every cue by hand"
   expect report.write(show, rig, raised, calls.size)
     == report.write(edited, rig, expected, calls.size)
 }
+
+test "least levels of 0 change nothing in a transfer" (
+  calls: List<Call>,
+  is_pinned: [Bool; 3],
+  offers: [Offer; 6],
+  fill: Fill?,
+) {
+  show = trio(calls)
+  rig = Rig { stage: club, lamps: offers.map(offer => offer.lamp()) }
+  without = plan_of(is_pinned, offers)
+  least = List.filled_by(3, band_lamp => Least { band_lamp, level: 0 })
+  expect transfer(show, rig, Plan { ..without, least }, fill) == transfer(show, rig, without, fill)
+}
