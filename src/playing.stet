@@ -1,12 +1,12 @@
 // The values that one festival lamp takes, cue after cue, to stand in for one of the band's.
 import json { Json }
 import ./channel { Value }
-import ./color
+import ./color { Rgb }
 import ./dimming { dimmer_value }
 import ./head { Head, Motion, Pose, enough_percent }
 import ./palette { ColorValue }
 import ./rig { Lamp }
-import ./show { Effect, Look }
+import ./show { Effect, Look, Percent, full_brightness }
 import ./stage { is_nowhere }
 
 pub data HeadValues { pan: Value, tilt: Value, effect: Motion? }
@@ -38,6 +38,11 @@ spec fn HeadValues.fit(self, head: Head) -> Bool {
 pub spec fn Values.portray(self, look: Look) -> Bool {
   (@dimmer == 0) == (look.level == 0 or look.color.rgb.peak() == 0)
     and if @head is some(head) { (head.effect is none) == (look.effect is none) } else { true }
+}
+
+// Whether the dimmer is at this level or above, as the color dims it and to within a step.
+pub spec fn Values.reach(self, lamp: Lamp, rgb: Rgb, level: Percent) -> Bool {
+  (@dimmer + 1) * full_brightness > level * Int(rgb.peak()) * lamp.dimmer
 }
 
 spec fn Values.has_pose_of(self, other: Values) -> Bool {

@@ -5,7 +5,7 @@ import ./matching { Fill }
 import ./plan { Plan }
 import ./playing { Values }
 import ./rig { Lamp, Rig }
-import ./show { Heading, Look, Show, full_brightness }
+import ./show { Heading, Look, Show }
 
 // `lamps` has the values of every festival lamp, in the rig's order.
 pub data Scene is Json { cue: Heading, lamps: List<Values> }
@@ -123,6 +123,13 @@ fn values_by_cue(lamp: Lamp, source: Size?, show: Show, plan: Plan) -> List<Valu
     if cue.heading.blackout { result[at].dimmer == 0 }
   }
 
+  claim if source is some(part) {
+    every at, look in show.track(part) {
+      show.cues[at].heading.blackout
+        or result[at].reach(lamp, look.color.rgb, plan.least_level(part))
+    }
+  }
+
   band_lamp = source else return List.filled(show.cues.size, playing.parked(lamp))
   playing.play(lamp, plan.track(show, band_lamp))
 }
@@ -163,14 +170,12 @@ pub fn transfer(show: Show, rig: Rig, plan: Plan = Plan {}, fill: Fill? = none) 
     }
   }
 
-  // Outside a blackout, a lamp whose part has a least level is sent at least that level, as
-  // its preset dims it and to within a step of its dimmer.
+  // Outside a blackout, a lamp whose part has a least level is sent at least that level.
   claim every least in plan.least {
     every lamp in 0..rig.lamps.size {
       every cue, look in show.track(least.band_lamp) {
         if result.plays(lamp, least.band_lamp) and not show.cues[cue].heading.blackout {
-          (result.scenes[cue].lamps[lamp].dimmer + 1) * full_brightness
-            > least.level * Int(look.color.rgb.peak()) * rig.lamps[lamp].dimmer
+          result.scenes[cue].lamps[lamp].reach(rig.lamps[lamp], look.color.rgb, least.level)
         }
       }
     }
