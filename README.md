@@ -38,11 +38,14 @@ It goes by how far the head swings, and not by how far the beam moves. So an eff
 ## Saying who plays what, and filling the stage
 These two options work alone or together.
 
-**`--plan PLAN`** reads JSON like this. Either list may be left out.
+**`--plan PLAN`** reads JSON like this. Any list may be left out.
 
-    {"pins": [{"part": "Wash", "on": ["Par 4", "Par 2"]}], "barred": ["Mover"]}
+    {"pins": [{"part": "Wash", "on": ["Par 4", "Par 2"]}], "barred": ["Mover"],
+     "least": [{"part": "Key", "level": 30}]}
 
-A pin puts one of the band's lamps, a part, on exactly those festival lamps, whatever it loses. The first is its stand-in, and the rest are its doubles. With `"on": []` it gets none. A barred lamp stays dark. The other parts and lamps are matched as if the plan's weren't there. An unknown name, a part that's pinned twice or a festival lamp that's named twice is a mistake in the file.
+A pin puts one of the band's lamps, a part, on exactly those festival lamps, whatever it loses. The first is its stand-in, and the rest are its doubles. With `"on": []` it gets none. A barred lamp stays dark. The other parts and lamps are matched as if the pinned and barred ones weren't there. An unknown name, a part that's pinned twice or a festival lamp that's named twice is a mistake in the file.
+
+A least level, a whole number from 0 to 100, keeps enough light on a part for the cameras. Wherever the part's level is lower, even 0 or before it's first lit, it plays at its least level, on its stand-in and its doubles. **A blackout is still completely dark,** and the part comes back up in the next cue. Only the level is raised, so a dark preset still dims the lamp, and black is still off. The matching, `--fill`, the room for effects and the report all go by the raised levels, and being raised costs no points in itself. A part may be pinned and have a least level too. Any other level, an entry without `part` or `level`, an unknown part or one that's in this list twice is a mistake in the file.
 
 **`--fill N`**, from 0 to 99, then has each spare double the part for which it costs least, if that's at most N. The cost is the [points](#points) that it would lose over the show, divided by the part's brightness summed over all cues, to the nearest hundredth. So `--fill 9` takes a lamp that's right in every way but 30% of the stage out of place. Only parts that have a stand-in and aren't pinned are doubled, and a tie goes to the first in the show.
 
@@ -108,14 +111,23 @@ The proofs begin once the JSON library has turned each file into records, and en
 Parsing the JSON is only tested, with its defaults, its ranges, its CSS colors and its refusal of unknown or repeated fields. So are the checks of the festival's wheels and focus points.
 
 **Reading the plan.** Proved:
-- The transfer gets just the file's pins and barred lamps, by their names and in their order.
-- A plan is refused just when it has an unknown part or lamp, pins a part twice, names a festival lamp twice, or has a pin without `part` or `on`. That the message names the culprit is only tested.
+- The transfer gets just the file's pins, barred lamps and least levels, by their names and in their order.
+- Once its JSON is read, a plan is refused just when it has an unknown part or lamp, pins a part twice, gives a part two least levels, names a festival lamp twice, or has a pin without `part` or `on`.
+
+That the message names the culprit is only tested. So is refusing a least level that's out of range or has no `part` or `level`, which the JSON reader does.
+
+**Least levels.** Proved:
+- Outside a blackout, a part plays at its own level or its least level, whichever is higher, and nothing else in its look changes. Its stand-in and its doubles are sent at least that much, as its preset dims it and to within a step of their dimmers.
+- A least level never lowers a level, and raises no part but its own.
+- Without `least`, or where every least level is 0, every part plays just what the show says.
+
+That the report and the scenes are then the same as without the list is only tested. Generated shows with least levels are also compared with a copy in which every cue was edited by hand.
 
 **The scenes.** What's said here of a stand-in holds for a double too. Proved:
 - There's one scene for each cue, in the same order and with the same timing.
-- In a cue that's marked as a blackout, every dimmer is 0. In any cue, a stand-in is dark just when the band's lamp is, and a spare or a barred lamp always is, with the same values in every scene.
+- In a cue that's marked as a blackout, every dimmer is 0. In any cue, a stand-in is dark just when its part is, once that's raised to any least level, and a spare or a barred lamp always is, with the same values in every scene.
 - Every scene sets every lamp, with whole numbers in its ranges. That includes an effect's full swing.
-- Each level, color, aim and effect carries forward until a cue changes it. A head is aimed anew at each new spot, and stays put for as long as its spot does.
+- Each level, color, aim and effect carries forward until a cue changes it, and a least level is applied after that. A head is aimed anew at each new spot, and stays put for as long as its spot does.
 - While a part is black, its stand-in keeps the color values of the cue before, or those for white in the first cue.
 - A lit effect keeps 75%, or as much as it would if the head had come from the middle of its travel. The exceptions are a spot just where the head hangs, and one that the head would then be farther off.
 - A head leaves the shortest move only for that pose, only if a lit effect on that spot is under 75% and gains by it, and never if it would be farther off. "Farther" doesn't count the first 2°, or a tenth of a degree beyond ([NOTES.md](NOTES.md)).
@@ -128,7 +140,7 @@ Only tested: a color's hue and the measure of nearness, the measure of how far a
 - A barred lamp is never lit, a pinned part plays on just its lamps with the first as its stand-in, and no lamp plays two parts.
 - `--fill` only turns spares into doubles, of parts that have a stand-in and aren't pinned. It never changes a stand-in, or any value of a lamp that would play without it.
 
-That the matching gives a band lamp at most one stand-in is checked on every run, and the command would stop before it printed or saved anything. It's proved that the check can't be skipped, and that the lamps that are looked up for the ranking are just those that play the part. Nothing is proved about which of the open lamps are chosen, as stand-ins or as doubles, or that any are. The choice is only tested, against brute force, a matching with the plan's parts and lamps taken out, and the same count of points as the ranking. Parts with effects win their moving lamps first, as [NOTES.md](NOTES.md) says, and the rest are matched to save the most points. Each head is judged from the middle of its travel.
+That the matching gives a band lamp at most one stand-in is checked on every run, and the command would stop before it printed or saved anything. It's proved that the check can't be skipped, and that the lamps that are looked up for the ranking are just those that play the part. Nothing is proved about which of the open lamps are chosen, as stand-ins or as doubles, or that any are. The choice is only tested, against brute force, a matching with the pinned and barred ones taken out, and the same count of points as the ranking. Parts with effects win their moving lamps first, as [NOTES.md](NOTES.md) says, and the rest are matched to save the most points. Each head is judged from the middle of its travel.
 
 **The report.** Proved, for stand-ins and doubles alike:
 - For every cue that gives an effect to a fixed lamp, whatever `--top` is, a line names both lamps, the effect and a run of cues that includes that one. Those lines name no other cues.
@@ -144,4 +156,4 @@ Only tested: finding the other losses, and the points for each, which decide the
 - The scenes aren't saved until the report has been printed, and both come from the same transfer of the files that were named, with the given `--fill`.
 - Nothing is saved but `--out`, and not until the system has said that it isn't the show, the rig or the plan.
 
-That the file is saved whole or not at all is tested, under simulated crashes and disk faults. Generated shows are also run through the whole command, and a script checks every value of a show with 200 lamps and 1,000 cues, with and without the two options, which transfers in a second or two.
+That the file is saved whole or not at all is tested, under simulated crashes and disk faults. Generated shows are also run through the whole command, and a script checks every value of a show with 200 lamps and 1,000 cues, with and without the two options and least levels, which transfers in a second or two.
