@@ -101,7 +101,7 @@ A lamp at full brightness loses these, and one at half brightness loses half.
 The ranking leaves out a loss that's too small to see: under half a point at full brightness, or under 1% of a dimmer. The rest are added and ranked with their fractions, and rounded only as they're printed.
 
 ## What's proved, and what's tested
-The proofs begin once the JSON library has turned each file into records, and end at the text of the report and at the scenes that are handed to the JSON writer. They're about runs that finish. Indexes and arithmetic that aren't proved safe are checked at run time.
+The proofs begin after the JSON of each file has been read, and end before the scenes are written as JSON. They say what's true of a run that finishes, and not that every run does: an index or a sum that isn't proved safe is checked as the command runs. What's said of a stand-in holds for a double too.
 
 **Reading the show.** Proved:
 - The transfer gets the file's cues in the file's order, each with its number, name, timing and blackout mark, and the file's lamps with their places and first looks.
@@ -117,40 +117,49 @@ Parsing the JSON is only tested, with its defaults, its ranges, its CSS colors a
 That the message names the culprit is only tested. So is refusing a least level that's out of range or has no `part` or `level`, which the JSON reader does.
 
 **Least levels.** Proved:
-- Outside a blackout, a part plays at its own level or its least level, whichever is higher, and nothing else in its look changes. Its stand-in and its doubles are sent at least that much, as its preset dims it and to within a step of their dimmers.
+- Outside a blackout, a part plays at its own level or its least level, whichever is higher. Its color, aim and effect don't change.
+- Its stand-in is sent that level, less what a dark preset takes off, to within one step of its dimmer.
 - A least level never lowers a level, and raises no part but its own.
 - Without `least`, or where every least level is 0, every part plays just what the show says.
 
-That the report and the scenes are then the same as without the list is only tested. Generated shows with least levels are also compared with a copy in which every cue was edited by hand.
+A part can still get less light than its least level. Unless it's pinned, it may get no stand-in. Its preset may be dark, and a coarse dimmer may round it down.
 
-**The scenes.** What's said here of a stand-in holds for a double too. Proved:
+That least levels of 0 leave the whole report and the scenes unchanged is only tested. Generated shows with least levels are also compared with a copy in which every cue was edited by hand.
+
+**The scenes.** Proved:
 - There's one scene for each cue, in the same order and with the same timing.
-- In a cue that's marked as a blackout, every dimmer is 0. In any cue, a stand-in is dark just when its part is, once that's raised to any least level, and a spare or a barred lamp always is, with the same values in every scene.
+- In a cue that's marked as a blackout, every dimmer is 0.
+- A stand-in is dark just when its part, raised to any least level, is at 0 or black. A spare or a barred lamp is always dark, with the same values in every scene.
 - Every scene sets every lamp, with whole numbers in its ranges. That includes an effect's full swing.
-- Each level, color, aim and effect carries forward until a cue changes it, and a least level is applied after that. A head is aimed anew at each new spot, and stays put for as long as its spot does.
+- Each level, color, aim and effect carries forward until a cue changes it. A blackout changes every level to 0, and that carries forward too. A least level is applied after that.
+- A head is aimed anew at each new spot, and stays put for as long as its spot does.
 - While a part is black, its stand-in keeps the color values of the cue before, or those for white in the first cue.
-- A lit effect keeps 75%, or as much as it would if the head had come from the middle of its travel. The exceptions are a spot just where the head hangs, and one that the head would then be farther off.
-- A head leaves the shortest move only for that pose, only if a lit effect on that spot is under 75% and gains by it, and never if it would be farther off. "Farther" doesn't count the first 2°, or a tenth of a degree beyond ([NOTES.md](NOTES.md)).
-- On a moving lamp, an effect keeps its shape and period, and is narrowed only where it reaches the end of an axis.
-- No slot of a wheel is nearer to the band's color than the chosen one. A lamp that mixes with eight bits or more shows the very hue, and on a coarser one, no mix at full strength that's a step away is nearer.
+- A head takes the shortest move to a new spot, unless that leaves a lit effect there under 75%. Then it takes the pose that it would take from the middle of its travel, if that keeps more of the effect and is no farther off the spot. "Farther" ignores the first 2°, and a difference of up to a tenth of a degree. A spot that's just where the head hangs leaves it as it is.
+- On a moving lamp, an effect is sent with its own `shape` and period. Its pan and its tilt are each narrowed only where they reach the end of their travel, so a circle can be flattened, even to a line.
+- No slot of a wheel is nearer in hue to the band's color than the chosen one, though one may be brighter. A lamp that mixes with eight bits or more shows the very hue. On a coarser one, no mix at full strength that's one step away is nearer.
 
-Only tested: a color's hue and the measure of nearness, the measure of how far a head is off, that an aimed head points as near as it can, to within its steps, that the shortest move is the shortest, and writing the scenes as JSON. The mixes and the aiming are compared with brute force.
+These rules, and those for the report, rest on measures that are only tested: a color's hue, how near two hues are, how far a head is off its spot, and what percent of an effect it keeps. Of that percent, it's proved only that a swing of under three quarters of its degrees always counts as under 75%. A slightly wider one can count too, since the percent is taken in the head's whole steps.
+
+Also only tested: that a head points as near to its spot as its travel and its steps allow, that its shortest move really is the shortest, and writing the scenes as JSON. The mixes and the aiming are compared with brute force.
 
 **Who plays what.** Proved:
 - A barred lamp is never lit, a pinned part plays on just its lamps with the first as its stand-in, and no lamp plays two parts.
 - `--fill` only turns spares into doubles, of parts that have a stand-in and aren't pinned. It never changes a stand-in, or any value of a lamp that would play without it.
 
-That the matching gives a band lamp at most one stand-in is checked on every run, and the command would stop before it printed or saved anything. It's proved that the check can't be skipped, and that the lamps that are looked up for the ranking are just those that play the part. Nothing is proved about which of the open lamps are chosen, as stand-ins or as doubles, or that any are. The choice is only tested, against brute force, a matching with the pinned and barred ones taken out, and the same count of points as the ranking. Parts with effects win their moving lamps first, as [NOTES.md](NOTES.md) says, and the rest are matched to save the most points. Each head is judged from the middle of its travel.
+That a part has at most one stand-in is checked on every run. It's proved that the check can't be skipped, and if it failed, the command would stop before it printed or saved anything.
 
-**The report.** Proved, for stand-ins and doubles alike:
+Which lamps the matching and `--fill` choose is only tested, and so is that they choose any. Parts with effects win their moving lamps first, and the rest are matched to save the most points, as [NOTES.md](NOTES.md) says. The tests compare that with brute force, with a plain count of the points, and with a matching that has the pinned and barred ones taken out.
+
+**The report.** Proved:
 - For every cue that gives an effect to a fixed lamp, whatever `--top` is, a line names both lamps, the effect and a run of cues that includes that one. Those lines name no other cues.
-- The same holds for every cue in which a lit head keeps under 75% of an effect, and a swing that's under three quarters of its degrees always counts.
-- The ranking has every cue in which a loss was found, once, with the total of its lamps' points. The worst is first, and ties keep the show's order. A lit lamp that has no stand-in, or whose effect is given to a fixed lamp, always counts as a loss.
+- The same holds for every cue in which a lit head keeps under 75% of an effect.
+- Before it's cut at `--top`, the ranking has every cue in which a loss was found, once, with the total of its parts' points. The highest total is first, and equal totals keep the show's order.
+- A lit part always counts as a loss if it has no stand-in, or if its effect is given to a fixed lamp.
 - In each cue, a part has the losses of just the lamp on which they add up to the most, and a tie goes to the first in the rig.
 
-How a line is cleaned up if a name has control characters is only tested, apart from that no ASCII ones are left.
+Finding the other losses is only tested, and so are the points for each, which decide the order. Generated shows are compared with a plain count of the table above. [REVIEWS.md](REVIEWS.md) has two small bugs here: a loss of exactly half a point can be left out, and two cues that lose exactly as much can swap places.
 
-Only tested: finding the other losses, and the points for each, which decide the order. Generated shows are compared with a plain count of the table above. Printing the ranking, with its rounding, its names of lamps and its cut at `--top`, printing the list of stand-ins and doubles, and the order of the sections and of their lines are only tested too.
+Printing the ranking and the list of stand-ins is only tested too, as is the order of the sections and their lines. So is the cleaning of control characters from names, though it's proved that a cleaned line has no ASCII ones.
 
 **The files.** Proved:
 - The scenes aren't saved until the report has been printed, and both come from the same transfer of the files that were named, with the given `--fill`.
