@@ -748,6 +748,54 @@ test "a plan has to be there, and can't be overwritten" with scenarios {
   })
 }
 
+fn given_twice(option: Str) -> CommandResult { refusal(2, "{option} was given twice (see --help)") }
+
+test "a second plan is refused, so the first is neither dropped nor overwritten" with scenarios {
+  with_tool(() => {
+    dead = `{"barred": ["Par 1"]}`
+    write_show([("Key", 0)], `[{"number": "1", "changes": [{"lamps": ["Key"], "level": 100}]}]`)
+    write_rig(pars([0, 200]))
+    write_file("dead", dead)
+    write_file("cameras", `{"least": [{"part": "Key", "level": 30}]}`)
+    expect run_command("show festival --plan dead --plan cameras --out dead")
+      == given_twice("--plan")
+    expect read_file("dead") == dead
+    expect run_command("{command} --plan dead") == CommandResult {
+      stdout: """
+        Stand-ins
+          Key       on Par 2
+          (barred)  Par 1 stays dark
+
+        Moving effects on fixed lamps
+          None.
+
+        Cues that lost the most
+          1. Cue 1 lost 4 points
+             4  Key  20% of the stage out of place
+
+        """,
+    }
+  })
+}
+
+test "any option that's given twice is refused, however it's spelled" with scenarios {
+  (options, name) = each(
+    ("--out scenes --out scenes", "--out"),
+    ("--out scenes -o other", "--out"),
+    ("-o other --out=scenes", "--out"),
+    ("-o scenes -oother", "--out"),
+    ("--plan plan -o scenes --plan=plan", "--plan"),
+    ("-o scenes --fill 0 --fill 0", "--fill"),
+    ("-o scenes --top 10 --top 10", "--top"),
+  )
+
+  with_tool(() => {
+    write_file("plan", "\{}")
+    expect run_command("show festival {options}") == given_twice(name)
+    expect read_file("scenes") == "old" and read_file("other") is none
+  })
+}
+
 test "--fill doubles each spare on the part for which it costs least" with scenarios {
   with_tool(() => {
     write_show([("Left", -100), ("Right", 100)], `
