@@ -21,6 +21,7 @@
 15. All that I'm promised of a stand-in holds for a double: blackouts are dark, settings carry forward, and I'm told of each effect that's lost or narrowed below 75%.
 16. A least level never lowers a level, and raises no part but its own.
 17. Without `least`, or where every least level is 0, the report and the scenes are as if there were no such list.
+18. A plan that I name is never ignored or overwritten.
 
 ## Other rules
 - A blackout sets every level to 0, and that carries forward. Colors, aims and effects carry through it.

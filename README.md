@@ -33,7 +33,7 @@ If a moving lamp keeps under 75% of an effect while it's lit, there's one more s
 
 It goes by how far the head swings, and not by how far the beam moves. So an effect that only pans, on a head that points straight down, just spins the beam and isn't reported.
 
-`--top` is 10 unless you give it. The exit code is 0 when the scenes were saved, whatever was lost, 1 for a mistake in a file, 2 for a wrong command line or a file that can't be read, and 3 if the report or the scenes couldn't be written.
+`--top` is 10 unless you give it. An option that's given twice is refused, even with the same value, and `-o` and `--out` are one option. The exit code is 0 when the scenes were saved, whatever was lost, 1 for a mistake in a file, 2 for a wrong command line or a file that can't be read, and 3 if the report or the scenes couldn't be written.
 
 ## Saying who plays what, and filling the stage
 These two options work alone or together.

@@ -145,7 +145,7 @@ fn run(options: Options) {
 }
 
 fn main() -> u8 {
-  options = cli.read<Options>("recue") catch e { return cli.report(e) }
+  options = cli.read<Options>("recue", reject_repeats: true) catch e { return cli.report(e) }
   run(options) catch e {
     return io.report(e.exit_code, "recue: {system.unquoted_line(e.message)}")
   }
