@@ -455,7 +455,8 @@ fn placed(name: Str, x: Int) -> Text {
 
 fn write_show(parts: [(Str, Int)], cues: Str) {
   lamps = parts.map(((name, x)) => "\{{placed(name, x)}, \"aim\": \"singer\"}").join(",")
-  presets = `"colors": {"red": "#ff0000", "blood": "#660000", "black": "#000000"}, `
+  presets = `"colors": {"red": "#ff0000", "blood": "#660000", "black": "#000000", `
+    + `"blue": "blue", "navy": "navy", "violet": "#8000ff", "white": "white"}, `
     + `"effects": {"swirl": {"shape": "circle", "pan": 25, "tilt": 15, "period_ms": 4000}}`
   spots = "\"spots\": \{\"singer\": {at_singer}}"
   write_file("show", "\{{wide_stage}, {presets}, {spots}, \"lamps\": [{lamps}], \"cues\": {cues}}")
@@ -1040,6 +1041,28 @@ test "--fill goes by the raised levels, and a least level of 0 lights nothing" w
     }
 
     expect saved_dimmers(0) == [75, 75, 100]
+  })
+}
+
+test "blue and white aren't played through a wheel's navy and gray" with scenarios {
+  with_tool(() => {
+    write_show([("Key", 0)], `
+      [{"number": "1", "changes": [{"lamps": ["Key"], "level": 100, "color": "blue"}]},
+       {"number": "2", "changes": [{"lamps": ["Key"], "color": "white"}]},
+       {"number": "3", "changes": [{"lamps": ["Key"], "color": "violet"}]},
+       {"number": "4", "changes": [{"lamps": ["Key"], "color": "navy"}]}]
+      `)
+    wheel = `"wheel": [{"value": 0, "color": "navy"}, {"value": 10, "color": "blue"}, `
+      + `{"value": 20, "color": "#202020"}, {"value": 30, "color": "white"}]`
+    write_rig([par("Par", 0).replace(`"rgb": 255`, wheel)])
+    expect run_command(command).stdout.ends_with("""
+      Cues that lost the most
+        1. Cue 3 lost 9 points
+           9  Key  violet becomes #0000ff
+
+      """)
+    expect saved_values().map(values => (values.color, values.dimmer))
+      == [(:wheel(10), 100), (:wheel(30), 100), (:wheel(10), 100), (:wheel(10), 50)]
   })
 }
 
