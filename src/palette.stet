@@ -42,6 +42,15 @@ pub fn Palette.nearest(self, wanted: Rgb) -> Substitute {
       }
   }
 
+  // No slot that's as near is brighter.
+  claim if self is :wheel(slots) {
+    every slot in slots {
+      if difference(slot.color, wanted) == difference(result.shown, wanted) {
+        slot.color.peak() <= result.shown.peak()
+      }
+    }
+  }
+
   // A lamp that mixes with eight bits or more shows the very hue.
   claim if self is :rgb(top) and top >= 255 {
     result.value is :rgb(mix) and mix.shown(top) == wanted.at_full()

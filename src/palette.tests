@@ -20,6 +20,30 @@ test "of two slots that are as near, the first is used" {
   expect wheel_of(["blue", "red", "red"]).nearest(named("red")).value == :wheel(10)
 }
 
+// Few choices, so that a wheel often has several shades of one hue.
+table Strength | part: u8 {
+  off          | 0
+  half         | 128
+  full         | 255
+}
+
+fn shade(strengths: [Strength; 3]) -> Rgb {
+  Rgb { red: strengths[0].part, green: strengths[1].part, blue: strengths[2].part }
+}
+
+test "a wheel takes the first of the brightest of its nearest slots" (
+  shades: List<[Strength; 3]>,
+  wanted: Rgb,
+) {
+  filters = [named("#202020")] + shades.map(shade).filter(rgb => rgb != named("black"))
+  slots = List.filled_by(filters.size, at => Slot { value: at, color: filters[at] })
+  least = filters.map(rgb => difference(rgb, wanted)).min()
+  nearest = slots.filter(slot => difference(slot.color, wanted) == least)
+  strongest = nearest.map(slot => max(slot.color.red, max(slot.color.green, slot.color.blue)))
+  first = strongest.find_where(part => part == strongest.max()) else panic("there's a slot")
+  expect Palette.wheel(slots).nearest(wanted).value == :wheel(nearest[first].value)
+}
+
 test "a mixing lamp is given the hue at full strength, in its own range" {
   expect Palette.rgb(1000).nearest(named("#804000")).value
     == :rgb(Mix { red: 1000, green: 502, blue: 0 })
