@@ -22,6 +22,7 @@
 16. A least level never lowers a level, and raises no part but its own.
 17. Without `least`, or where every least level is 0, the report and the scenes are as if there were no such list.
 18. A plan that I name is never ignored or overwritten.
+19. No slot of a wheel is nearer than the chosen one, and none that's as near is brighter.
 
 ## Other rules
 - A blackout sets every level to 0, and that carries forward. Colors, aims and effects carry through it.
@@ -36,7 +37,8 @@
 - Unless it's pinned, a festival lamp isn't used for a part if it would lose as much as having no lamp, even if it's then spare.
 - With `--fill N`, each spare doubles the part for which it costs least, if that's at most N, among the parts that have a stand-in and aren't pinned. A tie goes to the first in the show. The cost is the points that it would lose over the show, as the matching counts them at full worth, divided by the part's summed brightness. It's rounded to the nearest hundredth, and half a hundredth goes up.
 - Lamps' places are scaled to the stage, but spots aren't, since the band stands the same way on any stage.
-- A dark preset, such as #400000, is played as its full hue at a lower level, and black is off. A festival's gels and slots count for their hue alone.
+- A dark preset, such as #400000, is played as its full hue at a lower level, and black is off. For the dimmer and the points, a festival's gels and slots count for their hue alone.
+- Of a wheel's slots that are equally near, as the points count it, the brightest is used, and then the first listed. That goes for a dark preset too, and for the white of a spare or a barred lamp.
 - While a part's color is black, its stand-in keeps the color values that it had in the cue before, whether it mixes or has a wheel. In the first cue, it has those for white.
 - A lamp that mixes with fewer than eight bits gets a mix at full strength that no mix a step away beats. From seven steps up, a mix that's more steps away can be nearer, in our trials by a thousandth of Oklab's unit.
 - A lamp that's lit gets a dimmer value of at least 1, so one that only switches is fully on.

@@ -136,7 +136,7 @@ That least levels of 0 leave the whole report and the scenes unchanged is only t
 - While a part is black, its stand-in keeps the color values of the cue before, or those for white in the first cue.
 - A head takes the shortest move to a new spot, unless that leaves a lit effect there under 75%. Then it takes the pose that it would take from the middle of its travel, if that keeps more of the effect and is no farther off the spot. "Farther" ignores the first 2°, and a difference of up to a tenth of a degree. A spot that's just where the head hangs leaves it as it is.
 - On a moving lamp, an effect is sent with its own `shape` and period. Its pan and its tilt are each narrowed only where they reach the end of their travel, so a circle can be flattened, even to a line.
-- No slot of a wheel is nearer in hue to the band's color than the chosen one, though one may be brighter. A lamp that mixes with eight bits or more shows the very hue. On a coarser one, no mix at full strength that's one step away is nearer.
+- No slot of a wheel is nearer in hue to the band's color than the chosen one, and none that's as near is brighter, going by the strongest of its red, green and blue. That the first listed wins if they still tie is only tested. A lamp that mixes with eight bits or more shows the very hue. On a coarser one, no mix at full strength that's one step away is nearer.
 
 These rules, and those for the report, rest on measures that are only tested: a color's hue, how near two hues are, how far a head is off its spot, and what percent of an effect it keeps. Of that percent, it's proved only that a swing of under three quarters of its degrees always counts as under 75%. A slightly wider one can count too, since the percent is taken in the head's whole steps.
 

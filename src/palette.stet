@@ -64,7 +64,8 @@ pub fn Palette.nearest(self, wanted: Rgb) -> Substitute {
   match self {
     :rgb(top) => mix_nearest(wanted.at_full(), top)
     :wheel(slots) => {
-      slot = slots.min_by(slot => difference(slot.color, wanted)) else panic("a wheel has a slot")
+      slot = slots.min_by(slot => (difference(slot.color, wanted), -Int(slot.color.peak())))
+        else panic("a wheel has a slot")
       Substitute { value: :wheel(slot.value), shown: slot.color }
     }
     :gel(filter) => Substitute { value: :gel, shown: filter }

@@ -1,6 +1,6 @@
 import ./color { Rgb }
 import ./head { Axis, Mount }
-import ./palette { Mix }
+import ./palette { Mix, Slot }
 import ./samples { Kind, Place, Tint, dark, drums, mover, on_truss, par, plain_head, red, swirl }
 import ./show { Effect, Preset, Spot }
 import ./stage { Point, degrees_off }
@@ -57,6 +57,12 @@ test "a spare lamp is dark, white and at rest" {
     color: :rgb(Mix { red: 255, green: 255, blue: 255 }),
     head: HeadValues { pan: 270, tilt: 135, effect: none },
   }
+}
+
+test "a spare wheel rests on white, though a gray is listed first" {
+  gray = Slot { value: 0, color: Rgb { red: 32, green: 32, blue: 32 } }
+  lamp = Lamp { ..par("P", 0), color: :wheel([gray, Slot { value: 1, color: color.white }]) }
+  expect parked(lamp).color == :wheel(1)
 }
 
 // Where a spot is, from a lamp in the middle of the truss.
