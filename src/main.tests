@@ -1066,6 +1066,79 @@ test "blue and white aren't played through a wheel's navy and gray" with scenari
   })
 }
 
+// The shows and rigs for ties are on a stage that's 10 m each way, with their lamps 5 m up.
+const cube_stage = `"stage": {"width": 1000, "depth": 1000, "height": 1000}`
+const mid_stage = `{"x": 0, "y": 300, "z": 100}`
+
+fn hung(name: Str, x: Int, y: Int) -> Text {
+  "\"name\": \"{name}\", \"at\": \{\"x\": {x}, \"y\": {y}, \"z\": 500}"
+}
+
+// Each cue lists the levels of all the parts, and gives them the other settings too.
+fn write_cube_show(parts: [(Str, Int, Int)], levels: [List<Int>], settings: Str = "") {
+  lamps = parts.map(((name, x, y)) => "\{{hung(name, x, y)}, \"aim\": \"singer\"}").join(",")
+  cues = List
+    .filled_by(levels.size, cue => {
+      changes = List.filled_by(parts.size, at => {
+        "\{\"lamps\": [\"{parts[at].0}\"], \"level\": {levels[cue][at]}{settings}}"
+      })
+
+      "\{\"number\": \"{cue + 1}\", \"changes\": [{changes.join(",")}]}"
+    })
+    .join(",")
+
+  presets = `"colors": {"teal": "#00c8b4"}, `
+    + `"effects": {"swirl": {"shape": "circle", "pan": 10, "tilt": 10, "period_ms": 2000}}, `
+    + "\"spots\": \{\"singer\": {mid_stage}}"
+  write_file("show", "\{{cube_stage}, {presets}, \"lamps\": [{lamps}], \"cues\": [{cues}]}")
+}
+
+fn cube_par(name: Str, x: Int, y: Int, dimmer: Int) -> Text {
+  abilities = "\"dimmer\": {dimmer}, " + `"color": {"rgb": 255}`
+  "\{{hung(name, x, y)}, {abilities}, \"beam\": \{\"fixed\": {mid_stage}}}"
+}
+
+fn write_cube_rig(lamps: [Text]) {
+  write_file("festival", "\{{cube_stage}, \"lamps\": [{lamps.join(",")}]}")
+}
+
+test "one missing lamp at 80 ties with two at 40, so the earlier cue is first" with scenarios {
+  with_tool(() => {
+    write_cube_show([("A", 0, 0), ("B", 0, 0)], [[80, 0], [40, 40]], `, "color": "teal"`)
+    write_cube_rig([])
+    expect run_command("{command} --top 1").stdout.ends_with("""
+      Cues that lost the most
+        1. Cue 1 lost 63 points
+           63  A  no stand-in
+        Not shown: 1 cue that lost something.
+
+      """)
+  })
+}
+
+test "of two lamps that lose as much in different ways, the first is named at every level"
+    with scenarios {
+  head = `"moving": {"pan": {"degrees": 540, "max": 65535}, "tilt": {"degrees": 270, "max": 65535}}`
+  with_tool(() => {
+    write_cube_show([("Key", 0, 0)], [[100], [90], [60]], `, "color": "teal", "effect": "swirl"`)
+    write_cube_rig([
+      cube_par("Mover", 500, 300, 65_535).replace("\"fixed\": {mid_stage}", head),
+      cube_par("Par", 200, 0, 65_535),
+    ])
+    write_file("plan", `{"pins": [{"part": "Key", "on": ["Mover", "Par"]}]}`)
+    expect run_command(planned).stdout.ends_with("""
+      Cues that lost the most
+        1. Cue 1 lost 27 points
+           27  Key on Mover  58% of the stage out of place
+        2. Cue 2 lost 24 points
+           24  Key on Mover  58% of the stage out of place
+        3. Cue 3 lost 16 points
+           16  Key on Mover  58% of the stage out of place
+
+      """)
+  })
+}
+
 test "neither input can be overwritten" with scenarios {
   with_tool(() => {
     expect run_command("show festival -o ./show") == refusal(2, "--out would overwrite show")
