@@ -1,7 +1,11 @@
 import ./color { Rgb }
 import ./plan { Pin, Plan }
-import ./samples { Kind, Offer, Request, band_lamp, blue, club, cue, par, plan_of, solo, white }
+import ./rig { Lamp }
+import ./samples {
+  Kind, Offer, Request, band_lamp, blue, club, cue, mover, par, plan_of, solo, swirl, white,
+}
 import ./show { Change, Look, Preset }
+import ./stage { Point, Stage }
 import ./tally
 
 test "cues are ranked by their lamps' losses, ties keep their order, and whole cues are left out" {
@@ -120,4 +124,59 @@ test "of the lamps that tie for the worst, the first in the rig is named" {
   on: List<Size> = each([0, 1, 2], [1, 2, 0], [2, 1, 0])
   done = transfer.transfer(show, rig, Plan { pins: [Pin { band_lamp: 0, on }] })
   expect rank(show, rig, done)[0].lamps.map(lamp => lamp.player) == [1]
+}
+
+type Tenths = Int where 0 <= it <= 4
+type Peak = u8 where it > 0
+type LitLevel = Int where 1 <= it <= 100
+
+fn green(peak: Peak) -> Preset {
+  Preset { name: "green", rgb: Rgb { red: 0, green: peak, blue: 0 } }
+}
+
+test "cues that lose as much keep their order, however it's shared among their lamps" (
+  levels: List<[Tenths; 4]>,
+  peak: Peak,
+) {
+  cues = levels.map(tenths => {
+    cue(
+      0,
+      List.filled_by(4, lamp => (lamp, Change { level: 10 * tenths[lamp], color: green(peak) })),
+    )
+  })
+
+  show = Show { stage: club, lamps: List.filled(4, band_lamp("B", 0)), cues }
+  rig = Rig { stage: club, lamps: [] }
+  totals = levels.map(tenths => tenths.sum(level => Int(level)))
+  lit = List.filled_by(cues.size, at => at).filter(at => totals[at] > 0)
+  expect rank(show, rig, transfer.transfer(show, rig)).map(lost => lost.cue)
+    == lit.sorted_by(at => (-totals[at], at))
+}
+
+// Each of these loses 34 points on a swirl: for its place, and 30 of them if it can't move.
+table Equivalent | x: i32 | y: i32 | moves: Bool {
+  wide_mover     | 500    | 700    | true
+  deep_mover     | -300   | -100   | true
+  wide_par       | 200    | 400    | false
+  deep_par       | 0      | 200    | false
+}
+
+fn Equivalent.lamp(self) -> Lamp {
+  lamp = if @moves { mover("M", 0) } else { par("P", 0) }
+  Lamp { ..lamp, at: Point { x: @x, y: @y, z: 400 }, color: :rgb(255) }
+}
+
+test "lamps and parts that lose as much keep their order, however it's shared among causes" (
+  kinds: [Equivalent; 6],
+  level: LitLevel,
+  peak: Peak,
+) {
+  stage = Stage { width: 1000, depth: 1000, height: 1000 }
+  change = Change { level, color: green(peak), effect: :start(swirl) }
+  cues = [cue(1, List.filled_by(3, part => (part, change)))]
+  show = Show { stage, lamps: List.filled(3, band_lamp("B", 0)), cues }
+  rig = Rig { stage, lamps: kinds.map(kind => kind.lamp()) }
+  pins = List.filled_by(3, part => Pin { band_lamp: part, on: [part + 3, part] })
+  ranked = rank(show, rig, transfer.transfer(show, rig, Plan { pins }))
+  expect ranked[0].lamps.map(lamp => lamp.player) == [0, 1, 2]
 }
