@@ -23,6 +23,7 @@
 17. Without `least`, or where every least level is 0, the report and the scenes are as if there were no such list.
 18. A plan that I name is never ignored or overwritten.
 19. No slot of a wheel is nearer than the chosen one, and none that's as near is brighter.
+20. Equal losses count as equal, whatever the order of my cues, wherever the lamps stand, and however the loss is shared among lamps or causes.
 
 ## Other rules
 - A blackout sets every level to 0, and that carries forward. Colors, aims and effects carry through it.
@@ -54,6 +55,6 @@
 - Unknown fields, unknown names and repeated names are refused, and then nothing is saved.
 - A plan is refused too if it pins a part twice, names a festival lamp twice anywhere, or has a pin without `part` or `on`. So is one that gives a part two least levels, even equal ones, or has a least level without `part` or `level`, or one that isn't a whole number from 0 to 100.
 - `"effect": null` in a change is refused too, since only `"off"` stops an effect. Any other `null` in a change is read as left out.
-- In each cue, a part loses the points of just the lamp that plays it worst there. Each loss is counted to a millionth of a point, and a tie goes to the first in the rig, whether that's the stand-in or a double.
+- In each cue, a part loses the points of just the lamp that plays it worst there. A tie goes to the first in the rig, whether that's the stand-in or a double.
 - Doubles, spares, barred lamps and the lines about effects are listed in the rig's order.
-- Cues that tie exactly are ranked in the show's order, and a cue that lost nothing isn't ranked.
+- A cue that lost nothing isn't ranked.

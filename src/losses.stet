@@ -2,6 +2,7 @@
 import ./channel
 import ./color { Rgb }
 import ./playing { Values }
+import ./points { Points, margin, one_point }
 import ./rig { Lamp }
 import ./scoring
 import ./show { Look }
@@ -16,28 +17,27 @@ pub type Cause =
   | effect_lost
   | effect_narrowed(percent_kept: Int)
 
-// In millionths, so that the faint lamps of a large rig add up to what they really lost. A pinned
-// lamp can be any number of stages out of place, so its points needn't fit in an Int.
-pub type Points = i128
-
-pub const one_point: Points = 1_000_000
-
 pub data Loss { cause: Cause, points: Points }
 
 // A loss of less than half a point is too small to see, and isn't counted.
 fn noticed(points: F64) -> Points {
-  if points < 0.5 { 0 } else { wide_whole(points * 1e6) }
+  claim result == 0 or result > one_point / 2 - margin
+
+  if points < 0.5 { 0 } else { wide_whole(points * F64(one_point)) }
 }
 
 fn at_brightness(full_points: F64, look: Look) -> Points {
-  (noticed(full_points) * look.brightness() + show.full_brightness - 1) / show.full_brightness
+  claim result == 0 or result >= margin
+
+  noticed(full_points).mul_div(look.brightness(), show.full_brightness, :ceiling)
+    else panic("a share is no more than the whole")
 }
 
 fn whole(number: F64) -> Int { number.round().to_int() else panic("it's a small number") }
 
 // A float only converts to an Int, so this takes it in two halves.
 fn wide_whole(number: F64) -> i128 {
-  split = 1 << 48
+  split = 1 << 52
   high = (number / F64(split)).floor()
   i128(whole(high)) * split + whole(number - high * F64(split))
 }
@@ -45,7 +45,7 @@ fn wide_whole(number: F64) -> i128 {
 // The losses of a lamp that has no stand-in.
 pub fn without_stand_in(look: Look) -> List<Loss> {
   claim result.is_empty() == (look.brightness() == 0)
-  claim every loss in result { loss.cause is :missing and loss.points > 0 }
+  claim every loss in result { loss.cause is :missing and loss.points >= margin }
 
   if look.brightness() == 0 { return [] }
   [Loss { cause: :missing, points: at_brightness(scoring.missing_lamp, look) }]
@@ -54,7 +54,7 @@ pub fn without_stand_in(look: Look) -> List<Loss> {
 // Compares the look with what a stand-in or a double does when it's sent `values`.
 pub fn with_stand_in(look: Look, lamp: Lamp, values: Values, displacement: F64) -> List<Loss> {
   claim if look.brightness() == 0 { result.is_empty() }
-  claim every loss in result { loss.points > 0 }
+  claim every loss in result { loss.points >= margin }
 
   // However faint the lamp is, an effect that it can't run counts.
   claim if look.brightness() > 0 and look.effect is not none and lamp.beam is :fixed(_) {

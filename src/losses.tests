@@ -16,21 +16,25 @@ test "a lamp that can do it all loses nothing" (level: show.Percent, x: i16) {
 
 test "a missing lamp costs its level" {
   expect without_stand_in(Look { ..lit, level: 40 })
-    == [Loss { cause: :missing, points: 40_000_000 }]
+    == [Loss { cause: :missing, points: 40 * one_point }]
   expect without_stand_in(dark) == []
 }
 
 test "a fixed lamp with a gel loses the effect, the aim and the color" {
   look = Look { level: 100, color: blue, spot: drums, effect: swirl }
   expect losses_on(par("P", 0), look, 0.3) == [
-    Loss { cause: :effect_lost, points: 30_000_000 },
-    Loss { cause: :off_spot(45), points: 43_000_000 },
-    Loss { cause: :wrong_color(white.rgb), points: 31_550_000 },
-    Loss { cause: :displaced(30), points: 9_000_000 },
+    Loss { cause: :effect_lost, points: 30 * one_point },
+    Loss { cause: :off_spot(45), points: 43 * one_point },
+    Loss { cause: :wrong_color(white.rgb), points: 31_550 * one_point / 1000 },
+    Loss { cause: :displaced(30), points: 9 * one_point },
   ]
 
-  expect losses_on(par("P", 0), Look { ..look, level: 50 }, 0.3).map(loss => loss.points)
-    == [15_000_000, 21_500_000, 15_775_000, 4_500_000]
+  expect losses_on(par("P", 0), Look { ..look, level: 50 }, 0.3).map(loss => loss.points) == [
+    15 * one_point,
+    21_500 * one_point / 1000,
+    15_775 * one_point / 1000,
+    4_500 * one_point / 1000,
+  ]
 
   expect losses_on(par("P", 0), Look { ..look, level: 0 }, 0.3) == []
 }
@@ -42,14 +46,14 @@ test "a head with little travel narrows an effect or falls short of a spot" {
   })
 
   expect losses_on(tilting[0], Look { ..lit, effect: swirl })
-    == [Loss { cause: :effect_narrowed(50), points: 15_000_000 }]
+    == [Loss { cause: :effect_narrowed(50), points: 15 * one_point }]
 
-  expect losses_on(tilting[1], lit) == [Loss { cause: :off_spot(15), points: 13_000_000 }]
+  expect losses_on(tilting[1], lit) == [Loss { cause: :off_spot(15), points: 13 * one_point }]
 }
 
 test "a lamp that only switches is too bright for a low level" {
   expect losses_on(Lamp { ..par("P", 0), dimmer: 1 }, Look { ..lit, level: 60 })
-    == [Loss { cause: :wrong_level(100), points: 20_000_000 }]
+    == [Loss { cause: :wrong_level(100), points: 20 * one_point }]
 }
 
 test "the farthest that two lamps can be apart is still counted" {
@@ -71,7 +75,7 @@ const at_lamp = Look { ..lit, spot: Spot { name: "ball", at: on_truss(0) } }
 
 test "a lamp doesn't light the point where it hangs" {
   lamp = each(mover("M", 0), Lamp { ..par("P", 0), beam: :fixed(drums.at) })
-  expect losses_on(lamp, at_lamp) == [Loss { cause: :off_spot(180), points: 178_000_000 }]
+  expect losses_on(lamp, at_lamp) == [Loss { cause: :off_spot(180), points: 178 * one_point }]
 }
 
 test "a spot that isn't said to be missed is out in the lamp's beam" (

@@ -1,5 +1,8 @@
 // Ranks the cues by how much they lost in the transfer.
-import ./losses { Loss, Points }
+import ./losses { Loss }
+import ./points {
+  Points, Ties, first_highest, height_is_by_ties, is_above, is_first_highest, margin, one_point,
+}
 import ./rig { Rig }
 import ./show { Show }
 import ./stage
@@ -29,7 +32,7 @@ fn losses_of(
   cue: Int,
 ) -> List<Loss> {
   claim if is_harmed(rig, done, band_lamp, player, cue) { result.size > 0 }
-  claim every loss in result { loss.points > 0 }
+  claim every loss in result { loss.points >= margin }
 
   look = done.tracks[band_lamp][cue]
   at = player else return losses.without_stand_in(look)
@@ -46,19 +49,31 @@ spec fn is_player(done: Transfer, band_lamp: Int, player: Int?) -> Bool {
   }
 }
 
-// Whether the other lamp loses fewer points in this cue, or as many and isn't earlier in the rig.
-spec fn LampLoss.outdoes(self, show: Show, rig: Rig, done: Transfer, other: Int, cue: Int) -> Bool {
-  points = losses_of(show, rig, done, @band_lamp, other, cue).sum(loss => loss.points)
-  points < @points or (points == @points and @player is some(worst) and worst <= other)
+// Whether `totals` has what the part loses in this cue on each of its lamps, in the rig's order.
+spec fn are_totals(
+  totals: [Points],
+  show: Show,
+  rig: Rig,
+  done: Transfer,
+  band_lamp: Int,
+  cue: Int,
+) -> Bool {
+  players = done.players(band_lamp)
+  totals.size == players.size and every at, player in players {
+    totals[at] == losses_of(show, rig, done, band_lamp, player, cue).sum(loss => loss.points)
+  }
 }
 
-// Whether these are the losses on the lamp that plays the part worst in this cue.
+// Whether these are the losses on the first of the lamps that play the part worst in this cue.
 spec fn LampLoss.is_worst(self, show: Show, rig: Rig, done: Transfer, cue: Int) -> Bool {
   is_player(done, @band_lamp, @player)
     and @losses == losses_of(show, rig, done, @band_lamp, @player, cue)
-    and every other: Int {
-      if done.plays(other, @band_lamp) { @outdoes(show, rig, done, other, cue) }
-    }
+    and (@player is none or any totals: List<Points> {
+      are_totals(totals, show, rig, done, @band_lamp, cue)
+        and any at, player in done.players(@band_lamp) {
+          @player == player and is_first_highest(totals, at)
+        }
+    })
 }
 
 fn loss_on(
@@ -97,25 +112,18 @@ fn worst_loss(
     }
   }
 
-  first = players.first() else return loss_on(show, rig, done, band_lamp, none, cue)
-  var worst = loss_on(show, rig, done, band_lamp, first, cue)
-  for at in 1..players.size {
-    invariant worst.band_lamp == band_lamp
-      and worst.player is some(lamp)
-      and players[..at].has(lamp)
-    invariant worst.points == worst.losses.sum(loss => loss.points)
-    invariant every tried in players[..at] { worst.outdoes(show, rig, done, tried, cue) }
-    invariant every tried in players[..at] {
-      worst.losses.size > 0
-        or (losses_of(show, rig, done, band_lamp, tried, cue).is_empty()
-          and not is_harmed(rig, done, band_lamp, tried, cue))
-    }
+  if players.is_empty() { return loss_on(show, rig, done, band_lamp, none, cue) }
+  on_each = players.map(player => loss_on(show, rig, done, band_lamp, player, cue))
+  totals = on_each.map(lamp => lamp.points)
+  prove are_totals(totals, show, rig, done, band_lamp, cue)
 
-    other = loss_on(show, rig, done, band_lamp, players[at], cue)
-    if other.points > worst.points { worst = other }
+  // Any loss is too large to tie with none.
+  prove every lamp in on_each {
+    if lamp.losses.is_empty() { lamp.points == 0 } else { lamp.points >= margin }
   }
 
-  worst
+  prove points.is_top_of_tie(totals, 0)
+  on_each[first_highest(totals)]
 }
 
 // The lamps that lost something in this cue, the worst first. `casts` has each one's players.
@@ -161,7 +169,9 @@ fn lamp_losses(
     if not worst.losses.is_empty() { lamps.push(worst) }
   }
 
-  lamps.sort_by(lamp => -lamp.points)
+  ties = Ties.among(lamps.map(lamp => lamp.points))
+  lamps.sort_by(lamp => -ties.height(lamp.points))
+  proof height_is_by_ties(ties, lamps.map(lamp => lamp.points))
   lamps
 }
 
@@ -172,7 +182,7 @@ spec fn adds_up(lamps: [LampLoss]) -> Bool {
   })
     and every later in 0..lamps.size {
       every earlier in 0..later {
-        lamps[earlier].points >= lamps[later].points
+        not is_above(lamps.map(lamp => lamp.points), lamps[later].points, lamps[earlier].points)
           and lamps[earlier].band_lamp != lamps[later].band_lamp
       }
     }
@@ -180,14 +190,26 @@ spec fn adds_up(lamps: [LampLoss]) -> Bool {
 
 // Returns the cues that lost something, the worst first. Cues that tie stay in the show's order.
 pub fn rank(show: Show, rig: Rig, done: Transfer) -> List<CueLoss> {
-  claim every at in 1..result.size { result[at - 1].points >= result[at].points }
+  claim every later in 0..result.size {
+    every earlier in 0..later {
+      not is_above(result.map(lost => lost.points), result[later].points, result[earlier].points)
+    }
+  }
 
   // Cues that tie are in the show's order, and no cue is there twice.
   claim every later in 0..result.size {
     every earlier in 0..later {
       result[earlier].cue != result[later].cue
-        and (result[earlier].points > result[later].points
+        and (is_above(result.map(lost => lost.points), result[earlier].points, result[later].points)
           or result[earlier].cue < result[later].cue)
+    }
+  }
+
+  // So the last digits of two totals never put the later cue first, whatever the other cues lost.
+  claim every later in 0..result.size {
+    every earlier in 0..later {
+      result[earlier].cue < result[later].cue
+        or 1_000_000 * (result[earlier].points - result[later].points) >= one_point
     }
   }
 
@@ -243,6 +265,8 @@ pub fn rank(show: Show, rig: Rig, done: Transfer) -> List<CueLoss> {
     ranked.push(CueLoss { cue, points: lamps.sum(lamp => lamp.points), lamps })
   }
 
-  ranked.sort_by(loss => -loss.points)
+  ties = Ties.among(ranked.map(lost => lost.points))
+  ranked.sort_by(lost => -ties.height(lost.points))
+  proof height_is_by_ties(ties, ranked.map(lost => lost.points))
   ranked
 }

@@ -20,20 +20,23 @@ test "cues are ranked by their lamps' losses, ties keep their order, and whole c
   show = Show { stage: club, lamps: [band_lamp("A", 0), band_lamp("B", 300)], cues }
   rig = Rig { stage: club, lamps: [par("P", 0)] }
   ranked = rank(show, rig, transfer.transfer(show, rig))
-  expect ranked.map(loss => (loss.cue, loss.points))
-    == [(2, 81_550_000), (1, 31_550_000), (3, 31_550_000)]
+  expect ranked.map(loss => (loss.cue, loss.points)) == [
+    (2, 81_550 * one_point / 1000),
+    (1, 31_550 * one_point / 1000),
+    (3, 31_550 * one_point / 1000),
+  ]
   expect ranked[0].lamps == [
     LampLoss {
       band_lamp: 1,
       player: none,
-      points: 50_000_000,
-      losses: [Loss { cause: :missing, points: 50_000_000 }],
+      points: 50 * one_point,
+      losses: [Loss { cause: :missing, points: 50 * one_point }],
     },
     LampLoss {
       band_lamp: 0,
       player: 0,
-      points: 31_550_000,
-      losses: [Loss { cause: :wrong_color(white.rgb), points: 31_550_000 }],
+      points: 31_550 * one_point / 1000,
+      losses: [Loss { cause: :wrong_color(white.rgb), points: 31_550 * one_point / 1000 }],
     },
   ]
 }
@@ -91,11 +94,11 @@ fn expect_plain_ranking(steps: [(u8, Request)], rig: Rig, plan: Plan) {
   }
 
   for lost in ranked {
-    expect (F64(Int(lost.points)) / 1e6 - points[lost.cue]).abs() < 0.0001
+    expect (F64(lost.points) / 1e12 - points[lost.cue]).abs() < 1e-9
   }
 
   for at in 1..ranked.size {
-    expect points[ranked[at - 1].cue] >= points[ranked[at].cue] - 0.001
+    expect points[ranked[at - 1].cue] >= points[ranked[at].cue] - 1e-6
   }
 }
 

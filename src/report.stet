@@ -2,9 +2,10 @@
 import printf
 import unicode
 import ./head { enough_percent }
-import ./losses { Cause, Points, one_point }
+import ./losses { Cause }
 import ./matching { Fill }
 import ./plan { Plan }
+import ./points { Points, one_point }
 import ./ranking { CueLoss, LampLoss }
 import ./rig { Rig }
 import ./show { Look, Show }
