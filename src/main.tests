@@ -1139,6 +1139,30 @@ test "of two lamps that lose as much in different ways, the first is named at ev
   })
 }
 
+test "a loss of exactly half a point is ranked" with scenarios {
+  with_tool(() => {
+    write_cube_show(
+      [("Key", 0, 0), ("Side", 100, 100)],
+      [[11, 0], [21, 0], [31, 0], [41, 0], [0, 100]],
+    )
+    write_cube_rig([cube_par("Par 1", 0, 0, 10), cube_par("Par 2", 150, 150, 100)])
+    expect run_command(command).stdout.ends_with("""
+      Cues that lost the most
+        1. Cue 1 lost <1 point
+           <1  Key  burns at 10%
+        2. Cue 2 lost <1 point
+           <1  Key  burns at 20%
+        3. Cue 3 lost <1 point
+           <1  Key  burns at 30%
+        4. Cue 4 lost <1 point
+           <1  Key  burns at 40%
+        5. Cue 5 lost <1 point
+           <1  Side  7% of the stage out of place
+
+      """)
+  })
+}
+
 test "neither input can be overwritten" with scenarios {
   with_tool(() => {
     expect run_command("show festival -o ./show") == refusal(2, "--out would overwrite show")
