@@ -1,6 +1,6 @@
 import ./head { Axis, Head, Mount }
 import ./rig { Beam }
-import ./samples { blue, dark, drums, mover, on_truss, par, plain_head, swirl, white }
+import ./samples { blue, cube, dark, drums, mover, on_truss, par, plain_head, swirl, white }
 import ./show { Spot }
 import ./stage { Point }
 
@@ -54,6 +54,25 @@ test "a head with little travel narrows an effect or falls short of a spot" {
 test "a lamp that only switches is too bright for a low level" {
   expect losses_on(Lamp { ..par("P", 0), dimmer: 1 }, Look { ..lit, level: 60 })
     == [Loss { cause: :wrong_level(100), points: 20 * one_point }]
+}
+
+type Steps = Int where 1 <= it <= 50
+
+test "a level is a loss just when the dimmer is off by 1% or more" (dimmer: Steps) {
+  lamp = Lamp { ..par("P", 0), dimmer }
+  for level in 1..=100 {
+    look = Look { ..lit, level }
+    sent = playing.play(lamp, [look])[0].dimmer
+    expect losses_on(lamp, look).is_empty() == ((100 * sent - level * dimmer).abs() < dimmer)
+  }
+}
+
+test "a place is a loss just when it costs half a point, wherever the lamps are" (x: i16, y: i16) {
+  // The first two cost exactly half a point, and the last costs 0.4998.
+  (dx, dy, dz, count) = each((50, 50, 0, 1), (30, -40, 50, 1), (70, 7, 7, 0))
+  moved = Point { x: i32(x + dx), y: i32(y + dy), z: i32(dz) }
+  apart = stage.displacement(cube, Point { x, y, z: 0 }, cube, moved)
+  expect losses_on(par("P", 0), lit, apart).size == count
 }
 
 test "the farthest that two lamps can be apart is still counted" {

@@ -2,10 +2,10 @@ import ./color { Rgb }
 import ./plan { Pin, Plan }
 import ./rig { Lamp }
 import ./samples {
-  Kind, Offer, Request, band_lamp, blue, club, cue, mover, par, plan_of, solo, swirl, white,
+  Kind, Offer, Request, band_lamp, blue, club, cube, cue, mover, par, plan_of, solo, swirl, white,
 }
 import ./show { Change, Look, Preset }
-import ./stage { Point, Stage }
+import ./stage { Point }
 import ./tally
 
 test "cues are ranked by their lamps' losses, ties keep their order, and whole cues are left out" {
@@ -62,7 +62,7 @@ fn plain_points(show: Show, rig: Rig, done: Transfer, cue: Int) -> F64 {
       if done.roles[at].band_lamp() != band_lamp { continue }
       displacement = F64(show.lamps[band_lamp].at.x - lamp.at.x).abs() / 800.0
       entries = tally.entries(looks[cue], lamp, done.scenes[cue].lamps[at], displacement)
-      on_each.push(entries.filter(entry => entry.size >= 0.5).sum(entry => entry.points))
+      on_each.push(entries.filter(entry => entry.size > 0.5 - 1e-6).sum(entry => entry.points))
     }
 
     points += on_each.max() else (100.0 * tally.share(looks[cue]))
@@ -174,11 +174,10 @@ test "lamps and parts that lose as much keep their order, however it's shared am
   level: LitLevel,
   peak: Peak,
 ) {
-  stage = Stage { width: 1000, depth: 1000, height: 1000 }
   change = Change { level, color: green(peak), effect: :start(swirl) }
   cues = [cue(1, List.filled_by(3, part => (part, change)))]
-  show = Show { stage, lamps: List.filled(3, band_lamp("B", 0)), cues }
-  rig = Rig { stage, lamps: kinds.map(kind => kind.lamp()) }
+  show = Show { stage: cube, lamps: List.filled(3, band_lamp("B", 0)), cues }
+  rig = Rig { stage: cube, lamps: kinds.map(kind => kind.lamp()) }
   pins = List.filled_by(3, part => Pin { band_lamp: part, on: [part + 3, part] })
   ranked = rank(show, rig, transfer.transfer(show, rig, Plan { pins }))
   expect ranked[0].lamps.map(lamp => lamp.player) == [0, 1, 2]

@@ -8,6 +8,7 @@ import ./show { BandLamp, Change, Cue, Effect, Heading, Look, Percent, Preset, S
 import ./stage { Name, Point, Stage }
 
 pub const club = Stage { width: 800, depth: 500, height: 400 }
+pub const cube = Stage { width: 1000, depth: 1000, height: 1000 }
 
 pub const white = Preset { name: "white", rgb: Rgb { red: 255, green: 255, blue: 255 } }
 pub const red = Preset { name: "red", rgb: Rgb { red: 255, green: 0, blue: 0 } }
