@@ -2,7 +2,7 @@
 import ./channel
 import ./color { Rgb }
 import ./playing { Values }
-import ./points { Points, margin, one_point }
+import ./points { Points, exceeds, margin, one_point }
 import ./rig { Lamp }
 import ./scoring
 import ./show { Look }
@@ -23,7 +23,8 @@ pub data Loss { cause: Cause, points: Points }
 fn noticed(points: F64) -> Points {
   claim result == 0 or result > one_point / 2 - margin
 
-  if points < 0.5 { 0 } else { wide_whole(points * F64(one_point)) }
+  counted = wide_whole(points * F64(one_point))
+  if exceeds(one_point / 2, counted) { 0 } else { counted }
 }
 
 fn at_brightness(full_points: F64, look: Look) -> Points {
