@@ -1163,6 +1163,42 @@ test "a loss of exactly half a point is ranked" with scenarios {
   })
 }
 
+const unused_par = """
+  Stand-ins
+    Key      has no stand-in
+    (spare)  Par stays dark
+
+  Moving effects on fixed lamps
+    None.
+
+  Cues that lost the most
+
+  """
+
+test "a lamp that only switches stays dark if it loses as much as having none" with scenarios {
+  with_tool(() => {
+    write_cube_show([("Key", 0, 0)], [[30], [80], [10], [20], [40], [20]])
+    write_cube_rig([cube_par("Par", 0, 0, 1)])
+    var expected: Text = unused_par
+    for at, (cue, points) in [(2, 80), (5, 40), (1, 30), (4, 20), (6, 20), (3, 10)] {
+      expected += "  {at + 1}. Cue {cue} lost {points} points\n     {points}  Key  no stand-in\n"
+    }
+
+    expect run_command(command) == CommandResult { stdout: expected }
+    expect saved_values().all(values => values.dimmer == 0)
+  })
+}
+
+test "a lamp that's exactly a whole stage out of place stays dark" with scenarios {
+  upstage = each(0, 100)
+  with_tool(() => {
+    write_cube_show([("Key", -300, upstage - 100)], [[100]])
+    write_cube_rig([cube_par("Par", 300, upstage + 700, 100)])
+    expect run_command(command).stdout
+      == "{unused_par}  1. Cue 1 lost 100 points\n     100  Key  no stand-in\n"
+  })
+}
+
 test "neither input can be overwritten" with scenarios {
   with_tool(() => {
     expect run_command("show festival -o ./show") == refusal(2, "--out would overwrite show")
