@@ -69,6 +69,62 @@ test "a lamp that would do more harm than good isn't used" {
   expect matched([(0, [lit])], [blinder, mover("far", 900)]) == [none, none]
 }
 
+type LowLevel = Int where 1 <= it <= 49
+
+test "a lamp that only switches is used just when it saves something" (
+  pairs: List<(LowLevel, LowLevel)>,
+) {
+  // It breaks even on any three levels that add up to 100.
+  extra = each(0, 1)
+  var levels: List<Int> = [30, 30, 40 + extra]
+  for (first, second) in pairs { levels += [Int(first), Int(second), 100 - first - second] }
+  looks = levels.map(level => Look { ..lit, level })
+  expect matched([(0, looks)], [Kind.switched.lamp(0)]).has(0) == (extra > 0)
+}
+
+test "a lamp is used just when it's under a whole stage away, wherever it is" (
+  x: i16,
+  requests: List<Request>,
+) {
+  // The lamp is out of place by 1/3, 2/3 and 2/3 of the stage, or by a centimeter less.
+  stage = Stage { width: 900, depth: 900, height: 900 }
+  nearer: i32 = each(0, 1)
+  at = Point { x: i32(x) + 300 - nearer, y: 1000, z: 1000 }
+  rig = Rig { stage, lamps: [Lamp { ..par("P", 0), at, dimmer: 25_500, color: :rgb(255) }] }
+  show = Show { stage, lamps: [band_lamp("band", x)], cues: [] }
+  looks = [lit] + requests.map(request => Look { ..request.look(), spot: lit.spot, effect: none })
+  expect choose_stand_ins(show, [looks], rig, Plan {}).has(:spare) == (nearer == 0)
+}
+
+test "the order of the cues doesn't change who plays what" (
+  levels: List<LowLevel>,
+  kinds: [Kind; 2],
+) {
+  // The three parts tie for the two lamps.
+  looks = levels.map(level => Look { ..lit, level: 2 * level })
+  parts: List<(i32, List<Look>)> = [
+    (0, looks),
+    (0, looks.reversed()),
+    (0, looks.sorted_by(look => look.level)),
+  ]
+  lamps = kinds.map(kind => kind.lamp(80))
+  expect matched(parts, lamps) == matched(parts.map(((x, part)) => (x, part.reversed())), lamps)
+}
+
+test "of two lamps that save as much, it doesn't matter how their losses are made up" (
+  level: LowLevel,
+) {
+  // Both of the second part's lamps are a third of the stage out of place, as the first's is.
+  stage = Stage { width: 900, depth: 900, height: 900 }
+  show = Show { stage, lamps: [band_lamp("far", 5000), band_lamp("band", 0)], cues: [] }
+  tracks: List<List<Look>> = [[Look { ..lit, level: 2 * level }], [Look { ..lit, level }]]
+  beside = Lamp { ..par("P", 300), dimmer: 100 }
+  askew = Lamp { ..beside, at: Point { x: 100, y: 600, z: 600 } }
+  far = Lamp { ..par("P", 5300), dimmer: 100 }
+  expect choose_stand_ins(show, tracks, Rig { stage, lamps: [far, beside, askew] }, Plan {})
+    == choose_stand_ins(show, tracks, Rig { stage, lamps: [far, askew, beside] }, Plan {})
+}
+
 test "either rig may be empty" {
   expect matched([], [mover("M", 0)]) == [none]
   expect matched([(0, [lit])], []) == []
