@@ -100,7 +100,7 @@ A lamp at full brightness loses these, and one at half brightness loses half.
 
 The ranking leaves out a loss that's too small to see: under half a point at full brightness, or under 1% of a dimmer. The rest are added and ranked with their fractions, and rounded only as they're printed.
 
-**Points that are less than a millionth apart count as equal.** So a run of totals in which each is that near to the next is one tie. Cues that tie keep the show's order, and so do the parts in a cue. Of a part's lamps that tie for the worst, the first in the rig is named.
+**Points that are less than a millionth apart count as equal.** So a run of totals in which each is that near to the next is one tie. Cues that tie keep the show's order, and so do the parts in a cue. Of a part's lamps that tie for the worst, the first in the rig is named. A loss that ties with half a point is ranked, and a lamp that ties with having none isn't used unless it's pinned.
 
 ## What's proved, and what's tested
 The proofs begin after the JSON of each file has been read, and end before the scenes are written as JSON. They say what's true of a run that finishes, and not that every run does: an index or a sum that isn't proved safe is checked as the command runs. What's said of a stand-in holds for a double too.

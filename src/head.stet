@@ -190,8 +190,8 @@ pub fn Head.percent_kept_at(self, effect: Effect, pose: Pose) -> Int {
 // once it's more than the beam's width hides, and more than the tenth of a degree that `aim` gives
 // up.
 pub fn Head.is_farther_off(self, target: Direction, pose: Pose, other: Pose) -> Bool {
-  scoring.aim(degrees_off(@beam(pose), target))
-    > scoring.aim(degrees_off(@beam(other), target)) + 0.1
+  scoring.noticed_miss(degrees_off(@beam(pose), target))
+    > scoring.noticed_miss(degrees_off(@beam(other), target)) + 0.1
 }
 
 // Whether the effect is wide enough in this pose, or else isn't narrow just because of where the

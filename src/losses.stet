@@ -20,14 +20,11 @@ pub type Cause =
 pub data Loss { cause: Cause, points: Points }
 
 // A loss of less than half a point is too small to see, and isn't counted.
-fn noticed(points: F64) -> Points {
-  claim result == 0 or result > one_point / 2 - margin
-
-  counted = wide_whole(points * F64(one_point))
-  if exceeds(one_point / 2, counted) { 0 } else { counted }
+fn noticed(points: Points) -> Points {
+  if exceeds(one_point / 2, points) { 0 } else { points }
 }
 
-fn at_brightness(full_points: F64, look: Look) -> Points {
+fn at_brightness(full_points: Points, look: Look) -> Points {
   claim result == 0 or result >= margin
 
   noticed(full_points).mul_div(look.brightness(), show.full_brightness, :ceiling)
@@ -35,13 +32,6 @@ fn at_brightness(full_points: F64, look: Look) -> Points {
 }
 
 fn whole(number: F64) -> Int { number.round().to_int() else panic("it's a small number") }
-
-// A float only converts to an Int, so this takes it in two halves.
-fn wide_whole(number: F64) -> i128 {
-  split = 1 << 52
-  high = (number / F64(split)).floor()
-  i128(whole(high)) * split + whole(number - high * F64(split))
-}
 
 // The losses of a lamp that has no stand-in.
 pub fn without_stand_in(look: Look) -> List<Loss> {
@@ -64,7 +54,7 @@ pub fn with_stand_in(look: Look, lamp: Lamp, values: Values, displacement: F64) 
 
   if look.brightness() == 0 { return [] }
 
-  var at_full = List<(Cause, F64)>()
+  var at_full = List<(Cause, Points)>()
   beam = match lamp.beam {
     :fixed(focus) => {
       if look.effect is not none { at_full.push((:effect_lost, scoring.lost_effect)) }

@@ -5,42 +5,40 @@ import ./color { Rgb }
 import ./duty { Duty }
 import ./head { Head, Pose }
 import ./plan { Plan }
+import ./points { Points, exceeds, one_point, rounded }
 import ./rig { Lamp, Rig }
 import ./scoring
-import ./show { Brightness, Effect, Look, Show }
+import ./show { Brightness, Effect, Look, Show, full_brightness }
 import ./stage { Point, degrees_off }
 
 // While the moving lamps are being won, a fixed lamp counts for only this share of its worth in a
 // part that has an effect, so that a show's one big sweep still earns it a moving lamp.
 const fixed_lamp_discount = 0.7
 
-// Added to a cost in hundredths, so that an exact half goes up however the floats have rounded it.
-const float_error = 1e-7
-
 // The most that a spare may cost, if it's to double a part.
 pub type Fill = Int where 0 <= it <= 99
 
 // What the show asks of one of the band's lamps. An ability that no lit cue uses isn't needed.
-// Each weight is a number of cues, in which a cue at half brightness counts as half.
+// Each weight is a brightness, summed over the cues. It's whole, so their order can't matter.
 type Needs {
-  weight: F64 = 0.0,
-  color_weights: Map<Rgb, F64> = Map(),
-  spot_weights: Map<Point, F64> = Map(),
+  weight: Int = 0,
+  color_weights: Map<Rgb, Int> = Map(),
+  spot_weights: Map<Point, Int> = Map(),
   cues_by_brightness: Map<Brightness, Int> = Map(),
-  effect_weights: Map<(Point, Effect), F64> = Map(),  // By the spot that it runs around.
+  effect_weights: Map<(Point, Effect), Int> = Map(),  // By the spot that it runs around.
 }
 
 fn Needs.of(looks: [Look]) -> Needs {
   var needs = Needs {}
   for look in looks {
-    if look.brightness() == 0 { continue }
-    weight = scoring.share(look.brightness())
+    weight = look.brightness()
+    if weight == 0 { continue }
     needs.weight += weight
-    needs.color_weights.get_or_insert(look.color.rgb, 0.0) += weight
-    needs.spot_weights.get_or_insert(look.spot.at, 0.0) += weight
+    needs.color_weights.get_or_insert(look.color.rgb, 0) += weight
+    needs.spot_weights.get_or_insert(look.spot.at, 0) += weight
     needs.cues_by_brightness.increment(look.brightness())
     if look.effect is some(effect) {
-      needs.effect_weights.get_or_insert((look.spot.at, effect), 0.0) += weight
+      needs.effect_weights.get_or_insert((look.spot.at, effect), 0) += weight
     }
   }
 
@@ -52,8 +50,8 @@ fn Needs.has_effect(self) -> Bool { not @effect_weights.is_empty() }
 // A festival lamp. The band's lamps share their colors and spots, so each is only scored once.
 type Candidate {
   lamp: read Lamp,
-  color_points: Map<Rgb, F64> = Map(),
-  spot_points: Map<Point, F64> = Map(),
+  color_points: Map<Rgb, Points> = Map(),
+  spot_points: Map<Point, Points> = Map(),
   poses: Map<Point, Pose> = Map(),
 }
 
@@ -63,7 +61,7 @@ fn Candidate.pose(edit self, head: Head, spot: Point) -> Pose {
   @poses.get_or_insert_by(spot, () => head.aim(target, head.home()))
 }
 
-fn Candidate.aim_points(edit self, spot: Point) -> F64 {
+fn Candidate.aim_points(edit self, spot: Point) -> Points {
   if @spot_points.get(spot) is some(points) { return points }
 
   lamp = @lamp
@@ -77,40 +75,49 @@ fn Candidate.aim_points(edit self, spot: Point) -> F64 {
   points
 }
 
-fn Candidate.effect_points(edit self, spot: Point, effect: Effect) -> F64 {
+fn Candidate.effect_points(edit self, spot: Point, effect: Effect) -> Points {
   :moving(head) = @lamp.beam else return scoring.lost_effect
   scoring.narrowed_effect(head.percent_kept_at(effect, @pose(head, spot)))
 }
 
 // The points that the part loses on this lamp over the whole show.
-fn Candidate.points_lost(edit self, needs: Needs, displacement: F64) -> F64 {
+fn Candidate.points_lost(edit self, needs: Needs, place_points: Points) -> Points {
   lamp = @lamp
-  var lost = needs.weight * scoring.position(displacement)
+  var weighted = needs.weight * place_points
   for rgb, weight in needs.color_weights {
-    lost += weight
+    weighted += weight
       * @color_points.get_or_insert_by(rgb, () => scoring.hue(rgb, lamp.color.nearest(rgb).shown))
   }
 
-  for spot, weight in needs.spot_weights { lost += weight * @aim_points(spot) }
+  for spot, weight in needs.spot_weights { weighted += weight * @aim_points(spot) }
   for (spot, effect), weight in needs.effect_weights {
-    lost += weight * @effect_points(spot, effect)
+    weighted += weight * @effect_points(spot, effect)
   }
 
+  var lost = weighted / full_brightness
   for brightness, cues in needs.cues_by_brightness {
-    lost += F64(cues) * scoring.level(brightness, lamp.dimmer)
+    lost += cues * scoring.level(brightness, lamp.dimmer)
   }
 
   lost
 }
 
-// The points that it saves over the whole show to use this lamp, rather than none.
-fn Candidate.worth(edit self, needs: Needs, displacement: F64) -> F64 {
-  needs.weight * scoring.missing_lamp - @points_lost(needs, displacement)
+// The points that it saves over the whole show to use this lamp, or 0 if it's no better than none.
+fn Candidate.worth(edit self, needs: Needs, displacement: F64) -> Points {
+  // A lamp may be so far away that its points for a long show wouldn't fit.
+  place_points = scoring.position(displacement)
+  if exceeds(place_points, scoring.missing_lamp) { return 0 }
+
+  without = needs.weight * scoring.missing_lamp / full_brightness
+  lost = @points_lost(needs, place_points)
+  if exceeds(without, lost) { without - lost } else { 0 }
 }
 
-// The points that a lit part loses for each cue at full brightness, in whole hundredths.
-fn Candidate.cost(edit self, needs: Needs, displacement: F64) -> F64 {
-  (100.0 * @points_lost(needs, displacement) / needs.weight + float_error).round()
+// The points that a lit part loses for each cue at full brightness, in whole hundredths. A lamp
+// that's no better than none costs 100 points, which no `Fill` allows.
+fn Candidate.cost(edit self, needs: Needs, displacement: F64) -> i128 {
+  saved = @worth(needs, displacement) * full_brightness / needs.weight
+  rounded(scoring.missing_lamp - saved, one_point / 100)
 }
 
 // Whether no position is in the list twice.
@@ -241,7 +248,7 @@ pub fn choose_stand_ins(show: Show, tracks: [List<Look>], rig: Rig, plan: Plan) 
     var candidate = Candidate { lamp }
     List.filled_by(open_parts.size, column => {
       place = show.lamps[open_parts[column]].at
-      candidate.worth(needs[column], stage.displacement(show.stage, place, rig.stage, lamp.at))
+      F64(candidate.worth(needs[column], stage.displacement(show.stage, place, rig.stage, lamp.at)))
     })
   })
 
@@ -298,6 +305,6 @@ pub fn add_doubles(
     })
 
     cheapest = costs.find_min_by(cost => cost) else continue
-    if costs[cheapest] <= F64(100 * fill) { duties[at] = :double(parts[cheapest]) }
+    if costs[cheapest] <= 100 * fill { duties[at] = :double(parts[cheapest]) }
   }
 }

@@ -195,8 +195,11 @@ test "a lamp's worth is what it saves cue by cue, whichever parts it was tried f
   for (distance, requests) in parts {
     looks = requests.map(request => request.look())
     displacement = F64(distance).abs() / 100.0
-    worth = candidate.worth(Needs.of(looks), displacement)
-    expect (worth - plain_worth(looks, lamp, displacement)).abs() < 1e-6
+    saved = plain_worth(looks, lamp, displacement)
+    worth = F64(candidate.worth(Needs.of(looks), displacement)) / 1e12
+    lost = F64(candidate.points_lost(Needs.of(looks), scoring.position(displacement))) / 1e12
+    expect (worth - max(saved, 0.0)).abs() < 1e-6
+    expect (100.0 * looks.sum(tally.share) - lost - saved).abs() < 1e-6
   }
 }
 

@@ -12,6 +12,9 @@ pub const margin: Points = one_point / 1_000_000
 // Use this in place of `>`, since equal losses can differ in their last digits.
 pub fn exceeds(amount: Points, other: Points) -> Bool { amount - other >= margin }
 
+// The nearest whole number of units. An amount that ties with a half goes up.
+pub fn rounded(amount: Points, unit: Points) -> i128 { (amount + unit / 2 + margin - 1) / unit }
+
 // Whether the first amount is higher, but by less than a millionth of a point.
 pub spec fn is_just_over(amount: Int, other: Int) -> Bool {
   0 < 1_000_000 * (amount - other) < one_point

@@ -3,29 +3,41 @@
 import ./channel { Top }
 import ./color { Rgb }
 import ./dimming { dimmer_value }
+import ./points { Points, one_point }
 import ./show { Brightness, full_brightness }
 
-pub const missing_lamp = 100.0
-pub const lost_effect = 30.0
+pub const missing_lamp: Points = 100 * one_point
+pub const lost_effect: Points = 30 * one_point
 
 // A beam is wide enough to hide this many degrees, which also covers the steps of an 8-bit head.
 const unnoticed_miss = 2.0
 
 // It's squared so that a row of lamps that has to shift keeps its order. Two short moves then cost
 // less than a long one past a neighbor.
-pub fn position(displacement: F64) -> F64 { missing_lamp * displacement * displacement }
+pub fn position(displacement: F64) -> Points {
+  wide_whole(F64(missing_lamp) * displacement * displacement)
+}
 
-pub fn hue(wanted: Rgb, shown: Rgb) -> F64 { F64(color.difference(wanted, shown)) / 20.0 }
+fn whole(number: F64) -> Int { number.round().to_int() else panic("it's a small number") }
 
-pub fn aim(miss_degrees: F64) -> F64 { max(miss_degrees - unnoticed_miss, 0.0) }
+// A float only converts to an Int, so this takes it in two halves.
+fn wide_whole(number: F64) -> i128 {
+  split = 1 << 52
+  high = (number / F64(split)).floor()
+  i128(whole(high)) * split + whole(number - high * F64(split))
+}
 
-pub fn narrowed_effect(percent_kept: Int) -> F64 { lost_effect * F64(100 - percent_kept) / 100.0 }
+pub fn hue(wanted: Rgb, shown: Rgb) -> Points { color.difference(wanted, shown) * (one_point / 20) }
+
+pub fn noticed_miss(miss_degrees: F64) -> F64 { max(miss_degrees - unnoticed_miss, 0.0) }
+
+pub fn aim(miss_degrees: F64) -> Points { whole(noticed_miss(miss_degrees) * F64(one_point)) }
+
+pub fn narrowed_effect(percent_kept: Int) -> Points { (100 - percent_kept) * (lost_effect / 100) }
 
 // Half a point for each percent that a coarse dimmer is off. Unlike the others, this is what it
 // costs at the given brightness.
-pub fn level(brightness: Brightness, top: Top) -> F64 {
-  50.0 * (F64(dimmer_value(brightness, top)) / F64(top) - share(brightness)).abs()
+pub fn level(brightness: Brightness, top: Top) -> Points {
+  off = (dimmer_value(brightness, top) * full_brightness - brightness * top).abs()
+  (50 * Int(one_point) * off).ceil_div(top * full_brightness)
 }
-
-// A lamp at half brightness loses half as much.
-pub fn share(brightness: Brightness) -> F64 { F64(brightness) / F64(full_brightness) }
