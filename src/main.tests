@@ -1199,6 +1199,27 @@ test "a lamp that's exactly a whole stage out of place stays dark" with scenario
   })
 }
 
+test "of two pinned lamps that are equally far out of place, the first is named" with scenarios {
+  lamps = [cube_par("Askew", 30_000_012, 40_000_016, 100), cube_par("Beside", 50_000_020, 0, 100)]
+  (first, second, name) = each((0, 1, "Askew"), (1, 0, "Beside"))
+  with_tool(() => {
+    write_cube_show([("Key", 0, 0)], [[100]])
+    write_cube_rig([lamps[first], lamps[second]])
+    write_file("plan", `{"pins": [{"part": "Key", "on": ["Askew", "Beside"]}]}`)
+    expect run_command(planned).stdout
+      .ends_with("Key on {name}  5000002% of the stage out of place\n")
+  })
+}
+
+test "a lamp that's 7.5% out of place is said to be 8% out, wherever it stands" with scenarios {
+  x = each(0, 100, 200, 300)
+  with_tool(() => {
+    write_cube_show([("Key", x, 0)], [[100]])
+    write_cube_rig([cube_par("Par", x + 75, 0, 100)])
+    expect run_command(command).stdout.ends_with("Key  8% of the stage out of place\n")
+  })
+}
+
 test "neither input can be overwritten" with scenarios {
   with_tool(() => {
     expect run_command("show festival -o ./show") == refusal(2, "--out would overwrite show")
