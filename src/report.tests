@@ -1,7 +1,9 @@
 import ./color { Rgb }
+import ./plan { Pin }
 import ./rig { Lamp }
-import ./samples { band_lamp, blue, club, cue, dark, drums, mover, par, solo, swirl }
+import ./samples { band_lamp, blue, club, cube, cue, dark, drums, mover, par, solo, swirl }
 import ./show { Change, Effect, Preset }
+import ./stage { Point }
 
 fn report_on(show: Show, lamps: List<Lamp>, top: Size = 10) -> Text {
   rig = Rig { stage: club, lamps }
@@ -102,6 +104,22 @@ test "points are rounded for the report, but a loss is never shown as 0" {
     ])
     expect report.ends_with("Cue 1 lost {total}\n     {row}  Solo  no swirl\n")
   }
+}
+
+type Coordinate = i32 where -1_000_000_000 <= it <= 1_000_000_000
+type Stride = i32 where 25 <= it <= 200_000_000
+
+test "a place is reported by its distance alone" (x: Coordinate, y: Coordinate, stride: Stride) {
+  var show = Show { ..solo([Change { level: 100 }]), stage: cube }
+  show.lamps[0].at = Point { x, y, z: 400 }
+  lamp = Lamp { ..par("P", 0), at: Point { x: x + 3 * stride, y: y - 4 * stride, z: 400 } }
+  rig = Rig { stage: cube, lamps: [lamp] }
+  done = transfer.transfer(show, rig, Plan { pins: [Pin { band_lamp: 0, on: [0] }] })
+
+  // It's five strides away.
+  (lost, percent) = ((Int(stride) * stride + 200) / 400, (stride + 1) / 2)
+  expect write(show, rig, done, 1)
+    .ends_with(" {lost}  Solo  {percent}% of the stage out of place\n")
 }
 
 test "the other kinds of loss are worded too" {
