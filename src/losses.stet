@@ -6,7 +6,7 @@ import ./points { Points, exceeds, margin, one_point }
 import ./rig { Lamp }
 import ./scoring
 import ./show { Look }
-import ./stage { degrees_off }
+import ./stage { Displacement, degrees_off }
 
 pub type Cause =
   | missing
@@ -43,7 +43,12 @@ pub fn without_stand_in(look: Look) -> List<Loss> {
 }
 
 // Compares the look with what a stand-in or a double does when it's sent `values`.
-pub fn with_stand_in(look: Look, lamp: Lamp, values: Values, displacement: F64) -> List<Loss> {
+pub fn with_stand_in(
+  look: Look,
+  lamp: Lamp,
+  values: Values,
+  displacement: Displacement,
+) -> List<Loss> {
   claim if look.brightness() == 0 { result.is_empty() }
   claim every loss in result { loss.points >= margin }
 
@@ -75,7 +80,7 @@ pub fn with_stand_in(look: Look, lamp: Lamp, values: Values, displacement: F64) 
   at_full.push((:off_spot(whole(miss)), scoring.aim(miss)))
   shown = lamp.color.shown(values.color)
   at_full.push((:wrong_color(shown), scoring.hue(look.color.rgb, shown)))
-  at_full.push((:displaced(whole(displacement * 100.0)), scoring.position(displacement)))
+  at_full.push((:displaced(displacement.percent()), scoring.position(displacement)))
 
   var losses = at_full.map(((cause, points)) => Loss { cause, points: at_brightness(points, look) })
   losses.push(Loss {

@@ -1,12 +1,15 @@
 import ./head { Axis, Head, Mount }
 import ./rig { Beam }
-import ./samples { blue, cube, dark, drums, mover, on_truss, par, plain_head, swirl, white }
+import ./samples {
+  blue, cube, dark, drums, mover, on_truss, out_of_place, par, plain_head, swirl, white,
+}
 import ./show { Spot }
 import ./stage { Point }
 
 const lit = Look { ..dark, level: 100 }
+const in_place = out_of_place(0)
 
-fn losses_on(lamp: Lamp, look: Look, displacement: F64 = 0.0) -> List<Loss> {
+fn losses_on(lamp: Lamp, look: Look, displacement: Displacement = in_place) -> List<Loss> {
   with_stand_in(look, lamp, playing.play(lamp, [look])[0], displacement)
 }
 
@@ -22,21 +25,23 @@ test "a missing lamp costs its level" {
 
 test "a fixed lamp with a gel loses the effect, the aim and the color" {
   look = Look { level: 100, color: blue, spot: drums, effect: swirl }
-  expect losses_on(par("P", 0), look, 0.3) == [
+  expect losses_on(par("P", 0), look, out_of_place(30)) == [
     Loss { cause: :effect_lost, points: 30 * one_point },
     Loss { cause: :off_spot(45), points: 43 * one_point },
     Loss { cause: :wrong_color(white.rgb), points: 31_550 * one_point / 1000 },
     Loss { cause: :displaced(30), points: 9 * one_point },
   ]
 
-  expect losses_on(par("P", 0), Look { ..look, level: 50 }, 0.3).map(loss => loss.points) == [
-    15 * one_point,
-    21_500 * one_point / 1000,
-    15_775 * one_point / 1000,
-    4_500 * one_point / 1000,
-  ]
+  expect losses_on(par("P", 0), Look { ..look, level: 50 }, out_of_place(30))
+      .map(loss => loss.points)
+    == [
+      15 * one_point,
+      21_500 * one_point / 1000,
+      15_775 * one_point / 1000,
+      4_500 * one_point / 1000,
+    ]
 
-  expect losses_on(par("P", 0), Look { ..look, level: 0 }, 0.3) == []
+  expect losses_on(par("P", 0), Look { ..look, level: 0 }, out_of_place(30)) == []
 }
 
 test "a head with little travel narrows an effect or falls short of a spot" {

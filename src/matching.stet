@@ -5,11 +5,11 @@ import ./color { Rgb }
 import ./duty { Duty }
 import ./head { Head, Pose }
 import ./plan { Plan }
-import ./points { Points, exceeds, one_point, rounded }
+import ./points { Points, even_out, exceeds, one_point, rounded }
 import ./rig { Lamp, Rig }
 import ./scoring
 import ./show { Brightness, Effect, Look, Show, full_brightness }
-import ./stage { Point, degrees_off }
+import ./stage { Displacement, Point, degrees_off }
 
 // While the moving lamps are being won, a fixed lamp counts for only this share of its worth in a
 // part that has an effect, so that a show's one big sweep still earns it a moving lamp.
@@ -103,7 +103,7 @@ fn Candidate.points_lost(edit self, needs: Needs, place_points: Points) -> Point
 }
 
 // The points that it saves over the whole show to use this lamp, or 0 if it's no better than none.
-fn Candidate.worth(edit self, needs: Needs, displacement: F64) -> Points {
+fn Candidate.worth(edit self, needs: Needs, displacement: Displacement) -> Points {
   // A lamp may be so far away that its points for a long show wouldn't fit.
   place_points = scoring.position(displacement)
   if exceeds(place_points, scoring.missing_lamp) { return 0 }
@@ -115,7 +115,7 @@ fn Candidate.worth(edit self, needs: Needs, displacement: F64) -> Points {
 
 // The points that a lit part loses for each cue at full brightness, in whole hundredths. A lamp
 // that's no better than none costs 100 points, which no `Fill` allows.
-fn Candidate.cost(edit self, needs: Needs, displacement: F64) -> i128 {
+fn Candidate.cost(edit self, needs: Needs, displacement: Displacement) -> i128 {
   saved = @worth(needs, displacement) * full_brightness / needs.weight
   rounded(scoring.missing_lamp - saved, one_point / 100)
 }
@@ -244,15 +244,16 @@ pub fn choose_stand_ins(show: Show, tracks: [List<Look>], rig: Rig, plan: Plan) 
 
   lamps = open_lamps.map(at => rig.lamps[at])
   needs = open_parts.map(part => Needs.of(tracks[part]))
-  worths = lamps.map(lamp => {
+  var savings = lamps.map(lamp => {
     var candidate = Candidate { lamp }
     List.filled_by(open_parts.size, column => {
       place = show.lamps[open_parts[column]].at
-      F64(candidate.worth(needs[column], stage.displacement(show.stage, place, rig.stage, lamp.at)))
+      candidate.worth(needs[column], stage.displacement(show.stage, place, rig.stage, lamp.at))
     })
   })
 
-  pairs = pair_up(worths, needs, lamps)
+  even_out(edit savings)
+  pairs = pair_up(savings.map(row => row.map(saved => F64(saved))), needs, lamps)
   for row, pair in pairs {
     invariant duties.size == rig.lamps.size
     invariant every at in 0..rig.lamps.size {

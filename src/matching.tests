@@ -1,7 +1,7 @@
 import ./head { Axis, Head }
 import ./samples {
-  Kind, Offer, Request, Tint, band_lamp, blue, club, dark, drums, mover, par, plain_head, plan_of,
-  swirl,
+  Kind, Offer, Request, Tint, band_lamp, blue, club, dark, drums, mover, out_of_place, par,
+  plain_head, plan_of, swirl,
 }
 import ./stage { Stage }
 import ./playing
@@ -194,8 +194,8 @@ test "a lamp's worth is what it saves cue by cue, whichever parts it was tried f
   var candidate = Candidate { lamp }
   for (distance, requests) in parts {
     looks = requests.map(request => request.look())
-    displacement = F64(distance).abs() / 100.0
-    saved = plain_worth(looks, lamp, displacement)
+    displacement = out_of_place(distance)
+    saved = plain_worth(looks, lamp, F64(distance).abs() / 100.0)
     worth = F64(candidate.worth(Needs.of(looks), displacement)) / 1e12
     lost = F64(candidate.points_lost(Needs.of(looks), scoring.position(displacement))) / 1e12
     expect (worth - max(saved, 0.0)).abs() < 1e-6

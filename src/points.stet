@@ -90,8 +90,31 @@ pub fn first_highest(amounts: [Points]) -> Int {
   amounts.find_max_by(amount => ties.height(amount)) else panic("there's an amount")
 }
 
+// Gives all the amounts that tie one value, for code that can't compare them by the rule.
+pub fn even_out(edit rows: List<List<Points>>) {
+  var rising = rows.flat_map(row => row)
+  rising.sort()
+
+  // Few amounts have to change, so this is much quicker than finding each one's tie.
+  var lowered = Map<Points, Points>(), lowest: Points = 0
+  for at, amount in rising {
+    if at == 0 or exceeds(amount, rising[at - 1]) { lowest = amount }
+    if amount != lowest { lowered[amount] = lowest }
+  }
+
+  for edit row in rows {
+    for edit amount in row { amount = lowered.get(amount) else amount }
+  }
+}
+
 test "amounts tie if they're under a millionth apart, or are linked by others that are" {
   amounts: List<Points> = [2_999_998, 999_999, 0, 1_999_998, 999_999]
   ties = Ties.among(amounts)
   expect amounts.map(amount => ties.height(amount)) == [1, 0, 0, 0, 0]
+}
+
+test "amounts that tie are evened out, across rows" {
+  var rows: List<List<Points>> = [[2_999_998, 999_999], [0, 1_999_998]]
+  even_out(edit rows)
+  expect rows == [[2_999_998, 0], [0, 0]]
 }

@@ -5,7 +5,7 @@ import ./head { enough_percent }
 import ./losses { Cause }
 import ./matching { Fill }
 import ./plan { Plan }
-import ./points { Points, one_point }
+import ./points { Points, exceeds, one_point, rounded }
 import ./ranking { CueLoss, LampLoss }
 import ./rig { Rig }
 import ./show { Look, Show }
@@ -135,7 +135,7 @@ fn describe(cause: Cause, look: Look) -> Text {
 
 // Points are rounded only here, so a cue's lines needn't add up to its total exactly.
 fn points_text(points: Points) -> Text {
-  if points < one_point { "<1" } else { "{(points + one_point / 2) / one_point}" }
+  if exceeds(one_point, points) { "<1" } else { "{rounded(points, one_point)}" }
 }
 
 // A part that has doubles is named with the lamp whose losses these are.
@@ -162,7 +162,7 @@ fn cue_details(
     row
   })
 
-  noun = if lost.points < one_point * 3 / 2 { "point" } else { "points" }
+  noun = if rounded(lost.points, one_point) <= 1 { "point" } else { "points" }
   total = "{points_text(lost.points)} {noun}"
   title: List<Text> = ["  {rank}. Cue {heading.number}{name} lost {total}"]
   title + indented_table(rows, [:right]).map(line => "   {line}")

@@ -106,6 +106,12 @@ test "points are rounded for the report, but a loss is never shown as 0" {
   }
 }
 
+test "points that tie with a whole or a half are printed as that is" {
+  expect points_text(one_point - 1) == "1" and points_text(5 * one_point / 2 - 1) == "3"
+  expect points_text(one_point - 1_000_000) == "<1"
+  expect points_text(5 * one_point / 2 - 1_000_000) == "2"
+}
+
 type Coordinate = i32 where -1_000_000_000 <= it <= 1_000_000_000
 type Stride = i32 where 25 <= it <= 200_000_000
 

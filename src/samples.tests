@@ -5,7 +5,7 @@ import ./palette { Slot }
 import ./plan { Pin, Plan }
 import ./rig { Lamp }
 import ./show { BandLamp, Change, Cue, Effect, Heading, Look, Percent, Preset, Show, Spot }
-import ./stage { Name, Point, Stage }
+import ./stage { Displacement, Name, Point, Stage }
 
 pub const club = Stage { width: 800, depth: 500, height: 400 }
 pub const cube = Stage { width: 1000, depth: 1000, height: 1000 }
@@ -23,6 +23,10 @@ pub const dark = Look { level: 0, color: white, spot: singer, effect: none }
 
 // A place on the club's truss, which is right above the drums.
 pub fn on_truss(x: i32) -> Point { Point { x, y: 400, z: 400 } }
+
+pub fn out_of_place(percent: i32) -> Displacement {
+  stage.displacement(club, on_truss(0), club, on_truss(8 * percent))
+}
 
 pub fn band_lamp(name: Str, x: i32) -> BandLamp { BandLamp { name, at: on_truss(x), start: dark } }
 

@@ -5,6 +5,7 @@ import ./color { Rgb }
 import ./dimming { dimmer_value }
 import ./points { Points, one_point }
 import ./show { Brightness, full_brightness }
+import ./stage { Displacement }
 
 pub const missing_lamp: Points = 100 * one_point
 pub const lost_effect: Points = 30 * one_point
@@ -14,24 +15,15 @@ const unnoticed_miss = 2.0
 
 // It's squared so that a row of lamps that has to shift keeps its order. Two short moves then cost
 // less than a long one past a neighbor.
-pub fn position(displacement: F64) -> Points {
-  wide_whole(F64(missing_lamp) * displacement * displacement)
-}
-
-fn whole(number: F64) -> Int { number.round().to_int() else panic("it's a small number") }
-
-// A float only converts to an Int, so this takes it in two halves.
-fn wide_whole(number: F64) -> i128 {
-  split = 1 << 52
-  high = (number / F64(split)).floor()
-  i128(whole(high)) * split + whole(number - high * F64(split))
-}
+pub fn position(displacement: Displacement) -> Points { displacement.squared(missing_lamp) }
 
 pub fn hue(wanted: Rgb, shown: Rgb) -> Points { color.difference(wanted, shown) * (one_point / 20) }
 
 pub fn noticed_miss(miss_degrees: F64) -> F64 { max(miss_degrees - unnoticed_miss, 0.0) }
 
-pub fn aim(miss_degrees: F64) -> Points { whole(noticed_miss(miss_degrees) * F64(one_point)) }
+pub fn aim(miss_degrees: F64) -> Points {
+  (noticed_miss(miss_degrees) * F64(one_point)).round().to_int() else panic("it's at most 180°")
+}
 
 pub fn narrowed_effect(percent_kept: Int) -> Points { (100 - percent_kept) * (lost_effect / 100) }
 

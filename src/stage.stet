@@ -33,20 +33,58 @@ pub fn degrees_off(beam: Direction, target: Direction) -> F64 {
   if is_nowhere(target) { 180.0 } else { degrees_between(beam, target) }
 }
 
-fn Stage.relative(self, point: Point) -> Vec3<F64> {
-  point.vector().over(vec3(F64(@width), F64(@depth), F64(@height)))
+// How far apart two lamps are along one axis, as the fraction `apart / length` of the stage.
+data Offset { apart: i128, length: i128 }
+
+fn offset(first: i32, first_length: Length, second: i32, second_length: Length) -> Offset {
+  Offset {
+    apart: i128(first) * second_length - i128(second) * first_length,
+    length: i128(first_length) * second_length,
+  }
 }
 
+// It's kept in fractions, so that it's the same wherever the two lamps stand.
+pub type Displacement { offsets: [Offset; 3] }
+
 // How far apart two lamps are once both stages are scaled to the same size, so that the end of a
-// club's truss matches the end of a festival's. 1 is a whole stage away.
-pub fn displacement(first_stage: Stage, first: Point, second_stage: Stage, second: Point) -> F64 {
-  (first_stage.relative(first) - second_stage.relative(second)).length()
+// club's truss matches the end of a festival's.
+pub fn displacement(
+  first_stage: Stage,
+  first: Point,
+  second_stage: Stage,
+  second: Point,
+) -> Displacement {
+  Displacement {
+    offsets: [
+      offset(first.x, first_stage.width, second.x, second_stage.width),
+      offset(first.y, first_stage.depth, second.y, second_stage.depth),
+      offset(first.z, first_stage.height, second.z, second_stage.height),
+    ],
+  }
+}
+
+// The square of the distance, on a scale where a whole stage gives `whole_stage`. Each axis's part
+// is rounded up.
+pub fn Displacement.squared(self, whole_stage: i128) -> i128 {
+  @offsets.sum(axis => {
+    whole_stage.mul_div(axis.apart * axis.apart, axis.length * axis.length, :ceiling)
+      else panic("even the farthest lamps' square fits")
+  })
+}
+
+// To the nearest percent of the stage. A half goes up.
+pub fn Displacement.percent(self) -> Int {
+  steps = 100_000  // To a percent.
+  distance = F64(@squared((100 * steps).pow(2))).sqrt()
+  (distance / F64(steps)).round().to_int() else panic("even the farthest lamps' distance fits")
 }
 
 test "places are compared as shares of their stages" {
   club = Stage { width: 800, depth: 500, height: 400 }
   festival = Stage { width: 1600, depth: 1000, height: 900 }
   corner = Point { x: -400, y: 500, z: 400 }
-  expect displacement(club, corner, festival, Point { x: -800, y: 1000, z: 900 }) == 0.0
-  expect displacement(club, corner, festival, Point { x: 0, y: 1000, z: 900 }) == 0.5
+  expect displacement(club, corner, festival, Point { x: -800, y: 1000, z: 900 }).squared(10_000)
+    == 0
+  expect displacement(club, corner, festival, Point { x: 0, y: 1000, z: 900 }).squared(10_000)
+    == 2500
 }
