@@ -1,7 +1,7 @@
 # Notes
 
 ## Open questions
-- Should a least level light a blackout? The cameras want the key light up "through the set", but rule 1 says that a blackout is completely dark, and the request for least levels doesn't mention blackouts. So rule 1 wins: a cue that's marked as a blackout stays dark. To keep the singer lit there, set the levels to 0 in place of marking the cue.
+- Where two choices of stand-ins save exactly as much, should a particular one win? Nothing says so, and the matching takes either, whatever the order of the cues. Its solver counts in about four billion steps of the most that any lamp saves, so in a show of 1,000 cues it may not tell apart two savings that differ by 0.00002 of a point.
 
 ## Rules that must always hold
 1. A blackout is completely dark, on every one of the festival's lamps, whatever the least levels are.

@@ -31,7 +31,7 @@ If a moving lamp keeps under 75% of an effect while it's lit, there's one more s
     Effects narrowed below 75%
       Spot on Mover  swirl narrowed in cues 1 to 2, 4
 
-It goes by how far the head swings, and not by how far the beam moves. So an effect that only pans, on a head that points straight down, just spins the beam and isn't reported.
+It goes by how far the head swings, and not by how far the beam moves. So an effect that only pans, on a head that points straight down, just spins the beam and isn't reported. Nor is a slanted line that a head mirrors, or a swing that a coarse head widens to its whole steps.
 
 `--top` is 10 unless you give it. An option that's given twice is refused, even with the same value, and `-o` and `--out` are one option. The exit code is 0 when the scenes were saved, whatever was lost, 1 for a mistake in a file, 2 for a wrong command line or a file that can't be read, and 3 if the report or the scenes couldn't be written.
 
@@ -45,7 +45,7 @@ These two options work alone or together.
 
 A pin puts one of the band's lamps, a part, on exactly those festival lamps, whatever it loses. The first is its stand-in, and the rest are its doubles. With `"on": []` it gets none. A barred lamp stays dark. The other parts and lamps are matched as if the pinned and barred ones weren't there. An unknown name, a part that's pinned twice or a festival lamp that's named twice is a mistake in the file.
 
-A least level, a whole number from 0 to 100, keeps enough light on a part for the cameras. Wherever the part's level is lower, even 0 or before it's first lit, it plays at its least level, on its stand-in and its doubles. **A blackout is still completely dark,** and the part comes back up in the next cue. Only the level is raised, so a dark preset still dims the lamp, and black is still off. The matching, `--fill`, the room for effects and the report all go by the raised levels, and being raised costs no points in itself. A part may be pinned and have a least level too. Any other level, an entry without `part` or `level`, an unknown part or one that's in this list twice is a mistake in the file.
+A least level, a whole number from 0 to 100, keeps enough light on a part for the cameras. Wherever the part's level is lower, even 0 or before it's first lit, it plays at its least level, on its stand-in and its doubles. **A blackout is still completely dark, whatever the least levels are,** and the part comes back up in the next cue. Only the level is raised, so a dark preset still dims the lamp, and black is still off. The matching, `--fill`, the room for effects and the report all go by the raised levels, and being raised costs no points in itself. A part may be pinned and have a least level too. Any other level, an entry without `part` or `level`, an unknown part or one that's in this list twice is a mistake in the file.
 
 **`--fill N`**, from 0 to 99, then has each spare double the part for which it costs least, if that's at most N. The cost is the [points](#points) that it would lose over the show, divided by the part's brightness summed over all cues, to the nearest hundredth. So `--fill 9` takes a lamp that's right in every way but 30% of the stage out of place. Only parts that have a stand-in and aren't pinned are doubled, and a tie goes to the first in the show.
 
@@ -98,9 +98,11 @@ A lamp at full brightness loses these, and one at half brightness loses half.
 | An effect on a fixed lamp | 30, or a share of that for one that's narrowed |
 | A dimmer that's too coarse | half a point for each percent, whatever the brightness |
 
+A fade on a lamp that only switches costs no points.
+
 The ranking leaves out a loss that's too small to see: under half a point at full brightness, or under 1% of a dimmer. The rest are added and ranked with their fractions, and rounded only as they're printed.
 
-**Points that are less than a millionth apart count as equal.** So a run of totals in which each is that near to the next is one tie. Cues that tie keep the show's order, and so do the parts in a cue. Of a part's lamps that tie for the worst, the first in the rig is named. A loss that ties with half a point is ranked, and a lamp that ties with having none isn't used unless it's pinned.
+**Points that are less than a millionth apart count as equal.** So a run of totals in which each is that near to the next is one tie. Cues that tie keep the show's order, and so do the parts in a cue. Of a part's lamps that tie for the worst, the first in the rig is named. A loss that ties with half a point is ranked, and a lamp that ties with having none isn't used unless it's pinned. Where points are rounded, for the report or for `--fill`, an amount that ties with a half goes up.
 
 ## What's proved, and what's tested
 The proofs begin after the JSON of each file has been read, and end before the scenes are written as JSON. They say what's true of a run that finishes, and not that every run does: an index or a sum that isn't proved safe is checked as the command runs. What's said of a stand-in holds for a double too.
@@ -124,7 +126,7 @@ That the message names the culprit is only tested. So is refusing a least level 
 - A least level never lowers a level, and raises no part but its own.
 - Without `least`, or where every least level is 0, every part plays just what the show says.
 
-A part can still get less light than its least level. Unless it's pinned, it may get no stand-in. Its preset may be dark, and a coarse dimmer may round it down.
+A part can still get less light than its least level. Unless it's pinned, it may get no stand-in. Its preset may be dark, and a coarse dimmer may round it down. There's no separate warning for that.
 
 That least levels of 0 leave the whole report and the scenes unchanged is only tested. Generated shows with least levels are also compared with a copy in which every cue was edited by hand.
 
@@ -142,7 +144,7 @@ That least levels of 0 leave the whole report and the scenes unchanged is only t
 
 These rules, and those for the report, rest on measures that are only tested: a color's hue, how near two hues are, how far a head is off its spot, and what percent of an effect it keeps. Of that percent, it's proved only that a swing of under three quarters of its degrees always counts as under 75%. A slightly wider one can count too, since the percent is taken in the head's whole steps.
 
-Also only tested: that a head points as near to its spot as its travel and its steps allow, that its shortest move really is the shortest, and writing the scenes as JSON. The mixes and the aiming are compared with brute force.
+Also only tested: that a head is aimed as near to its spot as its travel allows, that its shortest move really is the shortest, and writing the scenes as JSON. The mixes and the aiming are compared with brute force. A move is rounded to the head's steps after it's chosen, so a coarse head keeps the shorter move even where a pose the long way around would land nearer.
 
 **Who plays what.** Proved:
 - A barred lamp is never lit, a pinned part plays on just its lamps with the first as its stand-in, and no lamp plays two parts.
@@ -150,16 +152,16 @@ Also only tested: that a head points as near to its spot as its travel and its s
 
 That a part has at most one stand-in is checked on every run. It's proved that the check can't be skipped, and if it failed, the command would stop before it printed or saved anything.
 
-Which lamps the matching and `--fill` choose is only tested, and so is that they choose any. Parts with effects win their moving lamps first, and the rest are matched to save the most points, as [NOTES.md](NOTES.md) says. The tests compare that with brute force, with a plain count of the points, and with a matching that has the pinned and barred ones taken out.
+Which lamps the matching and `--fill` choose is only tested, and so is that they choose any. Parts with effects win their moving lamps first, and the rest are matched to save the most points, as [NOTES.md](NOTES.md) says. The tests compare that with brute force, with a plain count of the points, and with a matching that has the pinned and barred ones taken out. They also generate lamps that save exactly nothing, and shows with their cues in another order.
 
 **The report.** Proved:
 - For every cue that gives an effect to a fixed lamp, whatever `--top` is, a line names both lamps, the effect and a run of cues that includes that one. Those lines name no other cues.
 - The same holds for every cue in which a lit head keeps under 75% of an effect.
-- Before it's cut at `--top`, the ranking has every cue in which a loss was found, once, with the total of its parts' points. The highest total is first, and equal totals keep the show's order.
+- Before it's cut at `--top`, the ranking has every cue in which a loss was found, once, with the total of its parts' points. The highest total is first, except that totals that [tie](#points) keep the show's order.
 - A lit part always counts as a loss if it has no stand-in, or if its effect is given to a fixed lamp.
 - In each cue, a part has the losses of just the lamp on which they add up to the most, and a tie goes to the first in the rig.
 
-Finding the other losses is only tested, and so are the points for each, which decide the order. Generated shows are compared with a plain count of the table above. [REVIEWS.md](REVIEWS.md) has two small bugs here: a loss of exactly half a point can be left out, and two cues that lose exactly as much can swap places.
+Finding the other losses is only tested, and so are the points for each, which decide the order. Generated shows are compared with a plain count of the table above. That equal losses do come out within a millionth of each other is only tested, on generated ties, and so is the order of parts that tie in a cue.
 
 Printing the ranking and the list of stand-ins is only tested too, as is the order of the sections and their lines. So is the cleaning of control characters from names, though it's proved that a cleaned line has no ASCII ones.
 
@@ -167,4 +169,4 @@ Printing the ranking and the list of stand-ins is only tested too, as is the ord
 - The scenes aren't saved until the report has been printed, and both come from the same transfer of the files that were named, with the given `--fill`.
 - Nothing is saved but `--out`, and not until the system has said that it isn't the show, the rig or the plan.
 
-That the file is saved whole or not at all is tested, under simulated crashes and disk faults. Generated shows are also run through the whole command, and a script checks every value of a show with 200 lamps and 1,000 cues, with and without the two options and least levels, which transfers in a second or two.
+The proofs begin once the command line has been read, so refusing a repeated option is only tested. That the file is saved whole or not at all is tested, under simulated crashes and disk faults. Generated shows are also run through the whole command, and a script checks every value of a show with 200 lamps and 1,000 cues, with and without the two options and least levels, which transfers in a second or two.

@@ -1,4 +1,5 @@
 # Reviews
+Everything below has since been dealt with. Bugs 1 to 3 are fixed, and for bug 4 README.md was corrected. The owner said yes to questions 2 and 6, and settled the others as they stood.
 
 ## 2027-01-09, at 0523a44
 I found no wrong value in a scene, no lost data and no panic. I found two small bugs in the ranking, each worth half a point or less.
