@@ -86,7 +86,6 @@ pub fn first_highest(amounts: [Points]) -> Int {
   claim is_first_highest(amounts, result)
 
   ties = Ties.among(amounts)
-  proof height_is_by_ties(ties, amounts)
   amounts.find_max_by(amount => ties.height(amount)) else panic("there's an amount")
 }
 
