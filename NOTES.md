@@ -58,3 +58,4 @@
 - In each cue, a part loses the points of just the lamp that plays it worst there. A tie goes to the first in the rig, whether that's the stand-in or a double.
 - Doubles, spares, barred lamps and the lines about effects are listed in the rig's order.
 - A cue that lost nothing isn't ranked.
+- A cue's total can't be over 1.7 × 10²⁶ points, or the command stops before it prints or saves anything. That takes more than 30,000 pinned lamps, each 74,000 km out of place on a stage of 1 cm.
