@@ -33,7 +33,7 @@ If a moving lamp keeps under 75% of an effect while it's lit, there's one more s
 
 It goes by how far the head swings, and not by how far the beam moves. So an effect that only pans, on a head that points straight down, just spins the beam and isn't reported. Nor is a slanted line that a head mirrors, or a swing that a coarse head widens to its whole steps.
 
-`--top` is 10 unless you give it. An option that's given twice is refused, even with the same value, and `-o` and `--out` are one option. The exit code is 0 when the scenes were saved, whatever was lost, 1 for a mistake in a file, 2 for a wrong command line or a file that can't be read, and 3 if the report or the scenes couldn't be written.
+`--top` is 10 unless you give it. An option that's given twice is refused, even with the same value, and `-o` and `--out` are one option. The exit code is 0 when the scenes were saved, whatever was lost, 1 for a mistake in a file, 2 for a wrong command line or a file that can't be read, and 3 if the report or the scenes couldn't be written. After a mistake in a file or on the command line, nothing is saved.
 
 ## Saying who plays what, and filling the stage
 These two options work alone or together.
@@ -102,7 +102,9 @@ A fade on a lamp that only switches costs no points.
 
 The ranking leaves out a loss that's too small to see: under half a point at full brightness, or under 1% of a dimmer. The rest are added and ranked with their fractions, and rounded only as they're printed.
 
-**Points that are less than a millionth apart count as equal.** So a run of totals in which each is that near to the next is one tie. Cues that tie keep the show's order, and so do the parts in a cue. Of a part's lamps that tie for the worst, the first in the rig is named. A loss that ties with half a point is ranked, and a lamp that ties with having none isn't used unless it's pinned. Where points are rounded, for the report or for `--fill`, an amount that ties with a half goes up.
+**Points that are less than a millionth apart count as equal.** So a run of totals in which each is that near to the next is one tie. Cues that tie keep the show's order, and so do the parts in a cue. Of a part's lamps that tie for the worst, the first in the rig is named. A loss that ties with half a point is ranked, and a lamp that's no better than none, or ties with that, isn't used unless it's pinned. Where points are rounded, for the report or for `--fill`, an amount that ties with a half goes up.
+
+The matching has two limits. Where two choices of stand-ins save exactly as much, no particular one is promised. And its solver counts in about four billion steps of the most that any lamp saves, so in a show of 1,000 cues it may not tell apart two savings that differ by 0.00002 of a point.
 
 ## What's proved, and what's tested
 The proofs begin after the JSON of each file has been read, and end before the scenes are written as JSON. They say what's true of a run that finishes, and not that every run does: an index or a sum that isn't proved safe is checked as the command runs. What's said of a stand-in holds for a double too.
