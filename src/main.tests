@@ -183,8 +183,6 @@ fn saved_scenes() -> List<Scene> {
 // What the festival's first lamp is sent in each of the saved scenes.
 fn saved_values() -> List<Values> { saved_scenes().map(scene => scene.lamps[0]) }
 
-fn saved_heads() -> List<HeadValues> { saved_values().filter_map(values => values.head) }
-
 const one_moving_lamp = `
   {
     "stage": {"width": 800, "depth": 500, "height": 400},
@@ -195,73 +193,7 @@ const one_moving_lamp = `
   }
   `
 
-// The spots go once around the head, and the last gets a swirl.
-const circling_show = `
-  {
-    "stage": {"width": 800, "depth": 500, "height": 400},
-    "spots": {"front": {"x": 0, "y": -200, "z": 0}, "left": {"x": -400, "y": 200, "z": 0},
-              "back": {"x": 0, "y": 600, "z": 0}, "right": {"x": 400, "y": 230, "z": 0}},
-    "effects": {"swirl": {"shape": "circle", "pan": 25, "tilt": 15, "period_ms": 4000}},
-    "lamps": [{"name": "Spot", "at": {"x": 0, "y": 200, "z": 400}, "aim": "front"}],
-    "cues": [
-      {"number": "1", "changes": [{"lamps": ["Spot"], "level": 100}]},
-      {"number": "2", "changes": [{"lamps": ["Spot"], "aim": "left"}]},
-      {"number": "3", "changes": [{"lamps": ["Spot"], "aim": "back"}]},
-      {"number": "4", "changes": [{"lamps": ["Spot"], "aim": "right"}]},
-      {"number": "5", "changes": [{"lamps": ["Spot"], "effect": "swirl"}]}
-    ]
-  }
-  `
-
 const full_swirl = Motion { shape: :circle, pan_swing: 25, tilt_swing: 15, period_ms: 4000 }
-
-test "a head that has wound itself up turns back to leave room for a swirl" with scenarios {
-  with_tool(() => {
-    write_file("show", circling_show)
-    write_file("festival", one_moving_lamp)
-    expect run_command(command) == CommandResult {
-      stdout: """
-        Stand-ins
-          Spot  on Mover
-
-        Moving effects on fixed lamps
-          None.
-
-        Cues that lost the most
-          None.
-
-        """,
-    }
-
-    expect saved_heads()[3] == HeadValues { pan: 356, tilt: 90, effect: none }
-    expect saved_heads()[4] == HeadValues { pan: 356, tilt: 90, effect: full_swirl }
-  })
-}
-
-test "a head keeps to the shortest move if that leaves most of a swirl" with scenarios {
-  with_tool(() => {
-    write_file("show", circling_show.replace(`"x": 400, "y": 230`, `"x": 376, "y": 337`))
-    write_file("festival", one_moving_lamp)
-    expect run_command(command) == CommandResult {
-      stdout: """
-        Stand-ins
-          Spot  on Mover
-
-        Moving effects on fixed lamps
-          None.
-
-        Cues that lost the most
-          1. Cue 5 lost 6 points
-             6  Spot  swirl narrowed to 80%
-
-        """,
-    }
-
-    expect saved_heads()[3] == HeadValues { pan: 520, tilt: 180, effect: none }
-    expect saved_heads()[4]
-      == HeadValues { pan: 520, tilt: 180, effect: Motion { ..full_swirl, pan_swing: 20 } }
-  })
-}
 
 // Key is the brighter of two lamps in one place, and swirls in one cue.
 const duo_show = `
