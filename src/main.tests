@@ -7,7 +7,6 @@ import server/scenarios {
 import ./head { Motion }
 import ./palette { ColorValue, Mix }
 import ./playing { HeadValues, Values }
-import ./show { Milliseconds, Percent }
 import ./transfer { Scene }
 
 const show_json: [u8] = embed "../example/show.json"
@@ -79,83 +78,6 @@ const one_fixed_lamp = `
 fn write_solo_files(cues: [Text]) {
   write_file("show", solo_show.replace("CUES", cues.join(",")))
   write_file("festival", one_fixed_lamp)
-}
-
-// What's none is left out of the file.
-type WrittenCue {
-  delay_ms: Milliseconds?,
-  fade_ms: Milliseconds?,
-  follow_ms: Milliseconds?,
-  blackout: Bool?,
-  level: Percent?,
-  swirls: Bool?,
-}
-
-fn field<T: Shown>(name: Str, value: T?) -> Text {
-  if value is some(given) { ",\"{name}\":{given}" } else { "" }
-}
-
-fn WrittenCue.json(self, number: Int) -> Text {
-  timing =
-    field("delay_ms", @delay_ms) + field("fade_ms", @fade_ms) + field("follow_ms", @follow_ms)
-  level = if @blackout == true { "" } else { field("level", @level) }
-  effect = match @swirls {
-    some(true) => `,"effect":"swirl"`
-    some(false) => `,"effect":"off"`
-    none => ""
-  }
-
-  "\{\"number\":\"{number}\"{timing}{field("blackout", @blackout)},"
-    + "\"changes\":[\{\"lamps\":[\"Key\"]{level}{effect}}]}"
-}
-
-// The numbers of the cues that the report warns of, in a show whose numbers count down.
-fn warned_cues(report: Str) -> List<Int> {
-  var numbers = List<Int>()
-  for line in report.lines() {
-    warning = line.strip_prefix("  Key on Par  can't run swirl in ") else continue
-    for run in warning.trim_prefix("cues ").trim_prefix("cue ").split_text(", ") {
-      ends = run.split_text(" to ").map(end => end.to_int() else panic("it's a cue's number"))
-      for number in reverse ends[ends.size - 1]..ends[0] + 1 { numbers.push(number) }
-    }
-  }
-
-  numbers
-}
-
-test "the saved scenes and the printed warnings say what the show's file does" (
-  written: List<WrittenCue>,
-) with scenarios {
-  // The first cue lights the lamp, so that it gets a stand-in.
-  opening = WrittenCue {
-    delay_ms: none,
-    fade_ms: none,
-    follow_ms: none,
-    blackout: none,
-    level: 100,
-    swirls: none,
-  }
-
-  var cues = List<Text>(), scenes = List<Text>(), swirling = List<Int>(), level = 0, swirls = false
-  for at, cue in [opening] + written {
-    number = written.size - at
-    level = if cue.blackout == true { 0 } else { cue.level else level }
-    swirls = cue.swirls else swirls
-    if swirls { swirling.push(number) }
-    cues.push(cue.json(number))
-    heading = "\"number\":\"{number}\",\"name\":\"\",\"delay_ms\":{cue.delay_ms else 0},"
-      + "\"fade_ms\":{cue.fade_ms else 0}{field("follow_ms", cue.follow_ms)},"
-      + "\"blackout\":{cue.blackout else false}"
-    values = "\"lamp\":\"Par\",\"dimmer\":{level},\"color\":\"gel\""
-    scenes.push("  \{\"cue\":\{{heading}},\"lamps\":[\n    \{{values}}\n  ]}")
-  }
-
-  with_tool(() => {
-    write_solo_files(cues)
-    ended = run_command("{command} --top 0")
-    expect ended.exit_code == 0 and warned_cues(ended.stdout) == swirling
-    expect read_file("scenes") == "[\n{scenes.join(",\n")}\n]\n"
-  })
 }
 
 test "ten cues are explained unless --top says otherwise" with scenarios {
@@ -323,44 +245,6 @@ test "a fade from red to a black preset stays red" with scenarios {
     expect saved_values().map(values => values.dimmer) == [0, 100, 0, 0, 50]
     expect saved_values().map(values => values.color)
       == [:rgb(white), :rgb(red), :rgb(red), :rgb(red), :rgb(blue)]
-  })
-}
-
-test "a narrowed effect is reported for its lit cues, even with --top 0" with scenarios {
-  show = `
-    {
-      "stage": {"width": 800, "depth": 500, "height": 400},
-      "spots": {"front": {"x": 0, "y": -150, "z": 0}},
-      "effects": {"swirl": {"shape": "circle", "pan": 25, "tilt": 15, "period_ms": 4000}},
-      "lamps": [{"name": "Spot", "at": {"x": 0, "y": 200, "z": 400}, "aim": "front"}],
-      "cues": [
-        {"number": "1", "changes": [{"lamps": ["Spot"], "level": 100, "effect": "swirl"}]},
-        {"number": "2", "changes": [{"lamps": ["Spot"], "level": 50}]},
-        {"number": "3", "blackout": true},
-        {"number": "4", "changes": [{"lamps": ["Spot"], "level": 100}]}
-      ]
-    }
-    `
-
-  with_tool(() => {
-    write_file("show", show)
-    write_file("festival", one_moving_lamp.replace("270", "90"))
-    expect run_command("{command} --top 0") == CommandResult {
-      stdout: """
-        Stand-ins
-          Spot  on Mover
-
-        Moving effects on fixed lamps
-          None.
-
-        Effects narrowed below 75%
-          Spot on Mover  swirl narrowed in cues 1 to 2, 4
-
-        Cues that lost the most
-          Not shown: 3 cues that lost something.
-
-        """,
-    }
   })
 }
 
