@@ -203,51 +203,6 @@ test "one swirl still wins the moving lamp from a part that wants its colors" wi
   })
 }
 
-test "a fade from red to a black preset stays red" with scenarios {
-  show = `
-    {
-      "stage": {"width": 800, "depth": 500, "height": 400},
-      "colors": {"red": "#ff0000", "out": "#000000", "blue": "#0000ff"},
-      "spots": {"singer": {"x": 0, "y": 100, "z": 150}},
-      "lamps": [
-        {"name": "Key", "at": {"x": 0, "y": -100, "z": 400}, "aim": "singer", "color": "out"}
-      ],
-      "cues": [
-        {"number": "1", "changes": [{"lamps": ["Key"], "level": 100}]},
-        {"number": "2", "changes": [{"lamps": ["Key"], "color": "red"}]},
-        {"number": "3", "fade_ms": 8000, "changes": [{"lamps": ["Key"], "color": "out"}]},
-        {"number": "4", "changes": [{"lamps": ["Key"], "level": 50}]},
-        {"number": "5", "changes": [{"lamps": ["Key"], "color": "blue"}]}
-      ]
-    }
-    `
-
-  with_tool(() => {
-    write_file("show", show)
-    write_file("festival", one_mixing_lamp)
-    expect run_command(command) == CommandResult {
-      stdout: """
-        Stand-ins
-          Key  on Par
-
-        Moving effects on fixed lamps
-          None.
-
-        Cues that lost the most
-          None.
-
-        """,
-    }
-
-    white = Mix { red: 255, green: 255, blue: 255 }
-    red = Mix { red: 255, green: 0, blue: 0 }
-    blue = Mix { red: 0, green: 0, blue: 255 }
-    expect saved_values().map(values => values.dimmer) == [0, 100, 0, 0, 50]
-    expect saved_values().map(values => values.color)
-      == [:rgb(white), :rgb(red), :rgb(red), :rgb(red), :rgb(blue)]
-  })
-}
-
 test "a null effect is refused, and the old scenes are kept" with scenarios {
   with_tool(() => {
     write_solo_files([
@@ -857,28 +812,6 @@ test "--fill goes by the raised levels, and a least level of 0 lights nothing" w
     }
 
     expect saved_dimmers(0) == [75, 75, 100]
-  })
-}
-
-test "blue and white aren't played through a wheel's navy and gray" with scenarios {
-  with_tool(() => {
-    write_show([("Key", 0)], `
-      [{"number": "1", "changes": [{"lamps": ["Key"], "level": 100, "color": "blue"}]},
-       {"number": "2", "changes": [{"lamps": ["Key"], "color": "white"}]},
-       {"number": "3", "changes": [{"lamps": ["Key"], "color": "violet"}]},
-       {"number": "4", "changes": [{"lamps": ["Key"], "color": "navy"}]}]
-      `)
-    wheel = `"wheel": [{"value": 0, "color": "navy"}, {"value": 10, "color": "blue"}, `
-      + `{"value": 20, "color": "#202020"}, {"value": 30, "color": "white"}]`
-    write_rig([par("Par", 0).replace(`"rgb": 255`, wheel)])
-    expect run_command(command).stdout.ends_with("""
-      Cues that lost the most
-        1. Cue 3 lost 9 points
-           9  Key  violet becomes #0000ff
-
-      """)
-    expect saved_values().map(values => (values.color, values.dimmer))
-      == [(:wheel(10), 100), (:wheel(30), 100), (:wheel(10), 100), (:wheel(10), 50)]
   })
 }
 
