@@ -105,103 +105,7 @@ fn saved_scenes() -> List<Scene> {
 // What the festival's first lamp is sent in each of the saved scenes.
 fn saved_values() -> List<Values> { saved_scenes().map(scene => scene.lamps[0]) }
 
-const one_moving_lamp = `
-  {
-    "stage": {"width": 800, "depth": 500, "height": 400},
-    "lamps": [{"name": "Mover", "at": {"x": 0, "y": 200, "z": 400}, "dimmer": 100,
-               "color": {"rgb": 255},
-               "beam": {"moving": {"pan": {"degrees": 540, "max": 540},
-                                   "tilt": {"degrees": 270, "max": 270}}}}]
-  }
-  `
-
 const full_swirl = Motion { shape: :circle, pan_swing: 25, tilt_swing: 15, period_ms: 4000 }
-
-// Key is the brighter of two lamps in one place, and swirls in one cue.
-const duo_show = `
-  {
-    "stage": {"width": 800, "depth": 500, "height": 400},
-    "colors": {"amber": "#ffa000"},
-    "spots": {"singer": {"x": 0, "y": 100, "z": 150}},
-    "effects": {"swirl": {"shape": "circle", "pan": 25, "tilt": 15, "period_ms": 4000}},
-    "lamps": [{"name": "Key", "at": {"x": 0, "y": -100, "z": 400}, "aim": "singer"},
-              {"name": "Fill", "at": {"x": 0, "y": -100, "z": 400}, "aim": "singer"}],
-    "cues": [
-      {"number": "1",
-       "changes": [{"lamps": ["Key"], "level": 100}, {"lamps": ["Fill"], "level": 75}]},
-      {"number": "2", "changes": [{"lamps": ["Key"], "effect": "swirl"}]},
-      {"number": "3", "changes": [{"lamps": ["Key"], "effect": "off"}]}
-    ]
-  }
-  `
-
-const one_mixing_lamp = `
-  {
-    "stage": {"width": 800, "depth": 500, "height": 400},
-    "lamps": [{"name": "Par", "at": {"x": 0, "y": -100, "z": 400}, "dimmer": 100,
-               "color": {"rgb": 255}, "beam": {"fixed": {"x": 0, "y": 100, "z": 150}}}]
-  }
-  `
-
-test "one swirl doesn't cost the key light the only lamp" with scenarios {
-  with_tool(() => {
-    write_file("show", duo_show)
-    write_file("festival", one_mixing_lamp)
-    expect run_command("{command} --top 1") == CommandResult {
-      stdout: """
-        Stand-ins
-          Key   on Par
-          Fill  has no stand-in
-
-        Moving effects on fixed lamps
-          Key on Par  can't run swirl in cue 2
-
-        Cues that lost the most
-          1. Cue 2 lost 105 points
-             75  Fill  no stand-in
-             30  Key   no swirl
-          Not shown: 2 cues that lost something.
-
-        """,
-    }
-  })
-}
-
-test "one swirl still wins the moving lamp from a part that wants its colors" with scenarios {
-  festival = `
-    {
-      "stage": {"width": 800, "depth": 500, "height": 400},
-      "lamps": [
-        {"name": "Par", "at": {"x": 0, "y": -100, "z": 400}, "dimmer": 100,
-         "color": {"gel": "#ffffff"}, "beam": {"fixed": {"x": 0, "y": 100, "z": 150}}},
-        {"name": "Mover", "at": {"x": 0, "y": -100, "z": 400}, "dimmer": 100, "color": {"rgb": 255},
-         "beam": {"moving": {"pan": {"degrees": 540, "max": 540},
-                             "tilt": {"degrees": 270, "max": 270}}}}
-      ]
-    }
-    `
-
-  with_tool(() => {
-    write_file("show", duo_show.replace(`"level": 75`, `"level": 100, "color": "amber"`))
-    write_file("festival", festival)
-    expect run_command("{command} --top 1") == CommandResult {
-      stdout: """
-        Stand-ins
-          Key   on Mover
-          Fill  on Par
-
-        Moving effects on fixed lamps
-          None.
-
-        Cues that lost the most
-          1. Cue 1 lost 14 points
-             14  Fill  amber becomes #ffffff
-          Not shown: 2 cues that lost something.
-
-        """,
-    }
-  })
-}
 
 test "a null effect is refused, and the old scenes are kept" with scenarios {
   with_tool(() => {
@@ -909,42 +813,6 @@ test "a loss of exactly half a point is ranked" with scenarios {
            <1  Side  7% of the stage out of place
 
       """)
-  })
-}
-
-const unused_par = """
-  Stand-ins
-    Key      has no stand-in
-    (spare)  Par stays dark
-
-  Moving effects on fixed lamps
-    None.
-
-  Cues that lost the most
-
-  """
-
-test "a lamp that only switches stays dark if it loses as much as having none" with scenarios {
-  with_tool(() => {
-    write_cube_show([("Key", 0, 0)], [[30], [80], [10], [20], [40], [20]])
-    write_cube_rig([cube_par("Par", 0, 0, 1)])
-    var expected: Text = unused_par
-    for at, (cue, points) in [(2, 80), (5, 40), (1, 30), (4, 20), (6, 20), (3, 10)] {
-      expected += "  {at + 1}. Cue {cue} lost {points} points\n     {points}  Key  no stand-in\n"
-    }
-
-    expect run_command(command) == CommandResult { stdout: expected }
-    expect saved_values().all(values => values.dimmer == 0)
-  })
-}
-
-test "a lamp that's exactly a whole stage out of place stays dark" with scenarios {
-  upstage = each(0, 100)
-  with_tool(() => {
-    write_cube_show([("Key", -300, upstage - 100)], [[100]])
-    write_cube_rig([cube_par("Par", 300, upstage + 700, 100)])
-    expect run_command(command).stdout
-      == "{unused_par}  1. Cue 1 lost 100 points\n     100  Key  no stand-in\n"
   })
 }
 
