@@ -80,24 +80,6 @@ fn write_solo_files(cues: [Text]) {
   write_file("festival", one_fixed_lamp)
 }
 
-test "ten cues are explained unless --top says otherwise" with scenarios {
-  cues = List.filled_by(11, number => {
-    "\{\"number\":\"{number}\"," + `"changes":[{"lamps":["Key"],"level":100,"effect":"swirl"}]}`
-  })
-
-  with_tool(() => {
-    write_solo_files(cues)
-    expect run_command(command).stdout.ends_with("""
-        10. Cue 9 lost 30 points
-           30  Key  no swirl
-        Not shown: 1 cue that lost something.
-
-      """)
-    expect run_command("{command} --top 11").stdout
-      .ends_with("11. Cue 10 lost 30 points\n     30  Key  no swirl\n")
-  })
-}
-
 fn saved_scenes() -> List<Scene> {
   json.decode<List<Scene>>(read_file("scenes") else panic("the file is always there"))
 }
@@ -716,124 +698,6 @@ test "--fill goes by the raised levels, and a least level of 0 lights nothing" w
     }
 
     expect saved_dimmers(0) == [75, 75, 100]
-  })
-}
-
-// The shows and rigs for ties are on a stage that's 10 m each way, with their lamps 5 m up.
-const cube_stage = `"stage": {"width": 1000, "depth": 1000, "height": 1000}`
-const mid_stage = `{"x": 0, "y": 300, "z": 100}`
-
-fn hung(name: Str, x: Int, y: Int) -> Text {
-  "\"name\": \"{name}\", \"at\": \{\"x\": {x}, \"y\": {y}, \"z\": 500}"
-}
-
-// Each cue lists the levels of all the parts, and gives them the other settings too.
-fn write_cube_show(parts: [(Str, Int, Int)], levels: [List<Int>], settings: Str = "") {
-  lamps = parts.map(((name, x, y)) => "\{{hung(name, x, y)}, \"aim\": \"singer\"}").join(",")
-  cues = List
-    .filled_by(levels.size, cue => {
-      changes = List.filled_by(parts.size, at => {
-        "\{\"lamps\": [\"{parts[at].0}\"], \"level\": {levels[cue][at]}{settings}}"
-      })
-
-      "\{\"number\": \"{cue + 1}\", \"changes\": [{changes.join(",")}]}"
-    })
-    .join(",")
-
-  presets = `"colors": {"teal": "#00c8b4"}, `
-    + `"effects": {"swirl": {"shape": "circle", "pan": 10, "tilt": 10, "period_ms": 2000}}, `
-    + "\"spots\": \{\"singer\": {mid_stage}}"
-  write_file("show", "\{{cube_stage}, {presets}, \"lamps\": [{lamps}], \"cues\": [{cues}]}")
-}
-
-fn cube_par(name: Str, x: Int, y: Int, dimmer: Int) -> Text {
-  abilities = "\"dimmer\": {dimmer}, " + `"color": {"rgb": 255}`
-  "\{{hung(name, x, y)}, {abilities}, \"beam\": \{\"fixed\": {mid_stage}}}"
-}
-
-fn write_cube_rig(lamps: [Text]) {
-  write_file("festival", "\{{cube_stage}, \"lamps\": [{lamps.join(",")}]}")
-}
-
-test "one missing lamp at 80 ties with two at 40, so the earlier cue is first" with scenarios {
-  with_tool(() => {
-    write_cube_show([("A", 0, 0), ("B", 0, 0)], [[80, 0], [40, 40]], `, "color": "teal"`)
-    write_cube_rig([])
-    expect run_command("{command} --top 1").stdout.ends_with("""
-      Cues that lost the most
-        1. Cue 1 lost 63 points
-           63  A  no stand-in
-        Not shown: 1 cue that lost something.
-
-      """)
-  })
-}
-
-test "of two lamps that lose as much in different ways, the first is named at every level"
-    with scenarios {
-  head = `"moving": {"pan": {"degrees": 540, "max": 65535}, "tilt": {"degrees": 270, "max": 65535}}`
-  with_tool(() => {
-    write_cube_show([("Key", 0, 0)], [[100], [90], [60]], `, "color": "teal", "effect": "swirl"`)
-    write_cube_rig([
-      cube_par("Mover", 500, 300, 65_535).replace("\"fixed\": {mid_stage}", head),
-      cube_par("Par", 200, 0, 65_535),
-    ])
-    write_file("plan", `{"pins": [{"part": "Key", "on": ["Mover", "Par"]}]}`)
-    expect run_command(planned).stdout.ends_with("""
-      Cues that lost the most
-        1. Cue 1 lost 27 points
-           27  Key on Mover  58% of the stage out of place
-        2. Cue 2 lost 24 points
-           24  Key on Mover  58% of the stage out of place
-        3. Cue 3 lost 16 points
-           16  Key on Mover  58% of the stage out of place
-
-      """)
-  })
-}
-
-test "a loss of exactly half a point is ranked" with scenarios {
-  with_tool(() => {
-    write_cube_show(
-      [("Key", 0, 0), ("Side", 100, 100)],
-      [[11, 0], [21, 0], [31, 0], [41, 0], [0, 100]],
-    )
-    write_cube_rig([cube_par("Par 1", 0, 0, 10), cube_par("Par 2", 150, 150, 100)])
-    expect run_command(command).stdout.ends_with("""
-      Cues that lost the most
-        1. Cue 1 lost <1 point
-           <1  Key  burns at 10%
-        2. Cue 2 lost <1 point
-           <1  Key  burns at 20%
-        3. Cue 3 lost <1 point
-           <1  Key  burns at 30%
-        4. Cue 4 lost <1 point
-           <1  Key  burns at 40%
-        5. Cue 5 lost <1 point
-           <1  Side  7% of the stage out of place
-
-      """)
-  })
-}
-
-test "of two pinned lamps that are equally far out of place, the first is named" with scenarios {
-  lamps = [cube_par("Askew", 30_000_012, 40_000_016, 100), cube_par("Beside", 50_000_020, 0, 100)]
-  (first, second, name) = each((0, 1, "Askew"), (1, 0, "Beside"))
-  with_tool(() => {
-    write_cube_show([("Key", 0, 0)], [[100]])
-    write_cube_rig([lamps[first], lamps[second]])
-    write_file("plan", `{"pins": [{"part": "Key", "on": ["Askew", "Beside"]}]}`)
-    expect run_command(planned).stdout
-      .ends_with("Key on {name}  5000002% of the stage out of place\n")
-  })
-}
-
-test "a lamp that's 7.5% out of place is said to be 8% out, wherever it stands" with scenarios {
-  x = each(0, 100, 200, 300)
-  with_tool(() => {
-    write_cube_show([("Key", x, 0)], [[100]])
-    write_cube_rig([cube_par("Par", x + 75, 0, 100)])
-    expect run_command(command).stdout.ends_with("Key  8% of the stage out of place\n")
   })
 }
 

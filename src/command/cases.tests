@@ -98,12 +98,10 @@ pub data Axis { degrees: Int, max: Int, reversed: Bool? = none }
 pub fn degrees(travel: Int) -> Axis { Axis { degrees: travel, max: travel } }
 
 // A cue for each row of levels, which has one for each of the named parts.
-pub fn cues_at_levels(names: [Str], rows: [List<Int>], color: Text? = none) -> List<Cue> {
-  List.filled_by(rows.size, row => Cue {
-    number: "{row + 1}",
-    changes: List.filled_by(names.size, at => {
-      Change { lamps: [names[at]], level: rows[row][at], color }
-    }),
+pub fn cues_at_levels(names: [Str], rows: [List<Int>]) -> List<Cue> {
+  List.filled_by(rows.size, row => {
+    changes = List.filled_by(names.size, at => Change { lamps: [names[at]], level: rows[row][at] })
+    Cue { number: "{row + 1}", changes }
   })
 }
 
