@@ -4,8 +4,6 @@ import server/scenarios {
   CommandResult, check_all_or_nothing, check_concurrent, read_file, run_command, start_command,
   write_file,
 }
-import ./head { Motion }
-import ./palette { ColorValue, Mix }
 import ./playing { HeadValues, Values }
 import ./transfer { Scene }
 
@@ -87,8 +85,6 @@ fn saved_scenes() -> List<Scene> {
 // What the festival's first lamp is sent in each of the saved scenes.
 fn saved_values() -> List<Values> { saved_scenes().map(scene => scene.lamps[0]) }
 
-const full_swirl = Motion { shape: :circle, pan_swing: 25, tilt_swing: 15, period_ms: 4000 }
-
 test "a null effect is refused, and the old scenes are kept" with scenarios {
   with_tool(() => {
     write_solo_files([
@@ -148,47 +144,6 @@ fn saved_dimmers(cue: Int) -> List<Int> {
   saved_scenes()[cue].lamps.map(values => Int(values.dimmer))
 }
 
-test "a barred lamp stays dark, and is listed among the spares" with scenarios {
-  with_tool(() => {
-    write_key_and_wash(`{"barred": ["Par 2"]}`)
-    expect run_command(planned).stdout.starts_with("""
-      Stand-ins
-        Key       on Par 3
-        Wash      on Par 4
-        (spare)   Par 1 stays dark
-        (barred)  Par 2 stays dark
-        (spare)   Par 5 stays dark
-
-      """)
-    expect saved_dimmers(0) == [0, 0, 100, 50, 0]
-  })
-}
-
-test "the other parts are matched around a pin and a barred lamp" with scenarios {
-  with_tool(() => {
-    write_key_and_wash(`{"pins": [{"part": "Key", "on": ["Par 3"]}], "barred": ["Par 2"]}`)
-    expect run_command(planned) == CommandResult {
-      stdout: """
-        Stand-ins
-          Key       on Par 3
-          Wash      on Par 4
-          (spare)   Par 1 stays dark
-          (barred)  Par 2 stays dark
-          (spare)   Par 5 stays dark
-
-        Moving effects on fixed lamps
-          None.
-
-        Cues that lost the most
-          1. Cue 1 lost 6 points
-             4  Key   20% of the stage out of place
-             2  Wash  20% of the stage out of place
-
-        """,
-    }
-  })
-}
-
 // With one value to a degree.
 fn mover(
   name: Str,
@@ -199,115 +154,6 @@ fn mover(
   head =
     `"pan": {"degrees": 540, "max": 540}, ` + "\"tilt\": \{\"degrees\": {tilt}, \"max\": {tilt}}"
   "\{{placed(name, x)}, {abilities}, \"beam\": \{\"moving\": \{{head}}}}"
-}
-
-fn write_doubled_spot() {
-  write_show([("Spot", 0)], `
-    [{"number": "1", "changes": [{"lamps": ["Spot"], "level": 100, "color": "red"}]},
-     {"number": "2", "changes": [{"lamps": ["Spot"], "effect": "swirl"}]},
-     {"number": "3", "blackout": true}]
-    `)
-  wheeled = `"dimmer": 255, "color": {"wheel": `
-    + `[{"value": 0, "color": "white"}, {"value": 16, "color": "red"}]}`
-  write_rig([par("Par", -100), mover("Mover 1", 0), mover("Mover 2", 400, wheeled, tilt: 128)])
-  write_file("plan", `{"pins": [{"part": "Spot", "on": ["Mover 1", "Mover 2", "Par"]}]}`)
-}
-
-test "a double plays in its own values, from its own place, and has its own warnings"
-    with scenarios {
-  with_tool(() => {
-    write_doubled_spot()
-    expect run_command(planned).stdout == """
-      Stand-ins
-        Spot  on Mover 1, doubled on Par, Mover 2
-
-      Moving effects on fixed lamps
-        Spot on Par  can't run swirl in cues 2 to 3
-
-      Effects narrowed below 75%
-        Spot on Mover 2  swirl narrowed in cue 2
-
-      Cues that lost the most
-        1. Cue 2 lost 31 points
-           31  Spot on Par  no swirl, 10% of the stage out of place
-        2. Cue 1 lost 16 points
-           16  Spot on Mover 2  40% of the stage out of place
-
-      """
-
-    red: ColorValue = :rgb(Mix { red: 255, green: 0, blue: 0 })
-    wide = HeadValues { pan: 270, tilt: 180, effect: full_swirl }
-    narrow = HeadValues { pan: 315, tilt: 119, effect: Motion { ..full_swirl, tilt_swing: 9 } }
-    expect saved_scenes()[1].lamps == [
-      Values { lamp: "Par", dimmer: 100, color: red, head: none },
-      Values { lamp: "Mover 1", dimmer: 100, color: red, head: wide },
-      Values { lamp: "Mover 2", dimmer: 255, color: :wheel(16), head: narrow },
-    ]
-
-    expect saved_dimmers(2) == [0, 0, 0]
-  })
-}
-
-test "a part that's pinned on no lamps gets none, and frees the one that it had" with scenarios {
-  with_tool(() => {
-    write_key_and_wash(`{"pins": [{"part": "Key", "on": []}], "barred": ["Par 3", "Par 4"]}`)
-    expect run_command(planned).stdout.contains("Key       has no stand-in\n  Wash      on Par 2\n")
-    expect saved_dimmers(0) == [0, 50, 0, 0, 0]
-  })
-}
-
-test "a pin holds whatever it loses, and even for a part that's never lit" with scenarios {
-  with_tool(() => {
-    write_show([("Key", -500), ("Wash", 0), ("Floor", 100), ("Idle", 300)], `
-      [{"number": "1", "changes": [{"lamps": ["Key"], "level": 100, "color": "red"},
-                                   {"lamps": ["Wash"], "level": 100},
-                                   {"lamps": ["Floor"], "level": 40}]}]
-      `)
-    blue = par("Blue", 500).replace(`"rgb": 255`, `"gel": "blue"`)
-    write_rig(pars([-500, -200, 100, 200]) + [blue])
-    write_file(
-      "plan",
-      `
-        {"pins": [{"part": "Idle", "on": ["Par 1"]}, {"part": "Wash", "on": ["Par 4", "Par 2"]},
-                  {"part": "Key", "on": ["Blue"]}, {"part": "Floor", "on": []}]}
-        `,
-    )
-    expect run_command(planned) == CommandResult {
-      stdout: """
-        Stand-ins
-          Key      on Blue
-          Wash     on Par 4, doubled on Par 2
-          Floor    has no stand-in
-          Idle     on Par 1
-          (spare)  Par 3 stays dark
-
-        Moving effects on fixed lamps
-          None.
-
-        Cues that lost the most
-          1. Cue 1 lost 171 points
-             127  Key            red becomes #0000ff, 100% of the stage out of place
-              40  Floor          no stand-in
-               4  Wash on Par 2  20% of the stage out of place
-
-        """,
-    }
-
-    expect saved_dimmers(0) == [0, 100, 0, 100, 100]
-  })
-}
-
-test "a pin holds however far out of place it is" with scenarios {
-  (x, points, percent) =
-    each((2_000_000, "400000000", "200000"), (2_000_000_000, "400000000000000", "200000000"))
-
-  with_tool(() => {
-    write_key_and_wash(`{"pins": [{"part": "Key", "on": ["Par 2"]}]}`)
-    write_rig(pars([200, x]))
-    expect run_command(planned).stdout.ends_with(
-      "Cue 1 lost {points} points\n     {points}  Key  {percent}% of the stage out of place\n"
-    )
-  })
 }
 
 test "an empty plan changes nothing" with scenarios {

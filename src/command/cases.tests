@@ -2,6 +2,7 @@
 // read what came out. Each of the other files has one subject.
 import json { Json }
 import server/scenarios { CommandResult, read_file, write_file }
+import ../head { Motion }
 import ../main
 import ../playing { HeadValues, Values }
 import ../samples { on_truss, singer }
@@ -23,6 +24,9 @@ pub data Case {
   lamps: List<Lamp> = [Lamp { name: "Par" }],
   plan: Text? = none,
 }
+
+// What the default head is sent for the default swirl, where it has room.
+pub const full_swirl = Motion { shape: :circle, pan_swing: 25, tilt_swing: 15, period_ms: 4000 }
 
 // The presets that every case has.
 const colors: List<(Text, Text)> = [
@@ -97,6 +101,11 @@ pub data Axis { degrees: Int, max: Int, reversed: Bool? = none }
 // An axis with one value to a degree.
 pub fn degrees(travel: Int) -> Axis { Axis { degrees: travel, max: travel } }
 
+// These are called Par 1, Par 2 and so on.
+pub fn pars(places: [i32]) -> List<Lamp> {
+  List.filled_by(places.size, at => Lamp { name: "Par {at + 1}", at: on_truss(places[at]) })
+}
+
 // A cue for each row of levels, which has one for each of the named parts.
 pub fn cues_at_levels(names: [Str], rows: [List<Int>]) -> List<Cue> {
   List.filled_by(rows.size, row => {
@@ -165,5 +174,10 @@ pub fn saved_scenes() -> List<Scene> {
 
 // What the festival's first lamp is sent in each of the saved scenes.
 pub fn saved_values() -> List<Values> { saved_scenes().map(scene => scene.lamps[0]) }
+
+// What each lamp's dimmer is sent in the scene at this position.
+pub fn saved_dimmers(cue: Int) -> List<Int> {
+  saved_scenes()[cue].lamps.map(values => Int(values.dimmer))
+}
 
 pub fn saved_heads() -> List<HeadValues> { saved_values().filter_map(values => values.head) }

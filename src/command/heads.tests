@@ -4,7 +4,8 @@ import ../head { Motion }
 import ../playing { HeadValues }
 import ../stage { Point }
 import ./cases {
-  Axis, Case, Change, Cue, Head, Lamp, Part, command, degrees, reported, saved_heads, with_case,
+  Axis, Case, Change, Cue, Head, Lamp, Part, command, degrees, full_swirl, reported, saved_heads,
+  with_case,
 }
 
 test "a standing head with a reversed tilt gets as near to its spot as it can" with scenarios {
@@ -49,8 +50,6 @@ fn circling(last_spot: Point) -> Case {
     lamps: [Lamp { name: "Mover", beam: :moving(Head {}) }],
   }
 }
-
-const full_swirl = Motion { shape: :circle, pan_swing: 25, tilt_swing: 15, period_ms: 4000 }
 
 test "a head that has wound itself up turns back to leave room for a swirl" with scenarios {
   with_case(circling(Point { x: 400, y: 430, z: 0 }), () => {
