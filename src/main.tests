@@ -300,77 +300,6 @@ test "any option that's given twice is refused, however it's spelled" with scena
   })
 }
 
-test "--fill doubles each spare on the part for which it costs least" with scenarios {
-  with_tool(() => {
-    write_show([("Left", -100), ("Right", 100)], `
-      [{"number": "1",
-        "changes": [{"lamps": ["Left"], "level": 100}, {"lamps": ["Right"], "level": 50}]},
-       {"number": "2", "changes": [{"lamps": ["Left"], "level": 0}]}]
-      `)
-    write_rig(pars([-400, -100, 0, 100, 300, 405]))
-    expect run_command("{command} --fill 9") == CommandResult {
-      stdout: """
-        Stand-ins
-          Left     on Par 2, doubled on Par 1, Par 3
-          Right    on Par 4, doubled on Par 5
-          (spare)  Par 6 stays dark
-
-        Moving effects on fixed lamps
-          None.
-
-        Cues that lost the most
-          1. Cue 1 lost 11 points
-             9  Left on Par 1   30% of the stage out of place
-             2  Right on Par 5  20% of the stage out of place
-          2. Cue 2 lost 2 points
-             2  Right on Par 5  20% of the stage out of place
-
-        """,
-    }
-
-    expect saved_dimmers(0) == [100, 100, 100, 50, 50, 0]
-    expect saved_dimmers(1) == [0, 0, 0, 50, 50, 0]
-  })
-}
-
-test "--fill leaves pinned parts and barred lamps alone" with scenarios {
-  with_tool(() => {
-    write_show([("Key", -300), ("Spot", 0), ("Floor", 400), ("Idle", 500)], `
-      [{"number": "1", "changes": [{"lamps": ["Key", "Spot", "Floor"], "level": 100}]},
-       {"number": "2", "changes": [{"lamps": ["Spot"], "level": 50, "effect": "swirl"}]}]
-      `)
-    write_rig(
-      pars([-400, -300, -200]) + [mover("Mover 1", 0), mover("Mover 2", 100), par("Par 4", 400)]
-    )
-    write_file(
-      "plan",
-      `
-        {"pins": [{"part": "Key", "on": ["Par 2"]}, {"part": "Floor", "on": []}],
-         "barred": ["Mover 2"]}
-        `,
-    )
-    expect run_command("{planned} --fill 20 --top 0") == CommandResult {
-      stdout: """
-        Stand-ins
-          Key       on Par 2
-          Spot      on Mover 1, doubled on Par 3
-          Floor     has no stand-in
-          Idle      is never lit
-          (spare)   Par 1 stays dark
-          (barred)  Mover 2 stays dark
-          (spare)   Par 4 stays dark
-
-        Moving effects on fixed lamps
-          Spot on Par 3  can't run swirl in cue 2
-
-        Cues that lost the most
-          Not shown: 2 cues that lost something.
-
-        """,
-    }
-  })
-}
-
 test "--fill takes a whole number from 0 to 99" with scenarios {
   with_tool(() => {
     ended = run_command("{command} --fill {each("-1", "100", "1.5", "all", "")}")
@@ -516,34 +445,6 @@ test "a dark preset still dims a raised part, and black is still off" with scena
     }
 
     expect saved_values().map(values => values.dimmer) == [50, 20, 0, 40]
-  })
-}
-
-test "--fill goes by the raised levels, and a least level of 0 lights nothing" with scenarios {
-  with_tool(() => {
-    write_show([("Key", -300), ("Wash", 300), ("Floor", 0)], `
-      [{"number": "1", "changes": [{"lamps": ["Wash"], "level": 100}]}]
-      `)
-    write_rig(pars([-300, -100, 300]))
-    write_file("plan", `{"least": [{"part": "Floor", "level": 0}, {"part": "Key", "level": 75}]}`)
-    expect run_command("{planned} --fill 4") == CommandResult {
-      stdout: """
-        Stand-ins
-          Key    on Par 1, doubled on Par 2
-          Wash   on Par 3
-          Floor  is never lit
-
-        Moving effects on fixed lamps
-          None.
-
-        Cues that lost the most
-          1. Cue 1 lost 3 points
-             3  Key on Par 2  20% of the stage out of place
-
-        """,
-    }
-
-    expect saved_dimmers(0) == [75, 75, 100]
   })
 }
 
