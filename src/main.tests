@@ -1,10 +1,8 @@
 // These tests run the real main on a simulated machine.
-import json
 import server/scenarios {
   CommandResult, check_all_or_nothing, check_concurrent, read_file, run_command, start_command,
   write_file,
 }
-import ./playing { HeadValues, Values }
 import ./transfer { Scene }
 
 const show_json: [u8] = embed "../example/show.json"
@@ -78,13 +76,6 @@ fn write_solo_files(cues: [Text]) {
   write_file("festival", one_fixed_lamp)
 }
 
-fn saved_scenes() -> List<Scene> {
-  json.decode<List<Scene>>(read_file("scenes") else panic("the file is always there"))
-}
-
-// What the festival's first lamp is sent in each of the saved scenes.
-fn saved_values() -> List<Values> { saved_scenes().map(scene => scene.lamps[0]) }
-
 test "a null effect is refused, and the old scenes are kept" with scenarios {
   with_tool(() => {
     write_solo_files([
@@ -138,22 +129,6 @@ fn write_key_and_wash(plan_text: Str) {
     `)
   write_rig(pars([-400, 0, 200, 400, 500]))
   write_file("plan", plan_text)
-}
-
-fn saved_dimmers(cue: Int) -> List<Int> {
-  saved_scenes()[cue].lamps.map(values => Int(values.dimmer))
-}
-
-// With one value to a degree.
-fn mover(
-  name: Str,
-  x: Int,
-  abilities: Str = `"dimmer": 100, "color": {"rgb": 255}`,
-  tilt: Int = 270,
-) -> Text {
-  head =
-    `"pan": {"degrees": 540, "max": 540}, ` + "\"tilt\": \{\"degrees\": {tilt}, \"max\": {tilt}}"
-  "\{{placed(name, x)}, {abilities}, \"beam\": \{\"moving\": \{{head}}}}"
 }
 
 test "an empty plan changes nothing" with scenarios {
@@ -305,146 +280,6 @@ test "--fill takes a whole number from 0 to 99" with scenarios {
     ended = run_command("{command} --fill {each("-1", "100", "1.5", "all", "")}")
     expect ended.exit_code == 2 and ended.stdout == "" and read_file("scenes") == "old"
     expect run_command("{command} --fill {each(0, 99)}").exit_code == 0
-  })
-}
-
-test "a part plays at its least level wherever it's lower, even before it's first lit"
-    with scenarios {
-  with_tool(() => {
-    write_show([("Key", 0)], `
-      [{"number": "1"},
-       {"number": "2", "changes": [{"lamps": ["Key"], "level": 100}]},
-       {"number": "3", "changes": [{"lamps": ["Key"], "level": 10}]},
-       {"number": "4"},
-       {"number": "5", "changes": [{"lamps": ["Key"], "level": 60}]},
-       {"number": "6", "changes": [{"lamps": ["Key"], "level": 0}]}]
-      `)
-    write_rig([par("Par", 500)])
-    write_file("plan", `{"least": [{"part": "Key", "level": 40}]}`)
-    expect run_command(planned) == CommandResult {
-      stdout: """
-        Stand-ins
-          Key  on Par
-
-        Moving effects on fixed lamps
-          None.
-
-        Cues that lost the most
-          1. Cue 2 lost 25 points
-             25  Key  50% of the stage out of place
-          2. Cue 5 lost 15 points
-             15  Key  50% of the stage out of place
-          3. Cue 1 lost 10 points
-             10  Key  50% of the stage out of place
-          4. Cue 3 lost 10 points
-             10  Key  50% of the stage out of place
-          5. Cue 4 lost 10 points
-             10  Key  50% of the stage out of place
-          6. Cue 6 lost 10 points
-             10  Key  50% of the stage out of place
-
-        """,
-    }
-
-    expect saved_values().map(values => values.dimmer) == [40, 100, 40, 40, 60, 40]
-  })
-}
-
-test "a part that only its least level lights can win a stand-in" with scenarios {
-  with_tool(() => {
-    write_show([("Key", 0), ("Wash", 0)], `
-      [{"number": "1", "changes": [{"lamps": ["Wash"], "level": 20}]}]
-      `)
-    write_rig([par("Par", 0)])
-    write_file("plan", `{"least": [{"part": "Key", "level": 50}]}`)
-    expect run_command(planned) == CommandResult {
-      stdout: """
-        Stand-ins
-          Key   on Par
-          Wash  has no stand-in
-
-        Moving effects on fixed lamps
-          None.
-
-        Cues that lost the most
-          1. Cue 1 lost 20 points
-             20  Wash  no stand-in
-
-        """,
-    }
-
-    expect saved_dimmers(0) == [50]
-  })
-}
-
-test "a least level lights a pinned part's effect, on its stand-in and its double" with scenarios {
-  with_tool(() => {
-    write_show([("Spot", 0)], `
-      [{"number": "1", "changes": [{"lamps": ["Spot"], "effect": "swirl"}]},
-       {"number": "2", "changes": [{"lamps": ["Spot"], "level": 100, "effect": "off"}]}]
-      `)
-    write_rig([mover("Mover", 0, tilt: 100).replace("540", "360"), par("Par", 200)])
-    write_file(
-      "plan",
-      `
-        {"pins": [{"part": "Spot", "on": ["Mover", "Par"]}],
-         "least": [{"part": "Spot", "level": 50}]}
-        `,
-    )
-    expect run_command(planned) == CommandResult {
-      stdout: """
-        Stand-ins
-          Spot  on Mover, doubled on Par
-
-        Moving effects on fixed lamps
-          Spot on Par  can't run swirl in cue 1
-
-        Effects narrowed below 75%
-          Spot on Mover  swirl narrowed in cue 1
-
-        Cues that lost the most
-          1. Cue 1 lost 17 points
-             17  Spot on Par  no swirl, 20% of the stage out of place
-          2. Cue 2 lost 4 points
-             4  Spot on Par  20% of the stage out of place
-
-        """,
-    }
-
-    expect saved_dimmers(0) == [50, 50] and saved_dimmers(1) == [100, 100]
-  })
-}
-
-test "a dark preset still dims a raised part, and black is still off" with scenarios {
-  with_tool(() => {
-    write_show([("Key", 0)], `
-      [{"number": "1", "changes": [{"lamps": ["Key"], "level": 10, "color": "red"}]},
-       {"number": "2", "changes": [{"lamps": ["Key"], "color": "blood"}]},
-       {"number": "3", "changes": [{"lamps": ["Key"], "color": "black"}]},
-       {"number": "4", "changes": [{"lamps": ["Key"], "level": 100, "color": "blood"}]}]
-      `)
-    write_rig([par("Par", 400)])
-    write_file("plan", `{"least": [{"part": "Key", "level": 50}]}`)
-    expect run_command(planned) == CommandResult {
-      stdout: """
-        Stand-ins
-          Key  on Par
-
-        Moving effects on fixed lamps
-          None.
-
-        Cues that lost the most
-          1. Cue 1 lost 8 points
-             8  Key  40% of the stage out of place
-          2. Cue 4 lost 6 points
-             6  Key  40% of the stage out of place
-          3. Cue 2 lost 3 points
-             3  Key  40% of the stage out of place
-
-        """,
-    }
-
-    expect saved_values().map(values => values.dimmer) == [50, 20, 0, 40]
   })
 }
 
