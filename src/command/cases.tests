@@ -114,6 +114,16 @@ pub fn cues_at_levels(names: [Str], rows: [List<Int>]) -> List<Cue> {
   })
 }
 
+// A case for trying a plan on.
+pub fn key_and_wash(plan: Str) -> Case {
+  Case {
+    parts: [Part { name: "Key" }, Part { name: "Wash", at: on_truss(200) }],
+    cues: cues_at_levels(["Key", "Wash"], [[100, 50]]),
+    lamps: pars([-400, 0, 200, 400, 500]),
+    plan,
+  }
+}
+
 // The machine has the files `show`, `festival` and `scenes`, which says "old".
 fn with_files(show: Str, festival: Str, steps: fn()) {
   files: List<(Str, [u8])> = [
@@ -123,6 +133,11 @@ fn with_files(show: Str, festival: Str, steps: fn()) {
   ]
   scenarios.run(main.main, autostart: false, files: files, steps)
 }
+
+pub const example_show: Str = embed "../../example/show.json"
+pub const example_festival: Str = embed "../../example/festival.json"
+
+pub fn with_example(steps: fn()) { with_files(example_show, example_festival, steps) }
 
 pub fn with_case(case: Case, steps: fn()) {
   show = ShowFile {

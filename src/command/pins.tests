@@ -6,17 +6,8 @@ import ../playing { HeadValues, Values }
 import ../samples { on_truss }
 import ../stage { Point }
 import ./cases {
-  Case, Change, Cue, Head, Lamp, Part, Slot, cues_at_levels, degrees, full_swirl, pars, planned,
-  reported, saved_dimmers, saved_scenes, with_case,
-}
-
-fn key_and_wash(plan: Str) -> Case {
-  Case {
-    parts: [Part { name: "Key" }, Part { name: "Wash", at: on_truss(200) }],
-    cues: cues_at_levels(["Key", "Wash"], [[100, 50]]),
-    lamps: pars([-400, 0, 200, 400, 500]),
-    plan,
-  }
+  Case, Change, Cue, Head, Lamp, Part, Slot, cues_at_levels, degrees, full_swirl, key_and_wash,
+  pars, planned, reported, saved_dimmers, saved_scenes, with_case,
 }
 
 const without_par_2 = reported(
