@@ -183,6 +183,10 @@ pub fn refusal(exit_code: Int, message: Str) -> CommandResult {
   CommandResult { exit_code, stderr: "recue: {message}\n" }
 }
 
+pub fn given_twice(option: Str) -> CommandResult {
+  refusal(2, "{option} was given twice (see --help)")
+}
+
 pub fn saved_scenes() -> List<Scene> {
   json.decode<List<Scene>>(read_file("scenes") else panic("the file is always there"))
 }
