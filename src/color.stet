@@ -20,7 +20,7 @@ pub Rgb is FromText {
 
 pub const white = Rgb { red: 255, green: 255, blue: 255 }
 
-// The strongest of the three parts, which says how brightly the color burns.
+// The strongest of its red, green and blue, which says how brightly the color burns.
 pub fn Rgb.peak(self) -> u8 { max(@red, max(@green, @blue)) }
 
 // The same hue at full strength. A desk dims with the dimmer, so that's where a dark color's

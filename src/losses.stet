@@ -1,4 +1,4 @@
-// What one of the band's lamps loses in one cue.
+// What a part loses in one cue.
 import ./channel
 import ./color { Rgb }
 import ./playing { Values }
@@ -33,13 +33,13 @@ fn at_brightness(full_points: Points, look: Look) -> Points {
 
 fn whole(number: F64) -> Int { number.round().to_int() else panic("it's a small number") }
 
-// The losses of a lamp that has no stand-in.
+// The losses of a part that has no stand-in.
 pub fn without_stand_in(look: Look) -> List<Loss> {
   claim result.is_empty() == (look.brightness() == 0)
   claim every loss in result { loss.cause is :missing and loss.points >= margin }
 
   if look.brightness() == 0 { return [] }
-  [Loss { cause: :missing, points: at_brightness(scoring.missing_lamp, look) }]
+  [Loss { cause: :missing, points: at_brightness(scoring.no_stand_in, look) }]
 }
 
 // Compares the look with what a stand-in or a double does when it's sent `values`.
@@ -52,7 +52,7 @@ pub fn with_stand_in(
   claim if look.brightness() == 0 { result.is_empty() }
   claim every loss in result { loss.points >= margin }
 
-  // However faint the lamp is, an effect that it can't run counts.
+  // However faint the part is, an effect that the lamp can't run counts.
   claim if look.brightness() > 0 and look.effect is not none and lamp.beam is :fixed(_) {
     any loss in result { loss.cause is :effect_lost }
   }

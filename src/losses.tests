@@ -17,7 +17,7 @@ test "a lamp that can do it all loses nothing" (level: show.Percent, x: i16) {
   expect losses_on(mover("M", x), Look { ..lit, level, color: blue }) == []
 }
 
-test "a missing lamp costs its level" {
+test "a part with no stand-in costs its level" {
   expect without_stand_in(Look { ..lit, level: 40 })
     == [Loss { cause: :missing, points: 40 * one_point }]
   expect without_stand_in(dark) == []

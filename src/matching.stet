@@ -1,4 +1,4 @@
-// Chooses which festival lamp stands in for each of the band's, by position and ability, and
+// Chooses which festival lamp stands in for each part, by position and ability, and
 // which parts the spares double.
 import graph
 import ./color { Rgb }
@@ -18,7 +18,7 @@ const fixed_lamp_discount = 0.7
 // The most that a spare may cost, if it's to double a part.
 pub type Fill = Int where 0 <= it <= 99
 
-// What the show asks of one of the band's lamps. An ability that no lit cue uses isn't needed.
+// What the show asks of a part. An ability that no lit cue uses isn't needed.
 // Each weight is a brightness, summed over the cues. It's whole, so their order can't matter.
 type Needs {
   weight: Int = 0,
@@ -47,7 +47,7 @@ fn Needs.of(looks: [Look]) -> Needs {
 
 fn Needs.has_effect(self) -> Bool { not @effect_weights.is_empty() }
 
-// A festival lamp. The band's lamps share their colors and spots, so each is only scored once.
+// A festival lamp. The parts share their colors and spots, so each is only scored once.
 type Candidate {
   lamp: read Lamp,
   color_points: Map<Rgb, Points> = Map(),
@@ -106,9 +106,9 @@ fn Candidate.points_lost(edit self, needs: Needs, place_points: Points) -> Point
 fn Candidate.worth(edit self, needs: Needs, displacement: Displacement) -> Points {
   // A lamp may be so far away that its points for a long show wouldn't fit.
   place_points = scoring.position(displacement)
-  if exceeds(place_points, scoring.missing_lamp) { return 0 }
+  if exceeds(place_points, scoring.no_stand_in) { return 0 }
 
-  without = needs.weight * scoring.missing_lamp / full_brightness
+  without = needs.weight * scoring.no_stand_in / full_brightness
   lost = @points_lost(needs, place_points)
   if exceeds(without, lost) { without - lost } else { 0 }
 }
@@ -117,7 +117,7 @@ fn Candidate.worth(edit self, needs: Needs, displacement: Displacement) -> Point
 // that's no better than none costs 100 points, which no `Fill` allows.
 fn Candidate.cost(edit self, needs: Needs, displacement: Displacement) -> i128 {
   saved = @worth(needs, displacement) * full_brightness / needs.weight
-  rounded(scoring.missing_lamp - saved, one_point / 100)
+  rounded(scoring.no_stand_in - saved, one_point / 100)
 }
 
 // Whether no position is in the list twice.
@@ -195,8 +195,8 @@ fn won_for_effects(worths: [List<F64>], needs: [Needs], lamps: [Lamp]) -> List<S
 // For each of `lamps`, returns the place in `needs` of the part that it stands in for, if any.
 fn pair_up(worths: [List<F64>], needs: [Needs], lamps: [Lamp]) -> List<Size?> {
   claim result.size == lamps.size and has_no_repeats(result)
-  claim every source in result {
-    if source is some(part) { part < needs.size }
+  claim every pair in result {
+    if pair is some(part) { part < needs.size }
   }
 
   // The other lamps and parts are matched at their full worth.
@@ -212,13 +212,13 @@ fn pair_up(worths: [List<F64>], needs: [Needs], lamps: [Lamp]) -> List<Size?> {
 
 fn positions(size: Size) -> List<Size> { List.filled_by(size, at => Size(at)) }
 
-// Returns each festival lamp's duty. `tracks` has the looks of each of the band's lamps.
+// Returns each festival lamp's duty. `tracks` has the looks of each part.
 pub fn choose_stand_ins(show: Show, tracks: [List<Look>], rig: Rig, plan: Plan) -> List<Duty> {
-  require tracks.size == show.lamps.size
+  require tracks.size == show.parts.size
   proved require plan.fits(show, rig)
   claim result.size == rig.lamps.size
   claim every duty in result {
-    if duty.band_lamp() is some(band_lamp) { band_lamp < show.lamps.size }
+    if duty.part() is some(part) { part < show.parts.size }
   }
 
   // It only gives a lamp that the plan leaves open to a part that it leaves open.
@@ -236,7 +236,7 @@ pub fn choose_stand_ins(show: Show, tracks: [List<Look>], rig: Rig, plan: Plan) 
   // What the plan names is left out altogether, so that it can't even tip a tie.
   var duties = List.filled_by(rig.lamps.size, at => plan.duty(at))
   open_lamps = positions(rig.lamps.size).filter(at => duties[at] is :spare)
-  open_parts = positions(show.lamps.size).filter(part => not plan.has_pin(part))
+  open_parts = positions(show.parts.size).filter(part => not plan.has_pin(part))
 
   prove every later in 0..open_parts.size {
     every earlier in 0..later { open_parts[earlier] < open_parts[later] }
@@ -247,7 +247,7 @@ pub fn choose_stand_ins(show: Show, tracks: [List<Look>], rig: Rig, plan: Plan) 
   var savings = lamps.map(lamp => {
     var candidate = Candidate { lamp }
     List.filled_by(open_parts.size, column => {
-      place = show.lamps[open_parts[column]].at
+      place = show.parts[open_parts[column]].at
       candidate.worth(needs[column], stage.displacement(show.stage, place, rig.stage, lamp.at))
     })
   })
@@ -279,7 +279,7 @@ pub fn add_doubles(
   plan: Plan,
   fill: Fill,
 ) {
-  require tracks.size == show.lamps.size and duties.size == rig.lamps.size
+  require tracks.size == show.parts.size and duties.size == rig.lamps.size
   claim duties.size == (old duties).size
 
   // It only adds, and only to a part that has a stand-in and isn't pinned.
@@ -287,13 +287,13 @@ pub fn add_doubles(
     duties[at] == before
       or (before is :spare
         and duties[at] is :double(part)
-        and part < show.lamps.size
+        and part < show.parts.size
         and (old duties).has(:stand_in(part))
         and not plan.has_pin(part))
   }
 
   // The matching only gives a stand-in to a part that's lit.
-  parts = positions(show.lamps.size)
+  parts = positions(show.parts.size)
     .filter(part => duties.has(:stand_in(part)) and not plan.has_pin(part))
   needs = parts.map(part => Needs.of(tracks[part]))
   for at, lamp in rig.lamps {
@@ -301,7 +301,7 @@ pub fn add_doubles(
 
     var candidate = Candidate { lamp }
     costs = List.filled_by(parts.size, column => {
-      place = show.lamps[parts[column]].at
+      place = show.parts[parts[column]].at
       candidate.cost(needs[column], stage.displacement(show.stage, place, rig.stage, lamp.at))
     })
 

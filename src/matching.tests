@@ -1,6 +1,6 @@
 import ./head { Axis, Head }
 import ./samples {
-  Kind, Offer, Request, Tint, band_lamp, blue, club, dark, drums, mover, out_of_place, par,
+  Kind, Offer, Request, Tint, part_at, blue, club, dark, drums, mover, out_of_place, par,
   plain_head, plan_of, swirl,
 }
 import ./stage { Stage }
@@ -9,11 +9,11 @@ import ./tally
 
 const lit = Look { ..dark, level: 100 }
 
-// Matches band lamps, each given by its place on the truss and its looks, with these lamps.
+// Matches parts, each given by its place on the truss and its looks, with these lamps.
 fn matched(parts: [(i32, List<Look>)], lamps: List<Lamp>, stage: Stage = club) -> List<Size?> {
-  show = Show { stage: club, lamps: parts.map(part => band_lamp("band", part.0)), cues: [] }
+  show = Show { stage: club, parts: parts.map(part => part_at("band", part.0)), cues: [] }
   choose_stand_ins(show, parts.map(part => part.1), Rig { stage, lamps }, Plan {})
-    .map(duty => duty.band_lamp())
+    .map(duty => duty.part())
 }
 
 test "lamps are matched by their place on the stage, whatever its size" {
@@ -60,7 +60,7 @@ test "when lamps are short, the part that's used most gets one" {
   expect matched([(0, [lit, dark, dark]), (100, [lit, lit, lit])], [mover("M", 0)]) == [1]
 }
 
-test "a lamp that's never lit takes no stand-in" {
+test "a part that's never lit takes no stand-in" {
   expect matched([(0, [dark])], [mover("M", 0)]) == [none]
 }
 
@@ -91,7 +91,7 @@ test "a lamp is used just when it's under a whole stage away, wherever it is" (
   nearer: i32 = each(0, 1)
   at = Point { x: i32(x) + 300 - nearer, y: 1000, z: 1000 }
   rig = Rig { stage, lamps: [Lamp { ..par("P", 0), at, dimmer: 25_500, color: :rgb(255) }] }
-  show = Show { stage, lamps: [band_lamp("band", x)], cues: [] }
+  show = Show { stage, parts: [part_at("band", x)], cues: [] }
   looks = [lit] + requests.map(request => Look { ..request.look(), spot: lit.spot, effect: none })
   expect choose_stand_ins(show, [looks], rig, Plan {}).has(:spare) == (nearer == 0)
 }
@@ -116,7 +116,7 @@ test "of two lamps that save as much, it doesn't matter how their losses are mad
 ) {
   // Both of the second part's lamps are a third of the stage out of place, as the first's is.
   stage = Stage { width: 900, depth: 900, height: 900 }
-  show = Show { stage, lamps: [band_lamp("far", 5000), band_lamp("band", 0)], cues: [] }
+  show = Show { stage, parts: [part_at("far", 5000), part_at("band", 0)], cues: [] }
   tracks: List<List<Look>> = [[Look { ..lit, level: 2 * level }], [Look { ..lit, level }]]
   beside = Lamp { ..par("P", 300), dimmer: 100 }
   askew = Lamp { ..beside, at: Point { x: 100, y: 600, z: 600 } }
@@ -160,7 +160,7 @@ test "no other pairing is worth more" (rows: Side, columns: Side, cells: [i8; 25
 }
 
 test "a lamp isn't doubled, though two would suit its part equally" {
-  expect matched([(0, [lit])], [mover("M", 0), mover("N", 0)]).count(source => source == 0) == 1
+  expect matched([(0, [lit])], [mover("M", 0), mover("N", 0)]).count(part => part == 0) == 1
 }
 
 // The points that a lamp saves, added up cue by cue from the table in README.md, with no caches.
@@ -219,8 +219,8 @@ fn every_choice(lamps: Int, parts: Size) -> List<List<Size?>> {
 
 fn total_worth(worths: [List<F64>], choice: [Size?]) -> F64 {
   var total = 0.0
-  for at, source in choice {
-    if source is some(part) { total += worths[at][part] }
+  for at, pair in choice {
+    if pair is some(part) { total += worths[at][part] }
   }
 
   total
@@ -235,8 +235,8 @@ fn expect_best_choice(placed: [(i32, List<Look>)], lamps: List<Lamp>) {
   }))
 
   chosen = matched(placed, lamps, Stage { ..club, width: 1600 })
-  for at, source in chosen {
-    if source is some(part) { expect worths[at][part] > 0.0 }
+  for at, pair in chosen {
+    if pair is some(part) { expect worths[at][part] > 0.0 }
   }
 
   has_effect = placed.map(part => has_lit_effect(part.1))
@@ -282,15 +282,15 @@ test "apart from the effects that won moving lamps, no other choice saves more p
   lamps = offers.map(((x, kind)) => kind.lamp(i32(x)))
 
   var other_worths = List<List<F64>>(), winners = List<Int>(), total = 0.0
-  for at, source in matched(placed, lamps) {
+  for at, pair in matched(placed, lamps) {
     lamp = lamps[at]
-    if source is some(part) and lamp.beam is :moving(_) and has_lit_effect(placed[part].1) {
+    if pair is some(part) and lamp.beam is :moving(_) and has_lit_effect(placed[part].1) {
       winners.push(part)
       continue
     }
 
     worths = placed.map(((x, looks)) => plain_worth(looks, lamp, F64(x - lamp.at.x).abs() / 800.0))
-    if source is some(part) { total += worths[part] }
+    if pair is some(part) { total += worths[part] }
     other_worths.push(worths)
   }
 
@@ -306,11 +306,7 @@ test "both rounds are right for parts that are close rivals" (rivals: [Rival; 4]
 fn Rival.place(self) -> i32 { 100 * (i32(@x) % 4) }
 
 fn planned(rivals: [Rival], offers: [Offer], plan: Plan, fill: Fill? = none) -> List<Duty> {
-  show = Show {
-    stage: club,
-    lamps: rivals.map(rival => band_lamp("band", rival.place())),
-    cues: [],
-  }
+  show = Show { stage: club, parts: rivals.map(rival => part_at("band", rival.place())), cues: [] }
 
   rig = Rig { stage: club, lamps: offers.map(offer => offer.lamp()) }
   tracks = rivals.map(rival => rival.looks())
@@ -329,7 +325,7 @@ test "a plan is obeyed, and the rest are matched as if its parts and lamps weren
   for lamp in plan.barred { expected[lamp] = :barred }
   for pin in plan.pins {
     for at, lamp in pin.on {
-      expected[lamp] = if at == 0 { :stand_in(pin.band_lamp) } else { :double(pin.band_lamp) }
+      expected[lamp] = if at == 0 { :stand_in(pin.part) } else { :double(pin.part) }
     }
   }
 
@@ -340,8 +336,8 @@ test "a plan is obeyed, and the rest are matched as if its parts and lamps weren
     lamps.map(lamp => offers[lamp].lamp()),
   )
 
-  for at, source in rest {
-    expected[lamps[at]] = if source is some(part) { :stand_in(parts[part]) } else { :spare }
+  for at, pair in rest {
+    expected[lamps[at]] = if pair is some(part) { :stand_in(parts[part]) } else { :spare }
   }
 
   expect planned(rivals, offers, plan) == expected.filter_map(duty => duty)
@@ -383,7 +379,7 @@ test "each spare doubles the first of the cheapest parts that it may, and nothin
 // stage is 10 m each way.
 fn spare_duty(parts: [(i32, List<Look>)], at: Point, fill: Fill) -> Duty {
   stage = Stage { width: 1000, depth: 1000, height: 1000 }
-  show = Show { stage, lamps: parts.map(part => band_lamp("band", part.0)), cues: [] }
+  show = Show { stage, parts: parts.map(part => part_at("band", part.0)), cues: [] }
   rig = Rig {
     stage,
     lamps: parts.map(part => par("P", part.0)) + [Lamp { ..par("S", 0), at, dimmer: 100 }],

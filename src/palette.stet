@@ -95,7 +95,7 @@ fn Mix.shown(self, top: Top) -> Rgb {
   }
 }
 
-// Whether the other mix is at full strength, and each of its parts is within a step of this one's.
+// Whether the other mix is at full strength, and each of its values is within a step of this one's.
 spec fn Mix.has_neighbor(self, other: Mix, top: Top) -> Bool {
   max(other.red, max(other.green, other.blue)) == top
     and (other.red - @red).abs() <= 1
@@ -136,7 +136,7 @@ fn Mix.neighbors(self, top: Top) -> List<Mix> {
   mixes
 }
 
-// With fewer than eight bits, the nearest value of each part needn't give the nearest color. So
+// With fewer than eight bits, the nearest red, green and blue needn't give the nearest color. So
 // this steps to a better mix for as long as there is one.
 fn refined(start: Mix, wanted: Rgb, top: Top) -> Mix {
   require start.is_within(top)

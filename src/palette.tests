@@ -21,14 +21,14 @@ test "of two slots that are as near, the first is used" {
 }
 
 // Few choices, so that a wheel often has several shades of one hue.
-table Strength | part: u8 {
+table Strength | value: u8 {
   off          | 0
   half         | 128
   full         | 255
 }
 
 fn shade(strengths: [Strength; 3]) -> Rgb {
-  Rgb { red: strengths[0].part, green: strengths[1].part, blue: strengths[2].part }
+  Rgb { red: strengths[0].value, green: strengths[1].value, blue: strengths[2].value }
 }
 
 test "a wheel takes the first of the brightest of its nearest slots" (
@@ -40,7 +40,7 @@ test "a wheel takes the first of the brightest of its nearest slots" (
   least = filters.map(rgb => difference(rgb, wanted)).min()
   nearest = slots.filter(slot => difference(slot.color, wanted) == least)
   strongest = nearest.map(slot => max(slot.color.red, max(slot.color.green, slot.color.blue)))
-  first = strongest.find_where(part => part == strongest.max()) else panic("there's a slot")
+  first = strongest.find_where(peak => peak == strongest.max()) else panic("there's a slot")
   expect Palette.wheel(slots).nearest(wanted).value == :wheel(nearest[first].value)
 }
 
@@ -56,7 +56,7 @@ test "a lamp with eight bits or more mixes any hue exactly" (wanted: Rgb, extra:
 }
 
 test "a lamp whose colors only switch takes the mix that looks nearest" {
-  // Rounding each part on its own would give yellow, which is twice as far off.
+  // Rounding red, green and blue each by itself would give yellow, which is twice as far off.
   expect Palette.rgb(1).nearest(named("#ff8000"))
     == Substitute { value: :rgb(Mix { red: 1, green: 0, blue: 0 }), shown: named("red") }
 }
@@ -64,11 +64,11 @@ test "a lamp whose colors only switch takes the mix that looks nearest" {
 // How much further off the chosen mix looks than the best of all the mixes at full strength.
 fn shortfall(wanted: Rgb, top: Top) -> Int {
   chosen = difference(Palette.rgb(top).nearest(wanted).shown, wanted)
-  parts = List.filled_by(top + 1, step => u8((510 * step + top) / (2 * top)))
-  full = parts[top]
+  values = List.filled_by(top + 1, step => u8((510 * step + top) / (2 * top)))
+  full = values[top]
   var least = Int.max_value()
-  for a in parts {
-    for b in parts {
+  for a in values {
+    for b in values {
       for (red, green, blue) in [(full, a, b), (a, full, b), (a, b, full)] {
         least = min(least, difference(Rgb { red, green, blue }, wanted))
       }

@@ -5,10 +5,10 @@ import ./input { Invalid }
 import ./rig { Rig }
 import ./show { Look, Percent, Show }
 
-// Lamps are given by their positions in the show and in the rig. The first that a part is pinned on
-// is its stand-in, and the rest are its doubles.
-pub data Pin { band_lamp: Size, on: List<Size> }
-pub data Least { band_lamp: Size, level: Percent }
+// Parts and lamps are given by their positions in the show and in the rig. The first lamp that a
+// part is pinned on is its stand-in, and the rest are its doubles.
+pub data Pin { part: Size, on: List<Size> }
+pub data Least { part: Size, level: Percent }
 pub data Plan { pins: List<Pin> = [], barred: List<Size> = [], least: List<Least> = [] }
 
 // Whether its parts and lamps exist, and no two of its pins, nor a pin and the barred, share any.
@@ -16,41 +16,40 @@ pub data Plan { pins: List<Pin> = [], barred: List<Size> = [], least: List<Least
 pub spec fn Plan.fits(self, show: Show, rig: Rig) -> Bool {
   (every lamp in @barred { lamp < rig.lamps.size })
     and (every pin in @pins {
-      pin.band_lamp < show.lamps.size
+      pin.part < show.parts.size
         and every lamp in pin.on { lamp < rig.lamps.size and not @barred.has(lamp) }
     })
     and every at, pin in @pins {
       every other_at, other in @pins {
         at == other_at
-          or (pin.band_lamp != other.band_lamp and every lamp in pin.on { not other.on.has(lamp) })
+          or (pin.part != other.part and every lamp in pin.on { not other.on.has(lamp) })
       }
     }
     and every at, least in @least {
-      least.band_lamp < show.lamps.size
-        and every earlier in 0..at { @least[earlier].band_lamp != least.band_lamp }
+      least.part < show.parts.size and every earlier in 0..at { @least[earlier].part != least.part }
     }
 }
 
-pub fn Plan.has_pin(self, band_lamp: Size) -> Bool { @pins.any(pin => pin.band_lamp == band_lamp) }
+pub fn Plan.has_pin(self, part: Size) -> Bool { @pins.any(pin => pin.part == part) }
 
-pub fn Plan.least_level(self, band_lamp: Size) -> Percent {
-  @least.first_where(least => least.band_lamp == band_lamp)?.level else 0
+pub fn Plan.least_level(self, part: Size) -> Percent {
+  @least.first_where(least => least.part == part)?.level else 0
 }
 
 // The look that a part plays in each cue: the show's, raised to its least level. A blackout stays
 // dark even so.
-pub fn Plan.track(self, show: Show, band_lamp: Size) -> List<Look> {
-  require band_lamp < show.lamps.size
+pub fn Plan.track(self, show: Show, part: Size) -> List<Look> {
+  require part < show.parts.size
   claim result.size == show.cues.size
 
   // Only the level changes, and not in a blackout.
-  claim every at, look in show.track(band_lamp) {
-    raised = max(look.level, @least_level(band_lamp))
+  claim every at, look in show.track(part) {
+    raised = max(look.level, @least_level(part))
     result[at] == Look { ..look, level: if show.cues[at].heading.blackout { 0 } else { raised } }
   }
 
-  least = @least_level(band_lamp)
-  var looks = show.track(band_lamp)
+  least = @least_level(part)
+  var looks = show.track(part)
   for at, cue in show.cues {
     if not cue.heading.blackout { looks[at].level = max(looks[at].level, least) }
   }
@@ -62,7 +61,7 @@ pub fn Plan.track(self, show: Show, band_lamp: Size) -> List<Look> {
 pub fn Plan.duty(self, lamp: Size) -> Duty {
   if @barred.has(lamp) { return :barred }
   pin = @pins.first_where(pin => pin.on.has(lamp)) else return :spare
-  if pin.on[0] == lamp { :stand_in(pin.band_lamp) } else { :double(pin.band_lamp) }
+  if pin.on[0] == lamp { :stand_in(pin.part) } else { :double(pin.part) }
 }
 
 data PlanFile is Json {
@@ -84,16 +83,14 @@ spec fn are_called(lamps: [Size], names: [Text], rig: Rig) -> Bool {
 }
 
 spec fn PinEntry.means(self, pin: Pin, show: Show, rig: Rig) -> Bool {
-  pin.band_lamp < show.lamps.size
-    and @part == show.lamps[pin.band_lamp].name
+  pin.part < show.parts.size
+    and @part == show.parts[pin.part].name
     and @on is some(names)
     and are_called(pin.on, names, rig)
 }
 
 spec fn LeastEntry.means(self, least: Least, show: Show) -> Bool {
-  least.band_lamp < show.lamps.size
-    and @part == show.lamps[least.band_lamp].name
-    and @level == least.level
+  least.part < show.parts.size and @part == show.parts[least.part].name and @level == least.level
 }
 
 spec fn PlanFile.means(self, plan: Plan, show: Show, rig: Rig) -> Bool {
@@ -111,8 +108,8 @@ spec fn are_known(names: [Text], rig: Rig) -> Bool {
 }
 
 spec fn PinEntry.is_valid(self, show: Show, rig: Rig) -> Bool {
-  (some(part), some(names)) = (@part, @on) else return false
-  (any lamp in show.lamps { lamp.name == part }) and are_known(names, rig)
+  (some(name), some(names)) = (@part, @on) else return false
+  (any part in show.parts { part.name == name }) and are_known(names, rig)
 }
 
 // Whether each pin is whole, each name is known, and no festival lamp is there twice, nor a
@@ -123,13 +120,13 @@ spec fn PlanFile.is_valid(self, show: Show, rig: Rig) -> Bool {
     and input.are_distinct(@pins.filter_map(pin => pin.part))
     and input.are_distinct(@pins.flat_map(pin => pin.lamp_names()) + @barred)
     and (every entry in @least {
-      any lamp in show.lamps { lamp.name == entry.part }
+      any part in show.parts { part.name == entry.part }
     })
     and input.are_distinct(@least.map(entry => entry.part))
 }
 
 fn find_part(show: Show, name: Str) -> Size {
-  at = show.lamps.find_where(lamp => lamp.name == name)
+  at = show.parts.find_where(part => part.name == name)
   at else fail Invalid { message: "no part is called \"{name}\"" }
 }
 
@@ -149,14 +146,14 @@ fn PinEntry.resolve(self, number: Int, show: Show, rig: Rig) -> Pin {
 
   part = @part else fail Invalid { message: "pin {number} has no \"part\"" }
   on = @on else fail Invalid { message: "the pin of \"{part}\" has no \"on\"" }
-  Pin { band_lamp: find_part(show, part), on: find_lamps(rig, on) }
+  Pin { part: find_part(show, part), on: find_lamps(rig, on) }
 }
 
 fn LeastEntry.resolve(self, show: Show) -> Least {
-  claim succeeds == any lamp in show.lamps { lamp.name == @part }
+  claim succeeds == any part in show.parts { part.name == @part }
   claim if succeeds { @means(result, show) }
 
-  Least { band_lamp: find_part(show, @part), level: @level }
+  Least { part: find_part(show, @part), level: @level }
 }
 
 // If no name comes twice among all the pins' lamps, then no two pins share one.
@@ -218,18 +215,18 @@ pub fn parse(text: Str, show: Show, rig: Rig) -> Plan {
 // A least level never lowers a level, and raises no part but its own, and that only as far as it
 // says.
 pub proof fn least_only_raises_its_part(plan: Plan, show: Show, part: Size, cue: Size) {
-  require part < show.lamps.size and cue < show.cues.size
+  require part < show.parts.size and cue < show.cues.size
 
   written = show.track(part)[cue]
   played = plan.track(show, part)[cue]
   claim played.level >= written.level
   claim played == written
-    or any least in plan.least { least.band_lamp == part and least.level == played.level }
+    or any least in plan.least { least.part == part and least.level == played.level }
 }
 
 // With no least levels, or only ones of 0, every part plays just the show's looks.
 pub proof fn least_of_zero_changes_no_look(plan: Plan, show: Show, part: Size) {
-  require part < show.lamps.size and every least in plan.least { least.level == 0 }
+  require part < show.parts.size and every least in plan.least { least.level == 0 }
 
   claim plan.track(show, part) == show.track(part)
 }

@@ -38,7 +38,7 @@ test "a fixed lamp with a gel gets only a level" {
 }
 
 test "a dark color dims the lamp, and black puts it out" {
-  dim = [51, 0].map(part => Preset { name: "dim", rgb: Rgb { red: u8(part), green: 0, blue: 0 } })
+  dim = [51, 0].map(peak => Preset { name: "dim", rgb: Rgb { red: u8(peak), green: 0, blue: 0 } })
   played = play(par("P", 0), dim.map(preset => Look { ..lit, color: preset }))
   expect played.map(values => values.dimmer) == [51, 0]
 }

@@ -2,13 +2,13 @@ import ./color { Rgb }
 import ./plan { Pin, Plan }
 import ./rig { Lamp }
 import ./samples {
-  Kind, Offer, Request, band_lamp, blue, club, cube, cue, mover, par, plan_of, solo, swirl, white,
+  Kind, Offer, Request, part_at, blue, club, cube, cue, mover, par, plan_of, solo, swirl, white,
 }
 import ./show { Change, Look, Preset }
 import ./stage { Point }
 import ./tally
 
-test "cues are ranked by their lamps' losses, ties keep their order, and whole cues are left out" {
+test "cues are ranked by their parts' losses, ties keep their order, and whole cues are left out" {
   cues = [
     cue(1, [(0, Change { level: 100 })]),
     cue(2, [(0, Change { color: blue })]),
@@ -17,7 +17,7 @@ test "cues are ranked by their lamps' losses, ties keep their order, and whole c
     cue(5, [], blackout: true),
   ]
 
-  show = Show { stage: club, lamps: [band_lamp("A", 0), band_lamp("B", 300)], cues }
+  show = Show { stage: club, parts: [part_at("A", 0), part_at("B", 300)], cues }
   rig = Rig { stage: club, lamps: [par("P", 0)] }
   ranked = rank(show, rig, transfer.transfer(show, rig))
   expect ranked.map(loss => (loss.cue, loss.points)) == [
@@ -25,15 +25,15 @@ test "cues are ranked by their lamps' losses, ties keep their order, and whole c
     (1, 31_550 * one_point / 1000),
     (3, 31_550 * one_point / 1000),
   ]
-  expect ranked[0].lamps == [
-    LampLoss {
-      band_lamp: 1,
+  expect ranked[0].parts == [
+    PartLoss {
+      part: 1,
       player: none,
       points: 50 * one_point,
       losses: [Loss { cause: :missing, points: 50 * one_point }],
     },
-    LampLoss {
-      band_lamp: 0,
+    PartLoss {
+      part: 0,
       player: 0,
       points: 31_550 * one_point / 1000,
       losses: [Loss { cause: :wrong_color(white.rgb), points: 31_550 * one_point / 1000 }],
@@ -41,14 +41,14 @@ test "cues are ranked by their lamps' losses, ties keep their order, and whole c
   ]
 }
 
-test "a faint wash that's slightly off ranks below a lamp that's missing" {
+test "a faint wash that's slightly off ranks below a part with no stand-in" {
   ivory = Preset { name: "ivory", rgb: Rgb { red: 255, green: 244, blue: 232 } }
-  glow = List.filled_by(12, lamp => (lamp, Change { level: 5, color: ivory }))
+  glow = List.filled_by(12, part => (part, Change { level: 5, color: ivory }))
   cues = [cue(1, glow), cue(2, [], blackout: true), cue(3, [(12, Change { level: 10 })])]
 
-  // The last lamp is too far away for any of the festival's.
-  lamps = List.filled(12, band_lamp("Wash", 0)) + [band_lamp("Side", 900)]
-  show = Show { stage: club, lamps, cues }
+  // The last part is too far away for any lamp.
+  parts = List.filled(12, part_at("Wash", 0)) + [part_at("Side", 900)]
+  show = Show { stage: club, parts, cues }
   rig = Rig { stage: club, lamps: List.filled(12, par("P", 0)) }
   expect rank(show, rig, transfer.transfer(show, rig)).map(loss => loss.cue) == [2, 0]
 }
@@ -56,11 +56,11 @@ test "a faint wash that's slightly off ranks below a lamp that's missing" {
 // What a cue lost by README.md's table.
 fn plain_points(show: Show, rig: Rig, done: Transfer, cue: Int) -> F64 {
   var points = 0.0
-  for band_lamp, looks in done.tracks {
+  for part, looks in done.tracks {
     var on_each = List<F64>()
     for at, lamp in rig.lamps {
-      if done.roles[at].band_lamp() != band_lamp { continue }
-      displacement = F64(show.lamps[band_lamp].at.x - lamp.at.x).abs() / 800.0
+      if done.roles[at].part() != part { continue }
+      displacement = F64(show.parts[part].at.x - lamp.at.x).abs() / 800.0
       entries = tally.entries(looks[cue], lamp, done.scenes[cue].lamps[at], displacement)
       on_each.push(entries.filter(entry => entry.size > 0.5 - 1e-6).sum(entry => entry.points))
     }
@@ -72,8 +72,8 @@ fn plain_points(show: Show, rig: Rig, done: Transfer, cue: Int) -> F64 {
 }
 
 fn expect_plain_ranking(steps: [(u8, Request)], rig: Rig, plan: Plan) {
-  lamps = List.filled_by(4, at => band_lamp("B", i32(100 * at - 150)))
-  cues = steps.map(((lamp, request)) => {
+  parts = List.filled_by(4, at => part_at("B", i32(100 * at - 150)))
+  cues = steps.map(((part, request)) => {
     Look { level, color, spot, effect } = request.look()
     change = Change {
       level,
@@ -82,10 +82,10 @@ fn expect_plain_ranking(steps: [(u8, Request)], rig: Rig, plan: Plan) {
       effect: if effect is some(started) { :start(started) } else { :stop },
     }
 
-    cue(0, [(Int(lamp) % lamps.size, change)])
+    cue(0, [(Int(part) % parts.size, change)])
   })
 
-  show = Show { stage: club, lamps, cues }
+  show = Show { stage: club, parts, cues }
   done = transfer.transfer(show, rig, plan)
   points = List.filled_by(cues.size, at => plain_points(show, rig, done, at))
   ranked = rank(show, rig, done)
@@ -125,8 +125,8 @@ test "of the lamps that tie for the worst, the first in the rig is named" {
   show = solo([Change { level: 100 }])
   rig = Rig { stage: club, lamps: [par("P", 80), par("Q", 160), par("R", -160)] }
   on: List<Size> = each([0, 1, 2], [1, 2, 0], [2, 1, 0])
-  done = transfer.transfer(show, rig, Plan { pins: [Pin { band_lamp: 0, on }] })
-  expect rank(show, rig, done)[0].lamps.map(lamp => lamp.player) == [1]
+  done = transfer.transfer(show, rig, Plan { pins: [Pin { part: 0, on }] })
+  expect rank(show, rig, done)[0].parts.map(entry => entry.player) == [1]
 }
 
 type Tenths = Int where 0 <= it <= 4
@@ -137,18 +137,18 @@ fn green(peak: Peak) -> Preset {
   Preset { name: "green", rgb: Rgb { red: 0, green: peak, blue: 0 } }
 }
 
-test "cues that lose as much keep their order, however it's shared among their lamps" (
+test "cues that lose as much keep their order, however it's shared among their parts" (
   levels: List<[Tenths; 4]>,
   peak: Peak,
 ) {
   cues = levels.map(tenths => {
     cue(
       0,
-      List.filled_by(4, lamp => (lamp, Change { level: 10 * tenths[lamp], color: green(peak) })),
+      List.filled_by(4, part => (part, Change { level: 10 * tenths[part], color: green(peak) })),
     )
   })
 
-  show = Show { stage: club, lamps: List.filled(4, band_lamp("B", 0)), cues }
+  show = Show { stage: club, parts: List.filled(4, part_at("B", 0)), cues }
   rig = Rig { stage: club, lamps: [] }
   totals = levels.map(tenths => tenths.sum(level => Int(level)))
   lit = List.filled_by(cues.size, at => at).filter(at => totals[at] > 0)
@@ -176,9 +176,9 @@ test "lamps and parts that lose as much keep their order, however it's shared am
 ) {
   change = Change { level, color: green(peak), effect: :start(swirl) }
   cues = [cue(1, List.filled_by(3, part => (part, change)))]
-  show = Show { stage: cube, lamps: List.filled(3, band_lamp("B", 0)), cues }
+  show = Show { stage: cube, parts: List.filled(3, part_at("B", 0)), cues }
   rig = Rig { stage: cube, lamps: kinds.map(kind => kind.lamp()) }
-  pins = List.filled_by(3, part => Pin { band_lamp: part, on: [part + 3, part] })
+  pins = List.filled_by(3, part => Pin { part: part, on: [part + 3, part] })
   ranked = rank(show, rig, transfer.transfer(show, rig, Plan { pins }))
-  expect ranked[0].lamps.map(lamp => lamp.player) == [0, 1, 2]
+  expect ranked[0].parts.map(entry => entry.player) == [0, 1, 2]
 }

@@ -6,7 +6,7 @@ import ./losses { Cause }
 import ./matching { Fill }
 import ./plan { Plan }
 import ./points { Points, exceeds, one_point, rounded }
-import ./ranking { CueLoss, LampLoss }
+import ./ranking { CueLoss, PartLoss }
 import ./rig { Rig }
 import ./show { Look, Show }
 import ./transfer { Transfer, Trouble }
@@ -18,12 +18,12 @@ fn indented_table(rows: [List<Text>], alignments: [unicode.Align] = []) -> List<
 
 fn stand_ins(show: Show, rig: Rig, done: Transfer) -> List<Text> {
   var rows = List<List<Text>>()
-  for at, lamp in show.lamps {
+  for at, part in show.parts {
     is_used = done.tracks[at].any(look => look.brightness() > 0)
     doubles = done.doubles(at).map(double => "{rig.lamps[double].name}")
     doubling = if doubles.is_empty() { "" } else { ", doubled on {doubles.join(", ")}" }
     rows.push([
-      lamp.name,
+      part.name,
       match done.stand_in(at) {
         some(stand_in) => "on {rig.lamps[stand_in].name}{doubling}"
         none => if is_used { "has no stand-in" } else { "is never lit" }
@@ -49,8 +49,8 @@ spec fn run_words(show: Show, run: Run) -> [u8] {
   if run.first == run.last { first } else { first + " to " + cue_number(show, run.last) }
 }
 
-// Whether the line names the warning's two lamps, its effect, the trouble and its cues, and nothing
-// else.
+// Whether the line names the warning's part and lamp, its effect, the trouble and its cues, and
+// nothing else.
 pub spec fn says(line: [u8], trouble: Trouble, warning: Warning, show: Show, rig: Rig) -> Bool {
   any gap: Size { says_with_gap(line, trouble, warning, show, rig, gap) }
 }
@@ -63,12 +63,12 @@ spec fn says_with_gap(
   rig: Rig,
   gap: Int,
 ) -> Bool {
-  band_lamp = show.lamps.get(warning.band_lamp) else return false
+  part = show.parts.get(warning.part) else return false
   lamp = rig.lamps.get(warning.lamp) else return false
-  lamps = "  ".bytes + band_lamp.name + " on " + lamp.name + "  "
+  pair = "  ".bytes + part.name + " on " + lamp.name + "  "
   start = match trouble {
-    :stilled => lamps + " ".repeat(gap) + "can't run " + warning.effect + " in "
-    :narrowed => lamps + " ".repeat(gap) + warning.effect + " narrowed in "
+    :stilled => pair + " ".repeat(gap) + "can't run " + warning.effect + " in "
+    :narrowed => pair + " ".repeat(gap) + warning.effect + " narrowed in "
   }
 
   cues = warning.runs.map(run => run_words(show, run)).join(", ")
@@ -93,8 +93,8 @@ fn cue_ranges(show: Show, runs: [Run]) -> Text {
   "{noun} {runs.map(run => run_text(show, run)).join(", ")}"
 }
 
-fn lamp_pair(show: Show, rig: Rig, warning: Warning) -> Text {
-  "{show.lamps[warning.band_lamp].name} on {rig.lamps[warning.lamp].name}"
+fn part_on_lamp(show: Show, rig: Rig, warning: Warning) -> Text {
+  "{show.parts[warning.part].name} on {rig.lamps[warning.lamp].name}"
 }
 
 fn printed_width(text: Str) -> Int { unicode.display_width(printable(text)) }
@@ -102,7 +102,7 @@ fn printed_width(text: Str) -> Int { unicode.display_width(printable(text)) }
 fn warning_line(show: Show, rig: Rig, trouble: Trouble, warning: Warning, pair_width: Int) -> Text {
   claim says(result, trouble, warning, show, rig)
 
-  pair = lamp_pair(show, rig, warning)
+  pair = part_on_lamp(show, rig, warning)
   gap = Size(pair_width - printed_width(pair))
   complaint: Text = match trouble {
     :stilled => "can't run {warning.effect}"
@@ -117,7 +117,7 @@ pub fn warning_lines(show: Show, rig: Rig, trouble: Trouble, found: [Warning]) -
   claim result.size == found.size
   claim every at, warning in found { says(result[at], trouble, warning, show, rig) }
 
-  pair_width = found.map(warning => printed_width(lamp_pair(show, rig, warning))).max() else 0
+  pair_width = found.map(warning => printed_width(part_on_lamp(show, rig, warning))).max() else 0
   found.map(warning => warning_line(show, rig, trouble, warning, pair_width))
 }
 
@@ -139,9 +139,9 @@ fn points_text(points: Points) -> Text {
 }
 
 // A part that has doubles is named with the lamp whose losses these are.
-fn part_label(show: Show, rig: Rig, has_doubles: [Bool], lost: LampLoss) -> Text {
-  name = show.lamps[lost.band_lamp].name
-  if not has_doubles[lost.band_lamp] { return name }
+fn part_label(show: Show, rig: Rig, has_doubles: [Bool], lost: PartLoss) -> Text {
+  name = show.parts[lost.part].name
+  if not has_doubles[lost.part] { return name }
   "{name} on {rig.lamps[lost.player else panic("a double plays the part")].name}"
 }
 
@@ -155,10 +155,14 @@ fn cue_details(
 ) -> List<Text> {
   heading = show.cues[lost.cue].heading
   name = if heading.name.is_empty() { "" } else { " ({heading.name})" }
-  rows = lost.lamps.map(lamp => {
-    look = done.tracks[lamp.band_lamp][lost.cue]
-    causes = lamp.losses.map(loss => describe(loss.cause, look)).join(", ")
-    row: List<Text> = [points_text(lamp.points), part_label(show, rig, has_doubles, lamp), causes]
+  rows = lost.parts.map(part_loss => {
+    look = done.tracks[part_loss.part][lost.cue]
+    causes = part_loss.losses.map(loss => describe(loss.cause, look)).join(", ")
+    row: List<Text> = [
+      points_text(part_loss.points),
+      part_label(show, rig, has_doubles, part_loss),
+      causes,
+    ]
     row
   })
 
@@ -170,7 +174,7 @@ fn cue_details(
 
 fn worst_cues(show: Show, rig: Rig, done: Transfer, top: Size) -> List<Text> {
   ranked = ranking.rank(show, rig, done)
-  has_doubles = List.filled_by(show.lamps.size, at => not done.doubles(at).is_empty())
+  has_doubles = List.filled_by(show.parts.size, at => not done.doubles(at).is_empty())
   var lines = List<Text>()
   for at, lost in ranked.first_items(top) {
     lines += cue_details(show, rig, done, has_doubles, at + 1, lost)
@@ -225,7 +229,7 @@ pub fn write(show: Show, rig: Rig, done: Transfer, top: Size) -> Text {
 }
 
 // A moving effect is never given to a fixed lamp without a report. Whichever cue it's in, a line
-// of the report names both lamps, the effect, and a run of cues that includes this one.
+// of the report names the part, the lamp, the effect, and a run of cues that includes this one.
 pub proof fn reports_every_stilled_effect(
   show: Show,
   rig: Rig,
@@ -241,12 +245,12 @@ pub proof fn reports_every_stilled_effect(
 
   done = transfer.transfer(show, rig, plan, fill)
   claim if write(show, rig, done, top) returns report
-      and done.roles[lamp].band_lamp() is some(source)
-      and show.track(source)[cue].effect is some(effect) {
+      and done.roles[lamp].part() is some(part)
+      and show.track(part)[cue].effect is some(effect) {
     any at, warning in warnings.find(done, :stilled) {
       line = warning_lines(show, rig, :stilled, warnings.find(done, :stilled))[at]
       warning.lamp == lamp
-        and warning.band_lamp == source
+        and warning.part == part
         and warning.effect == effect.name
         and warnings.covers(warning.runs, cue)
         and says(line, :stilled, warning, show, rig)
@@ -254,13 +258,13 @@ pub proof fn reports_every_stilled_effect(
     }
   }
 
-  if done.roles[lamp].band_lamp() is some(source) {
-    prove done.tracks[source][cue].effect is none or done.roles[lamp].stilled_cues.has(cue)
+  if done.roles[lamp].part() is some(part) {
+    prove done.tracks[part][cue].effect is none or done.roles[lamp].stilled_cues.has(cue)
   }
 }
 
-// If a scene leaves a lit effect under 75% of its size, a line of the report names both lamps, the
-// effect, and a run of cues that includes this one.
+// If a scene leaves a lit effect under 75% of its size, a line of the report names the part, the
+// lamp, the effect, and a run of cues that includes this one.
 pub proof fn reports_every_narrowed_effect(
   show: Show,
   rig: Rig,
@@ -277,8 +281,8 @@ pub proof fn reports_every_narrowed_effect(
   done = transfer.transfer(show, rig, plan, fill)
   claim if write(show, rig, done, top) returns report
       and rig.lamps[lamp].beam is :moving(mover)
-      and done.roles[lamp].band_lamp() is some(source)
-      and show.track(source)[cue].effect is some(effect)
+      and done.roles[lamp].part() is some(part)
+      and show.track(part)[cue].effect is some(effect)
       and done.scenes[cue].lamps[lamp].dimmer > 0
       and done.scenes[cue].lamps[lamp].head is some(sent)
       and sent.effect is some(motion)
@@ -286,7 +290,7 @@ pub proof fn reports_every_narrowed_effect(
     any at, warning in warnings.find(done, :narrowed) {
       line = warning_lines(show, rig, :narrowed, warnings.find(done, :narrowed))[at]
       warning.lamp == lamp
-        and warning.band_lamp == source
+        and warning.part == part
         and warning.effect == effect.name
         and warnings.covers(warning.runs, cue)
         and says(line, :narrowed, warning, show, rig)
@@ -294,10 +298,10 @@ pub proof fn reports_every_narrowed_effect(
     }
   }
 
-  if done.roles[lamp].band_lamp() is some(source) {
+  if done.roles[lamp].part() is some(part) {
     values = done.scenes[cue].lamps[lamp]
-    prove values.portray(plan.track(show, source)[cue])
+    prove values.portray(plan.track(show, part)[cue])
     prove done.roles[lamp].narrowed_cues.has(cue)
-      == values.cramps(rig.lamps[lamp], plan.track(show, source)[cue])
+      == values.cramps(rig.lamps[lamp], plan.track(show, part)[cue])
   }
 }

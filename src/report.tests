@@ -1,7 +1,7 @@
 import ./color { Rgb }
 import ./plan { Pin }
 import ./rig { Lamp }
-import ./samples { band_lamp, blue, club, cube, cue, dark, drums, mover, par, solo, swirl }
+import ./samples { part_at, blue, club, cube, cue, dark, drums, mover, par, solo, swirl }
 import ./show { Change, Effect, Preset }
 import ./stage { Point }
 
@@ -25,7 +25,7 @@ test "a show that loses nothing says so" {
     """
 }
 
-test "the worst cues are explained lamp by lamp" {
+test "the worst cues are explained part by part" {
   cues = [
     cue(1, [(0, Change { level: 100 })]),
     cue(2, [
@@ -34,8 +34,8 @@ test "the worst cues are explained lamp by lamp" {
     ]),
   ]
 
-  lamps = [band_lamp("Key", 0), band_lamp("Side", 300), band_lamp("Idle", -300)]
-  expect report_on(Show { stage: club, lamps, cues }, [par("P", 80)], top: 1) == """
+  parts = [part_at("Key", 0), part_at("Side", 300), part_at("Idle", -300)]
+  expect report_on(Show { stage: club, parts, cues }, [par("P", 80)], top: 1) == """
     Stand-ins
       Key   on P
       Side  has no stand-in
@@ -81,9 +81,9 @@ test "narrowed effects are in the festival's order, and line up by themselves" {
     cue(3, [(0, waving)]),
   ]
 
-  lamps = [band_lamp("A", -100), band_lamp("Side", 0), band_lamp("Far away", 900)]
+  parts = [part_at("A", -100), part_at("Side", 0), part_at("Far away", 900)]
   festival = [mover("Middle", 0), mover("Left", -100), par("Right", 900)]
-  expect report_on(Show { stage: club, lamps, cues }, festival, top: 0).contains("""
+  expect report_on(Show { stage: club, parts, cues }, festival, top: 0).contains("""
     Moving effects on fixed lamps
       Far away on Right  can't run wave in cues 1 to 3
 
@@ -117,10 +117,10 @@ type Stride = i32 where 25 <= it <= 200_000_000
 
 test "a place is reported by its distance alone" (x: Coordinate, y: Coordinate, stride: Stride) {
   var show = Show { ..solo([Change { level: 100 }]), stage: cube }
-  show.lamps[0].at = Point { x, y, z: 400 }
+  show.parts[0].at = Point { x, y, z: 400 }
   lamp = Lamp { ..par("P", 0), at: Point { x: x + 3 * stride, y: y - 4 * stride, z: 400 } }
   rig = Rig { stage: cube, lamps: [lamp] }
-  done = transfer.transfer(show, rig, Plan { pins: [Pin { band_lamp: 0, on: [0] }] })
+  done = transfer.transfer(show, rig, Plan { pins: [Pin { part: 0, on: [0] }] })
 
   // It's five strides away.
   (lost, percent) = ((Int(stride) * stride + 200) / 400, (stride + 1) / 2)
@@ -136,7 +136,7 @@ test "the other kinds of loss are worded too" {
 test "a name can't control the terminal" {
   var show = solo([Change { level: 100 }])
   show.cues[0].heading.name = "\u{1b}[2J"
-  show.lamps[0].name = "\u{1b}[2J"
+  show.parts[0].name = "\u{1b}[2J"
   expect not report_on(show, []).contains("\u{1b}")
 }
 
@@ -147,8 +147,8 @@ test "warnings line up on the screen, and a name can't break or forge one" {
     (1, Change { level: 100, effect: :start(wave) }),
   ]
 
-  lamps = [band_lamp("照明", -100), band_lamp("\u{200f}Side\tlight", 100)]
-  show = Show { stage: club, lamps, cues: [cue(7, changes)] }
+  parts = [part_at("照明", -100), part_at("\u{200f}Side\tlight", 100)]
+  show = Show { stage: club, parts, cues: [cue(7, changes)] }
   expect report_on(show, [par("Right", 100), par("Left", -100)]).contains("""
     Moving effects on fixed lamps
       Side\u{fffd}light on Right  can't run wa\u{fffd}ve in cue 7
@@ -163,7 +163,7 @@ test "cues that are apart are still plural" {
     .contains("can't run swirl in cues 1, 3\n")
 }
 
-test "a lamp that only ever shows black is never lit" {
+test "a part that only ever shows black is never lit" {
   black = Preset { name: "black", rgb: Rgb { red: 0, green: 0, blue: 0 } }
   expect report_on(solo([Change { level: 100, color: black }]), [par("P", 0)])
     .contains("Solo     is never lit\n")

@@ -4,7 +4,7 @@ import ./head { Axis, Head }
 import ./palette { Slot }
 import ./plan { Pin, Plan }
 import ./rig { Lamp }
-import ./show { BandLamp, Change, Cue, Effect, Heading, Look, Percent, Preset, Show, Spot }
+import ./show { Part, Change, Cue, Effect, Heading, Look, Percent, Preset, Show, Spot }
 import ./stage { Displacement, Name, Point, Stage }
 
 pub const club = Stage { width: 800, depth: 500, height: 400 }
@@ -28,16 +28,16 @@ pub fn out_of_place(percent: i32) -> Displacement {
   stage.displacement(club, on_truss(0), club, on_truss(8 * percent))
 }
 
-pub fn band_lamp(name: Str, x: i32) -> BandLamp { BandLamp { name, at: on_truss(x), start: dark } }
+pub fn part_at(name: Str, x: i32) -> Part { Part { name, at: on_truss(x), start: dark } }
 
 pub fn cue(number: Int, changes: [(Int, Change)], blackout: Bool = false) -> Cue {
   Cue { heading: Heading { number: "{number}", blackout }, changes: Map.of_pairs(changes) }
 }
 
-// A show for one lamp, with a cue for each change.
+// A show for one part, with a cue for each change.
 pub fn solo(changes: [Change]) -> Show {
   cues = List.filled_by(changes.size, at => cue(at + 1, [(0, changes[at])]))
-  Show { stage: club, lamps: [band_lamp("Solo", 0)], cues }
+  Show { stage: club, parts: [part_at("Solo", 0)], cues }
 }
 
 // One value is one degree, so pan's middle is 270 and tilt's is 135.
@@ -108,8 +108,8 @@ pub fn Offer.lamp(self) -> Lamp { @kind.lamp(100 * (i32(@x) % 4)) }
 // A plan for a show that has an entry in `is_pinned` for each part.
 pub fn plan_of(is_pinned: [Bool], offers: [Offer]) -> Plan {
   var plan = Plan {}
-  for band_lamp, pinned in is_pinned {
-    if pinned { plan.pins.insert(0, Pin { band_lamp, on: [] }) }
+  for part, pinned in is_pinned {
+    if pinned { plan.pins.insert(0, Pin { part, on: [] }) }
   }
 
   count = plan.pins.size

@@ -1,4 +1,4 @@
-// What each kind of compromise costs, in points, for a lamp at full brightness. Both the matching
+// What each kind of compromise costs, in points, for a part at full brightness. Both the matching
 // of lamps and the ranking of cues go by these.
 import ./channel { Top }
 import ./color { Rgb }
@@ -7,7 +7,7 @@ import ./points { Points, one_point }
 import ./show { Brightness, full_brightness }
 import ./stage { Displacement }
 
-pub const missing_lamp: Points = 100 * one_point
+pub const no_stand_in: Points = 100 * one_point
 pub const lost_effect: Points = 30 * one_point
 
 // A beam is wide enough to hide this many degrees, which also covers the steps of an 8-bit head.
@@ -15,7 +15,7 @@ const unnoticed_miss = 2.0
 
 // It's squared so that a row of lamps that has to shift keeps its order. Two short moves then cost
 // less than a long one past a neighbor.
-pub fn position(displacement: Displacement) -> Points { displacement.squared(missing_lamp) }
+pub fn position(displacement: Displacement) -> Points { displacement.squared(no_stand_in) }
 
 pub fn hue(wanted: Rgb, shown: Rgb) -> Points { color.difference(wanted, shown) * (one_point / 20) }
 

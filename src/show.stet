@@ -23,7 +23,7 @@ pub type Period = Int where it > 0
 // A moving effect: the beam keeps drawing a shape around the spot that it's aimed at.
 pub data Effect { name: Text, shape: Shape, pan: Swing, tilt: Swing, period_ms: Period }
 
-// All that one of the band's lamps is doing.
+// All that a part is doing.
 pub data Look { level: Percent, color: Preset, spot: Spot, effect: Effect? }
 
 pub fn Look.brightness(self) -> Brightness {
@@ -36,7 +36,7 @@ pub fn Look.effect_name(self) -> Text { (@effect else panic("this look runs an e
 
 pub type EffectChange = start(Effect) | stop
 
-// What a cue records for one lamp. Whatever is none is inherited.
+// What a cue records for one part. Whatever is none is inherited.
 pub data Change {
   level: Percent? = none,
   color: Preset? = none,
@@ -56,17 +56,17 @@ pub data Heading is Json {
   blackout: Bool = false,
 }
 
-// The keys of `changes` are positions in the show's list of lamps.
+// The keys of `changes` are positions in the show's list of parts.
 pub data Cue { heading: Heading, changes: Map<Int, Change> }
 
-// `start` is what the lamp does until a cue says otherwise.
-pub data BandLamp { name: Text, at: Point, start: Look }
+// One of the band's lamps. `start` is what it does until a cue says otherwise.
+pub data Part { name: Text, at: Point, start: Look }
 
-pub data Show { stage: Stage, lamps: List<BandLamp>, cues: List<Cue> }
+pub data Show { stage: Stage, parts: List<Part>, cues: List<Cue> }
 
-// Whether `now` has what the cue sets for this lamp, and is otherwise the same as `before`.
-pub spec fn follows(now: Look, before: Look, cue: Cue, lamp: Int) -> Bool {
-  change = cue.changes.get(lamp) else Change {}
+// Whether `now` has what the cue sets for this part, and is otherwise the same as `before`.
+pub spec fn follows(now: Look, before: Look, cue: Cue, part: Int) -> Bool {
+  change = cue.changes.get(part) else Change {}
   now.level == (if cue.heading.blackout { 0 } else { change.level else before.level })
     and now.color == (change.color else before.color)
     and now.spot == (change.spot else before.spot)
@@ -77,11 +77,11 @@ pub spec fn follows(now: Look, before: Look, cue: Cue, lamp: Int) -> Bool {
     }
 }
 
-fn Look.after(self, cue: Cue, lamp: Int) -> Look {
-  claim follows(result, self, cue, lamp)
+fn Look.after(self, cue: Cue, part: Int) -> Look {
+  claim follows(result, self, cue, part)
 
   var look = self
-  if cue.changes.get(lamp) is some(change) {
+  if cue.changes.get(part) is some(change) {
     if change.level is some(level) { look.level = level }
     if change.color is some(color) { look.color = color }
     if change.spot is some(spot) { look.spot = spot }
@@ -96,20 +96,20 @@ fn Look.after(self, cue: Cue, lamp: Int) -> Look {
   look
 }
 
-// Returns the complete look of one lamp in each cue.
-pub fn Show.track(self, lamp: Size) -> List<Look> {
-  require lamp < @lamps.size
+// Returns the complete look of one part in each cue.
+pub fn Show.track(self, part: Size) -> List<Look> {
+  require part < @parts.size
   claim result.size == @cues.size
 
   // A setting carries forward until a cue changes it.
   claim every at, cue in @cues {
-    follows(result[at], if at == 0 { @lamps[lamp].start } else { result[at - 1] }, cue, lamp)
+    follows(result[at], if at == 0 { @parts[part].start } else { result[at - 1] }, cue, part)
   }
 
   var looks = List<Look>()
   for cue in @cues {
-    before = looks.last() else @lamps[lamp].start
-    looks.push(before.after(cue, lamp))
+    before = looks.last() else @parts[part].start
+    looks.push(before.after(cue, part))
   }
 
   looks

@@ -1,4 +1,4 @@
-import ./samples { band_lamp, blue, club, cue, dark, drums, red, solo, swirl }
+import ./samples { part_at, blue, club, cue, dark, drums, red, solo, swirl }
 
 test "each setting carries forward until a cue changes it" {
   show = solo([
@@ -24,7 +24,7 @@ test "a blackout takes every level to zero until it's set again, and keeps the r
     cue(3, [(0, Change { level: 30 })]),
   ]
 
-  show = Show { stage: club, lamps: [band_lamp("A", -100), band_lamp("B", 100)], cues }
+  show = Show { stage: club, parts: [part_at("A", -100), part_at("B", 100)], cues }
   expect show.track(0).map(look => look.level) == [80, 0, 30]
   expect show.track(1).map(look => look.level) == [50, 0, 0]
   expect show.track(0).all(look => look.color == red)

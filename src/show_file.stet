@@ -5,7 +5,7 @@ import json { Json }
 import ./color { Rgb }
 import ./input { Invalid }
 import ./show {
-  BandLamp, Change, Cue, Effect, EffectChange, Heading, Look, Milliseconds, Percent, Period, Preset,
+  Part, Change, Cue, Effect, EffectChange, Heading, Look, Milliseconds, Percent, Period, Preset,
   Shape, Show, Spot, Swing,
 }
 import ./stage { Name, Point, Stage }
@@ -13,17 +13,18 @@ import ./stage { Name, Point, Stage }
 // A cue gives this in place of an effect's name, to stop the one that's running.
 const no_effect = "off"
 
+// The file and its messages call the parts "lamps", as the band does.
 data ShowFile is Json {
   stage: Stage,
   colors: Map<Text, Rgb> = Map(),
   spots: Map<Text, Point>,
   effects: Map<Text, EffectEntry> = Map(),
-  lamps: List<LampEntry>,
+  lamps: List<PartEntry>,
   cues: List<CueEntry>,
 }
 
 data EffectEntry { shape: Shape, pan: Swing, tilt: Swing, period_ms: Period }
-data LampEntry { name: Name, at: Point, aim: Text, color: Text? }
+data PartEntry { name: Name, at: Point, aim: Text, color: Text? }
 
 data CueEntry {
   number: Name,
@@ -56,9 +57,9 @@ fn ShowFile.effect_change(self, name: Str) -> EffectChange {
   :start(Effect { name, shape, pan, tilt, period_ms })
 }
 
-fn ShowFile.lamp(self, entry: LampEntry) -> BandLamp {
-  claim succeeds == @allows_lamp(entry)
-  claim if succeeds { @means_lamp(entry, result) }
+fn ShowFile.part(self, entry: PartEntry) -> Part {
+  claim succeeds == @allows_part(entry)
+  claim if succeeds { @means_part(entry, result) }
 
   preset = match entry.color {
     some(name) => @preset(name)
@@ -66,7 +67,7 @@ fn ShowFile.lamp(self, entry: LampEntry) -> BandLamp {
   }
 
   start = Look { level: 0, color: preset, spot: @spot(entry.aim), effect: none }
-  BandLamp { name: entry.name, at: entry.at, start }
+  Part { name: entry.name, at: entry.at, start }
 }
 
 // Writes over the settings that the entry gives, so the later of two entries wins.
@@ -81,25 +82,25 @@ fn ShowFile.record(self, entry: ChangeEntry, edit change: Change) {
   }
 }
 
-fn ShowFile.cue(self, entry: CueEntry, lamp_positions: Map<Text, Int>) -> Cue {
-  proved require every name, lamp in lamp_positions {
-    every other_name, other in lamp_positions { lamp != other or name == other_name }
+fn ShowFile.cue(self, entry: CueEntry, part_positions: Map<Text, Int>) -> Cue {
+  proved require every name, part in part_positions {
+    every other_name, other in part_positions { part != other or name == other_name }
   }
 
-  proved require every name: Text { lamp_positions.has(name) == @has_lamp(name) }
+  proved require every name: Text { part_positions.has(name) == @has_part(name) }
   claim succeeds == @allows_cue(entry)
   claim if succeeds { entry.has_heading(result.heading) }
   claim if succeeds {
-    every name, lamp in lamp_positions {
-      @means_change(settings_for(name, entry.changes), result.changes.get(lamp) else Change {})
+    every name, part in part_positions {
+      @means_change(settings_for(name, entry.changes), result.changes.get(part) else Change {})
     }
   }
 
   var changes = Map<Int, Change>()
   for done, change in entry.changes {
     invariant every earlier in entry.changes[..done] { @allows_change(earlier, entry.blackout) }
-    invariant every name, lamp in lamp_positions {
-      @means_change(settings_for(name, entry.changes[..done]), changes.get(lamp) else Change {})
+    invariant every name, part in part_positions {
+      @means_change(settings_for(name, entry.changes[..done]), changes.get(part) else Change {})
     }
 
     if entry.blackout and change.level is some(level) and level > 0 {
@@ -110,17 +111,17 @@ fn ShowFile.cue(self, entry: CueEntry, lamp_positions: Map<Text, Int>) -> Cue {
 
     for named, name in change.lamps {
       invariant named == 0 or @knows_settings(change)
-      invariant every earlier in change.lamps[..named] { @has_lamp(earlier) }
-      invariant every other, lamp in lamp_positions {
+      invariant every earlier in change.lamps[..named] { @has_part(earlier) }
+      invariant every other, part in part_positions {
         before = settings_for(other, entry.changes[..done])
         @means_change(
           if change.lamps[..named].has(other) { before.under(change) } else { before },
-          changes.get(lamp) else Change {},
+          changes.get(part) else Change {},
         )
       }
 
-      lamp = lamp_positions.get(name) else fail unknown("lamp", name)
-      @record(change, edit changes.get_or_insert(lamp, Change {}))
+      part = part_positions.get(name) else fail unknown("lamp", name)
+      @record(change, edit changes.get_or_insert(part, Change {}))
     }
   }
 
@@ -132,36 +133,36 @@ fn resolve(file: ShowFile) -> Show {
   claim succeeds == file.is_valid()
   claim if succeeds { file.means(result) }
 
-  input.refuse_repeats("lamps", file.lamps.map(lamp => "{lamp.name}"))
+  input.refuse_repeats("lamps", file.lamps.map(part => "{part.name}"))
   input.refuse_repeats("cues", file.cues.map(cue => "{cue.number}"))
   if file.effects.has(no_effect) {
     fail Invalid { message: "an effect can't be called \"{no_effect}\", since that stops one" }
   }
 
-  var lamps = List<BandLamp>(), lamp_positions = Map<Text, Int>()
+  var parts = List<Part>(), part_positions = Map<Text, Int>()
   for position, entry in file.lamps {
-    invariant lamps.size == position
-    invariant every at in 0..position { file.allows_lamp(file.lamps[at]) }
-    invariant every at in 0..position { file.means_lamp(file.lamps[at], lamps[at]) }
-    invariant every at in 0..position { lamp_positions.get(file.lamps[at].name) == at }
-    invariant every name, at in lamp_positions {
+    invariant parts.size == position
+    invariant every at in 0..position { file.allows_part(file.lamps[at]) }
+    invariant every at in 0..position { file.means_part(file.lamps[at], parts[at]) }
+    invariant every at in 0..position { part_positions.get(file.lamps[at].name) == at }
+    invariant every name, at in part_positions {
       0 <= at < position and file.lamps[at].name == name
     }
 
-    lamp = file.lamp(entry) catch e { fail Invalid { message: "lamp {entry.name}: {e.message}" } }
-    lamps.push(lamp)
-    lamp_positions[entry.name] = position
+    part = file.part(entry) catch e { fail Invalid { message: "lamp {entry.name}: {e.message}" } }
+    parts.push(part)
+    part_positions[entry.name] = position
   }
 
-  cues = file.cues.map(entry => file.cue(entry, lamp_positions) catch e {
+  cues = file.cues.map(entry => file.cue(entry, part_positions) catch e {
     fail Invalid { message: "cue {entry.number}: {e.message}" }
   })
 
-  Show { stage: file.stage, lamps, cues }
+  Show { stage: file.stage, parts, cues }
 }
 
 pub fn parse(text: Str) -> Show {
-  // The show has the file's lamps and cues, in the file's order and with all that it says of them.
+  // The show has the file's parts and cues, in the file's order and with all that it says of them.
   claim if succeeds {
     input.decode<ShowFile>(text) returns file and file.means(result)
   }

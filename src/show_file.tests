@@ -1,4 +1,4 @@
-import ./samples { band_lamp, blue, club, cue, dark, drums, red, swirl }
+import ./samples { part_at, blue, club, cue, dark, drums, red, swirl }
 
 const sample = `
   {
@@ -29,10 +29,10 @@ test "names are resolved, cues keep the file's order, and the later of two chang
     ]),
   }
 
-  lamp_b = BandLamp { ..band_lamp("B", 100), start: Look { ..dark, color: blue, spot: drums } }
+  part_b = Part { ..part_at("B", 100), start: Look { ..dark, color: blue, spot: drums } }
   expect parse(sample) == Show {
     stage: club,
-    lamps: [band_lamp("A", -100), lamp_b],
+    parts: [part_at("A", -100), part_b],
     cues: [intro, cue(2, [(1, Change { effect: :stop })], blackout: true)],
   }
 }
@@ -53,7 +53,7 @@ test "a name has to stand for exactly one thing" {
   expect complaint(`"swirl"`, `"off"`) == `an effect can't be called "off", since that stops one`
 }
 
-test "a cue that contradicts itself or changes no lamp is refused" {
+test "a cue that contradicts itself or changes no part is refused" {
   expect complaint(`"effect": "off"`, `"level": 1`) == "cue 2: a blackout can't set a level above 0"
   expect complaint(`"effect": "off"`, `"level": 0`) == "accepted"
   expect complaint(`["A", "B"]`, `[]`) == "cue 9: a change names no lamps"

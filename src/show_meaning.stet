@@ -1,7 +1,7 @@
 // What a show's file means, for the claims of its reader.
 part of show_file
 
-// What a cue says of one lamp, in the file's own words.
+// What a cue says of one part, in the file's own words.
 spec data Settings { level: Percent?, color: Text?, aim: Text?, effect: Text? }
 
 spec fn Settings.under(self, later: ChangeEntry) -> Settings {
@@ -13,11 +13,11 @@ spec fn Settings.under(self, later: ChangeEntry) -> Settings {
   }
 }
 
-// Each setting comes from the last change that names the lamp and gives that setting.
-spec fn settings_for(lamp: Text, changes: [ChangeEntry]) -> Settings {
+// Each setting comes from the last change that names the part and gives that setting.
+spec fn settings_for(part: Text, changes: [ChangeEntry]) -> Settings {
   last = changes.last() else return Settings { level: none, color: none, aim: none, effect: none }
-  earlier = settings_for(lamp, changes[..changes.size - 1])
-  if last.lamps.has(lamp) { earlier.under(last) } else { earlier }
+  earlier = settings_for(part, changes[..changes.size - 1])
+  if last.lamps.has(part) { earlier.under(last) } else { earlier }
 }
 
 spec fn ShowFile.means_preset(self, name: Text, preset: Preset) -> Bool {
@@ -56,16 +56,16 @@ spec fn ShowFile.means_change(self, settings: Settings, change: Change) -> Bool 
     }
 }
 
-// A lamp starts dark and still, on its spot, and white unless the file gives it a color.
-spec fn ShowFile.means_lamp(self, entry: LampEntry, lamp: BandLamp) -> Bool {
-  lamp.name == entry.name
-    and lamp.at == entry.at
-    and lamp.start.level == 0
-    and lamp.start.effect is none
-    and @means_spot(entry.aim, lamp.start.spot)
+// A part starts dark and still, on its spot, and white unless the file gives it a color.
+spec fn ShowFile.means_part(self, entry: PartEntry, part: Part) -> Bool {
+  part.name == entry.name
+    and part.at == entry.at
+    and part.start.level == 0
+    and part.start.effect is none
+    and @means_spot(entry.aim, part.start.spot)
     and match entry.color {
-      some(name) => @means_preset(name, lamp.start.color)
-      none => lamp.start.color.rgb == Rgb { red: 255, green: 255, blue: 255 }
+      some(name) => @means_preset(name, part.start.color)
+      none => part.start.color.rgb == Rgb { red: 255, green: 255, blue: 255 }
     }
 }
 
@@ -79,20 +79,20 @@ spec fn CueEntry.has_heading(self, heading: Heading) -> Bool {
 }
 
 spec fn ShowFile.means_cue(self, entry: CueEntry, cue: Cue) -> Bool {
-  entry.has_heading(cue.heading) and every at, lamp in @lamps {
-    @means_change(settings_for(lamp.name, entry.changes), cue.changes.get(at) else Change {})
+  entry.has_heading(cue.heading) and every at, part in @lamps {
+    @means_change(settings_for(part.name, entry.changes), cue.changes.get(at) else Change {})
   }
 }
 
 spec fn ShowFile.means(self, show: Show) -> Bool {
   show.stage == @stage
-    and show.lamps.size == @lamps.size
+    and show.parts.size == @lamps.size
     and show.cues.size == @cues.size
-    and (every at, entry in @lamps { @means_lamp(entry, show.lamps[at]) })
+    and (every at, entry in @lamps { @means_part(entry, show.parts[at]) })
     and every at, entry in @cues { @means_cue(entry, show.cues[at]) }
 }
 
-spec fn ShowFile.allows_lamp(self, entry: LampEntry) -> Bool {
+spec fn ShowFile.allows_part(self, entry: PartEntry) -> Bool {
   @spots.has(entry.aim) and if entry.color is some(name) { @colors.has(name) } else { true }
 }
 
@@ -106,22 +106,22 @@ spec fn ShowFile.knows_settings(self, entry: ChangeEntry) -> Bool {
     }
 }
 
-spec fn ShowFile.has_lamp(self, name: Text) -> Bool {
-  any lamp in @lamps { lamp.name == name }
+spec fn ShowFile.has_part(self, name: Text) -> Bool {
+  any part in @lamps { part.name == name }
 }
 
 spec fn ShowFile.allows_change(self, change: ChangeEntry, is_blackout: Bool) -> Bool {
   @knows_settings(change)
     and change.lamps.size > 0
     and (not is_blackout or (change.level else 0) == 0)
-    and every name in change.lamps { @has_lamp(name) }
+    and every name in change.lamps { @has_part(name) }
 }
 
 spec fn ShowFile.allows_cue(self, entry: CueEntry) -> Bool {
   every change in entry.changes { @allows_change(change, entry.blackout) }
 }
 
-// Whether each name stands for exactly one thing, each change has a lamp, and no blackout is lit.
+// Whether each name stands for exactly one thing, each change has a part, and no blackout is lit.
 spec fn ShowFile.is_valid(self) -> Bool {
   (every later in 0..@lamps.size {
     every earlier in 0..later { @lamps[earlier].name != @lamps[later].name }
@@ -130,6 +130,6 @@ spec fn ShowFile.is_valid(self) -> Bool {
       every earlier in 0..later { @cues[earlier].number != @cues[later].number }
     })
     and not @effects.has("off")
-    and (every entry in @lamps { @allows_lamp(entry) })
+    and (every entry in @lamps { @allows_part(entry) })
     and every entry in @cues { @allows_cue(entry) }
 }

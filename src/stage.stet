@@ -63,7 +63,7 @@ pub fn displacement(
   }
 }
 
-// The square of the distance, on a scale where a whole stage gives `whole_stage`. Each axis's part
+// The square of the distance, on a scale where a whole stage gives `whole_stage`. Each axis's share
 // is rounded up.
 pub fn Displacement.squared(self, whole_stage: i128) -> i128 {
   @offsets.sum(axis => {

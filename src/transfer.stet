@@ -17,8 +17,8 @@ pub data Role {
   narrowed_cues: List<Int>,  // Those in which it's lit, and runs under 75% of its effect.
 }
 
-// The position of the band's lamp whose part it plays, if any.
-pub fn Role.band_lamp(self) -> Size? { @duty.band_lamp() }
+// The position of the part that it plays, if any.
+pub fn Role.part(self) -> Size? { @duty.part() }
 
 // What can go so wrong with an effect that the report always says so.
 pub type Trouble = stilled | narrowed
@@ -31,43 +31,42 @@ pub fn Role.cues_with(self, trouble: Trouble) -> [Int] {
 }
 
 pub data Transfer {
-  tracks: List<List<Look>>,  // For each of the band's lamps, the look that it plays in each cue.
+  tracks: List<List<Look>>,  // For each part, the look that it plays in each cue.
   roles: List<Role>,         // For each festival lamp.
   scenes: List<Scene>,
 }
 
-// The position of the festival lamp that stands in for this one of the band's.
-pub fn Transfer.stand_in(self, band_lamp: Int) -> Int? {
+// The position of the festival lamp that stands in for this part.
+pub fn Transfer.stand_in(self, part: Size) -> Int? {
   claim match result {
-    some(lamp) =>
-      0 <= lamp < @roles.size and @roles[lamp].duty is :stand_in(source) and source == band_lamp
-    none => every role in @roles { not (role.duty is :stand_in(source) and source == band_lamp) }
+    some(lamp) => 0 <= lamp < @roles.size and @roles[lamp].duty == :stand_in(part)
+    none => every role in @roles { role.duty != :stand_in(part) }
   }
 
-  @roles.find_where(role => role.duty is :stand_in(source) and source == band_lamp)
+  @roles.find_where(role => role.duty == :stand_in(part))
 }
 
-pub fn Transfer.plays(self, lamp: Int, band_lamp: Int) -> Bool {
-  @roles.get(lamp) is some(role) and role.band_lamp() is some(source) and source == band_lamp
+pub fn Transfer.plays(self, lamp: Int, part: Int) -> Bool {
+  @roles.get(lamp) is some(role) and role.part() is some(played) and played == part
 }
 
-// The positions of this band lamp's stand-in and doubles, in the rig's order.
-pub fn Transfer.players(self, band_lamp: Int) -> List<Int> {
-  claim every lamp: Int { result.has(lamp) == @plays(lamp, band_lamp) }
+// The positions of this part's stand-in and doubles, in the rig's order.
+pub fn Transfer.players(self, part: Int) -> List<Int> {
+  claim every lamp: Int { result.has(lamp) == @plays(lamp, part) }
   claim every later in 0..result.size {
     every earlier in 0..later { result[earlier] < result[later] }
   }
 
   var players = List<Int>()
   for lamp in 0..@roles.size {
-    if @plays(lamp, band_lamp) { players.push(lamp) }
+    if @plays(lamp, part) { players.push(lamp) }
   }
 
   players
 }
 
-pub fn Transfer.doubles(self, band_lamp: Int) -> List<Int> {
-  @players(band_lamp).filter(lamp => @roles[lamp].duty is :double(_))
+pub fn Transfer.doubles(self, part: Int) -> List<Int> {
+  @players(part).filter(lamp => @roles[lamp].duty is :double(_))
 }
 
 fn stilled_cues(lamp: Lamp, looks: [Look]) -> List<Int> {
@@ -102,36 +101,36 @@ fn narrowed_cues(lamp: Lamp, looks: [Look], played: [Values]) -> List<Int> {
 fn role_of(lamp: Lamp, duty: Duty, tracks: [List<Look>], played: [Values]) -> Role {
   claim every cue in result.stilled_cues {
     lamp.beam is :fixed(_)
-      and duty.band_lamp() is some(part)
+      and duty.part() is some(part)
       and part < tracks.size
       and 0 <= cue < tracks[part].size
   }
 
-  band_lamp = duty.band_lamp() else return Role { duty, stilled_cues: [], narrowed_cues: [] }
+  part = duty.part() else return Role { duty, stilled_cues: [], narrowed_cues: [] }
   Role {
     duty,
-    stilled_cues: stilled_cues(lamp, tracks[band_lamp]),
-    narrowed_cues: narrowed_cues(lamp, tracks[band_lamp], played),
+    stilled_cues: stilled_cues(lamp, tracks[part]),
+    narrowed_cues: narrowed_cues(lamp, tracks[part], played),
   }
 }
 
-fn values_by_cue(lamp: Lamp, source: Size?, show: Show, plan: Plan) -> List<Values> {
-  require if source is some(band_lamp) { band_lamp < show.lamps.size }
+fn values_by_cue(lamp: Lamp, played_part: Size?, show: Show, plan: Plan) -> List<Values> {
+  require if played_part is some(part) { part < show.parts.size }
   claim result.size == show.cues.size
   claim every values in result { values.fit(lamp) }
   claim every at, cue in show.cues {
     if cue.heading.blackout { result[at].dimmer == 0 }
   }
 
-  claim if source is some(part) {
+  claim if played_part is some(part) {
     every at, look in show.track(part) {
       show.cues[at].heading.blackout
         or result[at].reach(lamp, look.color.rgb, plan.least_level(part))
     }
   }
 
-  band_lamp = source else return List.filled(show.cues.size, playing.parked(lamp))
-  playing.play(lamp, plan.track(show, band_lamp))
+  part = played_part else return List.filled(show.cues.size, playing.parked(lamp))
+  playing.play(lamp, plan.track(show, part))
 }
 
 pub fn transfer(show: Show, rig: Rig, plan: Plan = Plan {}, fill: Fill? = none) -> Transfer {
@@ -153,17 +152,17 @@ pub fn transfer(show: Show, rig: Rig, plan: Plan = Plan {}, fill: Fill? = none) 
     }
   }
 
-  // Each stand-in or double follows the band's lamp, and any other lamp is dark and at rest.
+  // Each stand-in or double follows its part, and any other lamp is dark and at rest.
   claim result.roles.size == rig.lamps.size
   claim every role in result.roles {
-    if role.band_lamp() is some(source) { source < show.lamps.size }
+    if role.part() is some(part) { part < show.parts.size }
   }
 
   claim every lamp, role in result.roles {
     every cue, scene in result.scenes {
-      match role.band_lamp() {
-        some(source) =>
-          scene.lamps[lamp] == playing.play(rig.lamps[lamp], plan.track(show, source))[cue]
+      match role.part() {
+        some(part) =>
+          scene.lamps[lamp] == playing.play(rig.lamps[lamp], plan.track(show, part))[cue]
         none =>
           scene.lamps[lamp].dimmer == 0 and scene.lamps[lamp] == playing.parked(rig.lamps[lamp])
       }
@@ -173,17 +172,17 @@ pub fn transfer(show: Show, rig: Rig, plan: Plan = Plan {}, fill: Fill? = none) 
   // Outside a blackout, a lamp whose part has a least level is sent at least that level.
   claim every least in plan.least {
     every lamp in 0..rig.lamps.size {
-      every cue, look in show.track(least.band_lamp) {
-        if result.plays(lamp, least.band_lamp) and not show.cues[cue].heading.blackout {
+      every cue, look in show.track(least.part) {
+        if result.plays(lamp, least.part) and not show.cues[cue].heading.blackout {
           result.scenes[cue].lamps[lamp].reach(rig.lamps[lamp], look.color.rgb, least.level)
         }
       }
     }
   }
 
-  // A band lamp has at most one stand-in, which is the one that the report looks up.
+  // A part has at most one stand-in, which is the one that the report looks up.
   claim every lamp, role in result.roles {
-    if role.duty is :stand_in(source) { result.stand_in(source) == lamp }
+    if role.duty is :stand_in(part) { result.stand_in(part) == lamp }
   }
 
   // A barred lamp plays nothing, and is never lit.
@@ -194,11 +193,11 @@ pub fn transfer(show: Show, rig: Rig, plan: Plan = Plan {}, fill: Fill? = none) 
 
   // A pinned part plays on just its lamps, and the first is its stand-in.
   claim every pin in plan.pins {
-    every lamp in 0..rig.lamps.size { result.plays(lamp, pin.band_lamp) == pin.on.has(lamp) }
+    every lamp in 0..rig.lamps.size { result.plays(lamp, pin.part) == pin.on.has(lamp) }
   }
 
   claim every pin in plan.pins {
-    pin.on.is_empty() or result.roles[pin.on[0]].duty == :stand_in(pin.band_lamp)
+    pin.on.is_empty() or result.roles[pin.on[0]].duty == :stand_in(pin.part)
   }
 
   // --fill only turns spares into doubles, of parts that have a stand-in and aren't pinned.
@@ -213,13 +212,13 @@ pub fn transfer(show: Show, rig: Rig, plan: Plan = Plan {}, fill: Fill? = none) 
   }
 
   // The report and the ranking read the same looks that the scenes were made from.
-  claim result.tracks.size == show.lamps.size
-  claim every lamp in 0..show.lamps.size { result.tracks[lamp] == plan.track(show, lamp) }
+  claim result.tracks.size == show.parts.size
+  claim every part in 0..show.parts.size { result.tracks[part] == plan.track(show, part) }
 
   // An effect that a stand-in or a double doesn't run is listed for the report.
   claim every lamp, role in result.roles {
-    if role.band_lamp() is some(source) and rig.lamps[lamp].beam is :fixed(_) {
-      every cue, look in plan.track(show, source) {
+    if role.part() is some(part) and rig.lamps[lamp].beam is :fixed(_) {
+      every cue, look in plan.track(show, part) {
         role.stilled_cues.has(cue) == (look.effect is not none)
       }
     }
@@ -234,8 +233,8 @@ pub fn transfer(show: Show, rig: Rig, plan: Plan = Plan {}, fill: Fill? = none) 
 
   // The cues whose scenes cramp a lit effect are listed for it too, and no others.
   claim every lamp, role in result.roles {
-    if role.band_lamp() is some(source) {
-      every cue, look in plan.track(show, source) {
+    if role.part() is some(part) {
+      every cue, look in plan.track(show, part) {
         role.narrowed_cues.has(cue) == result.scenes[cue].lamps[lamp].cramps(rig.lamps[lamp], look)
       }
     }
@@ -245,7 +244,7 @@ pub fn transfer(show: Show, rig: Rig, plan: Plan = Plan {}, fill: Fill? = none) 
     every cue in role.narrowed_cues { 0 <= cue < show.cues.size }
   }
 
-  tracks = List.filled_by(show.lamps.size, lamp => plan.track(show, lamp))
+  tracks = List.filled_by(show.parts.size, part => plan.track(show, part))
   var duties = matching.choose_stand_ins(show, tracks, rig, plan)
   if fill is some(limit) {
     matching.add_doubles(edit duties, show, tracks, rig, plan, limit)
@@ -253,7 +252,7 @@ pub fn transfer(show: Show, rig: Rig, plan: Plan = Plan {}, fill: Fill? = none) 
 
   played = List.filled_by(
     rig.lamps.size,
-    at => values_by_cue(rig.lamps[at], duties[at].band_lamp(), show, plan),
+    at => values_by_cue(rig.lamps[at], duties[at].part(), show, plan),
   )
   roles =
     List.filled_by(rig.lamps.size, at => role_of(rig.lamps[at], duties[at], tracks, played[at]))

@@ -2,7 +2,7 @@ import ./color { Rgb }
 import ./plan { Least }
 import ./report
 import ./samples {
-  Offer, Request, Tint, band_lamp, blue, club, cue, drums, mover, par, red, singer, solo, swirl,
+  Offer, Request, Tint, part_at, blue, club, cue, drums, mover, par, red, singer, solo, swirl,
   plan_of,
 }
 import ./show { Change, Cue, Effect, Percent, Preset }
@@ -39,9 +39,9 @@ test "an effect on a moving lamp is listed in the cues where it's lit and keeps 
     == [Role { duty: :stand_in(0), stilled_cues: [], narrowed_cues: [1, 3] }]
 }
 
-// Few choices, so that generated cues often change the same setting of the same lamp.
+// Few choices, so that generated cues often change the same setting of the same part.
 type Edit = level(Percent) | red | blue | black | at_singer | at_drums | swirl | still
-type Step { lamp: Bool, change: Edit, is_blackout: Bool }
+type Step { part: Bool, change: Edit, is_blackout: Bool }
 
 fn Edit.change(self) -> Change {
   match self {
@@ -56,16 +56,16 @@ fn Edit.change(self) -> Change {
   }
 }
 
-// What a lamp is doing after these steps, found by searching back for each setting's last change.
-// It's the level, the red and blue parts, the tilt and whether an effect runs.
-fn model(steps: [Step], lamp: Bool, least: Int) -> (Int, Int, Int, Int, Bool) {
-  own = steps.filter(step => step.lamp == lamp).map(step => step.change)
+// What a part is doing after these steps, found by searching back for each setting's last change.
+// It's the level, the red, the blue, the tilt and whether an effect runs.
+fn model(steps: [Step], part: Bool, least: Int) -> (Int, Int, Int, Int, Bool) {
+  own = steps.filter(step => step.part == part).map(step => step.change)
   color = own.last_where(change => change is :red | :blue | :black)
   hue = own.last_where(change => change is :red | :blue)
   spot = own.last_where(change => change is :at_singer | :at_drums)
   effect = own.last_where(change => change is :swirl | :still)
   leveled =
-    steps.last_where(step => step.is_blackout or (step.lamp == lamp and step.change is :level(_)))
+    steps.last_where(step => step.is_blackout or (step.part == part and step.change is :level(_)))
   level = if leveled is some(step) and not step.is_blackout and step.change is :level(set) {
     Int(set)
   } else {
@@ -83,25 +83,25 @@ fn model(steps: [Step], lamp: Bool, least: Int) -> (Int, Int, Int, Int, Bool) {
 }
 
 fn expect_model(steps: [Step], plan: Plan) {
-  // Both lamps hang over the drums. The first cue lights them, so that both get a stand-in.
-  opening = [false, true].map(lamp => Step { lamp, change: :level(100), is_blackout: false })
+  // Both parts hang over the drums. The first cue lights them, so that both get a stand-in.
+  opening = [false, true].map(part => Step { part, change: :level(100), is_blackout: false })
   all_steps = opening + steps
   var cues = List<Cue>()
   for at, step in all_steps {
-    cues.push(cue(at, [(if step.lamp { 1 } else { 0 }, step.change.change())], step.is_blackout))
+    cues.push(cue(at, [(if step.part { 1 } else { 0 }, step.change.change())], step.is_blackout))
   }
 
-  show = Show { stage: club, lamps: [band_lamp("A", 0), band_lamp("B", 0)], cues }
+  show = Show { stage: club, parts: [part_at("A", 0), part_at("B", 0)], cues }
   lamps = [Lamp { ..mover("M", 0), dimmer: 100 }, Lamp { ..mover("N", 0), dimmer: 100 }]
   done = transfer(show, Rig { stage: club, lamps }, plan)
-  expect Set.of(done.roles.filter_map(role => role.band_lamp())).size == 2
+  expect Set.of(done.roles.filter_map(role => role.part())).size == 2
 
   for at, scene in done.scenes {
     for lamp, values in scene.lamps {
       :rgb(mix) = values.color else panic("these lamps mix")
       head = values.head else panic("these lamps move")
-      part = done.roles[lamp].band_lamp()
-      least = plan.least.filter(entry => part == entry.band_lamp).sum(entry => Int(entry.level))
+      part = done.roles[lamp].part()
+      least = plan.least.filter(entry => part == entry.part).sum(entry => Int(entry.level))
       expect (values.dimmer, mix.red, mix.blue, head.tilt - 135, head.effect is not none)
         == model(all_steps[..at + 1], part == 1, least)
     }
@@ -117,8 +117,8 @@ test "with least levels, they still show what the plain model says" (
   level: Percent,
   other_level: Percent?,
 ) {
-  var least: List<Least> = [Least { band_lamp: 1, level }]
-  if other_level is some(other) { least.push(Least { band_lamp: 0, level: other }) }
+  var least: List<Least> = [Least { part: 1, level }]
+  if other_level is some(other) { least.push(Least { part: 0, level: other }) }
   expect_model(steps, Plan { least })
 }
 
@@ -130,20 +130,20 @@ test "a blackout is dark whatever the least level, and the next cue is raised ag
     cue(4, []),
   ]
 
-  show = Show { stage: club, lamps: [band_lamp("Key", 0)], cues }
+  show = Show { stage: club, parts: [part_at("Key", 0)], cues }
   rig = Rig { stage: club, lamps: [Lamp { ..par("P", 0), dimmer: 100 }] }
-  done = transfer(show, rig, Plan { least: [Least { band_lamp: 0, level: 30 }] })
+  done = transfer(show, rig, Plan { least: [Least { part: 0, level: 30 }] })
   expect done.scenes.map(scene => scene.lamps[0].dimmer) == [0, 80, 0, 30]
 }
 
 // What the band did before there were least levels: a copy of the show, with each cue edited.
 fn edited_by_hand(show: Show, levels: [Percent?]) -> Show {
   var edited = show
-  for lamp, given in levels {
+  for part, given in levels {
     least = given else continue
     var level: Percent = 0
     for edit cue in edited.cues {
-      edit change = cue.changes.get_or_insert(lamp, Change {})
+      edit change = cue.changes.get_or_insert(part, Change {})
       level = if cue.heading.blackout { 0 } else { change.level else level }
       if not cue.heading.blackout {
         change.level = if level < least { least } else { level }
@@ -154,9 +154,9 @@ fn edited_by_hand(show: Show, levels: [Percent?]) -> Show {
   edited
 }
 
-// A cue that gives one of three lamps a new look, and may leave its level as it was. One `pause`
+// A cue that gives one of three parts a new look, and may leave its level as it was. One `pause`
 // in four makes it a blackout.
-type Call { lamp: u8, request: Request, sets_level: Bool, pause: u8 }
+type Call { part: u8, request: Request, sets_level: Bool, pause: u8 }
 
 fn trio(calls: [Call]) -> Show {
   cues = List.filled_by(calls.size, at => {
@@ -170,10 +170,10 @@ fn trio(calls: [Call]) -> Show {
       effect: if effect is some(started) { :start(started) } else { :stop },
     }
 
-    cue(at, [(Int(call.lamp) % 3, change)], is_blackout)
+    cue(at, [(Int(call.part) % 3, change)], is_blackout)
   })
 
-  Show { stage: club, lamps: [band_lamp("A", -100), band_lamp("B", 0), band_lamp("C", 100)], cues }
+  Show { stage: club, parts: [part_at("A", -100), part_at("B", 0), part_at("C", 100)], cues }
 }
 
 test "least levels give the same report and scenes as editing every cue by hand" (
@@ -187,8 +187,8 @@ test "least levels give the same report and scenes as editing every cue by hand"
   rig = Rig { stage: club, lamps: offers.map(offer => offer.lamp()) }
   without = plan_of(is_pinned, offers)
   var plan = copy without
-  for band_lamp, given in reverse levels {
-    if given is some(level) { plan.least.push(Least { band_lamp, level }) }
+  for part, given in reverse levels {
+    if given is some(level) { plan.least.push(Least { part, level }) }
   }
 
   edited = edited_by_hand(show, levels)
@@ -208,6 +208,6 @@ test "least levels of 0 change nothing in a transfer" (
   show = trio(calls)
   rig = Rig { stage: club, lamps: offers.map(offer => offer.lamp()) }
   without = plan_of(is_pinned, offers)
-  least = List.filled_by(3, band_lamp => Least { band_lamp, level: 0 })
+  least = List.filled_by(3, part => Least { part, level: 0 })
   expect transfer(show, rig, Plan { ..without, least }, fill) == transfer(show, rig, without, fill)
 }

@@ -5,8 +5,8 @@ import ./transfer { Transfer, Trouble }
 // Cues that follow each other, given by the positions of the first and the last.
 pub data Run { first: Int, last: Int }
 
-// An effect that gives a stand-in or a double trouble. The lamps are positions in their rigs.
-pub data Warning { lamp: Int, band_lamp: Int, effect: Text, runs: List<Run> }
+// An effect that gives a stand-in or a double trouble. The lamp and the part are positions.
+pub data Warning { lamp: Int, part: Int, effect: Text, runs: List<Run> }
 
 pub spec fn covers(runs: [Run], cue: Int) -> Bool {
   any run in runs { run.first <= cue <= run.last }
@@ -34,7 +34,7 @@ fn runs_of(cues: [Int]) -> List<Run> {
 }
 
 // One warning for each effect that the lamp is given in these cues.
-fn for_lamp(lamp: Int, band_lamp: Int, looks: [Look], cues: [Int]) -> List<Warning> {
+fn for_lamp(lamp: Int, part: Int, looks: [Look], cues: [Int]) -> List<Warning> {
   claim every cue in cues {
     any warning in result {
       runs_effect(looks, cue, warning.effect) and covers(warning.runs, cue)
@@ -42,7 +42,7 @@ fn for_lamp(lamp: Int, band_lamp: Int, looks: [Look], cues: [Int]) -> List<Warni
   }
 
   claim every warning in result {
-    warning.lamp == lamp and warning.band_lamp == band_lamp and every cue: Int {
+    warning.lamp == lamp and warning.part == part and every cue: Int {
       if covers(warning.runs, cue) { cues.has(cue) and runs_effect(looks, cue, warning.effect) }
     }
   }
@@ -51,7 +51,7 @@ fn for_lamp(lamp: Int, band_lamp: Int, looks: [Look], cues: [Int]) -> List<Warni
   prove every cue in cues { runs_effect(looks, cue, looks[cue].effect_name()) }
 
   groups.entry_list().map(group => {
-    Warning { lamp, band_lamp, effect: group.key, runs: runs_of(group.value) }
+    Warning { lamp, part, effect: group.key, runs: runs_of(group.value) }
   })
 }
 
@@ -59,10 +59,10 @@ fn for_lamp(lamp: Int, band_lamp: Int, looks: [Look], cues: [Int]) -> List<Warni
 pub spec fn Warning.is_about(self, done: Transfer, lamp: Int, cue: Int) -> Bool {
   @lamp == lamp
     and 0 <= lamp < done.roles.size
-    and done.roles[lamp].band_lamp() is some(source)
-    and @band_lamp == source
-    and source < done.tracks.size
-    and runs_effect(done.tracks[source], cue, @effect)
+    and done.roles[lamp].part() is some(part)
+    and @part == part
+    and part < done.tracks.size
+    and runs_effect(done.tracks[part], cue, @effect)
     and covers(@runs, cue)
 }
 
@@ -70,7 +70,7 @@ pub fn find(done: Transfer, trouble: Trouble) -> List<Warning> {
   // No cue with this trouble is left out.
   claim every lamp, role in done.roles {
     every cue in role.cues_with(trouble) {
-      role.band_lamp() is none or any warning in result { warning.is_about(done, lamp, cue) }
+      role.part() is none or any warning in result { warning.is_about(done, lamp, cue) }
     }
   }
 
@@ -86,8 +86,8 @@ pub fn find(done: Transfer, trouble: Trouble) -> List<Warning> {
 
   var warnings = List<Warning>()
   for lamp, role in done.roles {
-    band_lamp = role.band_lamp() else continue
-    warnings += for_lamp(lamp, band_lamp, done.tracks[band_lamp], role.cues_with(trouble))
+    part = role.part() else continue
+    warnings += for_lamp(lamp, part, done.tracks[part], role.cues_with(trouble))
   }
 
   warnings

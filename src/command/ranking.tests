@@ -21,7 +21,7 @@ test "ten cues are explained unless --top says otherwise" with scenarios {
   })
 }
 
-test "one missing lamp at 80 ties with two at 40, so the earlier cue is first" with scenarios {
+test "one missing part at 80 ties with two at 40, so the earlier cue is first" with scenarios {
   case = Case {
     parts: [Part { name: "A", color: "teal" }, Part { name: "B", color: "teal" }],
     cues: cues_at_levels(["A", "B"], [[80, 0], [40, 40]]),
