@@ -43,12 +43,7 @@ pub fn without_stand_in(look: Look) -> List<Loss> {
 }
 
 // Compares the look with what a stand-in or a double does when it's sent `values`.
-pub fn with_stand_in(
-  look: Look,
-  lamp: Lamp,
-  values: Values,
-  displacement: Displacement,
-) -> List<Loss> {
+pub fn on_lamp(look: Look, lamp: Lamp, values: Values, displacement: Displacement) -> List<Loss> {
   claim if look.brightness() == 0 { result.is_empty() }
   claim every loss in result { loss.points >= margin }
 

@@ -10,7 +10,7 @@ const lit = Look { ..dark, level: 100 }
 const in_place = out_of_place(0)
 
 fn losses_on(lamp: Lamp, look: Look, displacement: Displacement = in_place) -> List<Loss> {
-  with_stand_in(look, lamp, playing.play(lamp, [look])[0], displacement)
+  on_lamp(look, lamp, playing.play(lamp, [look])[0], displacement)
 }
 
 test "a lamp that can do it all loses nothing" (level: show.Percent, x: i16) {

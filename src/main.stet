@@ -12,7 +12,7 @@ import ./rig { Rig }
 import ./scene_file
 import ./show { Show }
 import ./show_file
-import ./transfer
+import ./transfer { Transfer }
 
 // Transfers a band's lighting cues to a festival's lamps, and reports what was lost.
 data Options {
@@ -76,16 +76,10 @@ fn save(out: Path, text: Str) {
 }
 
 // Whether the report and the scenes are both of the transfer of this show, rig and plan.
-spec fn Options.gives(
-  self,
-  show: Show,
-  festival: Rig,
-  wishes: Plan,
-  printed: [u8],
-  scenes: Str,
-) -> Bool {
-  done = transfer.transfer(show, festival, wishes, @fill)
-  printed == report.write(show, festival, done, @top) and scenes == scene_file.encode(done.scenes)
+spec fn Options.gives(self, show: Show, rig: Rig, plan: Plan, printed: [u8], scenes: Str) -> Bool {
+  transfer = Transfer.of(show, rig, plan, @fill)
+  printed == report.write(show, rig, transfer, @top)
+    and scenes == scene_file.encode(transfer.scenes)
 }
 
 fn run(options: Options) {
@@ -101,13 +95,13 @@ fn run(options: Options) {
           show_path == options.show.path()
             and rig_path == options.festival.path()
             and show_file.parse(show_text) returns show
-            and rig.parse(rig_text) returns festival
+            and Rig.parse(rig_text) returns rig
             and match options.plan {
-              none => options.gives(show, festival, Plan {}, printed, scenes)
+              none => options.gives(show, rig, Plan {}, printed, scenes)
               some(file) => any io.read_text(plan_path, _) returned plan_text {
                 plan_path == file.path()
-                  and plan.parse(plan_text, show, festival) returns wishes
-                  and options.gives(show, festival, wishes, printed, scenes)
+                  and Plan.parse(plan_text, show, rig) returns plan
+                  and options.gives(show, rig, plan, printed, scenes)
               }
             }
         }
@@ -126,20 +120,20 @@ fn run(options: Options) {
   claim if succeeds { save returned _ }
 
   show = load(options.show, options.out, show_file.parse)
-  festival = load(options.festival, options.out, rig.parse)
-  wishes = match options.plan {
-    some(file) => load(file, options.out, text => plan.parse(text, show, festival))
+  rig = load(options.festival, options.out, Rig.parse)
+  plan = match options.plan {
+    some(file) => load(file, options.out, text => Plan.parse(text, show, rig))
     none => Plan {}
   }
 
-  done = transfer.transfer(show, festival, wishes, options.fill)
+  transfer = Transfer.of(show, rig, plan, options.fill)
 
-  io.write_stdout(report.write(show, festival, done, options.top)) catch e {
+  io.write_stdout(report.write(show, rig, transfer, options.top)) catch e {
     message = "no scenes were saved, because the report couldn't be printed: {e.unquoted()}"
     fail Failure { exit_code: lost_output, message }
   }
 
-  save(options.out.path(), scene_file.encode(done.scenes)) catch e {
+  save(options.out.path(), scene_file.encode(transfer.scenes)) catch e {
     fail Failure { exit_code: lost_output, message: "couldn't save the scenes: {e.unquoted()}" }
   }
 }

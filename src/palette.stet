@@ -1,4 +1,4 @@
-// The colors that a festival lamp can make, and which of them stands in for one of the band's.
+// The colors that a festival lamp can make, and which of them is nearest to one of the band's.
 import json { Json }
 import ./channel { Top, Value, rescale }
 import ./color { Rgb, difference }

@@ -173,7 +173,7 @@ proof fn pins_are_apart(pins: [PinEntry]) {
   pins_are_apart(rest)
 }
 
-pub fn parse(text: Str, show: Show, rig: Rig) -> Plan {
+pub fn Plan.parse(text: Str, show: Show, rig: Rig) -> Plan {
   // The plan has just the file's pins, barred lamps and least levels, each by its name and in the
   // file's order.
   claim if succeeds {

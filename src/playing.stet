@@ -1,4 +1,5 @@
-// The values that one festival lamp takes, cue after cue, to stand in for one of the band's.
+// The values that one festival lamp takes, cue after cue, to play a part as its stand-in or as a
+// double.
 import json { Json }
 import ./channel { Value }
 import ./color { Rgb }
@@ -86,7 +87,7 @@ pub fn Values.cramps(self, lamp: Lamp, look: Look) -> Bool {
     and head.percent_kept(effect, motion) < enough_percent
 }
 
-// A dark lamp at rest, for one that stands in for none of the band's.
+// A dark lamp at rest, for a spare or a barred lamp.
 pub fn parked(lamp: Lamp) -> Values {
   claim result.fit(lamp) and result.dimmer == 0
   claim result.color == lamp.color.nearest(color.white).value
@@ -169,7 +170,7 @@ pub fn play(lamp: Lamp, looks: [Look]) -> List<Values> {
         or result[at].color == lamp.color.nearest(look.color.rgb).value)
   }
 
-  // Turning a lamp black never changes its color, so a fade to black keeps its hue on the way.
+  // Turning a part black never changes its lamp's color, so a fade to black keeps its hue.
   claim every at in 1..looks.size {
     if looks[at].color.rgb.peak() == 0 { result[at].color == result[at - 1].color }
   }
@@ -197,7 +198,7 @@ pub fn play(lamp: Lamp, looks: [Look]) -> List<Values> {
   // No lit effect is under 75% just because of where the head had been.
   claim every at, look in looks { result[at].leaves_room(lamp, look) }
 
-  // The desk's values carry forward too, for as long as the band's look does.
+  // The desk's values carry forward too, for as long as the part's look does.
   claim every at in 1..looks.size {
     if looks[at] == looks[at - 1] { result[at] == result[at - 1] }
   }

@@ -1,7 +1,7 @@
 import ./color { Rgb }
 import ./head { Axis, Mount }
 import ./palette { Mix, Slot }
-import ./samples { Kind, Place, Tint, dark, drums, mover, on_truss, par, plain_head, red, swirl }
+import ./samples { Aim, Kind, Tint, dark, drums, mover, on_truss, par, plain_head, red, swirl }
 import ./show { Effect, Preset, Spot }
 import ./stage { Point, degrees_off }
 
@@ -218,7 +218,7 @@ test "two names for one point are the same spot" {
 
 test "a head makes room on a spot that's straight below it, but not on one where it hangs" {
   below = Look { ..lit, spot: drums, effect: swirl }
-  at_lamp = Look { ..below, spot: Place.truss.spot }
+  at_lamp = Look { ..below, spot: Aim.truss.spot }
   expect pans_after_winding([right, below]) == [530, 270]
   expect pans_after_winding([right, at_lamp]) == [530, 530]
 }

@@ -8,44 +8,43 @@ import ./show { Show }
 import ./stage
 import ./transfer { Transfer }
 
-// `part` and `cue` are positions in the show. `player` is that of the festival lamp that plays
+// `part` and `cue` are positions in the show. `lamp` is that of the festival lamp that plays
 // the part worst in the cue, if any plays it.
-pub data PartLoss { part: Int, player: Int?, points: Points, losses: List<Loss> }
+pub data PartLoss { part: Int, lamp: Int?, points: Points, losses: List<Loss> }
 pub data CueLoss { cue: Int, points: Points, parts: List<PartLoss> }
 
-// Whether the part is lit in this cue, and `player` is none or can't run its effect.
-spec fn is_harmed(rig: Rig, done: Transfer, part: Int, player: Int?, cue: Int) -> Bool {
-  looks = done.tracks.get(part) else return false
+// Whether the part is lit in this cue, and `lamp` is none or can't run its effect.
+spec fn is_harmed(rig: Rig, transfer: Transfer, part: Int, lamp: Int?, cue: Int) -> Bool {
+  looks = transfer.tracks.get(part) else return false
   look = looks.get(cue) else return false
   if look.brightness() == 0 { return false }
-  at = player else return true
-  look.effect is not none and rig.lamps.get(at) is some(lamp) and lamp.beam is :fixed(_)
+  at = lamp else return true
+  look.effect is not none and rig.lamps.get(at)?.beam is some(:fixed(_))
 }
 
-// What a part loses in a cue, if `player` plays it.
+// What a part loses in a cue, if `lamp` plays it.
 fn losses_of(
   show: Show,
   rig: Rig,
-  done: Transfer,
+  transfer: Transfer,
   part: Int,
-  player: Int?,
+  lamp: Int?,
   cue: Int,
 ) -> List<Loss> {
-  claim if is_harmed(rig, done, part, player, cue) { result.size > 0 }
+  claim if is_harmed(rig, transfer, part, lamp, cue) { result.size > 0 }
   claim every loss in result { loss.points >= margin }
 
-  look = done.tracks[part][cue]
-  at = player else return losses.without_stand_in(look)
-  lamp = rig.lamps[at]
-  displacement = stage.displacement(show.stage, show.parts[part].at, rig.stage, lamp.at)
-  losses.with_stand_in(look, lamp, done.scenes[cue].lamps[at], displacement)
+  look = transfer.tracks[part][cue]
+  at = lamp else return losses.without_stand_in(look)
+  displacement = stage.displacement(show.stage, show.parts[part].at, rig.stage, rig.lamps[at].at)
+  losses.on_lamp(look, rig.lamps[at], transfer.scenes[cue].lamps[at], displacement)
 }
 
 // Whether this is the part's stand-in or one of its doubles, or is none and the part has neither.
-spec fn is_player(done: Transfer, part: Int, player: Int?) -> Bool {
-  match player {
-    some(lamp) => done.plays(lamp, part)
-    none => every lamp: Int { not done.plays(lamp, part) }
+spec fn is_lamp_of(transfer: Transfer, part: Int, lamp: Int?) -> Bool {
+  match lamp {
+    some(at) => transfer.plays(at, part)
+    none => every at: Int { not transfer.plays(at, part) }
   }
 }
 
@@ -54,95 +53,96 @@ spec fn are_totals(
   totals: [Points],
   show: Show,
   rig: Rig,
-  done: Transfer,
+  transfer: Transfer,
   part: Int,
   cue: Int,
 ) -> Bool {
-  players = done.players(part)
-  totals.size == players.size and every at, player in players {
-    totals[at] == losses_of(show, rig, done, part, player, cue).sum(loss => loss.points)
+  lamps = transfer.lamps_of(part)
+  totals.size == lamps.size and every at, lamp in lamps {
+    totals[at] == losses_of(show, rig, transfer, part, lamp, cue).sum(loss => loss.points)
   }
 }
 
 // Whether these are the losses on the first of the lamps that play the part worst in this cue.
-spec fn PartLoss.is_worst(self, show: Show, rig: Rig, done: Transfer, cue: Int) -> Bool {
-  is_player(done, @part, @player)
-    and @losses == losses_of(show, rig, done, @part, @player, cue)
-    and (@player is none or any totals: List<Points> {
-      are_totals(totals, show, rig, done, @part, cue) and any at, player in done.players(@part) {
-        @player == player and is_first_highest(totals, at)
-      }
+spec fn PartLoss.is_worst(self, show: Show, rig: Rig, transfer: Transfer, cue: Int) -> Bool {
+  is_lamp_of(transfer, @part, @lamp)
+    and @losses == losses_of(show, rig, transfer, @part, @lamp, cue)
+    and (@lamp is none or any totals: List<Points> {
+      are_totals(totals, show, rig, transfer, @part, cue)
+        and any at, lamp in transfer.lamps_of(@part) {
+          @lamp == lamp and is_first_highest(totals, at)
+        }
     })
 }
 
-fn loss_on(show: Show, rig: Rig, done: Transfer, part: Int, player: Int?, cue: Int) -> PartLoss {
-  found = losses_of(show, rig, done, part, player, cue)
-  PartLoss { part, player, points: found.sum(loss => loss.points), losses: found }
+fn loss_on(show: Show, rig: Rig, transfer: Transfer, part: Int, lamp: Int?, cue: Int) -> PartLoss {
+  found = losses_of(show, rig, transfer, part, lamp, cue)
+  PartLoss { part, lamp, points: found.sum(loss => loss.points), losses: found }
 }
 
 // What the part loses in this cue on the lamp that plays it worst.
 fn worst_loss(
   show: Show,
   rig: Rig,
-  done: Transfer,
+  transfer: Transfer,
   part: Int,
-  players: [Int],
+  lamps: [Int],
   cue: Int,
 ) -> PartLoss {
-  proved require players == done.players(part)
-  claim result.part == part and result.is_worst(show, rig, done, cue)
+  proved require lamps == transfer.lamps_of(part)
+  claim result.part == part and result.is_worst(show, rig, transfer, cue)
   claim result.points == result.losses.sum(loss => loss.points)
-  claim every player: Int? {
-    if is_player(done, part, player) and result.losses.is_empty() {
-      losses_of(show, rig, done, part, player, cue).is_empty()
+  claim every lamp: Int? {
+    if is_lamp_of(transfer, part, lamp) and result.losses.is_empty() {
+      losses_of(show, rig, transfer, part, lamp, cue).is_empty()
     }
   }
 
-  claim every player: Int? {
-    if is_player(done, part, player) and is_harmed(rig, done, part, player, cue) {
+  claim every lamp: Int? {
+    if is_lamp_of(transfer, part, lamp) and is_harmed(rig, transfer, part, lamp, cue) {
       result.losses.size > 0
     }
   }
 
-  if players.is_empty() { return loss_on(show, rig, done, part, none, cue) }
-  on_each = players.map(player => loss_on(show, rig, done, part, player, cue))
-  totals = on_each.map(lamp => lamp.points)
-  prove are_totals(totals, show, rig, done, part, cue)
+  if lamps.is_empty() { return loss_on(show, rig, transfer, part, none, cue) }
+  on_each = lamps.map(lamp => loss_on(show, rig, transfer, part, lamp, cue))
+  totals = on_each.map(part_loss => part_loss.points)
+  prove are_totals(totals, show, rig, transfer, part, cue)
 
   // Any loss is too large to tie with none.
-  prove every lamp in on_each {
-    if lamp.losses.is_empty() { lamp.points == 0 } else { lamp.points >= margin }
+  prove every part_loss in on_each {
+    if part_loss.losses.is_empty() { part_loss.points == 0 } else { part_loss.points >= margin }
   }
 
   prove points.is_top_of_tie(totals, 0)
   on_each[first_highest(totals)]
 }
 
-// The parts that lost something in this cue, the worst first. `casts` has each one's players.
+// The parts that lost something in this cue, the worst first. `lamps_by_part` has each one's lamps.
 fn part_losses(
   show: Show,
   rig: Rig,
-  done: Transfer,
-  casts: [List<Int>],
+  transfer: Transfer,
+  lamps_by_part: [List<Int>],
   cue: Int,
 ) -> List<PartLoss> {
-  proved require every part, players in casts { players == done.players(part) }
-  claim every entry in result {
-    0 <= entry.part < casts.size and entry.is_worst(show, rig, done, cue)
+  proved require every part, lamps in lamps_by_part { lamps == transfer.lamps_of(part) }
+  claim every part_loss in result {
+    0 <= part_loss.part < lamps_by_part.size and part_loss.is_worst(show, rig, transfer, cue)
   }
 
-  claim every part in 0..casts.size {
-    every player: Int? {
-      if is_player(done, part, player) {
-        losses_of(show, rig, done, part, player, cue).is_empty()
-          or any entry in result { entry.part == part }
+  claim every part in 0..lamps_by_part.size {
+    every lamp: Int? {
+      if is_lamp_of(transfer, part, lamp) {
+        losses_of(show, rig, transfer, part, lamp, cue).is_empty()
+          or any part_loss in result { part_loss.part == part }
       }
     }
   }
 
-  claim every part in 0..casts.size {
-    every player: Int? {
-      if is_player(done, part, player) and is_harmed(rig, done, part, player, cue) {
+  claim every part in 0..lamps_by_part.size {
+    every lamp: Int? {
+      if is_lamp_of(transfer, part, lamp) and is_harmed(rig, transfer, part, lamp, cue) {
         result.size > 0
       }
     }
@@ -151,37 +151,40 @@ fn part_losses(
   claim adds_up(result)
 
   var parts = List<PartLoss>()
-  for part, players in casts {
-    invariant every entry in parts { entry.part < part }
+  for part, lamps in lamps_by_part {
+    invariant every part_loss in parts { part_loss.part < part }
     invariant every later in 0..parts.size {
       every earlier in 0..later { parts[earlier].part < parts[later].part }
     }
 
-    worst = worst_loss(show, rig, done, part, players, cue)
+    worst = worst_loss(show, rig, transfer, part, lamps, cue)
     if not worst.losses.is_empty() { parts.push(worst) }
   }
 
-  ties = Ties.among(parts.map(entry => entry.points))
-  parts.sort_by(entry => -ties.height(entry.points))
-  proof height_is_by_ties(ties, parts.map(entry => entry.points))
+  ties = Ties.among(parts.map(part_loss => part_loss.points))
+  parts.sort_by(part_loss => -ties.height(part_loss.points))
+  proof height_is_by_ties(ties, parts.map(part_loss => part_loss.points))
   parts
 }
 
 // Whether each part lost something, has the total of its losses and is there once, the worst first.
 spec fn adds_up(parts: [PartLoss]) -> Bool {
-  (every entry in parts {
-    entry.losses.size > 0 and entry.points == entry.losses.sum(loss => loss.points)
+  (every part_loss in parts {
+    part_loss.losses.size > 0 and part_loss.points == part_loss.losses.sum(loss => loss.points)
   })
     and every later in 0..parts.size {
       every earlier in 0..later {
-        not is_above(parts.map(entry => entry.points), parts[later].points, parts[earlier].points)
-          and parts[earlier].part != parts[later].part
+        not is_above(
+          parts.map(part_loss => part_loss.points),
+          parts[later].points,
+          parts[earlier].points,
+        ) and parts[earlier].part != parts[later].part
       }
     }
 }
 
 // Returns the cues that lost something, the worst first. Cues that tie stay in the show's order.
-pub fn rank(show: Show, rig: Rig, done: Transfer) -> List<CueLoss> {
+pub fn rank(show: Show, rig: Rig, transfer: Transfer) -> List<CueLoss> {
   claim every later in 0..result.size {
     every earlier in 0..later {
       not is_above(result.map(lost => lost.points), result[later].points, result[earlier].points)
@@ -208,10 +211,10 @@ pub fn rank(show: Show, rig: Rig, done: Transfer) -> List<CueLoss> {
   // No part is left out that loses something, on its stand-in or on any double.
   claim every cue in 0..show.cues.size {
     every part in 0..show.parts.size {
-      every player: Int? {
-        if is_player(done, part, player) {
-          losses_of(show, rig, done, part, player, cue).is_empty() or any lost in result {
-            lost.cue == cue and any entry in lost.parts { entry.part == part }
+      every lamp: Int? {
+        if is_lamp_of(transfer, part, lamp) {
+          losses_of(show, rig, transfer, part, lamp, cue).is_empty() or any lost in result {
+            lost.cue == cue and any part_loss in lost.parts { part_loss.part == part }
           }
         }
       }
@@ -221,8 +224,8 @@ pub fn rank(show: Show, rig: Rig, done: Transfer) -> List<CueLoss> {
   // In particular, a cue is ranked if a lit part goes missing in it or loses its effect.
   claim every cue in 0..show.cues.size {
     every part in 0..show.parts.size {
-      every player: Int? {
-        if is_player(done, part, player) and is_harmed(rig, done, part, player, cue) {
+      every lamp: Int? {
+        if is_lamp_of(transfer, part, lamp) and is_harmed(rig, transfer, part, lamp, cue) {
           any lost in result { lost.cue == cue }
         }
       }
@@ -234,17 +237,17 @@ pub fn rank(show: Show, rig: Rig, done: Transfer) -> List<CueLoss> {
     0 <= lost.cue < show.cues.size
       and lost.parts.size > 0
       and adds_up(lost.parts)
-      and lost.points == lost.parts.sum(entry => entry.points)
+      and lost.points == lost.parts.sum(part_loss => part_loss.points)
   }
 
   // A part loses the points of just the lamp that plays it worst.
   claim every lost in result {
-    every entry in lost.parts {
-      0 <= entry.part < show.parts.size and entry.is_worst(show, rig, done, lost.cue)
+    every part_loss in lost.parts {
+      0 <= part_loss.part < show.parts.size and part_loss.is_worst(show, rig, transfer, lost.cue)
     }
   }
 
-  casts = List.filled_by(show.parts.size, part => done.players(part))
+  lamps_by_part = List.filled_by(show.parts.size, part => transfer.lamps_of(part))
   var ranked = List<CueLoss>()
   for cue in 0..show.cues.size {
     invariant every lost in ranked { lost.cue < cue }
@@ -252,9 +255,9 @@ pub fn rank(show: Show, rig: Rig, done: Transfer) -> List<CueLoss> {
       every earlier in 0..later { ranked[earlier].cue < ranked[later].cue }
     }
 
-    parts = part_losses(show, rig, done, casts, cue)
+    parts = part_losses(show, rig, transfer, lamps_by_part, cue)
     if parts.is_empty() { continue }
-    ranked.push(CueLoss { cue, points: parts.sum(entry => entry.points), parts })
+    ranked.push(CueLoss { cue, points: parts.sum(part_loss => part_loss.points), parts })
   }
 
   ties = Ties.among(ranked.map(lost => lost.points))

@@ -19,7 +19,7 @@ test "cues are ranked by their parts' losses, ties keep their order, and whole c
 
   show = Show { stage: club, parts: [part_at("A", 0), part_at("B", 300)], cues }
   rig = Rig { stage: club, lamps: [par("P", 0)] }
-  ranked = rank(show, rig, transfer.transfer(show, rig))
+  ranked = rank(show, rig, Transfer.of(show, rig))
   expect ranked.map(loss => (loss.cue, loss.points)) == [
     (2, 81_550 * one_point / 1000),
     (1, 31_550 * one_point / 1000),
@@ -28,13 +28,13 @@ test "cues are ranked by their parts' losses, ties keep their order, and whole c
   expect ranked[0].parts == [
     PartLoss {
       part: 1,
-      player: none,
+      lamp: none,
       points: 50 * one_point,
       losses: [Loss { cause: :missing, points: 50 * one_point }],
     },
     PartLoss {
       part: 0,
-      player: 0,
+      lamp: 0,
       points: 31_550 * one_point / 1000,
       losses: [Loss { cause: :wrong_color(white.rgb), points: 31_550 * one_point / 1000 }],
     },
@@ -50,18 +50,18 @@ test "a faint wash that's slightly off ranks below a part with no stand-in" {
   parts = List.filled(12, part_at("Wash", 0)) + [part_at("Side", 900)]
   show = Show { stage: club, parts, cues }
   rig = Rig { stage: club, lamps: List.filled(12, par("P", 0)) }
-  expect rank(show, rig, transfer.transfer(show, rig)).map(loss => loss.cue) == [2, 0]
+  expect rank(show, rig, Transfer.of(show, rig)).map(loss => loss.cue) == [2, 0]
 }
 
 // What a cue lost by README.md's table.
-fn plain_points(show: Show, rig: Rig, done: Transfer, cue: Int) -> F64 {
+fn plain_points(show: Show, rig: Rig, transfer: Transfer, cue: Int) -> F64 {
   var points = 0.0
-  for part, looks in done.tracks {
+  for part, looks in transfer.tracks {
     var on_each = List<F64>()
     for at, lamp in rig.lamps {
-      if done.roles[at].part() != part { continue }
+      if transfer.roles[at].part() != part { continue }
       displacement = F64(show.parts[part].at.x - lamp.at.x).abs() / 800.0
-      entries = tally.entries(looks[cue], lamp, done.scenes[cue].lamps[at], displacement)
+      entries = tally.entries(looks[cue], lamp, transfer.scenes[cue].lamps[at], displacement)
       on_each.push(entries.filter(entry => entry.size > 0.5 - 1e-6).sum(entry => entry.points))
     }
 
@@ -86,9 +86,9 @@ fn expect_plain_ranking(steps: [(u8, Request)], rig: Rig, plan: Plan) {
   })
 
   show = Show { stage: club, parts, cues }
-  done = transfer.transfer(show, rig, plan)
-  points = List.filled_by(cues.size, at => plain_points(show, rig, done, at))
-  ranked = rank(show, rig, done)
+  transfer = Transfer.of(show, rig, plan)
+  points = List.filled_by(cues.size, at => plain_points(show, rig, transfer, at))
+  ranked = rank(show, rig, transfer)
   for at in 0..cues.size {
     expect ranked.any(lost => lost.cue == at) == (points[at] > 0.0)
   }
@@ -125,8 +125,8 @@ test "of the lamps that tie for the worst, the first in the rig is named" {
   show = solo([Change { level: 100 }])
   rig = Rig { stage: club, lamps: [par("P", 80), par("Q", 160), par("R", -160)] }
   on: List<Size> = each([0, 1, 2], [1, 2, 0], [2, 1, 0])
-  done = transfer.transfer(show, rig, Plan { pins: [Pin { part: 0, on }] })
-  expect rank(show, rig, done)[0].parts.map(entry => entry.player) == [1]
+  transfer = Transfer.of(show, rig, Plan { pins: [Pin { part: 0, on }] })
+  expect rank(show, rig, transfer)[0].parts.map(part_loss => part_loss.lamp) == [1]
 }
 
 type Tenths = Int where 0 <= it <= 4
@@ -152,7 +152,7 @@ test "cues that lose as much keep their order, however it's shared among their p
   rig = Rig { stage: club, lamps: [] }
   totals = levels.map(tenths => tenths.sum(level => Int(level)))
   lit = List.filled_by(cues.size, at => at).filter(at => totals[at] > 0)
-  expect rank(show, rig, transfer.transfer(show, rig)).map(lost => lost.cue)
+  expect rank(show, rig, Transfer.of(show, rig)).map(lost => lost.cue)
     == lit.sorted_by(at => (-totals[at], at))
 }
 
@@ -179,6 +179,6 @@ test "lamps and parts that lose as much keep their order, however it's shared am
   show = Show { stage: cube, parts: List.filled(3, part_at("B", 0)), cues }
   rig = Rig { stage: cube, lamps: kinds.map(kind => kind.lamp()) }
   pins = List.filled_by(3, part => Pin { part: part, on: [part + 3, part] })
-  ranked = rank(show, rig, transfer.transfer(show, rig, Plan { pins }))
-  expect ranked[0].parts.map(entry => entry.player) == [0, 1, 2]
+  ranked = rank(show, rig, Transfer.of(show, rig, Plan { pins }))
+  expect ranked[0].parts.map(part_loss => part_loss.lamp) == [0, 1, 2]
 }

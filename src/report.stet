@@ -16,22 +16,22 @@ fn indented_table(rows: [List<Text>], alignments: [unicode.Align] = []) -> List<
   unicode.format_table(rows, alignments).lines().map(line => "  {line}")
 }
 
-fn stand_ins(show: Show, rig: Rig, done: Transfer) -> List<Text> {
+fn stand_ins(show: Show, rig: Rig, transfer: Transfer) -> List<Text> {
   var rows = List<List<Text>>()
   for at, part in show.parts {
-    is_used = done.tracks[at].any(look => look.brightness() > 0)
-    doubles = done.doubles(at).map(double => "{rig.lamps[double].name}")
+    is_used = transfer.tracks[at].any(look => look.brightness() > 0)
+    doubles = transfer.doubles(at).map(double => "{rig.lamps[double].name}")
     doubling = if doubles.is_empty() { "" } else { ", doubled on {doubles.join(", ")}" }
     rows.push([
       part.name,
-      match done.stand_in(at) {
+      match transfer.stand_in(at) {
         some(stand_in) => "on {rig.lamps[stand_in].name}{doubling}"
         none => if is_used { "has no stand-in" } else { "is never lit" }
       },
     ])
   }
 
-  for at, role in done.roles {
+  for at, role in transfer.roles {
     if role.duty is :spare { rows.push(["(spare)", "{rig.lamps[at].name} stays dark"]) }
     if role.duty is :barred { rows.push(["(barred)", "{rig.lamps[at].name} stays dark"]) }
   }
@@ -142,13 +142,13 @@ fn points_text(points: Points) -> Text {
 fn part_label(show: Show, rig: Rig, has_doubles: [Bool], lost: PartLoss) -> Text {
   name = show.parts[lost.part].name
   if not has_doubles[lost.part] { return name }
-  "{name} on {rig.lamps[lost.player else panic("a double plays the part")].name}"
+  "{name} on {rig.lamps[lost.lamp else panic("a double plays the part")].name}"
 }
 
 fn cue_details(
   show: Show,
   rig: Rig,
-  done: Transfer,
+  transfer: Transfer,
   has_doubles: [Bool],
   rank: Int,
   lost: CueLoss,
@@ -156,7 +156,7 @@ fn cue_details(
   heading = show.cues[lost.cue].heading
   name = if heading.name.is_empty() { "" } else { " ({heading.name})" }
   rows = lost.parts.map(part_loss => {
-    look = done.tracks[part_loss.part][lost.cue]
+    look = transfer.tracks[part_loss.part][lost.cue]
     causes = part_loss.losses.map(loss => describe(loss.cause, look)).join(", ")
     row: List<Text> = [
       points_text(part_loss.points),
@@ -172,12 +172,12 @@ fn cue_details(
   title + indented_table(rows, [:right]).map(line => "   {line}")
 }
 
-fn worst_cues(show: Show, rig: Rig, done: Transfer, top: Size) -> List<Text> {
-  ranked = ranking.rank(show, rig, done)
-  has_doubles = List.filled_by(show.parts.size, at => not done.doubles(at).is_empty())
+fn worst_cues(show: Show, rig: Rig, transfer: Transfer, top: Size) -> List<Text> {
+  ranked = ranking.rank(show, rig, transfer)
+  has_doubles = List.filled_by(show.parts.size, at => not transfer.doubles(at).is_empty())
   var lines = List<Text>()
   for at, lost in ranked.first_items(top) {
-    lines += cue_details(show, rig, done, has_doubles, at + 1, lost)
+    lines += cue_details(show, rig, transfer, has_doubles, at + 1, lost)
   }
 
   if ranked.size > top {
@@ -207,21 +207,21 @@ fn section(title: Str, lines: [Text]) -> Text {
   "{title}\n{body}\n"
 }
 
-pub fn write(show: Show, rig: Rig, done: Transfer, top: Size) -> Text {
+pub fn write(show: Show, rig: Rig, transfer: Transfer, top: Size) -> Text {
   // Every warning has its line, since `top` shortens only the ranking.
-  claim every line in warning_lines(show, rig, :stilled, warnings.find(done, :stilled)) {
+  claim every line in warning_lines(show, rig, :stilled, warnings.find(transfer, :stilled)) {
     has_line(result, printable(line))
   }
 
-  claim every line in warning_lines(show, rig, :narrowed, warnings.find(done, :narrowed)) {
+  claim every line in warning_lines(show, rig, :narrowed, warnings.find(transfer, :narrowed)) {
     has_line(result, printable(line))
   }
 
-  pairs = section("Stand-ins", stand_ins(show, rig, done))
-  stilled_lines = warning_lines(show, rig, :stilled, warnings.find(done, :stilled))
+  pairs = section("Stand-ins", stand_ins(show, rig, transfer))
+  stilled_lines = warning_lines(show, rig, :stilled, warnings.find(transfer, :stilled))
   stilled = section("Moving effects on fixed lamps", stilled_lines)
-  worst = section("Cues that lost the most", worst_cues(show, rig, done, top))
-  narrowed_lines = warning_lines(show, rig, :narrowed, warnings.find(done, :narrowed))
+  worst = section("Cues that lost the most", worst_cues(show, rig, transfer, top))
+  narrowed_lines = warning_lines(show, rig, :narrowed, warnings.find(transfer, :narrowed))
   if narrowed_lines.is_empty() { return "{pairs}\n{stilled}\n{worst}" }
 
   narrowed = section("Effects narrowed below {enough_percent}%", narrowed_lines)
@@ -241,14 +241,14 @@ pub proof fn reports_every_stilled_effect(
 ) {
   require lamp < rig.lamps.size and rig.lamps[lamp].beam is :fixed(_) and cue < show.cues.size
   require plan.fits(show, rig)
-  require transfer.transfer(show, rig, plan, fill) returns _
+  require Transfer.of(show, rig, plan, fill) returns _
 
-  done = transfer.transfer(show, rig, plan, fill)
-  claim if write(show, rig, done, top) returns report
-      and done.roles[lamp].part() is some(part)
+  transfer = Transfer.of(show, rig, plan, fill)
+  claim if write(show, rig, transfer, top) returns report
+      and transfer.roles[lamp].part() is some(part)
       and show.track(part)[cue].effect is some(effect) {
-    any at, warning in warnings.find(done, :stilled) {
-      line = warning_lines(show, rig, :stilled, warnings.find(done, :stilled))[at]
+    any at, warning in warnings.find(transfer, :stilled) {
+      line = warning_lines(show, rig, :stilled, warnings.find(transfer, :stilled))[at]
       warning.lamp == lamp
         and warning.part == part
         and warning.effect == effect.name
@@ -258,8 +258,8 @@ pub proof fn reports_every_stilled_effect(
     }
   }
 
-  if done.roles[lamp].part() is some(part) {
-    prove done.tracks[part][cue].effect is none or done.roles[lamp].stilled_cues.has(cue)
+  if transfer.roles[lamp].part() is some(part) {
+    prove transfer.tracks[part][cue].effect is none or transfer.roles[lamp].stilled_cues.has(cue)
   }
 }
 
@@ -276,19 +276,19 @@ pub proof fn reports_every_narrowed_effect(
 ) {
   require lamp < rig.lamps.size and cue < show.cues.size
   require plan.fits(show, rig)
-  require transfer.transfer(show, rig, plan, fill) returns _
+  require Transfer.of(show, rig, plan, fill) returns _
 
-  done = transfer.transfer(show, rig, plan, fill)
-  claim if write(show, rig, done, top) returns report
+  transfer = Transfer.of(show, rig, plan, fill)
+  claim if write(show, rig, transfer, top) returns report
       and rig.lamps[lamp].beam is :moving(mover)
-      and done.roles[lamp].part() is some(part)
+      and transfer.roles[lamp].part() is some(part)
       and show.track(part)[cue].effect is some(effect)
-      and done.scenes[cue].lamps[lamp].dimmer > 0
-      and done.scenes[cue].lamps[lamp].head is some(sent)
+      and transfer.scenes[cue].lamps[lamp].dimmer > 0
+      and transfer.scenes[cue].lamps[lamp].head is some(sent)
       and sent.effect is some(motion)
       and mover.percent_kept(effect, motion) < 75 {
-    any at, warning in warnings.find(done, :narrowed) {
-      line = warning_lines(show, rig, :narrowed, warnings.find(done, :narrowed))[at]
+    any at, warning in warnings.find(transfer, :narrowed) {
+      line = warning_lines(show, rig, :narrowed, warnings.find(transfer, :narrowed))[at]
       warning.lamp == lamp
         and warning.part == part
         and warning.effect == effect.name
@@ -298,10 +298,10 @@ pub proof fn reports_every_narrowed_effect(
     }
   }
 
-  if done.roles[lamp].part() is some(part) {
-    values = done.scenes[cue].lamps[lamp]
+  if transfer.roles[lamp].part() is some(part) {
+    values = transfer.scenes[cue].lamps[lamp]
     prove values.portray(plan.track(show, part)[cue])
-    prove done.roles[lamp].narrowed_cues.has(cue)
+    prove transfer.roles[lamp].narrowed_cues.has(cue)
       == values.cramps(rig.lamps[lamp], plan.track(show, part)[cue])
   }
 }

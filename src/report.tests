@@ -7,7 +7,7 @@ import ./stage { Point }
 
 fn report_on(show: Show, lamps: List<Lamp>, top: Size = 10) -> Text {
   rig = Rig { stage: club, lamps }
-  write(show, rig, transfer.transfer(show, rig), top)
+  write(show, rig, Transfer.of(show, rig), top)
 }
 
 test "a show that loses nothing says so" {
@@ -120,11 +120,11 @@ test "a place is reported by its distance alone" (x: Coordinate, y: Coordinate, 
   show.parts[0].at = Point { x, y, z: 400 }
   lamp = Lamp { ..par("P", 0), at: Point { x: x + 3 * stride, y: y - 4 * stride, z: 400 } }
   rig = Rig { stage: cube, lamps: [lamp] }
-  done = transfer.transfer(show, rig, Plan { pins: [Pin { part: 0, on: [0] }] })
+  transfer = Transfer.of(show, rig, Plan { pins: [Pin { part: 0, on: [0] }] })
 
   // It's five strides away.
   (lost, percent) = ((Int(stride) * stride + 200) / 400, (stride + 1) / 2)
-  expect write(show, rig, done, 1)
+  expect write(show, rig, transfer, 1)
     .ends_with(" {lost}  Solo  {percent}% of the stage out of place\n")
 }
 

@@ -14,7 +14,7 @@ pub data Lamp { name: Name, at: Point, dimmer: Top, color: Palette, beam: Beam }
 
 pub data Rig is Json { stage: Stage, lamps: List<Lamp> }
 
-pub fn parse(text: Str) -> Rig {
+pub fn Rig.parse(text: Str) -> Rig {
   // The checks change nothing, and a name in the scenes is only ever one lamp's.
   claim if succeeds { result == input.decode<Rig>(text) }
   claim if succeeds {

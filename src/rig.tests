@@ -18,7 +18,7 @@ const sample = `
 
 test "each kind of lamp is read" {
   wheel = Palette.wheel([Slot { value: 0, color: white.rgb }, Slot { value: 10, color: red.rgb }])
-  expect parse(sample) == Rig {
+  expect Rig.parse(sample) == Rig {
     stage: club,
     lamps: [mover("A", -100), par("B", 0), Lamp { ..par("C", 100), dimmer: 1, color: wheel }],
   }
@@ -26,7 +26,7 @@ test "each kind of lamp is read" {
 
 // The complaint about the sample, once one piece of it has been replaced.
 fn complaint(piece: Str, replacement: Str) -> Text {
-  _ = parse(sample.replace(piece, replacement)) catch e { return e.message }
+  _ = Rig.parse(sample.replace(piece, replacement)) catch e { return e.message }
   "accepted"
 }
 

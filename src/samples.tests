@@ -66,19 +66,19 @@ pub table Tint | preset: Preset {
 }
 
 // The last is just where a lamp in the middle of the truss hangs.
-pub table Place | spot: Spot {
-  front         | singer
-  back          | drums
-  truss         | Spot { name: "ball", at: on_truss(0) }
+pub table Aim | spot: Spot {
+  front       | singer
+  back        | drums
+  truss       | Spot { name: "ball", at: on_truss(0) }
 }
 
-pub data Request { level: Percent, tint: Tint, place: Place, swings: (u8, u8)? }
+pub data Request { level: Percent, tint: Tint, aim: Aim, swings: (u8, u8)? }
 
 pub fn Request.look(self) -> Look {
   Look {
     level: @level,
     color: @tint.preset,
-    spot: @place.spot,
+    spot: @aim.spot,
     effect: @swings.map(((pan, tilt)) => Effect { ..swirl, pan, tilt }),
   }
 }

@@ -5,7 +5,7 @@ import json { Json }
 import ./color { Rgb }
 import ./input { Invalid }
 import ./show {
-  Part, Change, Cue, Effect, EffectChange, Heading, Look, Milliseconds, Percent, Period, Preset,
+  Change, Cue, Effect, EffectChange, Heading, Look, Milliseconds, Part, Percent, Period, Preset,
   Shape, Show, Spot, Swing,
 }
 import ./stage { Name, Point, Stage }

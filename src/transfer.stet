@@ -51,22 +51,22 @@ pub fn Transfer.plays(self, lamp: Int, part: Int) -> Bool {
 }
 
 // The positions of this part's stand-in and doubles, in the rig's order.
-pub fn Transfer.players(self, part: Int) -> List<Int> {
+pub fn Transfer.lamps_of(self, part: Int) -> List<Int> {
   claim every lamp: Int { result.has(lamp) == @plays(lamp, part) }
   claim every later in 0..result.size {
     every earlier in 0..later { result[earlier] < result[later] }
   }
 
-  var players = List<Int>()
+  var lamps = List<Int>()
   for lamp in 0..@roles.size {
-    if @plays(lamp, part) { players.push(lamp) }
+    if @plays(lamp, part) { lamps.push(lamp) }
   }
 
-  players
+  lamps
 }
 
 pub fn Transfer.doubles(self, part: Int) -> List<Int> {
-  @players(part).filter(lamp => @roles[lamp].duty is :double(_))
+  @lamps_of(part).filter(lamp => @roles[lamp].duty is :double(_))
 }
 
 fn stilled_cues(lamp: Lamp, looks: [Look]) -> List<Int> {
@@ -133,7 +133,7 @@ fn values_by_cue(lamp: Lamp, played_part: Size?, show: Show, plan: Plan) -> List
   playing.play(lamp, plan.track(show, part))
 }
 
-pub fn transfer(show: Show, rig: Rig, plan: Plan = Plan {}, fill: Fill? = none) -> Transfer {
+pub fn Transfer.of(show: Show, rig: Rig, plan: Plan = Plan {}, fill: Fill? = none) -> Transfer {
   proved require plan.fits(show, rig)
 
   // The cues keep their order and their timing.
@@ -266,10 +266,11 @@ pub fn transfer(show: Show, rig: Rig, plan: Plan = Plan {}, fill: Fill? = none) 
 // --fill never changes a stand-in, or any value of a lamp that would play without it.
 pub proof fn fill_only_adds(show: Show, rig: Rig, plan: Plan, fill: Fill, lamp: Size, cue: Size) {
   require plan.fits(show, rig) and lamp < rig.lamps.size and cue < show.cues.size
-  require transfer(show, rig, plan, none) returns _ and transfer(show, rig, plan, fill) returns _
+  require Transfer.of(show, rig, plan, none) returns _
+    and Transfer.of(show, rig, plan, fill) returns _
 
-  without = transfer(show, rig, plan, none)
-  filled = transfer(show, rig, plan, fill)
+  without = Transfer.of(show, rig, plan, none)
+  filled = Transfer.of(show, rig, plan, fill)
   claim filled.roles[lamp].duty == without.roles[lamp].duty
     or (without.roles[lamp].duty is :spare and filled.roles[lamp].duty is :double(_))
   claim without.roles[lamp].duty is :spare

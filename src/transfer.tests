@@ -15,10 +15,10 @@ test "an effect on a fixed lamp is listed in every cue that inherits it, even a 
     Change { level: 100, effect: :stop },
   ])
 
-  expect transfer(show, Rig { stage: club, lamps: [par("P", 0)] }).roles
+  expect Transfer.of(show, Rig { stage: club, lamps: [par("P", 0)] }).roles
     == [Role { duty: :stand_in(0), stilled_cues: [1, 2], narrowed_cues: [] }]
 
-  expect transfer(show, Rig { stage: club, lamps: [par("P", 0), mover("M", 0)] }).roles == [
+  expect Transfer.of(show, Rig { stage: club, lamps: [par("P", 0), mover("M", 0)] }).roles == [
     Role { duty: :spare, stilled_cues: [], narrowed_cues: [] },
     Role { duty: :stand_in(0), stilled_cues: [], narrowed_cues: [] },
   ]
@@ -35,7 +35,7 @@ test "an effect on a moving lamp is listed in the cues where it's lit and keeps 
     Change { color: red, spot: drums },
   ])
 
-  expect transfer(show, Rig { stage: club, lamps: [mover("M", 0)] }).roles
+  expect Transfer.of(show, Rig { stage: club, lamps: [mover("M", 0)] }).roles
     == [Role { duty: :stand_in(0), stilled_cues: [], narrowed_cues: [1, 3] }]
 }
 
@@ -93,14 +93,14 @@ fn expect_model(steps: [Step], plan: Plan) {
 
   show = Show { stage: club, parts: [part_at("A", 0), part_at("B", 0)], cues }
   lamps = [Lamp { ..mover("M", 0), dimmer: 100 }, Lamp { ..mover("N", 0), dimmer: 100 }]
-  done = transfer(show, Rig { stage: club, lamps }, plan)
-  expect Set.of(done.roles.filter_map(role => role.part())).size == 2
+  transfer = Transfer.of(show, Rig { stage: club, lamps }, plan)
+  expect Set.of(transfer.roles.filter_map(role => role.part())).size == 2
 
-  for at, scene in done.scenes {
+  for at, scene in transfer.scenes {
     for lamp, values in scene.lamps {
       :rgb(mix) = values.color else panic("these lamps mix")
       head = values.head else panic("these lamps move")
-      part = done.roles[lamp].part()
+      part = transfer.roles[lamp].part()
       least = plan.least.filter(entry => part == entry.part).sum(entry => Int(entry.level))
       expect (values.dimmer, mix.red, mix.blue, head.tilt - 135, head.effect is not none)
         == model(all_steps[..at + 1], part == 1, least)
@@ -132,8 +132,8 @@ test "a blackout is dark whatever the least level, and the next cue is raised ag
 
   show = Show { stage: club, parts: [part_at("Key", 0)], cues }
   rig = Rig { stage: club, lamps: [Lamp { ..par("P", 0), dimmer: 100 }] }
-  done = transfer(show, rig, Plan { least: [Least { part: 0, level: 30 }] })
-  expect done.scenes.map(scene => scene.lamps[0].dimmer) == [0, 80, 0, 30]
+  transfer = Transfer.of(show, rig, Plan { least: [Least { part: 0, level: 30 }] })
+  expect transfer.scenes.map(scene => scene.lamps[0].dimmer) == [0, 80, 0, 30]
 }
 
 // What the band did before there were least levels: a copy of the show, with each cue edited.
@@ -192,8 +192,8 @@ test "least levels give the same report and scenes as editing every cue by hand"
   }
 
   edited = edited_by_hand(show, levels)
-  raised = transfer(show, rig, plan, fill)
-  expected = transfer(edited, rig, without, fill)
+  raised = Transfer.of(show, rig, plan, fill)
+  expected = Transfer.of(edited, rig, without, fill)
   expect raised.scenes == expected.scenes
   expect report.write(show, rig, raised, calls.size)
     == report.write(edited, rig, expected, calls.size)
@@ -209,5 +209,6 @@ test "least levels of 0 change nothing in a transfer" (
   rig = Rig { stage: club, lamps: offers.map(offer => offer.lamp()) }
   without = plan_of(is_pinned, offers)
   least = List.filled_by(3, part => Least { part, level: 0 })
-  expect transfer(show, rig, Plan { ..without, least }, fill) == transfer(show, rig, without, fill)
+  expect Transfer.of(show, rig, Plan { ..without, least }, fill)
+    == Transfer.of(show, rig, without, fill)
 }

@@ -56,21 +56,21 @@ fn for_lamp(lamp: Int, part: Int, looks: [Look], cues: [Int]) -> List<Warning> {
 }
 
 // Whether the warning is of this lamp, and of the effect that its part has in this cue.
-pub spec fn Warning.is_about(self, done: Transfer, lamp: Int, cue: Int) -> Bool {
+pub spec fn Warning.is_about(self, transfer: Transfer, lamp: Int, cue: Int) -> Bool {
   @lamp == lamp
-    and 0 <= lamp < done.roles.size
-    and done.roles[lamp].part() is some(part)
+    and 0 <= lamp < transfer.roles.size
+    and transfer.roles[lamp].part() is some(part)
     and @part == part
-    and part < done.tracks.size
-    and runs_effect(done.tracks[part], cue, @effect)
+    and part < transfer.tracks.size
+    and runs_effect(transfer.tracks[part], cue, @effect)
     and covers(@runs, cue)
 }
 
-pub fn find(done: Transfer, trouble: Trouble) -> List<Warning> {
+pub fn find(transfer: Transfer, trouble: Trouble) -> List<Warning> {
   // No cue with this trouble is left out.
-  claim every lamp, role in done.roles {
+  claim every lamp, role in transfer.roles {
     every cue in role.cues_with(trouble) {
-      role.part() is none or any warning in result { warning.is_about(done, lamp, cue) }
+      role.part() is none or any warning in result { warning.is_about(transfer, lamp, cue) }
     }
   }
 
@@ -78,16 +78,16 @@ pub fn find(done: Transfer, trouble: Trouble) -> List<Warning> {
   claim every warning in result {
     every cue: Int {
       if covers(warning.runs, cue) {
-        warning.is_about(done, warning.lamp, cue)
-          and done.roles[warning.lamp].cues_with(trouble).has(cue)
+        warning.is_about(transfer, warning.lamp, cue)
+          and transfer.roles[warning.lamp].cues_with(trouble).has(cue)
       }
     }
   }
 
   var warnings = List<Warning>()
-  for lamp, role in done.roles {
+  for lamp, role in transfer.roles {
     part = role.part() else continue
-    warnings += for_lamp(lamp, part, done.tracks[part], role.cues_with(trouble))
+    warnings += for_lamp(lamp, part, transfer.tracks[part], role.cues_with(trouble))
   }
 
   warnings

@@ -1,9 +1,9 @@
 // Mistakes in the show, the rig and the plan.
 import server/scenarios { read_file, run_command, write_file }
 import ../report
-import ../rig
+import ../rig { Rig }
 import ../show_file
-import ../transfer
+import ../transfer { Transfer }
 import ./cases {
   Case, Change, Cue, Lamp, Slot, command, example_festival, example_show, key_and_wash, planned,
   refusal, with_case, with_example,
@@ -144,7 +144,6 @@ test "a damaged file is refused or transferred, and never crashes the command" (
   rig_text = if is_show { example_festival } else { damaged(example_festival, position, new_byte) }
 
   show = show_file.parse(show_text) catch _ { return }
-  festival = rig.parse(rig_text) catch _ { return }
-  expect report.write(show, festival, transfer.transfer(show, festival), 10)
-    .starts_with("Stand-ins")
+  rig = Rig.parse(rig_text) catch _ { return }
+  expect report.write(show, rig, Transfer.of(show, rig), 10).starts_with("Stand-ins")
 }
