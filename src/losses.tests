@@ -1,12 +1,11 @@
 import ./head { Axis, Head, Mount }
 import ./rig { Beam }
 import ./samples {
-  blue, cube, dark, drums, mover, on_truss, out_of_place, par, plain_head, swirl, white,
+  blue, cube, dark, drums, lit, mover, on_truss, out_of_place, par, plain_head, swirl, white,
 }
 import ./show { Spot }
 import ./stage { Point }
 
-const lit = Look { ..dark, level: 100 }
 const in_place = out_of_place(0)
 
 fn losses_on(lamp: Lamp, look: Look, displacement: Displacement = in_place) -> List<Loss> {

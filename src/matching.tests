@@ -1,13 +1,11 @@
 import ./head { Axis, Head }
 import ./samples {
-  Kind, Offer, Request, Tint, part_at, blue, club, dark, drums, mover, out_of_place, par,
-  plain_head, plan_of, swirl,
+  Kind, Offer, Request, Tint, as_float, blue, club, cube, dark, drums, lit, mover, out_of_place,
+  par, part_at, plain_head, plan_of, swirl,
 }
 import ./stage { Stage }
 import ./playing
 import ./tally
-
-const lit = Look { ..dark, level: 100 }
 
 // Matches parts, each given by its place on the truss and its looks, with these lamps.
 fn matched(parts: [(i32, List<Look>)], lamps: List<Lamp>, stage: Stage = club) -> List<Size?> {
@@ -196,8 +194,8 @@ test "a lamp's worth is what it saves cue by cue, whichever parts it was tried f
     looks = requests.map(request => request.look())
     displacement = out_of_place(distance)
     saved = plain_worth(looks, lamp, F64(distance).abs() / 100.0)
-    worth = F64(candidate.worth(Needs.of(looks), displacement)) / 1e12
-    lost = F64(candidate.points_lost(Needs.of(looks), scoring.position(displacement))) / 1e12
+    worth = as_float(candidate.worth(Needs.of(looks), displacement))
+    lost = as_float(candidate.points_lost(Needs.of(looks), scoring.position(displacement)))
     expect (worth - max(saved, 0.0)).abs() < 1e-6
     expect (100.0 * looks.sum(tally.share) - lost - saved).abs() < 1e-6
   }
@@ -375,13 +373,11 @@ test "each spare doubles the first of the cheapest parts that it may, and nothin
   expect planned(rivals, offers, plan, fill) == expected
 }
 
-// What a spare at this place does, when the parts along the truss have perfect stand-ins. The
-// stage is 10 m each way.
+// What a spare at this place does, when the parts along the truss have perfect stand-ins.
 fn spare_duty(parts: [(i32, List<Look>)], at: Point, fill: Fill) -> Duty {
-  stage = Stage { width: 1000, depth: 1000, height: 1000 }
-  show = Show { stage, parts: parts.map(part => part_at("band", part.0)), cues: [] }
+  show = Show { stage: cube, parts: parts.map(part => part_at("band", part.0)), cues: [] }
   rig = Rig {
-    stage,
+    stage: cube,
     lamps: parts.map(part => par("P", part.0)) + [Lamp { ..par("S", 0), at, dimmer: 100 }],
   }
 

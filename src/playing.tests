@@ -1,13 +1,14 @@
 import ./color { Rgb }
 import ./head { Axis, Mount }
 import ./palette { Mix, Slot }
-import ./samples { Aim, Kind, Tint, dark, drums, mover, on_truss, par, plain_head, red, swirl }
+import ./samples {
+  Aim, Kind, Tint, black, dark, drums, lit, mover, on_truss, par, plain_head, red, swirl,
+}
 import ./show { Effect, Preset, Spot }
 import ./stage { Point, degrees_off }
 
-const lit = Look { ..dark, level: 100, color: red }
-
 test "a moving lamp gets the level, the color, the aim and the effect" {
+  look = Look { ..lit, color: red }
   values = Values {
     lamp: "M",
     dimmer: 255,
@@ -16,7 +17,7 @@ test "a moving lamp gets the level, the color, the aim and the effect" {
   }
 
   motion = Motion { shape: :circle, pan_swing: 20, tilt_swing: 10, period_ms: 4000 }
-  expect play(mover("M", 0), [lit, Look { ..lit, level: 20, spot: drums, effect: swirl }]) == [
+  expect play(mover("M", 0), [look, Look { ..look, level: 20, spot: drums, effect: swirl }]) == [
     values,
     Values { ..values, dimmer: 51, head: HeadValues { pan: 270, tilt: 135, effect: motion } },
   ]
@@ -44,8 +45,8 @@ test "a dark color dims the lamp, and black puts it out" {
 }
 
 test "a wheel stays on its slot while the color is black, and starts on the one for white" {
-  black = Look { ..lit, color: Tint.black.preset }
-  played = play(Kind.wheeled.lamp(0), [black, Look { ..lit, level: 0 }, black, black, dark])
+  out = Look { ..lit, color: black }
+  played = play(Kind.wheeled.lamp(0), [out, Look { ..dark, color: red }, out, out, dark])
   expect played.map(values => values.color)
     == [:wheel(0), :wheel(1), :wheel(1), :wheel(1), :wheel(0)]
 }
@@ -206,7 +207,7 @@ test "a head makes room as it comes to the spot, even in the dark, for any lit e
 
 test "a head makes no room for an effect that's dark, or that comes after another spot" {
   swirling = Look { ..right, effect: swirl }
-  unlit = each(Look { ..swirling, level: 0 }, Look { ..swirling, color: Tint.black.preset })
+  unlit = each(Look { ..swirling, level: 0 }, Look { ..swirling, color: black })
   expect pans_after_winding([right, unlit]) == [530, 530]
   expect pans_after_winding([right, winding[2], swirling]) == [530, 450, 350]
 }

@@ -2,7 +2,8 @@ import ./color { Rgb }
 import ./plan { Pin, Plan }
 import ./rig { Lamp }
 import ./samples {
-  Kind, Offer, Request, part_at, blue, club, cube, cue, mover, par, plan_of, solo, swirl, white,
+  Kind, Offer, Request, as_float, blue, club, cube, cue, mover, par, part_at, plan_of, solo, swirl,
+  white,
 }
 import ./show { Change, Look, Preset }
 import ./stage { Point }
@@ -73,18 +74,7 @@ fn plain_points(show: Show, rig: Rig, transfer: Transfer, cue: Int) -> F64 {
 
 fn expect_plain_ranking(steps: [(u8, Request)], rig: Rig, plan: Plan) {
   parts = List.filled_by(4, at => part_at("B", i32(100 * at - 150)))
-  cues = steps.map(((part, request)) => {
-    Look { level, color, spot, effect } = request.look()
-    change = Change {
-      level,
-      color,
-      spot,
-      effect: if effect is some(started) { :start(started) } else { :stop },
-    }
-
-    cue(0, [(Int(part) % parts.size, change)])
-  })
-
+  cues = steps.map(((part, request)) => cue(0, [(Int(part) % parts.size, request.change())]))
   show = Show { stage: club, parts, cues }
   transfer = Transfer.of(show, rig, plan)
   points = List.filled_by(cues.size, at => plain_points(show, rig, transfer, at))
@@ -94,7 +84,7 @@ fn expect_plain_ranking(steps: [(u8, Request)], rig: Rig, plan: Plan) {
   }
 
   for lost in ranked {
-    expect (F64(lost.points) / 1e12 - points[lost.cue]).abs() < 1e-9
+    expect (as_float(lost.points) - points[lost.cue]).abs() < 1e-9
   }
 
   for at in 1..ranked.size {

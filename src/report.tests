@@ -1,7 +1,6 @@
-import ./color { Rgb }
 import ./plan { Pin }
 import ./rig { Lamp }
-import ./samples { part_at, blue, club, cube, cue, dark, drums, mover, par, solo, swirl }
+import ./samples { black, blue, club, cube, cue, dark, drums, mover, par, part_at, solo, swirl }
 import ./show { Change, Effect, Preset }
 import ./stage { Point }
 
@@ -164,7 +163,6 @@ test "cues that are apart are still plural" {
 }
 
 test "a part that only ever shows black is never lit" {
-  black = Preset { name: "black", rgb: Rgb { red: 0, green: 0, blue: 0 } }
   expect report_on(solo([Change { level: 100, color: black }]), [par("P", 0)])
     .contains("Solo     is never lit\n")
 }

@@ -1,5 +1,5 @@
 import ./palette { Slot }
-import ./samples { club, mover, par, red, white }
+import ./samples { club, complaint, mover, par, red, white }
 
 const sample = `
   {
@@ -24,21 +24,17 @@ test "each kind of lamp is read" {
   }
 }
 
-// The complaint about the sample, once one piece of it has been replaced.
-fn complaint(piece: Str, replacement: Str) -> Text {
-  _ = Rig.parse(sample.replace(piece, replacement)) catch e { return e.message }
-  "accepted"
-}
-
 test "a lamp that can't exist is refused" {
-  expect complaint(`"name": "B"`, `"name": "A"`) == `two lamps are called "A"`
-  expect complaint(`"y": 100, "z": 100`, `"y": 400, "z": 400`)
+  expect complaint(Rig.parse, sample.replace(`"name": "B"`, `"name": "A"`))
+    == `two lamps are called "A"`
+  expect complaint(Rig.parse, sample.replace(`"y": 100, "z": 100`, `"y": 400, "z": 400`))
     == "lamp B: it can't be focused on the point where it hangs"
-  expect complaint(`"value": 10`, `"value": 0`)
+  expect complaint(Rig.parse, sample.replace(`"value": 10`, `"value": 0`))
     == "lamp C: two slots of its wheel have the same value"
-  expect complaint(`"gel": "white"`, `"gel": "black"`)
+  expect complaint(Rig.parse, sample.replace(`"gel": "white"`, `"gel": "black"`))
     == `line 6: "lamps[1].color.gel": can't be black, which lets no light through`
-  expect complaint(`{"rgb": 255}`, `{"wheel": []}`)
+  expect complaint(Rig.parse, sample.replace(`{"rgb": 255}`, `{"wheel": []}`))
     == `line 4: "lamps[0].color.wheel": needs at least one slot`
-  expect complaint(`"dimmer": 1`, `"dimmer": 0`) == `line 8: "lamps[2].dimmer": must be at least 1`
+  expect complaint(Rig.parse, sample.replace(`"dimmer": 1`, `"dimmer": 0`))
+    == `line 8: "lamps[2].dimmer": must be at least 1`
 }

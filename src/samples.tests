@@ -1,8 +1,10 @@
 // Values that the tests of several modules share.
 import ./color { Rgb }
 import ./head { Axis, Head }
+import ./input { Invalid }
 import ./palette { Slot }
 import ./plan { Pin, Plan }
+import ./points { Points, one_point }
 import ./rig { Lamp }
 import ./show { Part, Change, Cue, Effect, Heading, Look, Percent, Preset, Show, Spot }
 import ./stage { Displacement, Name, Point, Stage }
@@ -13,6 +15,7 @@ pub const cube = Stage { width: 1000, depth: 1000, height: 1000 }
 pub const white = Preset { name: "white", rgb: Rgb { red: 255, green: 255, blue: 255 } }
 pub const red = Preset { name: "red", rgb: Rgb { red: 255, green: 0, blue: 0 } }
 pub const blue = Preset { name: "blue", rgb: Rgb { red: 0, green: 0, blue: 255 } }
+pub const black = Preset { name: "black", rgb: Rgb { red: 0, green: 0, blue: 0 } }
 
 pub const singer = Spot { name: "singer", at: Point { x: 0, y: 100, z: 100 } }
 pub const drums = Spot { name: "drums", at: Point { x: 0, y: 400, z: 100 } }
@@ -20,6 +23,7 @@ pub const drums = Spot { name: "drums", at: Point { x: 0, y: 400, z: 100 } }
 pub const swirl = Effect { name: "swirl", shape: :circle, pan: 20, tilt: 10, period_ms: 4000 }
 
 pub const dark = Look { level: 0, color: white, spot: singer, effect: none }
+pub const lit = Look { ..dark, level: 100 }
 
 // A place on the club's truss, which is right above the drums.
 pub fn on_truss(x: i32) -> Point { Point { x, y: 400, z: 400 } }
@@ -62,7 +66,7 @@ pub table Tint | preset: Preset {
   warm         | red
   cold         | blue
   dim          | Preset { name: "dim", rgb: Rgb { red: 64, green: 0, blue: 0 } }
-  black        | Preset { name: "black", rgb: Rgb { red: 0, green: 0, blue: 0 } }
+  black        | black
 }
 
 // The last is just where a lamp in the middle of the truss hangs.
@@ -80,6 +84,17 @@ pub fn Request.look(self) -> Look {
     color: @tint.preset,
     spot: @aim.spot,
     effect: @swings.map(((pan, tilt)) => Effect { ..swirl, pan, tilt }),
+  }
+}
+
+// The change that gives a part this look, whatever it had before.
+pub fn Request.change(self) -> Change {
+  Look { level, color, spot, effect } = @look()
+  Change {
+    level,
+    color,
+    spot,
+    effect: if effect is some(started) { :start(started) } else { :stop },
   }
 }
 
@@ -123,4 +138,13 @@ pub fn plan_of(is_pinned: [Bool], offers: [Offer]) -> Plan {
   }
 
   plan
+}
+
+// For comparing with the tally, which counts whole points in floats.
+pub fn as_float(amount: Points) -> F64 { F64(amount) / F64(one_point) }
+
+// What a file's reader says of this text.
+pub fn complaint<T>(parse: fn(Str) -> T fails Invalid, text: Str) -> Text {
+  _ = parse(text) catch e { return e.message }
+  "accepted"
 }

@@ -1,4 +1,4 @@
-import ./samples { part_at, blue, club, cue, dark, drums, red, swirl }
+import ./samples { part_at, blue, club, complaint, cue, dark, drums, red, swirl }
 
 const sample = `
   {
@@ -37,32 +37,35 @@ test "names are resolved, cues keep the file's order, and the later of two chang
   }
 }
 
-// The complaint about the sample, once one piece of it has been replaced.
-fn complaint(piece: Str, replacement: Str) -> Text {
-  _ = parse(sample.replace(piece, replacement)) catch e { return e.message }
-  "accepted"
-}
-
 test "a name has to stand for exactly one thing" {
-  expect complaint(`["A", "B"]`, `["A", "C"]`) == `cue 9: no lamp is called "C"`
-  expect complaint(`"color": "red"`, `"color": "rde"`) == `cue 9: no color is called "rde"`
-  expect complaint(`"effect": "off"`, `"effect": "of"`) == `cue 2: no effect is called "of"`
-  expect complaint(`"aim": "singer"`, `"aim": "bass"`) == `lamp A: no spot is called "bass"`
-  expect complaint(`"name": "B"`, `"name": "A"`) == `two lamps are called "A"`
-  expect complaint(`"number": "2"`, `"number": "9"`) == `two cues are called "9"`
-  expect complaint(`"swirl"`, `"off"`) == `an effect can't be called "off", since that stops one`
+  expect complaint(parse, sample.replace(`["A", "B"]`, `["A", "C"]`))
+    == `cue 9: no lamp is called "C"`
+  expect complaint(parse, sample.replace(`"color": "red"`, `"color": "rde"`))
+    == `cue 9: no color is called "rde"`
+  expect complaint(parse, sample.replace(`"effect": "off"`, `"effect": "of"`))
+    == `cue 2: no effect is called "of"`
+  expect complaint(parse, sample.replace(`"aim": "singer"`, `"aim": "bass"`))
+    == `lamp A: no spot is called "bass"`
+  expect complaint(parse, sample.replace(`"name": "B"`, `"name": "A"`))
+    == `two lamps are called "A"`
+  expect complaint(parse, sample.replace(`"number": "2"`, `"number": "9"`))
+    == `two cues are called "9"`
+  expect complaint(parse, sample.replace(`"swirl"`, `"off"`))
+    == `an effect can't be called "off", since that stops one`
 }
 
 test "a cue that contradicts itself or changes no part is refused" {
-  expect complaint(`"effect": "off"`, `"level": 1`) == "cue 2: a blackout can't set a level above 0"
-  expect complaint(`"effect": "off"`, `"level": 0`) == "accepted"
-  expect complaint(`["A", "B"]`, `[]`) == "cue 9: a change names no lamps"
+  expect complaint(parse, sample.replace(`"effect": "off"`, `"level": 1`))
+    == "cue 2: a blackout can't set a level above 0"
+  expect complaint(parse, sample.replace(`"effect": "off"`, `"level": 0`)) == "accepted"
+  expect complaint(parse, sample.replace(`["A", "B"]`, `[]`)) == "cue 9: a change names no lamps"
 }
 
 test "a null effect is refused, since it reads as a stop and isn't one" {
   message = `an effect can't be null, but "off" stops one`
-  expect complaint(`"effect": "off"`, `"effect": null`) == "cue 2: {message}"
-  expect complaint(`"level": 50`, `"level": 50, "effect": null`) == "cue 9: {message}"
+  expect complaint(parse, sample.replace(`"effect": "off"`, `"effect": null`)) == "cue 2: {message}"
+  expect complaint(parse, sample.replace(`"level": 50`, `"level": 50, "effect": null`))
+    == "cue 9: {message}"
 }
 
 test "any other null is read as left out" {
@@ -74,13 +77,14 @@ test "any other null is read as left out" {
 }
 
 test "a bad value or a misspelled field is refused with its line" {
-  expect complaint(`"level": 50`, `"level": 101`)
+  expect complaint(parse, sample.replace(`"level": 50`, `"level": 101`))
     == `line 12: "cues[0].changes[0].level": must be 0 to 100`
-  expect complaint(`"level": 50`, `"levl": 50`)
+  expect complaint(parse, sample.replace(`"level": 50`, `"levl": 50`))
     == `"cues[0].changes[0].levl": line 12: levl isn't allowed here. Did you mean level?`
-  expect complaint(`"fade_ms": 2`, `"fade_ms": -2`)
+  expect complaint(parse, sample.replace(`"fade_ms": 2`, `"fade_ms": -2`))
     == `line 11: "cues[0].fade_ms": must be at least 0`
-  expect complaint(`#f00`, `#f0`)
+  expect complaint(parse, sample.replace(`#f00`, `#f0`))
     == `line 3: "colors.red": must be an opaque CSS color, such as #ffbf00 or orange`
-  expect complaint(`"blue": "blue"`, `"red": "blue"`) == `line 3: "colors.red": appears twice`
+  expect complaint(parse, sample.replace(`"blue": "blue"`, `"red": "blue"`))
+    == `line 3: "colors.red": appears twice`
 }

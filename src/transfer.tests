@@ -1,9 +1,8 @@
-import ./color { Rgb }
 import ./plan { Least }
 import ./report
 import ./samples {
-  Offer, Request, Tint, part_at, blue, club, cue, drums, mover, par, red, singer, solo, swirl,
-  plan_of,
+  Offer, Request, Tint, black, blue, club, cue, drums, mover, par, part_at, plan_of, red, singer,
+  solo, swirl,
 }
 import ./show { Change, Cue, Effect, Percent, Preset }
 
@@ -31,7 +30,7 @@ test "an effect on a moving lamp is listed in the cues where it's lit and keeps 
     Change { effect: :start(Effect { ..swirl, tilt: 121 }) },
     Change { level: 0 },
     Change { level: 1 },
-    Change { color: Tint.black.preset },
+    Change { color: black },
     Change { color: red, spot: drums },
   ])
 
@@ -48,7 +47,7 @@ fn Edit.change(self) -> Change {
     :level(level) => Change { level }
     :red => Change { color: red }
     :blue => Change { color: blue }
-    :black => Change { color: Preset { name: "black", rgb: Rgb { red: 0, green: 0, blue: 0 } } }
+    :black => Change { color: black }
     :at_singer => Change { spot: singer }
     :at_drums => Change { spot: drums }
     :swirl => Change { effect: :start(swirl) }
@@ -161,15 +160,9 @@ type Call { part: u8, request: Request, sets_level: Bool, pause: u8 }
 fn trio(calls: [Call]) -> Show {
   cues = List.filled_by(calls.size, at => {
     call = calls[at]
-    Look { level, color, spot, effect } = call.request.look()
     is_blackout = call.pause % 4 == 3
-    change = Change {
-      level: if call.sets_level and not is_blackout { level } else { none },
-      color,
-      spot,
-      effect: if effect is some(started) { :start(started) } else { :stop },
-    }
-
+    var change = call.request.change()
+    if is_blackout or not call.sets_level { change.level = none }
     cue(at, [(Int(call.part) % 3, change)], is_blackout)
   })
 
