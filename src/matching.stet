@@ -1,18 +1,18 @@
 // Chooses which festival lamp stands in for each part, by position and ability, and
 // which parts the spares double.
-import graph
 import ./color { Rgb }
 import ./duty { Duty }
 import ./head { Head, Pose }
 import ./plan { Plan }
-import ./points { Points, even_out, exceeds, one_point, rounded }
+import ./points { Points, exceeds, one_point, rounded }
 import ./rig { Lamp, Rig }
 import ./scoring
 import ./show { Brightness, Effect, Look, Show, full_brightness }
+import ./solver { best_pairs, has_no_repeats }
 import ./stage { Displacement, Point, degrees_off }
 
-// While the moving lamps are being won, a fixed lamp counts for only this share of its worth in a
-// part that has an effect, so that a show's one big sweep still earns it a moving lamp.
+// While the moving lamps are being won, a part that has an effect counts only this share of what a
+// fixed lamp saves, so that a show's one big sweep still earns it a moving lamp.
 const fixed_lamp_discount = 0.7
 
 // The most that a spare may cost, if it's to double a part.
@@ -103,7 +103,7 @@ fn Candidate.points_lost(edit self, needs: Needs, place_points: Points) -> Point
 }
 
 // The points that it saves over the whole show to use this lamp, or 0 if it's no better than none.
-fn Candidate.worth(edit self, needs: Needs, displacement: Displacement) -> Points {
+fn Candidate.saving(edit self, needs: Needs, displacement: Displacement) -> Points {
   // A lamp may be so far away that its points for a long show wouldn't fit.
   place_points = scoring.position(displacement)
   if exceeds(place_points, scoring.no_stand_in) { return 0 }
@@ -116,63 +116,12 @@ fn Candidate.worth(edit self, needs: Needs, displacement: Displacement) -> Point
 // The points that a lit part loses for each cue at full brightness, in whole hundredths. A lamp
 // that's no better than none costs 100 points, which no `Fill` allows.
 fn Candidate.cost(edit self, needs: Needs, displacement: Displacement) -> i128 {
-  saved = @worth(needs, displacement) * full_brightness / needs.weight
-  rounded(scoring.no_stand_in - saved, one_point / 100)
-}
-
-// Whether no position is in the list twice.
-pub spec fn has_no_repeats(positions: [Size?]) -> Bool {
-  every later in 0..positions.size {
-    every earlier in 0..later {
-      positions[later] is none or positions[earlier] != positions[later]
-    }
-  }
-}
-
-// The solver promises to use each column once, but has no claim that says so.
-fn check_no_repeats(pairs: [Size?]) {
-  claim has_no_repeats(pairs)
-
-  for row, pair in pairs {
-    if pair is not none and pairs[..row].has(pair) { panic("the solver gave a column to two rows") }
-  }
-}
-
-// Gives each row at most one column, and no column twice, for the greatest total worth. A pair
-// that's worth nothing isn't made.
-fn best_pairs(worths: [List<F64>], columns: Size) -> List<Size?> {
-  claim result.size == worths.size
-  claim every row, pair in result {
-    if pair is some(column) {
-      column < columns and column < worths[row].size and worths[row][column] > 0.0
-    }
-  }
-
-  claim has_no_repeats(result)
-
-  gains = worths.flat_map(row => row.map(worth => max(worth, 0.0)))
-  greatest = gains.max() else 0.0
-  if greatest == 0.0 { return List.filled(worths.size, none) }
-
-  // The solver wants costs in whole numbers, so the gains are spread over all of a u32.
-  costs = gains.map(gain => {
-    cost = ((1.0 - gain / greatest) * F64(u32.max_value())).round().to_int()
-    u32(cost else panic("no gain is above the greatest"))
-  })
-
-  assigned = graph.min_cost_assignment(worths.size, columns, costs)
-  pairs: List<Size?> = List.filled_by(worths.size, row => {
-    column = Size(try assigned[row])
-    if column >= columns { panic("the solver only assigns columns that exist") }
-    if worths[row][column] > 0.0 { column } else { none }
-  })
-
-  check_no_repeats(pairs)
-  pairs
+  saving = @saving(needs, displacement) * full_brightness / needs.weight
+  rounded(scoring.no_stand_in - saving, one_point / 100)
 }
 
 // For each festival lamp, returns the part that wins it for an effect, if any.
-fn won_for_effects(worths: [List<F64>], needs: [Needs], lamps: [Lamp]) -> List<Size?> {
+fn won_for_effects(savings: [List<F64>], needs: [Needs], lamps: [Lamp]) -> List<Size?> {
   claim result.size == lamps.size and has_no_repeats(result)
   claim every winner in result {
     if winner is some(part) { part < needs.size }
@@ -182,7 +131,7 @@ fn won_for_effects(worths: [List<F64>], needs: [Needs], lamps: [Lamp]) -> List<S
 
   discounted = List.filled_by(lamps.size, at => List.filled_by(needs.size, part => {
     stills_effect = needs[part].has_effect() and lamps[at].beam is :fixed(_)
-    if stills_effect { worths[at][part] * fixed_lamp_discount } else { worths[at][part] }
+    if stills_effect { savings[at][part] * fixed_lamp_discount } else { savings[at][part] }
   }))
 
   pairs = best_pairs(discounted, needs.size)
@@ -193,20 +142,20 @@ fn won_for_effects(worths: [List<F64>], needs: [Needs], lamps: [Lamp]) -> List<S
 }
 
 // For each of `lamps`, returns the place in `needs` of the part that it stands in for, if any.
-fn pair_up(worths: [List<F64>], needs: [Needs], lamps: [Lamp]) -> List<Size?> {
+fn pair_up(savings: [List<F64>], needs: [Needs], lamps: [Lamp]) -> List<Size?> {
   claim result.size == lamps.size and has_no_repeats(result)
   claim every pair in result {
     if pair is some(part) { part < needs.size }
   }
 
-  // The other lamps and parts are matched at their full worth.
-  winners = won_for_effects(worths, needs, lamps)
+  // The other lamps and parts are matched by their full savings.
+  winners = won_for_effects(savings, needs, lamps)
   has_won = List.filled_by(needs.size, part => winners.has(part))
-  open_worths = List.filled_by(lamps.size, at => List.filled_by(needs.size, part => {
-    if winners[at] is none and not has_won[part] { worths[at][part] } else { 0.0 }
+  open_savings = List.filled_by(lamps.size, at => List.filled_by(needs.size, part => {
+    if winners[at] is none and not has_won[part] { savings[at][part] } else { 0.0 }
   }))
 
-  others = best_pairs(open_worths, needs.size)
+  others = best_pairs(open_savings, needs.size)
   List.filled_by(lamps.size, at => winners[at] else others[at])
 }
 
@@ -244,16 +193,15 @@ pub fn choose_stand_ins(show: Show, tracks: [List<Look>], rig: Rig, plan: Plan) 
 
   lamps = open_lamps.map(at => rig.lamps[at])
   needs = open_parts.map(part => Needs.of(tracks[part]))
-  var savings = lamps.map(lamp => {
+  savings = lamps.map(lamp => {
     var candidate = Candidate { lamp }
     List.filled_by(open_parts.size, column => {
       place = show.parts[open_parts[column]].at
-      candidate.worth(needs[column], stage.displacement(show.stage, place, rig.stage, lamp.at))
+      candidate.saving(needs[column], stage.displacement(show.stage, place, rig.stage, lamp.at))
     })
   })
 
-  even_out(edit savings)
-  pairs = pair_up(savings.map(row => row.map(saved => F64(saved))), needs, lamps)
+  pairs = pair_up(solver.comparable(savings), needs, lamps)
   for row, pair in pairs {
     invariant duties.size == rig.lamps.size
     invariant every at in 0..rig.lamps.size {

@@ -1,3 +1,4 @@
+import ./brute_force { best_total }
 import ./head { Axis, Head }
 import ./samples {
   Kind, Offer, Request, Tint, as_float, blue, club, cube, dark, drums, lit, mover, out_of_place,
@@ -128,42 +129,13 @@ test "either rig may be empty" {
   expect matched([(0, [lit])], []) == []
 }
 
-// The greatest total, found by trying every way to pair the rows with the columns that aren't
-// taken.
-fn best_total(worths: [List<F64>], taken: List<Int>) -> F64 {
-  row = worths.first() else return 0.0
-  var best = best_total(worths[1..], taken)
-  for column, worth in row {
-    if not taken.has(column) {
-      best = max(best, worth + best_total(worths[1..], taken + [column]))
-    }
-  }
-
-  best
-}
-
-type Side = Int where 0 <= it <= 5
-
-test "no other pairing is worth more" (rows: Side, columns: Side, cells: [i8; 25]) {
-  worths = List.filled_by(rows, row => List.filled_by(columns, at => F64(cells[row * 5 + at])))
-  var total = 0.0, taken = Set<Int>()
-  for row, pair in best_pairs(worths, columns) {
-    column = pair else continue
-    expect not taken.has(column) and worths[row][column] > 0.0
-    taken.add(column)
-    total += worths[row][column]
-  }
-
-  expect total == best_total(worths, [])
-}
-
 test "a lamp isn't doubled, though two would suit its part equally" {
   expect matched([(0, [lit])], [mover("M", 0), mover("N", 0)]).count(part => part == 0) == 1
 }
 
 // The points that a lamp saves, added up cue by cue from the table in README.md, with no caches.
 // The ranking is tested against the same tally, so the two can't count different losses.
-fn plain_worth(looks: [Look], lamp: Lamp, displacement: F64) -> F64 {
+fn plain_saving(looks: [Look], lamp: Lamp, displacement: F64) -> F64 {
   var saved = 0.0
   for look in looks {
     if tally.share(look) == 0.0 { continue }
@@ -183,7 +155,7 @@ fn has_lit_effect(looks: [Look]) -> Bool {
 type Parts = List<(i8, List<Request>)> where it.size <= 4
 type Offers = List<(i8, Kind)> where it.size <= 4
 
-test "a lamp's worth is what it saves cue by cue, whichever parts it was tried for before" (
+test "a lamp's saving is what it saves cue by cue, whichever parts it was tried for before" (
   parts: Parts,
   kind: Kind,
   x: i8,
@@ -193,10 +165,10 @@ test "a lamp's worth is what it saves cue by cue, whichever parts it was tried f
   for (distance, requests) in parts {
     looks = requests.map(request => request.look())
     displacement = out_of_place(distance)
-    saved = plain_worth(looks, lamp, F64(distance).abs() / 100.0)
-    worth = as_float(candidate.worth(Needs.of(looks), displacement))
+    saved = plain_saving(looks, lamp, F64(distance).abs() / 100.0)
+    saving = as_float(candidate.saving(Needs.of(looks), displacement))
     lost = as_float(candidate.points_lost(Needs.of(looks), scoring.position(displacement)))
-    expect (worth - max(saved, 0.0)).abs() < 1e-6
+    expect (saving - max(saved, 0.0)).abs() < 1e-6
     expect (100.0 * looks.sum(tally.share) - lost - saved).abs() < 1e-6
   }
 }
@@ -215,10 +187,10 @@ fn every_choice(lamps: Int, parts: Size) -> List<List<Size?>> {
   choices
 }
 
-fn total_worth(worths: [List<F64>], choice: [Size?]) -> F64 {
+fn total_saving(savings: [List<F64>], choice: [Size?]) -> F64 {
   var total = 0.0
   for at, pair in choice {
-    if pair is some(part) { total += worths[at][part] }
+    if pair is some(part) { total += savings[at][part] }
   }
 
   total
@@ -228,30 +200,32 @@ fn total_worth(worths: [List<F64>], choice: [Size?]) -> F64 {
 // the first round may be the one whose moving lamps were kept.
 fn expect_best_choice(placed: [(i32, List<Look>)], lamps: List<Lamp>) {
   // The festival's stage is twice as wide as the club's 800 cm.
-  worths = lamps.map(lamp => placed.map(((x, looks)) => {
-    plain_worth(looks, lamp, (F64(x) / 800.0 - F64(lamp.at.x) / 1600.0).abs())
+  savings = lamps.map(lamp => placed.map(((x, looks)) => {
+    plain_saving(looks, lamp, (F64(x) / 800.0 - F64(lamp.at.x) / 1600.0).abs())
   }))
 
   chosen = matched(placed, lamps, Stage { ..club, width: 1600 })
   for at, pair in chosen {
-    if pair is some(part) { expect worths[at][part] > 0.0 }
+    if pair is some(part) { expect savings[at][part] > 0.0 }
   }
 
   has_effect = placed.map(part => has_lit_effect(part.1))
   discounted = List.filled_by(lamps.size, at => List.filled_by(placed.size, part => {
-    worths[at][part] * (if has_effect[part] and lamps[at].beam is :fixed(_) { 0.7 } else { 1.0 })
+    savings[at][part] * (if has_effect[part] and lamps[at].beam is :fixed(_) { 0.7 } else { 1.0 })
   }))
 
   choices = every_choice(lamps.size, placed.size)
   best_discounted = best_total(discounted, [])
   expect choices.any(first => {
-    if total_worth(discounted, first) < best_discounted - 1e-4 { return false }
+    if total_saving(discounted, first) < best_discounted - 1e-4 { return false }
     kept = List
       .filled_by(lamps.size, at => at)
       .filter(at => lamps[at].beam is :moving(_) and first[at] is some(part) and has_effect[part])
     allowed = choices.filter(choice => kept.all(at => choice[at] == first[at]))
     allowed.has(chosen)
-      and allowed.all(choice => total_worth(worths, choice) < total_worth(worths, chosen) + 1e-4)
+      and allowed.all(
+        choice => total_saving(savings, choice) < total_saving(savings, chosen) + 1e-4
+      )
   })
 }
 
@@ -279,7 +253,7 @@ test "apart from the effects that won moving lamps, no other choice saves more p
   placed = rivals.map(rival => (i32(rival.x), rival.looks()))
   lamps = offers.map(((x, kind)) => kind.lamp(i32(x)))
 
-  var other_worths = List<List<F64>>(), winners = List<Int>(), total = 0.0
+  var other_savings = List<List<F64>>(), winners = List<Int>(), total = 0.0
   for at, pair in matched(placed, lamps) {
     lamp = lamps[at]
     if pair is some(part) and lamp.beam is :moving(_) and has_lit_effect(placed[part].1) {
@@ -287,12 +261,13 @@ test "apart from the effects that won moving lamps, no other choice saves more p
       continue
     }
 
-    worths = placed.map(((x, looks)) => plain_worth(looks, lamp, F64(x - lamp.at.x).abs() / 800.0))
-    if pair is some(part) { total += worths[part] }
-    other_worths.push(worths)
+    savings =
+      placed.map(((x, looks)) => plain_saving(looks, lamp, F64(x - lamp.at.x).abs() / 800.0))
+    if pair is some(part) { total += savings[part] }
+    other_savings.push(savings)
   }
 
-  expect (total - best_total(other_worths, winners)).abs() < 1e-4
+  expect (total - best_total(other_savings, winners)).abs() < 1e-4
 }
 
 test "both rounds are right for parts that are close rivals" (rivals: [Rival; 4], offers: Offers) {
@@ -344,7 +319,7 @@ test "a plan is obeyed, and the rest are matched as if its parts and lamps weren
 // What a lamp costs for a part, in hundredths of a point, from the tally of each cue.
 fn plain_cost(rival: Rival, lamp: Lamp) -> Int {
   brightness = rival.looks().sum(look => tally.share(look))
-  saved = plain_worth(rival.looks(), lamp, F64(rival.place() - lamp.at.x).abs() / 800.0)
+  saved = plain_saving(rival.looks(), lamp, F64(rival.place() - lamp.at.x).abs() / 800.0)
   billionths = (1e9 * (100.0 - saved / brightness)).round().to_int() else panic("it's lit")
   (billionths + 5_000_000) / 10_000_000
 }
