@@ -1,124 +1,19 @@
 // Chooses which festival lamp stands in for each part, by position and ability, and
 // which parts the spares double.
-import ./color { Rgb }
 import ./duty { Duty }
-import ./head { Head, Pose }
 import ./plan { Plan }
-import ./points { Points, exceeds, one_point, rounded }
+import ./pricing { Needs, savings_on }
 import ./rig { Lamp, Rig }
-import ./scoring
-import ./show { Brightness, Effect, Look, Show, full_brightness }
+import ./show { Look, Show }
 import ./solver { best_pairs, has_no_repeats }
-import ./stage { Displacement, Point, degrees_off }
 
 // While the moving lamps are being won, a part that has an effect counts only this share of what a
 // fixed lamp saves, so that a show's one big sweep still earns it a moving lamp.
 const fixed_lamp_discount = 0.7
 
-// The most that a spare may cost, if it's to double a part.
+// The most that a spare may cost, if it's to double a part. A lamp that's no better than none costs
+// 100 points, so it's never used.
 pub type Fill = Int where 0 <= it <= 99
-
-// What the show asks of a part. An ability that no lit cue uses isn't needed.
-// Each weight is a brightness, summed over the cues. It's whole, so their order can't matter.
-type Needs {
-  weight: Int = 0,
-  color_weights: Map<Rgb, Int> = Map(),
-  spot_weights: Map<Point, Int> = Map(),
-  cues_by_brightness: Map<Brightness, Int> = Map(),
-  effect_weights: Map<(Point, Effect), Int> = Map(),  // By the spot that it runs around.
-}
-
-fn Needs.of(looks: [Look]) -> Needs {
-  var needs = Needs {}
-  for look in looks {
-    weight = look.brightness()
-    if weight == 0 { continue }
-    needs.weight += weight
-    needs.color_weights.get_or_insert(look.color.rgb, 0) += weight
-    needs.spot_weights.get_or_insert(look.spot.at, 0) += weight
-    needs.cues_by_brightness.increment(look.brightness())
-    if look.effect is some(effect) {
-      needs.effect_weights.get_or_insert((look.spot.at, effect), 0) += weight
-    }
-  }
-
-  needs
-}
-
-fn Needs.has_effect(self) -> Bool { not @effect_weights.is_empty() }
-
-// A festival lamp. The parts share their colors and spots, so each is only scored once.
-type Candidate {
-  lamp: read Lamp,
-  color_points: Map<Rgb, Points> = Map(),
-  spot_points: Map<Point, Points> = Map(),
-  poses: Map<Point, Pose> = Map(),
-}
-
-// A head is judged as if it came to each spot from its home.
-fn Candidate.pose(edit self, head: Head, spot: Point) -> Pose {
-  target = @lamp.at.toward(spot)
-  @poses.get_or_insert_by(spot, () => head.aim(target, head.home()))
-}
-
-fn Candidate.aim_points(edit self, spot: Point) -> Points {
-  if @spot_points.get(spot) is some(points) { return points }
-
-  lamp = @lamp
-  beam = match lamp.beam {
-    :fixed(focus) => lamp.at.toward(focus)
-    :moving(head) => head.beam(@pose(head, spot))
-  }
-
-  points = scoring.aim(degrees_off(beam, lamp.at.toward(spot)))
-  @spot_points[spot] = points
-  points
-}
-
-fn Candidate.effect_points(edit self, spot: Point, effect: Effect) -> Points {
-  :moving(head) = @lamp.beam else return scoring.lost_effect
-  scoring.narrowed_effect(head.percent_kept_at(effect, @pose(head, spot)))
-}
-
-// The points that the part loses on this lamp over the whole show.
-fn Candidate.points_lost(edit self, needs: Needs, place_points: Points) -> Points {
-  lamp = @lamp
-  var weighted = needs.weight * place_points
-  for rgb, weight in needs.color_weights {
-    weighted += weight
-      * @color_points.get_or_insert_by(rgb, () => scoring.hue(rgb, lamp.color.nearest(rgb).shown))
-  }
-
-  for spot, weight in needs.spot_weights { weighted += weight * @aim_points(spot) }
-  for (spot, effect), weight in needs.effect_weights {
-    weighted += weight * @effect_points(spot, effect)
-  }
-
-  var lost = weighted / full_brightness
-  for brightness, cues in needs.cues_by_brightness {
-    lost += cues * scoring.level(brightness, lamp.dimmer)
-  }
-
-  lost
-}
-
-// The points that it saves over the whole show to use this lamp, or 0 if it's no better than none.
-fn Candidate.saving(edit self, needs: Needs, displacement: Displacement) -> Points {
-  // A lamp may be so far away that its points for a long show wouldn't fit.
-  place_points = scoring.position(displacement)
-  if exceeds(place_points, scoring.no_stand_in) { return 0 }
-
-  without = needs.weight * scoring.no_stand_in / full_brightness
-  lost = @points_lost(needs, place_points)
-  if exceeds(without, lost) { without - lost } else { 0 }
-}
-
-// The points that a lit part loses for each cue at full brightness, in whole hundredths. A lamp
-// that's no better than none costs 100 points, which no `Fill` allows.
-fn Candidate.cost(edit self, needs: Needs, displacement: Displacement) -> i128 {
-  saving = @saving(needs, displacement) * full_brightness / needs.weight
-  rounded(scoring.no_stand_in - saving, one_point / 100)
-}
 
 // For each festival lamp, returns the part that wins it for an effect, if any.
 fn won_for_effects(savings: [List<F64>], needs: [Needs], lamps: [Lamp]) -> List<Size?> {
@@ -192,15 +87,8 @@ pub fn choose_stand_ins(show: Show, tracks: [List<Look>], rig: Rig, plan: Plan) 
   }
 
   lamps = open_lamps.map(at => rig.lamps[at])
-  needs = open_parts.map(part => Needs.of(tracks[part]))
-  savings = lamps.map(lamp => {
-    var candidate = Candidate { lamp }
-    List.filled_by(open_parts.size, column => {
-      place = show.parts[open_parts[column]].at
-      candidate.saving(needs[column], stage.displacement(show.stage, place, rig.stage, lamp.at))
-    })
-  })
-
+  needs = open_parts.map(part => Needs.of(show.parts[part].at, tracks[part]))
+  savings = lamps.map(lamp => savings_on(lamp, needs, show, rig))
   pairs = pair_up(solver.comparable(savings), needs, lamps)
   for row, pair in pairs {
     invariant duties.size == rig.lamps.size
@@ -243,16 +131,12 @@ pub fn add_doubles(
   // The matching only gives a stand-in to a part that's lit.
   parts = positions(show.parts.size)
     .filter(part => duties.has(:stand_in(part)) and not plan.has_pin(part))
-  needs = parts.map(part => Needs.of(tracks[part]))
+  needs = parts.map(part => Needs.of(show.parts[part].at, tracks[part]))
   for at, lamp in rig.lamps {
     if duties[at] is not :spare { continue }
 
-    var candidate = Candidate { lamp }
-    costs = List.filled_by(parts.size, column => {
-      place = show.parts[parts[column]].at
-      candidate.cost(needs[column], stage.displacement(show.stage, place, rig.stage, lamp.at))
-    })
-
+    savings = savings_on(lamp, needs, show, rig)
+    costs = List.filled_by(parts.size, column => needs[column].cost(savings[column]))
     cheapest = costs.find_min_by(cost => cost) else continue
     if costs[cheapest] <= 100 * fill { duties[at] = :double(parts[cheapest]) }
   }

@@ -4,9 +4,8 @@ import ./samples {
   Kind, Offer, Request, Tint, as_float, blue, club, cube, dark, drums, lit, mover, out_of_place,
   par, part_at, plain_head, plan_of, swirl,
 }
-import ./stage { Stage }
-import ./playing
-import ./tally
+import ./stage { Point, Stage }
+import ./tally { plain_saving }
 
 // Matches parts, each given by its place on the truss and its looks, with these lamps.
 fn matched(parts: [(i32, List<Look>)], lamps: List<Lamp>, stage: Stage = club) -> List<Size?> {
@@ -133,45 +132,12 @@ test "a lamp isn't doubled, though two would suit its part equally" {
   expect matched([(0, [lit])], [mover("M", 0), mover("N", 0)]).count(part => part == 0) == 1
 }
 
-// The points that a lamp saves, added up cue by cue from the table in README.md, with no caches.
-// The ranking is tested against the same tally, so the two can't count different losses.
-fn plain_saving(looks: [Look], lamp: Lamp, displacement: F64) -> F64 {
-  var saved = 0.0
-  for look in looks {
-    if tally.share(look) == 0.0 { continue }
-
-    sent = playing.play(lamp, [look])[0]
-    saved += 100.0 * tally.share(look)
-    for entry in tally.entries(look, lamp, sent, displacement) { saved -= entry.points }
-  }
-
-  saved
-}
-
 fn has_lit_effect(looks: [Look]) -> Bool {
   looks.any(look => tally.share(look) > 0.0 and look.effect is not none)
 }
 
 type Parts = List<(i8, List<Request>)> where it.size <= 4
 type Offers = List<(i8, Kind)> where it.size <= 4
-
-test "a lamp's saving is what it saves cue by cue, whichever parts it was tried for before" (
-  parts: Parts,
-  kind: Kind,
-  x: i8,
-) {
-  lamp = kind.lamp(x)
-  var candidate = Candidate { lamp }
-  for (distance, requests) in parts {
-    looks = requests.map(request => request.look())
-    displacement = out_of_place(distance)
-    saved = plain_saving(looks, lamp, F64(distance).abs() / 100.0)
-    saving = as_float(candidate.saving(Needs.of(looks), displacement))
-    lost = as_float(candidate.points_lost(Needs.of(looks), scoring.position(displacement)))
-    expect (saving - max(saved, 0.0)).abs() < 1e-6
-    expect (100.0 * looks.sum(tally.share) - lost - saved).abs() < 1e-6
-  }
-}
 
 // Every way to give each of these many lamps one of the parts or none, with no part given twice.
 fn every_choice(lamps: Int, parts: Size) -> List<List<Size?>> {

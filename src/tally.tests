@@ -40,3 +40,18 @@ pub fn entries(look: Look, lamp: Lamp, sent: Values, displacement: F64) -> List<
   at_full.map(size => Entry { points: size * share(look), size })
     + [Entry { points: level, size: level }]
 }
+
+// The points that a lamp saves, added up cue by cue, with no caches. The ranking is tested against
+// the same entries, so the two can't count different losses.
+pub fn plain_saving(looks: [Look], lamp: Lamp, displacement: F64) -> F64 {
+  var saved = 0.0
+  for look in looks {
+    if share(look) == 0.0 { continue }
+
+    sent = playing.play(lamp, [look])[0]
+    saved += 100.0 * share(look)
+    for entry in entries(look, lamp, sent, displacement) { saved -= entry.points }
+  }
+
+  saved
+}
