@@ -4,8 +4,8 @@
 import cli
 import io
 import system
+import ./doubling { Fill }
 import ./input { Invalid }
-import ./matching { Fill }
 import ./plan { Plan }
 import ./report
 import ./rig { Rig }

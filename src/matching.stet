@@ -1,5 +1,5 @@
-// Chooses which festival lamp stands in for each part, by position and ability, and
-// which parts the spares double.
+// Chooses each part's stand-in, in two rounds. Parts with effects win their moving lamps in the
+// first, and the rest are matched in the second.
 import ./duty { Duty }
 import ./plan { Plan }
 import ./pricing { Needs, savings_on }
@@ -10,10 +10,6 @@ import ./solver { best_pairs, has_no_repeats }
 // While the moving lamps are being won, a part that has an effect counts only this share of what a
 // fixed lamp saves, so that a show's one big sweep still earns it a moving lamp.
 const fixed_lamp_discount = 0.7
-
-// The most that a spare may cost, if it's to double a part. A lamp that's no better than none costs
-// 100 points, so it's never used.
-pub type Fill = Int where 0 <= it <= 99
 
 // For each festival lamp, returns the part that wins it for an effect, if any.
 fn won_for_effects(savings: [List<F64>], needs: [Needs], lamps: [Lamp]) -> List<Size?> {
@@ -54,7 +50,8 @@ fn pair_up(savings: [List<F64>], needs: [Needs], lamps: [Lamp]) -> List<Size?> {
   List.filled_by(lamps.size, at => winners[at] else others[at])
 }
 
-fn positions(size: Size) -> List<Size> { List.filled_by(size, at => Size(at)) }
+// All the positions in a list of this size.
+pub fn positions(size: Size) -> List<Size> { List.filled_by(size, at => Size(at)) }
 
 // Returns each festival lamp's duty. `tracks` has the looks of each part.
 pub fn choose_stand_ins(show: Show, tracks: [List<Look>], rig: Rig, plan: Plan) -> List<Duty> {
@@ -104,40 +101,4 @@ pub fn choose_stand_ins(show: Show, tracks: [List<Look>], rig: Rig, plan: Plan) 
   }
 
   duties
-}
-
-// Puts the spares to work, each as a double of the part for which it costs least.
-pub fn add_doubles(
-  edit duties: List<Duty>,
-  show: Show,
-  tracks: [List<Look>],
-  rig: Rig,
-  plan: Plan,
-  fill: Fill,
-) {
-  require tracks.size == show.parts.size and duties.size == rig.lamps.size
-  claim duties.size == (old duties).size
-
-  // It only adds, and only to a part that has a stand-in and isn't pinned.
-  claim every at, before in old duties {
-    duties[at] == before
-      or (before is :spare
-        and duties[at] is :double(part)
-        and part < show.parts.size
-        and (old duties).has(:stand_in(part))
-        and not plan.has_pin(part))
-  }
-
-  // The matching only gives a stand-in to a part that's lit.
-  parts = positions(show.parts.size)
-    .filter(part => duties.has(:stand_in(part)) and not plan.has_pin(part))
-  needs = parts.map(part => Needs.of(show.parts[part].at, tracks[part]))
-  for at, lamp in rig.lamps {
-    if duties[at] is not :spare { continue }
-
-    savings = savings_on(lamp, needs, show, rig)
-    costs = List.filled_by(parts.size, column => needs[column].cost(savings[column]))
-    cheapest = costs.find_min_by(cost => cost) else continue
-    if costs[cheapest] <= 100 * fill { duties[at] = :double(parts[cheapest]) }
-  }
 }

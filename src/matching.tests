@@ -1,8 +1,8 @@
 import ./brute_force { best_total }
 import ./head { Axis, Head }
 import ./samples {
-  Kind, Offer, Request, Tint, as_float, blue, club, cube, dark, drums, lit, mover, out_of_place,
-  par, part_at, plain_head, plan_of, swirl,
+  Kind, Offer, Parts, Request, Rival, blue, club, dark, drums, lit, mover, par, part_at, plain_head,
+  plan_of, rig_of, show_of, swirl,
 }
 import ./stage { Point, Stage }
 import ./tally { plain_saving }
@@ -136,7 +136,6 @@ fn has_lit_effect(looks: [Look]) -> Bool {
   looks.any(look => tally.share(look) > 0.0 and look.effect is not none)
 }
 
-type Parts = List<(i8, List<Request>)> where it.size <= 4
 type Offers = List<(i8, Kind)> where it.size <= 4
 
 // Every way to give each of these many lamps one of the parts or none, with no part given twice.
@@ -203,15 +202,6 @@ test "effects win their moving lamps at a discount, and then no other choice sav
   expect_best_choice(placed, offers.map(((x, kind)) => kind.lamp(6 * i32(x))))
 }
 
-// A part that's nearly as bright as any other, so that little decides which of them gets a lamp.
-type Rival { x: i8, dimming: Dimming, tint: Tint, swirls: Bool }
-type Dimming = Int where 0 <= it <= 40
-
-fn Rival.looks(self) -> List<Look> {
-  look = Look { ..lit, level: 100 - @dimming, color: @tint.preset }
-  [look, look, if @swirls { Look { ..look, effect: swirl } } else { look }]
-}
-
 test "apart from the effects that won moving lamps, no other choice saves more points" (
   rivals: [Rival; 4],
   offers: Offers,
@@ -241,19 +231,6 @@ test "both rounds are right for parts that are close rivals" (rivals: [Rival; 4]
   expect_best_choice(placed, offers.map(((x, kind)) => kind.lamp(2 * i32(x))))
 }
 
-// Parts and lamps have few places, so that they often tie.
-fn Rival.place(self) -> i32 { 100 * (i32(@x) % 4) }
-
-fn planned(rivals: [Rival], offers: [Offer], plan: Plan, fill: Fill? = none) -> List<Duty> {
-  show = Show { stage: club, parts: rivals.map(rival => part_at("band", rival.place())), cues: [] }
-
-  rig = Rig { stage: club, lamps: offers.map(offer => offer.lamp()) }
-  tracks = rivals.map(rival => rival.looks())
-  var duties = choose_stand_ins(show, tracks, rig, plan)
-  if fill is some(limit) { add_doubles(edit duties, show, tracks, rig, plan, limit) }
-  duties
-}
-
 test "a plan is obeyed, and the rest are matched as if its parts and lamps weren't there" (
   rivals: [Rival; 5],
   is_pinned: [Bool; 5],
@@ -279,75 +256,7 @@ test "a plan is obeyed, and the rest are matched as if its parts and lamps weren
     expected[lamps[at]] = if pair is some(part) { :stand_in(parts[part]) } else { :spare }
   }
 
-  expect planned(rivals, offers, plan) == expected.filter_map(duty => duty)
-}
-
-// What a lamp costs for a part, in hundredths of a point, from the tally of each cue.
-fn plain_cost(rival: Rival, lamp: Lamp) -> Int {
-  brightness = rival.looks().sum(look => tally.share(look))
-  saved = plain_saving(rival.looks(), lamp, F64(rival.place() - lamp.at.x).abs() / 800.0)
-  billionths = (1e9 * (100.0 - saved / brightness)).round().to_int() else panic("it's lit")
-  (billionths + 5_000_000) / 10_000_000
-}
-
-test "each spare doubles the first of the cheapest parts that it may, and nothing else changes" (
-  rivals: [Rival; 3],
-  is_pinned: [Bool; 3],
-  offers: [Offer; 12],
-  fill: Fill,
-) {
-  plan = plan_of(is_pinned, offers)
-  var expected = planned(rivals, offers, plan)
-  spares = positions(offers.size).filter(at => expected[at] is :spare)
-  for at in spares {
-    var least = 100 * fill + 1
-    for part, rival in rivals {
-      if is_pinned[part] or not expected.has(:stand_in(part)) { continue }
-      cost = plain_cost(rival, offers[at].lamp())
-      if cost < least {
-        least = cost
-        expected[at] = :double(part)
-      }
-    }
-  }
-
-  expect planned(rivals, offers, plan, fill) == expected
-}
-
-// What a spare at this place does, when the parts along the truss have perfect stand-ins.
-fn spare_duty(parts: [(i32, List<Look>)], at: Point, fill: Fill) -> Duty {
-  show = Show { stage: cube, parts: parts.map(part => part_at("band", part.0)), cues: [] }
-  rig = Rig {
-    stage: cube,
-    lamps: parts.map(part => par("P", part.0)) + [Lamp { ..par("S", 0), at, dimmer: 100 }],
-  }
-
-  var duties = List.filled_by(parts.size, part => Duty.stand_in(part)) + [Duty.spare]
-  add_doubles(edit duties, show, parts.map(part => part.1), rig, Plan {}, fill)
-  duties[parts.size]
-}
-
-test "a cost is rounded to the nearest hundredth, and a half goes up" {
-  looks = List.filled(each(1, 3, 7, 1000), Look { ..lit, level: each(100, 70, 33, 1) })
-  (x, fill) = each((0, 0), (100, 1), (300, 9), (700, 49), (900, 81))
-
-  // These are out of place by 0.0049 and 0.005 of a point more than the limit.
-  expect spare_duty([(0, looks)], Point { x: i32(x), y: 407, z: 400 }, fill) == :double(0)
-  expect spare_duty([(0, looks)], Point { x: i32(x), y: 407, z: 401 }, fill) == :spare
-}
-
-test "costs that round to the same hundredth tie, and the first part gets the double" {
-  parts: List<(i32, List<Look>)> = [(6, [lit]), (0, [lit])]
-  expect spare_duty(parts, Point { x: 0, y: 400, z: 400 }, 5) == :double(0)
-  expect spare_duty(parts, Point { x: -2, y: 400, z: 400 }, 5) == :double(1)
-}
-
-test "a fixed spare pays just its 30 points for an effect" {
-  parts: List<(i32, List<Look>)> = [(0, [Look { ..lit, effect: swirl }])]
-  expect spare_duty(parts, Point { x: 0, y: 400, z: 400 }, 30) == :double(0)
-  expect spare_duty(parts, Point { x: 0, y: 400, z: 400 }, 29) == :spare
-}
-
-test "a spare that's very far away stays dark" {
-  expect spare_duty([(0, [lit])], Point { x: i32.max_value(), y: 0, z: 0 }, 99) == :spare
+  tracks = rivals.map(rival => rival.looks())
+  expect choose_stand_ins(show_of(rivals), tracks, rig_of(offers), plan)
+    == expected.filter_map(duty => duty)
 }

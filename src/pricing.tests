@@ -1,7 +1,5 @@
-import ./samples { Kind, Request, as_float, on_truss, out_of_place }
+import ./samples { Kind, Parts, as_float, on_truss, out_of_place }
 import ./tally { plain_saving }
-
-type Parts = List<(i8, List<Request>)> where it.size <= 4
 
 test "a lamp's saving is what it saves cue by cue, whichever parts it was tried for before" (
   parts: Parts,

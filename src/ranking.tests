@@ -2,8 +2,8 @@ import ./color { Rgb }
 import ./plan { Pin, Plan }
 import ./rig { Lamp }
 import ./samples {
-  Kind, Offer, Request, as_float, blue, club, cube, cue, mover, par, part_at, plan_of, solo, swirl,
-  white,
+  Kind, Offer, Request, as_float, blue, club, cube, cue, mover, par, part_at, plan_of, rig_of, solo,
+  swirl, white,
 }
 import ./show { Change, Look, Preset }
 import ./stage { Point }
@@ -107,7 +107,7 @@ test "a part with doubles loses what its worst lamp does" (
   is_pinned: [Bool; 4],
   steps: List<(u8, Request)>,
 ) {
-  rig = Rig { stage: club, lamps: offers.map(offer => offer.lamp()) }
+  rig = rig_of(offers)
   expect_plain_ranking(steps, rig, plan_of(is_pinned, offers))
 }
 

@@ -1,9 +1,9 @@
 // Words the report that the band's designer reads.
 import printf
 import unicode
+import ./doubling { Fill }
 import ./head { enough_percent }
 import ./losses { Cause }
-import ./matching { Fill }
 import ./plan { Plan }
 import ./points { Points, exceeds, one_point, rounded }
 import ./ranking { CueLoss, PartLoss }

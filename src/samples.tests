@@ -5,7 +5,7 @@ import ./input { Invalid }
 import ./palette { Slot }
 import ./plan { Pin, Plan }
 import ./points { Points, one_point }
-import ./rig { Lamp }
+import ./rig { Lamp, Rig }
 import ./show { Part, Change, Cue, Effect, Heading, Look, Percent, Preset, Show, Spot }
 import ./stage { Displacement, Name, Point, Stage }
 
@@ -98,6 +98,25 @@ pub fn Request.change(self) -> Change {
   }
 }
 
+// Each part's place, and its looks.
+pub type Parts = List<(i8, List<Request>)> where it.size <= 4
+
+// A part that's nearly as bright as any other, so that little decides which of them gets a lamp.
+pub data Rival { x: i8, dimming: Dimming, tint: Tint, swirls: Bool }
+pub type Dimming = Int where 0 <= it <= 40
+
+pub fn Rival.looks(self) -> List<Look> {
+  look = Look { ..lit, level: 100 - @dimming, color: @tint.preset }
+  [look, look, if @swirls { Look { ..look, effect: swirl } } else { look }]
+}
+
+// Rivals and offers have few places, so that they often tie.
+pub fn Rival.place(self) -> i32 { 100 * (i32(@x) % 4) }
+
+pub fn show_of(rivals: [Rival]) -> Show {
+  Show { stage: club, parts: rivals.map(rival => part_at("band", rival.place())), cues: [] }
+}
+
 pub type Kind = able | stiff | wheeled | gelled | switched
 
 pub fn Kind.lamp(self, x: i32) -> Lamp {
@@ -119,6 +138,10 @@ pub data Offer { x: i8, kind: Kind, order: Order }
 pub type Order = open | open_too | barred | pinned(u8) | pinned_first(u8)
 
 pub fn Offer.lamp(self) -> Lamp { @kind.lamp(100 * (i32(@x) % 4)) }
+
+pub fn rig_of(offers: [Offer]) -> Rig {
+  Rig { stage: club, lamps: offers.map(offer => offer.lamp()) }
+}
 
 // A plan for a show that has an entry in `is_pinned` for each part.
 pub fn plan_of(is_pinned: [Bool], offers: [Offer]) -> Plan {

@@ -1,7 +1,8 @@
 // Turns the band's cues into complete scenes for the festival's lamps.
 import json { Json }
+import ./doubling { Fill }
 import ./duty { Duty }
-import ./matching { Fill }
+import ./matching
 import ./plan { Plan }
 import ./playing { Values }
 import ./rig { Lamp, Rig }
@@ -247,7 +248,7 @@ pub fn Transfer.of(show: Show, rig: Rig, plan: Plan = Plan {}, fill: Fill? = non
   tracks = List.filled_by(show.parts.size, part => plan.track(show, part))
   var duties = matching.choose_stand_ins(show, tracks, rig, plan)
   if fill is some(limit) {
-    matching.add_doubles(edit duties, show, tracks, rig, plan, limit)
+    doubling.add_doubles(edit duties, show, tracks, rig, plan, limit)
   }
 
   played = List.filled_by(

@@ -1,7 +1,7 @@
 import ./plan { Least }
 import ./report
 import ./samples {
-  Offer, Request, Tint, black, blue, club, cue, drums, mover, par, part_at, plan_of, red, singer,
+  Offer, Request, black, blue, club, cue, drums, mover, par, part_at, plan_of, red, rig_of, singer,
   solo, swirl,
 }
 import ./show { Change, Cue, Effect, Percent, Preset }
@@ -177,7 +177,7 @@ test "least levels give the same report and scenes as editing every cue by hand"
   fill: Fill?,
 ) {
   show = trio(calls)
-  rig = Rig { stage: club, lamps: offers.map(offer => offer.lamp()) }
+  rig = rig_of(offers)
   without = plan_of(is_pinned, offers)
   var plan = copy without
   for part, given in reverse levels {
@@ -199,7 +199,7 @@ test "least levels of 0 change nothing in a transfer" (
   fill: Fill?,
 ) {
   show = trio(calls)
-  rig = Rig { stage: club, lamps: offers.map(offer => offer.lamp()) }
+  rig = rig_of(offers)
   without = plan_of(is_pinned, offers)
   least = List.filled_by(3, part => Least { part, level: 0 })
   expect Transfer.of(show, rig, Plan { ..without, least }, fill)
