@@ -32,7 +32,7 @@ fn won_for_effects(savings: [List<F64>], needs: [Needs], lamps: [Lamp]) -> List<
   })
 }
 
-// For each of `lamps`, returns the place in `needs` of the part that it stands in for, if any.
+// For each of `lamps`, returns the position in `needs` of the part that it stands in for, if any.
 fn pair_up(savings: [List<F64>], needs: [Needs], lamps: [Lamp]) -> List<Size?> {
   claim result.size == lamps.size and has_no_repeats(result)
   claim every pair in result {

@@ -31,47 +31,80 @@ pub spec fn is_above(amounts: [Points], high: Points, low: Points) -> Bool {
 
 // The ties among some amounts. A sort needs equality to carry over, so a run of amounts in which
 // each counts as equal to the next is one tie.
-pub type Ties { pub readonly tops: List<Points> }
-  claim every later in 0..@tops.size {
-    every earlier in 0..later { @tops[earlier] <= @tops[later] }
-  }
-
-pub spec fn Ties.are_among(self, amounts: [Points]) -> Bool {
-  (every top in @tops { amounts.has(top) and is_top_of_tie(amounts, top) })
-    and every top in amounts { @tops.has(top) or not is_top_of_tie(amounts, top) }
+type Ties {
+  // Each amount that isn't the lowest of its tie, with the one that is. There are usually few.
+  lowest_of: Map<Points, Points>,
 }
 
-pub fn Ties.among(amounts: [Points]) -> Ties {
-  claim result.are_among(amounts)
+// The one value that all the amounts in this one's tie share. These can be compared as usual.
+fn Ties.evened(self, amount: Points) -> Points { @lowest_of.get(amount) else amount }
 
-  rising = amounts.sorted()
-  var tops = List<Points>()
-  for at, amount in rising {
-    invariant every top in rising[..at] {
-      tops.has(top) or not is_top_of_tie(amounts, top) or rising.get(at) == top
-    }
-
-    if at + 1 == rising.size or exceeds(rising[at + 1], amount) { tops.push(amount) }
-  }
-
-  Ties { tops }
-}
-
-// A key to sort the amounts by. It's higher for more points, and the same for all that tie.
-pub fn Ties.height(self, amount: Points) -> Size {
-  claim result <= @tops.size
-  claim every at, top in @tops { (at < result) == (top < amount) }
-
-  @tops.partition_point(top => top < amount)
-}
-
-pub proof fn height_is_by_ties(ties: Ties, amounts: [Points]) {
-  require ties.are_among(amounts)
-  claim every high in amounts {
-    every low in amounts {
-      (ties.height(high) > ties.height(low)) == is_above(amounts, high, low)
+fn Ties.among(take amounts: List<Points>) -> Ties {
+  claim every high in old amounts {
+    every low in old amounts {
+      (result.evened(high) > result.evened(low)) == is_above(old amounts, high, low)
     }
   }
+
+  amounts.sort()
+  var ties = Ties { lowest_of: Map() }, lowest: Points = 0
+  for at, amount in amounts {
+    invariant at == 0 or lowest == ties.evened(amounts[at - 1])
+    invariant every key, value in ties.lowest_of { at > 0 and value < key <= amounts[at - 1] }
+    invariant every done in 0..at { ties.evened(amounts[done]) <= lowest }
+    invariant every high in 0..at {
+      every low in 0..at {
+        (ties.evened(amounts[high]) > ties.evened(amounts[low]))
+          == is_above(old amounts, amounts[high], amounts[low])
+      }
+    }
+
+    if at == 0 or exceeds(amount, amounts[at - 1]) { lowest = amount }
+    if amount != lowest { ties.lowest_of[amount] = lowest }
+  }
+
+  ties
+}
+
+proof fn ties_ignore_order(amounts: [Points], shuffled: [Points]) {
+  require every amount in amounts { shuffled.has(amount) }
+  require every amount in shuffled { amounts.has(amount) }
+  claim every high in shuffled {
+    every low in shuffled {
+      is_above(shuffled, high, low) == is_above(amounts, high, low)
+    }
+  }
+}
+
+// Whether no amount is above one that comes before it.
+pub spec fn is_highest_first(amounts: [Points]) -> Bool {
+  every later in 0..amounts.size {
+    every earlier in 0..later { not is_above(amounts, amounts[later], amounts[earlier]) }
+  }
+}
+
+pub trait Scored { score(self) -> Points }
+
+// Sorts the items by their points, the highest first. Those that tie keep their order.
+pub fn sort_highest_first<T: Scored>(edit items: List<T>) {
+  claim is_permutation(items, old items)
+  claim is_highest_first(items.map(item => item.score()))
+  claim every later in 0..items.size {
+    every earlier in 0..later {
+      is_above(items.map(item => item.score()), items[earlier].score(), items[later].score())
+        or any second in 0..items.size {
+          any first in 0..second {
+            identical((old items)[first], items[earlier])
+              and identical((old items)[second], items[later])
+          }
+        }
+    }
+  }
+
+  spec unsorted = items.map(item => item.score())
+  ties = Ties.among(items.map(item => item.score()))
+  items.sort_by(item => -ties.evened(item.score()))
+  proof ties_ignore_order(unsorted, items.map(item => item.score()))
 }
 
 // Whether no amount is above the one at this position, which is above all that come before it.
@@ -86,30 +119,21 @@ pub fn first_highest(amounts: [Points]) -> Int {
   claim is_first_highest(amounts, result)
 
   ties = Ties.among(amounts)
-  amounts.find_max_by(amount => ties.height(amount)) else panic("there's an amount")
+  amounts.find_max_by(amount => ties.evened(amount)) else panic("there's an amount")
 }
 
 // Gives all the amounts that tie one value, for code that can't compare them by the rule.
 pub fn even_out(edit rows: List<List<Points>>) {
-  var rising = rows.flat_map(row => row)
-  rising.sort()
-
-  // Few amounts have to change, so this is much quicker than finding each one's tie.
-  var lowered = Map<Points, Points>(), lowest: Points = 0
-  for at, amount in rising {
-    if at == 0 or exceeds(amount, rising[at - 1]) { lowest = amount }
-    if amount != lowest { lowered[amount] = lowest }
-  }
-
+  ties = Ties.among(rows.flat_map(row => row))
   for edit row in rows {
-    for edit amount in row { amount = lowered.get(amount) else amount }
+    for edit amount in row { amount = ties.evened(amount) }
   }
 }
 
 test "amounts tie if they're under a millionth apart, or are linked by others that are" {
   amounts: List<Points> = [2_999_998, 999_999, 0, 1_999_998, 999_999]
   ties = Ties.among(amounts)
-  expect amounts.map(amount => ties.height(amount)) == [1, 0, 0, 0, 0]
+  expect amounts.map(amount => ties.evened(amount)) == [2_999_998, 0, 0, 0, 0]
 }
 
 test "amounts that tie are evened out, across rows" {

@@ -1,7 +1,7 @@
 // Ranks the cues by how much they lost in the transfer.
 import ./losses { Loss }
 import ./points {
-  Points, Ties, first_highest, height_is_by_ties, is_above, is_first_highest, margin, one_point,
+  Points, Scored, first_highest, is_above, is_first_highest, margin, one_point, sort_highest_first,
 }
 import ./rig { Rig }
 import ./show { Show }
@@ -12,6 +12,14 @@ import ./transfer { Transfer }
 // the part worst in the cue, if any plays it.
 pub data PartLoss { part: Int, lamp: Int?, points: Points, losses: List<Loss> }
 pub data CueLoss { cue: Int, points: Points, parts: List<PartLoss> }
+
+PartLoss is Scored {
+  fn score(self) -> Points { @points }
+}
+
+CueLoss is Scored {
+  fn score(self) -> Points { @points }
+}
 
 // Whether the part is lit in this cue, and `lamp` is none or can't run its effect.
 spec fn is_harmed(rig: Rig, transfer: Transfer, part: Int, lamp: Int?, cue: Int) -> Bool {
@@ -161,9 +169,7 @@ fn part_losses(
     if not worst.losses.is_empty() { parts.push(worst) }
   }
 
-  ties = Ties.among(parts.map(part_loss => part_loss.points))
-  parts.sort_by(part_loss => -ties.height(part_loss.points))
-  proof height_is_by_ties(ties, parts.map(part_loss => part_loss.points))
+  sort_highest_first(edit parts)
   parts
 }
 
@@ -260,8 +266,6 @@ pub fn rank(show: Show, rig: Rig, transfer: Transfer) -> List<CueLoss> {
     ranked.push(CueLoss { cue, points: parts.sum(part_loss => part_loss.points), parts })
   }
 
-  ties = Ties.among(ranked.map(lost => lost.points))
-  ranked.sort_by(lost => -ties.height(lost.points))
-  proof height_is_by_ties(ties, ranked.map(lost => lost.points))
+  sort_highest_first(edit ranked)
   ranked
 }
