@@ -177,7 +177,7 @@ pub fn Head.percent_kept(self, effect: Effect, motion: Motion) -> Int {
   )
 }
 
-// An effect that keeps less than this percent of its size is cramped.
+// An effect that keeps less than this percent of its size is too narrow.
 pub const enough_percent = 75
 
 pub fn Head.percent_kept_at(self, effect: Effect, pose: Pose) -> Int {
@@ -203,8 +203,8 @@ pub spec fn Head.leaves_room(self, target: Direction, pose: Pose, effect: Effect
       or @is_farther_off(target, unwound, pose))
 }
 
-// Takes the shortest move, unless that cramps one of the effects and the pose that the head would
-// take from its home keeps more of it.
+// Takes the shortest move, unless that leaves one of the effects too narrow and the pose that the
+// head would take from its home keeps more of it.
 pub fn Head.aim_with_room(self, target: Direction, from: Pose, effects: [Effect]) -> Pose {
   require from.pan <= @pan.max and from.tilt <= @tilt.max
   claim @accepts(result)
@@ -223,11 +223,11 @@ pub fn Head.aim_with_room(self, target: Direction, from: Pose, effects: [Effect]
       })
 
   shortest = @aim(target, from)
-  cramped = effects.filter(effect => @percent_kept_at(effect, shortest) < enough_percent)
-  if cramped.is_empty() or is_nowhere(target) { return shortest }
+  too_narrow = effects.filter(effect => @percent_kept_at(effect, shortest) < enough_percent)
+  if too_narrow.is_empty() or is_nowhere(target) { return shortest }
 
   unwound = @aim(target, @home())
   gains_room =
-    cramped.any(effect => @percent_kept_at(effect, unwound) > @percent_kept_at(effect, shortest))
+    too_narrow.any(effect => @percent_kept_at(effect, unwound) > @percent_kept_at(effect, shortest))
   if gains_room and not @is_farther_off(target, unwound, shortest) { unwound } else { shortest }
 }

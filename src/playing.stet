@@ -78,7 +78,7 @@ spec fn Values.leaves_room(self, lamp: Lamp, look: Look) -> Bool {
 }
 
 // Whether the look is lit, and a head that's sent these values keeps too little of its effect.
-pub fn Values.cramps(self, lamp: Lamp, look: Look) -> Bool {
+pub fn Values.is_too_narrow(self, lamp: Lamp, look: Look) -> Bool {
   look.brightness() > 0
     and look.effect is some(effect)
     and lamp.beam is :moving(head)

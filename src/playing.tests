@@ -150,7 +150,7 @@ test "no effect is under 75% just because of where the head had been" (
   }
 }
 
-test "a head only leaves the shortest move for a cramped effect, and is then as near to its spot" (
+test "a head only leaves the shortest move for a narrow effect, and is then as near to its spot" (
   build: Build,
   mount: Mount,
   facing: i16,
@@ -168,9 +168,9 @@ test "a head only leaves the shortest move for a cramped effect, and is then as 
       shortest = head.aim(on_truss(0).toward(look.spot.at), before)
       alone = poses(head, [look])[0]
       there = looks[at..].chunks_by(later => later.spot.at).first() else panic("it has this look")
-      is_cramped =
+      is_too_narrow =
         there.any(later => kept(head, shortest, later) < min(kept(head, alone, later), 75))
-      expect pose == if is_cramped { alone } else { shortest }
+      expect pose == if is_too_narrow { alone } else { shortest }
       expect miss(head, pose, look) <= max(miss(head, shortest, look), 2.0) + 0.1
     }
 
@@ -224,7 +224,7 @@ test "a head makes room on a spot that's straight below it, but not on one where
   expect pans_after_winding([right, at_lamp]) == [530, 530]
 }
 
-test "a coarse head stays on its spot, though that cramps its effect" {
+test "a coarse head stays on its spot, though that narrows its effect" {
   // With 67.5° to a step, the end of the pan is on this spot, and half a turn back is 22.5° out.
   head = Head { ..plain_head, pan: Axis { degrees: 540, max: 8 } }
   look = Look { ..on_floor(400, 0), effect: swirl }

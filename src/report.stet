@@ -207,25 +207,38 @@ fn section(title: Str, lines: [Text]) -> Text {
   "{title}\n{body}\n"
 }
 
+table trouble_title(trouble: Trouble) -> Text {
+  :stilled  => "Moving effects on fixed lamps"
+  :narrowed => "Effects narrowed below {enough_percent}%"
+}
+
+// Whether its section is printed even if it has no warnings.
+table is_always_shown(trouble: Trouble) -> Bool {
+  :stilled  => true
+  :narrowed => false
+}
+
 pub fn write(show: Show, rig: Rig, transfer: Transfer, top: Size) -> Text {
-  // Every warning has its line, since `top` shortens only the ranking.
-  claim every line in warning_lines(show, rig, :stilled, warnings.find(transfer, :stilled)) {
-    has_line(result, printable(line))
+  // Every warning has its line, since `top` shortens only the ranking. The proofs below also need
+  // to know that both calls returned.
+  claim every trouble: Trouble {
+    warnings.find(transfer, trouble) returns _
+      and warning_lines(show, rig, trouble, warnings.find(transfer, trouble)) returns _
+      and every line in warning_lines(show, rig, trouble, warnings.find(transfer, trouble)) {
+        has_line(result, printable(line))
+      }
   }
 
-  claim every line in warning_lines(show, rig, :narrowed, warnings.find(transfer, :narrowed)) {
-    has_line(result, printable(line))
+  var sections: List<Text> = [section("Stand-ins", stand_ins(show, rig, transfer))]
+  for trouble in Trouble.all {
+    lines = warning_lines(show, rig, trouble, warnings.find(transfer, trouble))
+    if is_always_shown(trouble) or not lines.is_empty() {
+      sections.push(section(trouble_title(trouble), lines))
+    }
   }
 
-  pairs = section("Stand-ins", stand_ins(show, rig, transfer))
-  stilled_lines = warning_lines(show, rig, :stilled, warnings.find(transfer, :stilled))
-  stilled = section("Moving effects on fixed lamps", stilled_lines)
-  worst = section("Cues that lost the most", worst_cues(show, rig, transfer, top))
-  narrowed_lines = warning_lines(show, rig, :narrowed, warnings.find(transfer, :narrowed))
-  if narrowed_lines.is_empty() { return "{pairs}\n{stilled}\n{worst}" }
-
-  narrowed = section("Effects narrowed below {enough_percent}%", narrowed_lines)
-  "{pairs}\n{stilled}\n{narrowed}\n{worst}"
+  sections.push(section("Cues that lost the most", worst_cues(show, rig, transfer, top)))
+  sections.join("\n")
 }
 
 // A moving effect is never given to a fixed lamp without a report. Whichever cue it's in, a line
@@ -259,7 +272,8 @@ pub proof fn reports_every_stilled_effect(
   }
 
   if transfer.roles[lamp].part() is some(part) {
-    prove transfer.tracks[part][cue].effect is none or transfer.roles[lamp].stilled_cues.has(cue)
+    prove transfer.tracks[part][cue].effect is none
+      or transfer.roles[lamp].cues_with(:stilled).has(cue)
   }
 }
 
@@ -301,7 +315,7 @@ pub proof fn reports_every_narrowed_effect(
   if transfer.roles[lamp].part() is some(part) {
     values = transfer.scenes[cue].lamps[lamp]
     prove values.portray(plan.track(show, part)[cue])
-    prove transfer.roles[lamp].narrowed_cues.has(cue)
-      == values.cramps(rig.lamps[lamp], plan.track(show, part)[cue])
+    prove transfer.roles[lamp].cues_with(:narrowed).has(cue)
+      == values.is_too_narrow(rig.lamps[lamp], plan.track(show, part)[cue])
   }
 }

@@ -11,24 +11,32 @@ import ./show { Heading, Look, Show }
 // `lamps` has the values of every festival lamp, in the rig's order.
 pub data Scene is Json { cue: Heading, lamps: List<Values> }
 
+// What can go so wrong with an effect that the report always says so.
+pub type Trouble =
+  | stilled   // It's given to a fixed lamp, lit or dark.
+  | narrowed  // It's lit, and keeps under 75% of its size.
+
 // What one festival lamp has to do.
 pub data Role {
   duty: Duty,
-  stilled_cues: List<Int>,   // The positions of the cues that give it an effect that it can't run.
-  narrowed_cues: List<Int>,  // Those in which it's lit, and runs under 75% of its effect.
+  troubles: List<Trouble?>,  // For each cue. It's empty if the lamp plays no part.
 }
 
 // The position of the part that it plays, if any.
 pub fn Role.part(self) -> Size? { @duty.part() }
 
-// What can go so wrong with an effect that the report always says so.
-pub type Trouble = stilled | narrowed
-
-pub fn Role.cues_with(self, trouble: Trouble) -> [Int] {
-  match trouble {
-    :stilled => @stilled_cues
-    :narrowed => @narrowed_cues
+// The positions of the cues in which it has this trouble.
+pub fn Role.cues_with(self, trouble: Trouble) -> List<Int> {
+  claim every cue: Int {
+    result.has(cue) == (0 <= cue < @troubles.size and @troubles[cue] == trouble)
   }
+
+  var cues = List<Int>()
+  for cue, found in @troubles {
+    if found == trouble { cues.push(cue) }
+  }
+
+  cues
 }
 
 pub data Transfer {
@@ -70,48 +78,17 @@ pub fn Transfer.doubles(self, part: Int) -> List<Int> {
   @lamps_of(part).filter(lamp => @roles[lamp].duty is :double(_))
 }
 
-fn stilled_cues(lamp: Lamp, looks: [Look]) -> List<Int> {
-  claim every at, look in looks {
-    result.has(at) == (lamp.beam is :fixed(_) and look.effect is not none)
-  }
-
-  claim every cue in result { 0 <= cue < looks.size }
-
-  if lamp.beam is :moving(_) { return [] }
-  var stilled = List<Int>()
-  for at, look in looks {
-    if look.effect is not none { stilled.push(at) }
-  }
-
-  stilled
-}
-
-fn narrowed_cues(lamp: Lamp, looks: [Look], played: [Values]) -> List<Int> {
-  require played.size == looks.size
-  claim every at, look in looks { result.has(at) == played[at].cramps(lamp, look) }
-  claim every cue in result { 0 <= cue < looks.size }
-
-  var narrowed = List<Int>()
-  for at, look in looks {
-    if played[at].cramps(lamp, look) { narrowed.push(at) }
-  }
-
-  narrowed
+fn trouble_in(look: Look, lamp: Lamp, values: Values) -> Trouble? {
+  if lamp.beam is :fixed(_) and look.effect is not none { return :stilled }
+  if values.is_too_narrow(lamp, look) { :narrowed } else { none }
 }
 
 fn role_of(lamp: Lamp, duty: Duty, tracks: [List<Look>], played: [Values]) -> Role {
-  claim every cue in result.stilled_cues {
-    lamp.beam is :fixed(_)
-      and duty.part() is some(part)
-      and part < tracks.size
-      and 0 <= cue < tracks[part].size
-  }
-
-  part = duty.part() else return Role { duty, stilled_cues: [], narrowed_cues: [] }
+  part = duty.part() else return Role { duty, troubles: [] }
+  looks = tracks[part]
   Role {
     duty,
-    stilled_cues: stilled_cues(lamp, tracks[part]),
-    narrowed_cues: narrowed_cues(lamp, tracks[part], played),
+    troubles: List.filled_by(looks.size, cue => trouble_in(looks[cue], lamp, played[cue])),
   }
 }
 
@@ -216,33 +193,19 @@ pub fn Transfer.of(show: Show, rig: Rig, plan: Plan = Plan {}, fill: Fill? = non
   claim result.tracks.size == show.parts.size
   claim every part in 0..show.parts.size { result.tracks[part] == plan.track(show, part) }
 
-  // An effect that a stand-in or a double doesn't run is listed for the report.
+  // Each effect that a stand-in or a double can't run, and each lit one that its scene leaves too
+  // narrow, is listed for the report. Nothing else is.
   claim every lamp, role in result.roles {
-    if role.part() is some(part) and rig.lamps[lamp].beam is :fixed(_) {
-      every cue, look in plan.track(show, part) {
-        role.stilled_cues.has(cue) == (look.effect is not none)
-      }
+    match role.part() {
+      some(part) => role.troubles.size == show.cues.size
+        and every cue, look in plan.track(show, part) {
+          is_stilled = rig.lamps[lamp].beam is :fixed(_) and look.effect is not none
+          is_narrowed = result.scenes[cue].lamps[lamp].is_too_narrow(rig.lamps[lamp], look)
+          (role.troubles[cue] is some(:stilled)) == is_stilled
+            and (role.troubles[cue] is some(:narrowed)) == is_narrowed
+        }
+      none => role.troubles.is_empty()
     }
-  }
-
-  // Nothing else is listed.
-  claim every lamp, role in result.roles {
-    every cue in role.stilled_cues {
-      rig.lamps[lamp].beam is :fixed(_) and 0 <= cue < show.cues.size
-    }
-  }
-
-  // The cues whose scenes cramp a lit effect are listed for it too, and no others.
-  claim every lamp, role in result.roles {
-    if role.part() is some(part) {
-      every cue, look in plan.track(show, part) {
-        role.narrowed_cues.has(cue) == result.scenes[cue].lamps[lamp].cramps(rig.lamps[lamp], look)
-      }
-    }
-  }
-
-  claim every role in result.roles {
-    every cue in role.narrowed_cues { 0 <= cue < show.cues.size }
   }
 
   tracks = List.filled_by(show.parts.size, part => plan.track(show, part))

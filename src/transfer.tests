@@ -15,11 +15,11 @@ test "an effect on a fixed lamp is listed in every cue that inherits it, even a 
   ])
 
   expect Transfer.of(show, Rig { stage: club, lamps: [par("P", 0)] }).roles
-    == [Role { duty: :stand_in(0), stilled_cues: [1, 2], narrowed_cues: [] }]
+    == [Role { duty: :stand_in(0), troubles: [none, :stilled, :stilled, none] }]
 
   expect Transfer.of(show, Rig { stage: club, lamps: [par("P", 0), mover("M", 0)] }).roles == [
-    Role { duty: :spare, stilled_cues: [], narrowed_cues: [] },
-    Role { duty: :stand_in(0), stilled_cues: [], narrowed_cues: [] },
+    Role { duty: :spare, troubles: [] },
+    Role { duty: :stand_in(0), troubles: [none, none, none, none] },
   ]
 }
 
@@ -35,7 +35,7 @@ test "an effect on a moving lamp is listed in the cues where it's lit and keeps 
   ])
 
   expect Transfer.of(show, Rig { stage: club, lamps: [mover("M", 0)] }).roles
-    == [Role { duty: :stand_in(0), stilled_cues: [], narrowed_cues: [1, 3] }]
+    == [Role { duty: :stand_in(0), troubles: [none, :narrowed, none, :narrowed, none, none] }]
 }
 
 // Few choices, so that generated cues often change the same setting of the same part.

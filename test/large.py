@@ -169,7 +169,7 @@ def check_scenes(report, scenes, sources, least):
                 if look["aim"] == earlier_aim:
                     assert all(values["head"][name] == earlier_values["head"][name] for name in ("pan", "tilt"))
                 if look["effect"] != "off" and values["dimmer"] > 0:
-                    # Unwound, these heads have room to pan at any spot, so only tilt can cramp them.
+                    # Unwound, these heads have room to pan at any spot, so only tilt can narrow them.
                     pan, tilt = (percent_kept(lamp, values["head"], name) for name in ("pan", "tilt"))
                     assert pan >= min(tilt, 75)
                     if tilt < 75:
