@@ -99,8 +99,9 @@ fn Head.pans_toward(self, target: Direction, current: F64) -> List<F64> {
   [0.0, -180.0, 180.0, -360.0, 360.0].map(turn => @pan.reachable(nearest + turn))
 }
 
-// Returns the pose that points nearest to the target. Of poses that are as good to a tenth of a
+// Finds the angles that point nearest to the target. Of those that are as good to a tenth of a
 // degree, it takes the shortest move from `from`, so that a lit beam doesn't swing the long way.
+// Only then are they rounded to the head's steps, so on a coarse head another pose may be nearer.
 pub fn Head.aim(self, target: Direction, from: Pose) -> Pose {
   require from.pan <= @pan.max and from.tilt <= @tilt.max
   claim @accepts(result)

@@ -2,7 +2,7 @@ import ./color { Rgb }
 import ./head { Axis, Mount }
 import ./palette { Mix, Slot }
 import ./samples {
-  Aim, Kind, Tint, black, dark, drums, lit, mover, on_truss, par, plain_head, red, swirl,
+  Aim, Kind, black, dark, drums, lit, mover, on_truss, par, plain_head, red, swirl,
 }
 import ./show { Effect, Preset, Spot }
 import ./stage { Point, degrees_off }

@@ -1,4 +1,4 @@
-import ./samples { part_at, blue, club, cue, dark, drums, red, solo, swirl }
+import ./samples { blue, club, cue, dark, drums, part_at, red, solo, swirl }
 
 test "each setting carries forward until a cue changes it" {
   show = solo([

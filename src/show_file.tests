@@ -1,4 +1,4 @@
-import ./samples { part_at, blue, club, complaint, cue, dark, drums, red, swirl }
+import ./samples { blue, club, complaint, cue, dark, drums, part_at, red, swirl }
 
 const sample = `
   {

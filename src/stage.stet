@@ -74,7 +74,11 @@ pub fn Displacement.squared(self, whole_stage: i128) -> i128 {
 
 // To the nearest percent of the stage. A half goes up.
 pub fn Displacement.percent(self) -> Int {
-  steps = 100_000  // To a percent.
+  // `squared` rounds up to whole steps, which is too coarse if a step is a percent. With this many
+  // to a percent, it adds under a billionth of a percent to any distance from half a percent up,
+  // and the farthest lamps' square still fits in an i128. A half is a whole number of steps, so it
+  // can't slip down.
+  steps = 100_000
   distance = F64(@squared((100 * steps).pow(2))).sqrt()
   (distance / F64(steps)).round().to_int() else panic("even the farthest lamps' distance fits")
 }
