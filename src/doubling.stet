@@ -36,12 +36,14 @@ pub fn add_doubles(
   parts = positions(show.parts.size)
     .filter(part => duties.has(:stand_in(part)) and not plan.has_pin(part))
   needs = parts.map(part => Needs.of(show.parts[part].at, tracks[part]))
+  columns = positions(parts.size)
   for at, lamp in rig.lamps {
     if duties[at] is not :spare { continue }
 
     savings = savings_on(lamp, needs, show, rig)
-    costs = List.filled_by(parts.size, column => needs[column].cost(savings[column]))
-    cheapest = costs.find_min_by(cost => cost) else continue
-    if costs[cheapest] <= 100 * fill { duties[at] = :double(parts[cheapest]) }
+    cheapest = columns.min_by(column => needs[column].cost(savings[column])) else continue
+    if needs[cheapest].cost(savings[cheapest]) <= 100 * fill {
+      duties[at] = :double(parts[cheapest])
+    }
   }
 }
