@@ -75,7 +75,7 @@ pub fn on_lamp(look: Look, lamp: Lamp, values: Values, displacement: Displacemen
   at_full.push((:off_spot(whole(miss)), scoring.aim(miss)))
   shown = lamp.color.shown(values.color)
   at_full.push((:wrong_color(shown), scoring.hue(look.color.rgb, shown)))
-  at_full.push((:displaced(displacement.percent()), scoring.position(displacement)))
+  at_full.push((:displaced(displacement.percent()), scoring.place(displacement)))
 
   var losses = at_full.map(((cause, points)) => Loss { cause, points: at_brightness(points, look) })
   losses.push(Loss {

@@ -95,7 +95,7 @@ fn Candidate.points_lost(edit self, needs: Needs, place_points: Points) -> Point
 // The points that it saves over the whole show to use this lamp, or 0 if it's no better than none.
 fn Candidate.saving(edit self, needs: Needs, displacement: Displacement) -> Points {
   // A lamp may be so far away that its points for a long show wouldn't fit.
-  place_points = scoring.position(displacement)
+  place_points = scoring.place(displacement)
   if exceeds(place_points, scoring.no_stand_in) { return 0 }
 
   without = needs.weight * scoring.no_stand_in / full_brightness

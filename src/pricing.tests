@@ -14,7 +14,7 @@ test "a lamp's saving is what it saves cue by cue, whichever parts it was tried 
     displacement = out_of_place(distance)
     expected = plain_saving(looks, lamp, F64(distance).abs() / 100.0)
     saving = as_float(candidate.saving(needs, displacement))
-    lost = as_float(candidate.points_lost(needs, scoring.position(displacement)))
+    lost = as_float(candidate.points_lost(needs, scoring.place(displacement)))
     expect (saving - max(expected, 0.0)).abs() < 1e-6
     expect (100.0 * looks.sum(tally.share) - lost - expected).abs() < 1e-6
   }

@@ -15,7 +15,7 @@ const unnoticed_miss = 2.0
 
 // It's squared so that a row of lamps that has to shift keeps its order. Two short moves then cost
 // less than a long one past a neighbor.
-pub fn position(displacement: Displacement) -> Points { displacement.squared(no_stand_in) }
+pub fn place(displacement: Displacement) -> Points { displacement.squared(no_stand_in) }
 
 pub fn hue(wanted: Rgb, shown: Rgb) -> Points { color.difference(wanted, shown) * (one_point / 20) }
 
