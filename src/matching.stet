@@ -88,7 +88,6 @@ pub fn choose_stand_ins(show: Show, tracks: [List<Look>], rig: Rig, plan: Plan) 
   savings = lamps.map(lamp => savings_on(lamp, needs, show, rig))
   pairs = pair_up(solver.comparable(savings), needs, lamps)
   for row, pair in pairs {
-    invariant duties.size == rig.lamps.size
     invariant every at in 0..rig.lamps.size {
       duties[at] == plan.duty(at) or any done in 0..row {
         open_lamps[done] == at

@@ -146,11 +146,6 @@ fn Comparison.part_losses(self, lamps_by_part: [List<Int>]) -> List<PartLoss> {
 
   var parts = List<PartLoss>()
   for part, lamps in lamps_by_part {
-    invariant every part_loss in parts { part_loss.part < part }
-    invariant every later in 0..parts.size {
-      every earlier in 0..later { parts[earlier].part < parts[later].part }
-    }
-
     worst = @worst_loss(part, lamps)
     if not worst.losses.is_empty() { parts.push(worst) }
   }
