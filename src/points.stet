@@ -66,6 +66,8 @@ fn Ties.among(take amounts: List<Points>) -> Ties {
   ties
 }
 
+// Which amounts tie doesn't depend on their order, so the ties that were found before a sort hold
+// after it.
 proof fn ties_ignore_order(amounts: [Points], shuffled: [Points]) {
   require every amount in amounts { shuffled.has(amount) }
   require every amount in shuffled { amounts.has(amount) }
@@ -89,6 +91,8 @@ pub trait Scored { score(self) -> Points }
 pub fn sort_highest_first<T: Scored>(edit items: List<T>) {
   claim is_permutation(items, old items)
   claim is_highest_first(items.map(item => item.score()))
+
+  // One item is before another only if it's above it, or was before it already.
   claim every later in 0..items.size {
     every earlier in 0..later {
       is_above(items.map(item => item.score()), items[earlier].score(), items[later].score())
